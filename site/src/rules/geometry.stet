@@ -1,0 +1,97 @@
+// Points and straight segments on the chart. A unit is a kilometer, and y grows toward the south.
+// Coordinates are whole numbers, so whether two segments meet never depends on rounding.
+
+pub const width = 4000
+pub const height = 2800
+
+pub type X = Int where 0 <= it <= width
+pub type Y = Int where 0 <= it <= height
+pub data Point { x: X, y: Y }
+
+// The point of the chart that's nearest to these coordinates, which may be off it.
+pub fn Point.nearest(x: F64, y: F64) -> Point {
+  Point { x: x.round().to_int_clamped(0, width), y: y.round().to_int_clamped(0, height) }
+}
+
+pub fn Point.distance_to_edge(self) -> Int { min(min(@x, width - @x), min(@y, height - @y)) }
+
+pub fn Point.is_on_edge(self) -> Bool { @x == 0 or @x == width or @y == 0 or @y == height }
+
+pub fn Point.squared_distance(self, other: Point) -> Int {
+  (dx, dy) = (@x - other.x, @y - other.y)
+  dx * dx + dy * dy
+}
+
+pub fn Point.distance(self, other: Point) -> F64 { F64(@squared_distance(other)).sqrt() }
+
+pub fn Point.is_within(self, reach: Int, other: Point) -> Bool {
+  @squared_distance(other) <= reach * reach
+}
+
+// This is positive if `point` is on the right when one looks from `from` toward `to`, negative if
+// it's on the left, and zero if the three are in line.
+pub fn turn(from: Point, to: Point, point: Point) -> Int {
+  (to.x - from.x) * (point.y - from.y) - (to.y - from.y) * (point.x - from.x)
+}
+
+fn have_same_sign(a: Int, b: Int) -> Bool { (a > 0 and b > 0) or (a < 0 and b < 0) }
+
+fn spans_overlap(a: Int, b: Int, c: Int, d: Int) -> Bool {
+  min(a, b) <= max(c, d) and min(c, d) <= max(a, b)
+}
+
+// Whether the segment from a to b crosses or touches the one from c to d.
+pub fn segments_meet(a: Point, b: Point, c: Point, d: Point) -> Bool {
+  spans_overlap(a.x, b.x, c.x, d.x)
+    and spans_overlap(a.y, b.y, c.y, d.y)
+    and not have_same_sign(turn(a, b, c), turn(a, b, d))
+    and not have_same_sign(turn(c, d, a), turn(c, d, b))
+}
+
+// No shared point is ever missed. Here one is i/n of the way from a to b, and j/n from c to d.
+pub proof fn shared_point_is_seen(a: Point, b: Point, c: Point, d: Point, i: Int, j: Int, n: Int) {
+  require n > 0, 0 <= i <= n, 0 <= j <= n
+  require (n - i) * a.x + i * b.x == (n - j) * c.x + j * d.x
+  require (n - i) * a.y + i * b.y == (n - j) * c.y + j * d.y
+  claim segments_meet(a, b, c, d)
+
+  ends_straddle(a, b, c, d, i, j, n)
+  ends_straddle(c, d, a, b, j, i, n)
+}
+
+// The shared point's turn is zero, and it's also a weighted mean of the turns of c and d.
+proof fn ends_straddle(a: Point, b: Point, c: Point, d: Point, i: Int, j: Int, n: Int) {
+  require n > 0, 0 <= j <= n
+  require (n - i) * a.x + i * b.x == (n - j) * c.x + j * d.x
+  require (n - i) * a.y + i * b.y == (n - j) * c.y + j * d.y
+  claim not have_same_sign(turn(a, b, c), turn(a, b, d))
+
+  (dx, dy) = (b.x - a.x, b.y - a.y)
+  (east, south) = ((n - j) * c.x + j * d.x - n * a.x, (n - j) * c.y + j * d.y - n * a.y)
+  prove east == i * dx and south == i * dy
+  prove dx * south == dy * east
+  prove (n - j) * turn(a, b, c) + j * turn(a, b, d) == dx * south - dy * east
+  mean_is_not_zero(turn(a, b, c), turn(a, b, d), n - j, j)
+}
+
+proof fn mean_is_not_zero(a: Int, b: Int, weight_of_a: Int, weight_of_b: Int) {
+  require weight_of_a >= 0, weight_of_b >= 0, weight_of_a + weight_of_b > 0
+  claim if have_same_sign(a, b) { weight_of_a * a + weight_of_b * b != 0 }
+}
+
+// Whether any segment of one path crosses or touches any segment of the other.
+pub fn paths_meet(first: [Point], second: [Point]) -> Bool {
+  claim result == any i in 1..first.size {
+    any j in 1..second.size {
+      segments_meet(first[i - 1], first[i], second[j - 1], second[j])
+    }
+  }
+
+  for i in 1..first.size {
+    for j in 1..second.size {
+      if segments_meet(first[i - 1], first[i], second[j - 1], second[j]) { return true }
+    }
+  }
+
+  false
+}
