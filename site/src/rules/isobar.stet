@@ -11,6 +11,8 @@ pub type Level = Int where lowest_level <= it <= highest_level and it % interval
 
 // The levels from `low` to `high` hPa, including both.
 pub fn levels_between(low: Int, high: Int) -> List<Level> {
+  claim every level: Level { result.has(level) == (low <= level <= high) }
+
   var levels = List<Level>()
   for hpa in lowest_level..=highest_level {
     if low <= hpa <= high and Level.of(hpa) is some(level) { levels.push(level) }

@@ -1,8 +1,11 @@
-// Short ways for tests to write points and lines.
+// Short ways for tests to write points, reports and lines.
 import ./geometry { Point, X, Y, height, width }
 import ./isobar { Isobar, Level }
+import ./report { Report }
 
 pub fn at(x: X, y: Y) -> Point { Point { x, y } }
+
+pub fn station(name: Str, x: X, y: Y, tenths: Int) -> Report { Report { name, at: at(x, y), tenths } }
 
 pub fn north_south(level: Level, x: X) -> Isobar {
   Isobar { level, points: [at(x, 0), at(x, height / 2), at(x, height)] }

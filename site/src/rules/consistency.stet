@@ -1,0 +1,99 @@
+// Whether a drawing is consistent with some reports. The hidden field plays no part in that.
+//
+// To get from below 1008 hPa to above it, one has to cross the 1008 isobars an odd number of times,
+// and to stay on one side, an even number. A drawing is consistent if that holds at every level,
+// between every two places whose pressure is known.
+import ./geometry { Point }
+import ./isobar { Isobar, Level, highest_level, levels_between, lowest_level }
+import ./report { Report }
+
+// A place whose pressure is known: a station, or a point of a labeled line.
+pub data Witness { at: Point, tenths: Int }
+
+pub fn Witness.at_station(report: Report) -> Witness {
+  Witness { at: report.at, tenths: report.tenths }
+}
+
+pub fn Witness.on_line(line: Isobar) -> Witness {
+  Witness { at: line.inner_point(), tenths: line.level * 10 }
+}
+
+fn witnesses(reports: [Report], lines: [Isobar]) -> List<Witness> {
+  reports.map(Witness.at_station) + lines.map(Witness.on_line)
+}
+
+spec fn lines_between(lines: [Isobar], level: Level, a: Point, b: Point) -> Int {
+  lines.count(line => line.level == level and line.separates(a, b))
+}
+
+// A reading that's exactly on a level may be on either side of that level's lines.
+spec fn agree(lines: [Isobar], level: Level, a: Witness, b: Witness) -> Bool {
+  (low, high) = (min(a.tenths, b.tenths), max(a.tenths, b.tenths))
+  is_odd = lines_between(lines, level, a.at, b.at) % 2 == 1
+  low == level * 10 or high == level * 10 or is_odd == (low < level * 10 < high)
+}
+
+pub spec fn is_consistent(reports: [Report], lines: [Isobar]) -> Bool {
+  every level: Level { is_consistent_at(witnesses(reports, lines), lines, level) }
+}
+
+spec fn is_consistent_at(known: [Witness], lines: [Isobar], level: Level) -> Bool {
+  every a in known {
+    every b in known { agree(lines, level, a, b) }
+  }
+}
+
+fn lines_cutting_off(lines: [Isobar], level: Level, point: Point) -> Int {
+  lines.count(line => line.level == level and line.cuts_off(point))
+}
+
+// Going by one witness and the lines, is the chart's north-west corner above this level? Witnesses
+// agree with each other just when they vote the same way, which saves comparing every pair.
+pub fn Witness.vote(self, lines: [Isobar], level: Level) -> Bool? {
+  if @tenths == level * 10 { return none }
+  (@tenths > level * 10) != (lines_cutting_off(lines, level, @at) % 2 == 1)
+}
+
+pub fn votes_differ(a: Bool?, b: Bool?) -> Bool { a is not none and b is not none and a != b }
+
+fn accepts_level(known: [Witness], lines: [Isobar], level: Level) -> Bool {
+  claim result == is_consistent_at(known, lines, level)
+
+  prove every a in known {
+    every b in known {
+      agree(lines, level, a, b) == not votes_differ(a.vote(lines, level), b.vote(lines, level))
+    }
+  } by {
+    parities_add(lines, level, a.at, b.at)
+  }
+
+  votes = known.map(witness => witness.vote(lines, level))
+  not (votes.has(true) and votes.has(false))
+}
+
+pub fn accepts(reports: [Report], lines: [Isobar]) -> Bool {
+  claim result == is_consistent(reports, lines)
+
+  known = witnesses(reports, lines)
+  levels_between(lowest_level, highest_level).all(level => accepts_level(known, lines, level))
+}
+
+proof fn parities_add(lines: [Isobar], level: Level, a: Point, b: Point) {
+  claim lines_between(lines, level, a, b) % 2
+    == (lines_cutting_off(lines, level, a) + lines_cutting_off(lines, level, b)) % 2
+
+  if lines.size > 0 { parities_add(lines[..lines.size - 1], level, a, b) }
+}
+
+// A drawing isn't accepted if it leaves out an isobar that has to pass between two stations.
+pub proof fn no_line_is_left_out(
+  reports: [Report],
+  lines: [Isobar],
+  a: Report,
+  b: Report,
+  level: Level,
+) {
+  require accepts(reports, lines), reports.has(a), reports.has(b)
+  require a.tenths < level * 10 < b.tenths
+  claim any line in lines { line.level == level and line.separates(a.at, b.at) }
+}
