@@ -13,6 +13,11 @@ pub fn Point.nearest(x: F64, y: F64) -> Point {
   Point { x: x.round().to_int_clamped(0, width), y: y.round().to_int_clamped(0, height) }
 }
 
+// The point that's this share of the way to `other`.
+pub fn Point.toward(self, other: Point, share: F64) -> Point {
+  Point.nearest(F64(@x) + F64(other.x - @x) * share, F64(@y) + F64(other.y - @y) * share)
+}
+
 pub fn Point.distance_to_edge(self) -> Int { min(min(@x, width - @x), min(@y, height - @y)) }
 
 pub fn Point.is_on_edge(self) -> Bool { @x == 0 or @x == width or @y == 0 or @y == height }
