@@ -18,7 +18,7 @@ pub fn Witness.on_line(line: Isobar) -> Witness {
   Witness { at: line.inner_point(), tenths: line.level * 10 }
 }
 
-fn witnesses(reports: [Report], lines: [Isobar]) -> List<Witness> {
+spec fn witnesses(reports: [Report], lines: [Isobar]) -> [Witness] {
   reports.map(Witness.at_station) + lines.map(Witness.on_line)
 }
 
@@ -74,7 +74,7 @@ fn accepts_level(known: [Witness], lines: [Isobar], level: Level) -> Bool {
 pub fn accepts(reports: [Report], lines: [Isobar]) -> Bool {
   claim result == is_consistent(reports, lines)
 
-  known = witnesses(reports, lines)
+  known = reports.map(Witness.at_station) + lines.map(Witness.on_line)
   levels_between(lowest_level, highest_level).all(level => accepts_level(known, lines, level))
 }
 
@@ -83,6 +83,36 @@ proof fn parities_add(lines: [Isobar], level: Level, a: Point, b: Point) {
     == (lines_cutting_off(lines, level, a) + lines_cutting_off(lines, level, b)) % 2
 
   if lines.size > 0 { parities_add(lines[..lines.size - 1], level, a, b) }
+}
+
+// In a consistent drawing, no station votes against another station, or against a line.
+pub proof fn votes_are_unanimous(reports: [Report], lines: [Isobar]) {
+  claim if is_consistent(reports, lines) {
+    every level: Level {
+      every report in reports {
+        vote = Witness.at_station(report).vote(lines, level)
+        (every other in reports {
+          not votes_differ(Witness.at_station(other).vote(lines, level), vote)
+        })
+          and (every line in lines {
+            not votes_differ(Witness.on_line(line).vote(lines, level), vote)
+          })
+      }
+    }
+  }
+
+  known = witnesses(reports, lines)
+  prove every report in reports { known.has(Witness.at_station(report)) }
+  prove every line in lines { known.has(Witness.on_line(line)) }
+  prove every level: Level {
+    every a in known {
+      every b in known {
+        agree(lines, level, a, b) == not votes_differ(a.vote(lines, level), b.vote(lines, level))
+      }
+    }
+  } by {
+    parities_add(lines, level, a.at, b.at)
+  }
 }
 
 // A drawing isn't accepted if it leaves out an isobar that has to pass between two stations.

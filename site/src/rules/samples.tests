@@ -5,7 +5,9 @@ import ./report { Report }
 
 pub fn at(x: X, y: Y) -> Point { Point { x, y } }
 
-pub fn station(name: Str, x: X, y: Y, tenths: Int) -> Report { Report { name, at: at(x, y), tenths } }
+pub fn station(name: Str, x: X, y: Y, tenths: Int) -> Report {
+  Report { name, at: at(x, y), tenths }
+}
 
 pub fn north_south(level: Level, x: X) -> Isobar {
   Isobar { level, points: [at(x, 0), at(x, height / 2), at(x, height)] }
@@ -22,4 +24,24 @@ pub fn ring(level: Level, x: X, y: Y, radius: Int) -> Isobar {
     level,
     points: [at(west, north), at(east, north), at(east, south), at(west, south), at(west, north)],
   }
+}
+
+// A line from north to south that bulges out to another x at the middle row of `slope_reports`.
+pub fn swerve(level: Level, x: X, to: X) -> Isobar {
+  Isobar { level, points: [at(x, 0), at(x, 900), at(to, 1400), at(x, 1900), at(x, height)] }
+}
+
+// Columns A to D are at x = 500, 1500, 2500 and 3500, and read 1002, 1006, 1010 and 1014 hPa. Rows
+// 1 to 3 are at y = 500, 1400 and 2300.
+pub fn slope_reports() -> List<Report> {
+  var reports = List<Report>()
+  for column, letter in ["A", "B", "C", "D"] {
+    for row in 0..3 {
+      reports.push(
+        station("{letter}{row + 1}", 500 + 1000 * column, 500 + 900 * row, 10020 + 40 * column)
+      )
+    }
+  }
+
+  reports
 }

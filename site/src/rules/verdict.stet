@@ -1,0 +1,124 @@
+// Checks one line against the stations on either side of it. This works on a drawing that's only
+// partly done, so a line isn't blamed for others that are still to come.
+import ./consistency { Witness, is_consistent, votes_are_unanimous, votes_differ }
+import ./isobar { Isobar, Level, highest_level, levels_between, lowest_level }
+import ./network { Network }
+import ./report { Report }
+
+pub type Verdict =
+  | fits
+  // It passes between no two stations, but none rules it out.
+  | unconfirmed
+  // It's where a line of this other level is needed.
+  | mislabeled(Level)
+  // It passes these stations on the wrong side.
+  | wrong_side(List<Report>)
+  // Another line of the same level passes between these two as well.
+  | doubled(Report, Report)
+  // Its level isn't between the readings anywhere along it. These two are an example.
+  | uncalled_for(Report, Report)
+  // Between it and this station, the lines of this other level don't add up.
+  | out_of_order(Report, Level)
+
+pub fn Verdict.is_fault(self) -> Bool { self is not (:fits | :unconfirmed) }
+
+// Two neighboring stations with the line between them. `inner` is the one that it cuts off.
+data Flank { inner: Report, outer: Report }
+
+pub fn check_line(network: Network, lines: [Isobar], line: Isobar) -> Verdict {
+  // No line of a consistent drawing is ever faulted.
+  claim if lines.has(line) and is_consistent(network.reports, lines) { not result.is_fault() }
+
+  proof votes_are_unanimous(network.reports, lines)
+  flanks = flanks_of(network, line)
+  objections = flanks.filter(flank => flank.objects(lines, line.level))
+  if not objections.is_empty() { return diagnose(lines, line.level, flanks, objections) }
+
+  var beside = flanks.map(flank => flank.inner) + flanks.map(flank => flank.outer)
+  if beside.is_empty() and network.nearest(line.inner_point()) is some(report) { beside = [report] }
+  if not beside.is_empty() and skipped_level(lines, line, beside) is some(level) {
+    return :out_of_order(beside[0], level)
+  }
+
+  if flanks.is_empty() { :unconfirmed } else { :fits }
+}
+
+fn flanks_of(network: Network, line: Isobar) -> List<Flank> {
+  claim every flank in result {
+    network.reports.has(flank.inner) and network.reports.has(flank.outer)
+  }
+
+  is_inner = network.reports.map(report => line.cuts_off(report.at))
+  var flanks = List<Flank>()
+  for link in network.links {
+    if is_inner[link.a] == is_inner[link.b] { continue }
+    (a, b) = network.ends(link)
+    flanks.push(
+      if is_inner[link.a] { Flank { inner: a, outer: b } } else { Flank { inner: b, outer: a } }
+    )
+  }
+
+  flanks
+}
+
+fn Flank.objects(self, lines: [Isobar], level: Level) -> Bool {
+  votes_differ(
+    Witness.at_station(@inner).vote(lines, level),
+    Witness.at_station(@outer).vote(lines, level),
+  )
+}
+
+fn Flank.by_pressure(self) -> (Report, Report) {
+  if @inner.tenths <= @outer.tenths { (@inner, @outer) } else { (@outer, @inner) }
+}
+
+fn Flank.straddles(self, level: Level) -> Bool {
+  min(@inner.tenths, @outer.tenths) <= level * 10 <= max(@inner.tenths, @outer.tenths)
+}
+
+// Picks the most useful thing to say about a line that some of its flanks object to.
+fn diagnose(lines: [Isobar], level: Level, flanks: [Flank], objections: [Flank]) -> Verdict {
+  require not objections.is_empty()
+  claim result.is_fault()
+
+  for other in levels_nearest(level) {
+    if flanks.all(flank => flank.straddles(other) and flank.objects(lines, other)) {
+      return :mislabeled(other)
+    }
+  }
+
+  (lower, higher) = objections[0].by_pressure()
+  if not flanks.any(flank => flank.straddles(level)) { return :uncalled_for(lower, higher) }
+
+  misplaced = objections.filter(flank => not flank.straddles(level))
+  if misplaced.is_empty() { return :doubled(lower, higher) }
+  :wrong_side(strays(level, flanks, misplaced))
+}
+
+// Of each pair that's on one side of the level, this is the station on the line's other side.
+fn strays(level: Level, flanks: [Flank], misplaced: [Flank]) -> List<Report> {
+  is_inner_high = flanks.sum(flank => flank.inner.tenths - flank.outer.tenths) > 0
+  var found = List<Report>()
+  for flank in misplaced {
+    are_both_high = flank.inner.tenths > level * 10
+    stray = if are_both_high == is_inner_high { flank.outer } else { flank.inner }
+    if not found.has(stray) { found.push(stray) }
+  }
+
+  found
+}
+
+// A level at which the line disagrees with every station beside it.
+fn skipped_level(lines: [Isobar], line: Isobar, beside: [Report]) -> Level? {
+  levels_nearest(line.level).first_where(level => {
+    vote = Witness.on_line(line).vote(lines, level)
+    beside.all(report => votes_differ(vote, Witness.at_station(report).vote(lines, level)))
+  })
+}
+
+// All the other levels, starting with the closest.
+fn levels_nearest(level: Level) -> List<Level> {
+  levels_between(lowest_level, highest_level)
+    .filter(other => other != level)
+    .sorted_by(other => (other - level).abs())
+}

@@ -1,0 +1,44 @@
+import ./samples { north_south, ring, slope_reports, station, swerve }
+
+const slope = Network(slope_reports())
+
+fn verdicts(lines: [Isobar]) -> List<Verdict> { lines.map(line => check_line(slope, lines, line)) }
+
+fn named(name: Str) -> Report {
+  slope.reports.first_where(report => report.name == name) else panic("no such station")
+}
+
+test "a right line fits, before the others are drawn" {
+  expect verdicts([north_south(1012, 3000)]) == [:fits]
+  expect verdicts([north_south(1004, 600), north_south(1012, 3400)]) == [:fits, :fits]
+}
+
+test "a line in the place of another level's is mislabeled, unless that's there already" {
+  expect verdicts([north_south(1004, 2000)]) == [:mislabeled(1008)]
+  expect verdicts([north_south(1008, 2100), north_south(1004, 2000)])
+    == [:fits, :uncalled_for(named("B1"), named("C1"))]
+}
+
+test "a line that swerves round a station names it" {
+  expect verdicts([swerve(1008, 2000, 2700)]) == [:wrong_side([named("C2")])]
+  expect verdicts([swerve(1008, 2000, 1300)]) == [:wrong_side([named("B2")])]
+}
+
+test "two lines where one is needed are doubled" {
+  doubled = Verdict.doubled(named("B1"), named("C1"))
+  expect verdicts([north_south(1008, 1900), north_south(1008, 2100)]) == [doubled, doubled]
+}
+
+test "a ring with no station in it is unconfirmed, or out of order if it skips a level" {
+  expect verdicts([ring(each(1012, 1016), 3600, 600, 50)]) == [:unconfirmed]
+  expect verdicts([ring(1020, 3600, 600, 50)]) == [:out_of_order(named("D1"), 1016)]
+  expect verdicts([ring(1020, 3600, 600, 50), ring(1016, 3600, 600, 60)])
+    == [:unconfirmed, :unconfirmed]
+}
+
+test "a ring round a lone low fits, and with no reports at all it's unconfirmed" {
+  lone_low = Network([station("Low", 2000, 1400, 10020), station("Far", 500, 500, 10060)])
+  line = ring(1004, 2000, 1400, 200)
+  expect check_line(lone_low, [line], line) == :fits
+  expect check_line(Network([]), [line], line) == :unconfirmed
+}
