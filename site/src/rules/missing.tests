@@ -1,0 +1,35 @@
+import ./samples { at, north_south, ring, slope_reports, station, swerve }
+
+const slope = Network(slope_reports())
+
+fn levels_missing(network: Network, lines: [Isobar]) -> List<Level> {
+  missing_lines(network, lines).map(missing => missing.level)
+}
+
+test "each level that falls between the readings is missing until it's drawn" {
+  expect levels_missing(slope, []) == [1004, 1008, 1012]
+  expect levels_missing(slope, [north_south(1004, 1000), north_south(1012, 3000)]) == [1008]
+}
+
+test "a missing line is placed between the stations that call for it" {
+  gaps = missing_lines(slope, [])[1].gaps
+  expect gaps.all(gap => gap.lower.name.starts_with("B") and gap.higher.name.starts_with("C"))
+  gap = Gap { lower: station("", 1000, 500, 10070), higher: station("", 2000, 500, 10110) }
+  expect gap.place_of(1008) == at(1250, 500)
+}
+
+test "a line that strays isn't also called missing" {
+  expect levels_missing(slope, [swerve(1008, 2000, 2700)]) == [1004, 1012]
+}
+
+test "a level that's needed twice is missing twice" {
+  two_lows = Network([
+    station("West", 500, 1400, 10020),
+    station("Ridge", 2000, 1400, 10060),
+    station("East", 3500, 1400, 10020),
+  ])
+
+  expect levels_missing(two_lows, []) == [1004, 1004]
+  [missing] = missing_lines(two_lows, [ring(1004, 500, 1400, 200)]) else panic("not just one")
+  expect missing.gaps.map(gap => gap.lower.name) == ["East"]
+}
