@@ -1,0 +1,66 @@
+// Highs and lows. Like the lines, the marks for them are judged by the reports and the student's
+// own drawing, and not by the hidden field.
+import ./consistency { Witness, votes_differ }
+import ./geometry { Point }
+import ./isobar { Isobar }
+import ./network { Network }
+import ./report { Report }
+
+pub table Kind | letter: Str | sign: Int {
+  high         | "H"         | 1
+  low          | "L"         | -1
+}
+
+pub data Mark { kind: Kind, at: Point }
+
+// A report that's the highest or the lowest for some way around.
+pub data Center { kind: Kind, report: Report }
+
+const neighborhood = 800
+const mark_reach = 400
+
+// Nearer the edge than this, the real center may well be off the chart, so a mark isn't required.
+const edge_margin = 450
+
+fn extremes(reports: [Report]) -> List<Center> {
+  var found = List<Center>()
+  for report in reports {
+    nearby = reports.filter(other => other.at.is_within(neighborhood, report.at))
+    for kind in Kind.all {
+      if nearby.all(other => other.tenths * kind.sign <= report.tenths * kind.sign) {
+        found.push(Center { kind, report })
+      }
+    }
+  }
+
+  found
+}
+
+// The centers that a finished analysis marks.
+pub fn centers_of(reports: [Report]) -> List<Center> {
+  extremes(reports).filter(center => center.report.at.distance_to_edge() >= edge_margin)
+}
+
+pub fn Center.is_marked_by(self, mark: Mark, lines: [Isobar]) -> Bool {
+  mark.kind == @kind
+    and (mark.at.is_within(mark_reach, @report.at)
+      or innermost_rings(lines, mark.at).any(ring => ring.cuts_off(@report.at)))
+}
+
+// A mark is sound beside an extreme report, or in a ring that makes a center of the right kind.
+pub fn Mark.is_supported(self, network: Network, lines: [Isobar]) -> Bool {
+  if extremes(network.reports).any(center => center.is_marked_by(self, lines)) { return true }
+
+  nearest = Witness.at_station(network.nearest(@at) else return false)
+  innermost_rings(lines, @at).any(ring => {
+    inside = Witness { at: @at, tenths: ring.level * 10 + @kind.sign }
+    not votes_differ(inside.vote(lines, ring.level), nearest.vote(lines, ring.level))
+  })
+}
+
+// The rings round a point that have no other line in them.
+fn innermost_rings(lines: [Isobar], point: Point) -> List<Isobar> {
+  lines
+    .filter(line => line.is_ring() and line.cuts_off(point))
+    .filter(ring => lines.all(other => other == ring or not ring.cuts_off(other.inner_point())))
+}
