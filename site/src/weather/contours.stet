@@ -9,19 +9,19 @@ const columns = width / cell_size + 3
 const rows = height / cell_size + 3
 const abyss = -1.0e9
 
-pub type Surface { heights: List<F64> }
+pub type Surface { heights: List<F64>, pub readonly lowest: F64, pub readonly highest: F64 }
 
 pub fn Surface.sample(height_at: fn(Point) -> F64) -> Surface {
-  var heights = List<F64>()
-  for node in 0..columns * rows {
-    is_rim = node % columns is 0
-      or node % columns == columns - 1
-      or node / columns is 0
-      or node / columns == rows - 1
-    heights.push(if is_rim { abyss } else { height_at(place_of(node)) })
+  var heights = List.filled(columns * rows, abyss), lowest = F64.infinity(), highest = abyss
+  for row in 1..rows - 1 {
+    for node in row * columns + 1..(row + 1) * columns - 1 {
+      heights[node] = height_at(place_of(node))
+      lowest = min(lowest, heights[node])
+      highest = max(highest, heights[node])
+    }
   }
 
-  Surface { heights }
+  Surface { heights, lowest, highest }
 }
 
 fn place_of(node: Int) -> Point {

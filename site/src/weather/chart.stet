@@ -1,0 +1,71 @@
+// One exercise: the reports that the student sees, and the weather behind them.
+import random { Rng }
+import ../rules/centers { Mark }
+import ../rules/isobar { Isobar, Level, interval, levels_between }
+import ../rules/survey { Survey }
+import ./code { Code, Difficulty, chart_count }
+import ./contours { Surface }
+import ./field { Field }
+import ./invent { invent_fault, invent_field, invent_reports }
+
+pub data Chart {
+  code: Code,
+  survey: Survey,
+  field: Field,
+  true_lines: List<Isobar>,
+  true_centers: List<Mark>,
+}
+
+pub fn Chart.new(code: Code) -> Chart {
+  var rng = random.new(Int(code.difficulty) * chart_count + code.number)
+  loop {
+    if propose(edit rng, code) is some(chart) and chart.is_fair() { return chart }
+  }
+}
+
+fn propose(edit rng: Rng, code: Code) -> Chart? {
+  field = invent_field(edit rng, code.difficulty)
+  true_centers = field.systems.map(system => Mark {
+    kind: if system.strength > 0.0 { :high } else { :low },
+    at: field.center_of(system),
+  })
+
+  places = true_centers.map(center => center.at)
+  if places.any(place => place.distance_to_edge() < 500) { return none }
+  reports = invent_reports(edit rng, field, places)
+  survey = try invent_fault(edit rng, reports, places, code.difficulty.error)
+  Chart { code, survey, field, true_lines: isobars_of(field), true_centers }
+}
+
+fn isobars_of(field: Field) -> List<Isobar> {
+  surface = Surface.sample(point => field.pressure(point))
+  var lines = List<Isobar>()
+  for level in levels_of(surface) {
+    for points in surface.contours(F64(level)) { lines.push(Isobar { level, points }) }
+  }
+
+  lines
+}
+
+// The levels that a surface passes through.
+pub fn levels_of(surface: Surface) -> List<Level> {
+  levels_between(surface.lowest.ceil().to_int_clamped(), surface.highest.floor().to_int_clamped())
+}
+
+// Someone who drew the true field would get full marks, and no line of it would be faulted if it
+// were drawn first.
+fn Chart.is_fair(self) -> Bool {
+  review = @survey.review(@true_lines, @true_centers)
+  review.is_accepted
+    and review.centers.size == @true_centers.size
+    and review.unmarked.is_empty()
+    and review.stray_marks.is_empty()
+    and @true_lines.all(line => not @survey.check([line])[0].is_fault())
+}
+
+// The levels to offer. They reach past every reading, the faulty one too, so as not to betray it.
+pub fn Chart.levels(self) -> List<Level> {
+  readings = @survey.plotted().map(report => report.tenths)
+  (lowest, highest) = (readings.min() else return [], readings.max() else return [])
+  levels_between(lowest / 10 - interval + 1, highest / 10 + interval)
+}

@@ -1,0 +1,69 @@
+import math
+import ../rules/lines { Lines }
+
+test "a code always gives the same chart, and another code gives another" {
+  code = Code { difficulty: :changeable, number: 7 }
+  expect Chart(code) == Chart(code)
+  expect Chart(code).survey != Chart(Code { ..code, number: 8 }).survey
+}
+
+fn sample_chart() -> Chart {
+  Chart(Code {
+    difficulty: each(Difficulty.settled, :changeable, :stormy),
+    number: each(1, 2, 500, 999),
+  })
+}
+
+test "every report but one reads the true field, and that one is off by the promised amount" {
+  chart = sample_chart()
+  expect chart.survey.sound.reports.size >= 40
+  for report in chart.survey.sound.reports {
+    expect (F64(report.tenths) / 10.0).is_near(chart.field.pressure(report.at), 0.051)
+    expect report.tenths % 40 != 0
+  }
+
+  faulty = chart.survey.faulty
+  error = F64(faulty.tenths) - chart.field.pressure(faulty.at) * 10.0
+  expect error.abs().is_near(F64(chart.code.difficulty.error), 5.5)
+}
+
+test "the true lines could be penciled in, and none is faulted on the way" {
+  chart = sample_chart()
+  var order = chart.true_lines, rng = random.new(1), lines = Lines()
+  rng.shuffle(edit order)
+  for line in order {
+    lines.add(line)
+    expect chart.survey.check(lines.all).all(verdict => not verdict.is_fault())
+  }
+
+  expect chart.survey.review(lines.all, chart.true_centers).missing.is_empty()
+}
+
+test "leaving out a line that passes between stations is found" {
+  chart = sample_chart()
+  for left_out in chart.true_lines {
+    review = chart.survey.review(chart.true_lines.filter(line => line != left_out), [])
+    if chart.survey.check([left_out]) == [:fits] {
+      expect not review.is_accepted and not review.missing.is_empty()
+      expect review.missing.all(missing => missing.level == left_out.level)
+    }
+  }
+}
+
+test "a different field that fits the sound reports is accepted too" {
+  chart = sample_chart()
+  reports = chart.survey.sound.reports
+
+  // This weights each reading by its nearness, which makes a lumpy field with a bump at each one.
+  surface = Surface.sample(point => {
+    weights = reports.map(report => F64(report.at.squared_distance(point) + 1).powi(-2))
+    math.dot(weights, reports.map(report => F64(report.tenths) / 10.0)) / math.sum(weights)
+  })
+
+  lines = levels_of(surface).flat_map(level => {
+    surface.contours(F64(level)).map(points => Isobar { level, points })
+  })
+
+  review = chart.survey.review(lines, [])
+  expect lines != chart.true_lines and review.is_accepted and review.missing.is_empty()
+}
