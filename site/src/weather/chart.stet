@@ -3,7 +3,7 @@ import random { Rng }
 import ../rules/centers { Mark }
 import ../rules/isobar { Isobar, Level, interval, levels_between }
 import ../rules/survey { Survey }
-import ./code { Code, Difficulty, chart_count }
+import ./code { Code }
 import ./contours { Surface }
 import ./field { Field }
 import ./invent { invent_fault, invent_field, invent_reports }
@@ -17,7 +17,7 @@ pub data Chart {
 }
 
 pub fn Chart.new(code: Code) -> Chart {
-  var rng = random.new(Int(code.difficulty) * chart_count + code.number)
+  var rng = random.new(code.seed())
   loop {
     if propose(edit rng, code) is some(chart) and chart.is_fair() { return chart }
   }

@@ -1,5 +1,6 @@
 import math
 import ../rules/lines { Lines }
+import ./code { Difficulty }
 
 test "a code always gives the same chart, and another code gives another" {
   code = Code { difficulty: :changeable, number: 7 }

@@ -16,6 +16,8 @@ pub data Code { difficulty: Difficulty, number: Number }
 
 pub fn Code.name(self) -> Text { "{@difficulty.letter}{@number}" }
 
+pub fn Code.seed(self) -> Int { Int(@difficulty) * chart_count + @number }
+
 pub fn Code.parse(text: Str) -> Code? {
   name = text.trim().upper_ascii()
   difficulty = try Difficulty.all.first_where(choice => name.starts_with(choice.letter))

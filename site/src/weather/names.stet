@@ -1,4 +1,4 @@
-// Invented names for the stations. A chart has at most this many.
+// Names for the stations. A chart has no more stations than there are names.
 const all_names = """
   Aldby Amrock Arvik Askel Balmor Belna Birka Bodrin Brae Calvo Carnet Corvik Dalby Denholm Dorra
   Dunmar Eide Elvik Eskin Falkor Fenby Fyrna Galt Garvo Grisby Halden Harra Holt Ilma Inver Isby

@@ -1,0 +1,10 @@
+.frame { position: relative; min-height: 0; min-width: 0 }
+
+svg {
+  position: absolute;
+  inset: 0;
+  width: 100%;
+  height: 100%;
+  touch-action: none;
+  user-select: none;
+}

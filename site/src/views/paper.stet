@@ -1,0 +1,38 @@
+// The printed sheet: its sea, its land, its grid and its margins.
+import ../rules/geometry { height, width }
+import ../weather/code { Code }
+import ../weather/land { terrain }
+import ./paths { shape }
+
+// The blank border round the chart, where a stroke may begin or end.
+pub const margin = 90
+
+const grid_step = 400
+
+pub view Paper(code: Code) {
+  live ground = terrain(code.seed())
+
+  <g aria-hidden="true">
+    <rect
+      class="sheet"
+      x={-margin}
+      y={-margin}
+      width={width + 2 * margin}
+      height={height + 2 * margin}
+      rx="16"
+    />
+    <rect class="sea" width={width} height={height}/>
+    <path class="shallows" d={shape(@ground.outlines(-0.35))}/>
+    <path class="land" d={shape(@ground.outlines(0.0))}/>
+    <path class="hills" d={shape(@ground.outlines(1.2))}/>
+    for x in grid_step..width by grid_step { <path class="grid" d="M{x} 0V{height}"/> }
+    for y in grid_step..height by grid_step { <path class="grid" d="M0 {y}H{width}"/> }
+    <rect class="neatline" width={width} height={height}/>
+    <text class="imprint" y="-28">"SURFACE ANALYSIS · CHART {code.name()}"</text>
+    <text class="imprint" x={width} y="-28" text-anchor="end">"NORTHERN HEMISPHERE"</text>
+    <text class="imprint" y={height + 56}>"SEA-LEVEL PRESSURE IN hPa"</text>
+    <text class="imprint" x={width} y={height + 56} text-anchor="end">
+      "GRID SQUARES ARE {grid_step} km"
+    </text>
+  </g>
+}
