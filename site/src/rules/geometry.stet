@@ -22,6 +22,15 @@ pub fn Point.distance_to_edge(self) -> Int { min(min(@x, width - @x), min(@y, he
 
 pub fn Point.is_on_edge(self) -> Bool { @x == 0 or @x == width or @y == 0 or @y == height }
 
+// The nearest point of the edge if that's within reach, and otherwise this point itself.
+pub fn Point.snapped_to_edge(self, reach: Int) -> Point {
+  gap = @distance_to_edge()
+  if gap > reach { return self }
+  if @x == gap { return Point { x: 0, y: @y } }
+  if @y == gap { return Point { x: @x, y: 0 } }
+  if width - @x == gap { Point { x: width, y: @y } } else { Point { x: @x, y: height } }
+}
+
 pub fn Point.squared_distance(self, other: Point) -> Int {
   (dx, dy) = (@x - other.x, @y - other.y)
   dx * dx + dy * dy
@@ -31,6 +40,13 @@ pub fn Point.distance(self, other: Point) -> F64 { F64(@squared_distance(other))
 
 pub fn Point.is_within(self, reach: Int, other: Point) -> Bool {
   @squared_distance(other) <= reach * reach
+}
+
+pub fn length_of(path: [Point]) -> F64 {
+  var length = 0.0
+  for i in 1..path.size { length += path[i].distance(path[i - 1]) }
+
+  length
 }
 
 // This is positive if `point` is on the right when one looks from `from` toward `to`, negative if

@@ -1,0 +1,60 @@
+// All that the student has put on a chart.
+import ./centers { Mark }
+import ./draft { Draft }
+import ./geometry { paths_meet }
+import ./isobar { Isobar }
+import ./lines { Crossing, Lines }
+
+// `suspect` is the name of the station that's circled.
+pub type Analysis {
+  pub readonly lines: Lines = Lines(),
+  pub readonly draft: Draft? = none,
+  pub marks: List<Mark> = [],
+  pub suspect: Text? = none,
+}
+  // Not even an unfinished line crosses one of another pressure.
+  claim if @draft is some(draft) {
+    every line in @lines.all {
+      line.level == draft.level or not paths_meet(draft.points, line.points)
+    }
+  }
+
+pub fn Analysis.new() -> Analysis { Analysis {} }
+
+pub fn Analysis.sketch(edit self, draft: Draft) {
+  claim if fails { identical(self, old self) } else { @draft == draft }
+
+  for line in @lines.all {
+    if line.level != draft.level and paths_meet(draft.points, line.points) {
+      fail Crossing { level: line.level }
+    }
+  }
+
+  @draft = draft
+}
+
+pub fn Analysis.drop_draft(edit self) { @draft = none }
+
+// Adds a line, in the place of the draft that it grew from.
+pub fn Analysis.finish(edit self, line: Isobar) {
+  claim if fails { @lines.all == old @lines.all and @draft == old @draft }
+
+  @lines.add(line)
+  @draft = none
+}
+
+pub fn Analysis.replace_line(edit self, index: Size, line: Isobar) {
+  require index < @lines.all.size
+
+  if @draft is some(draft) and draft.level != line.level and paths_meet(draft.points, line.points) {
+    fail Crossing { level: draft.level }
+  }
+
+  @lines.replace(index, line)
+}
+
+pub fn Analysis.erase_line(edit self, index: Size) {
+  require index < @lines.all.size
+
+  @lines.remove(index)
+}
