@@ -1,0 +1,127 @@
+// Reshapes a line, either to take the tremble out of it or because it's being pulled.
+import ./geometry { Point, height, length_of, width }
+import ./isobar { Isobar }
+import ./lines { Lines }
+
+// A reshaped line has a point about this often, in kilometers.
+const spacing = 32.0
+
+// Smooths a line as far as it can without moving it past a station or onto another line.
+pub fn tidy(line: Isobar, stations: [Point], lines: Lines) -> Isobar {
+  claim result.level == line.level
+  claim every station in stations { result.cuts_off(station) == line.cuts_off(station) }
+
+  for passes in [8, 2, 0] {
+    smooth = Isobar.through(relaxed(curve_through(line), passes), line.level) else continue
+    keeps_sides = stations.all(station => smooth.cuts_off(station) == line.cuts_off(station))
+    if keeps_sides and not lines.all.any(other => smooth.clashes_with(other)) { return smooth }
+  }
+
+  line
+}
+
+// Evenly spaced points of a curve that passes through each of the line's own.
+fn curve_through(line: Isobar) -> List<Point> {
+  var curve = [line.points[0]].list()
+  for i in 1..line.points.size {
+    (from, to) = (line.points[i - 1], line.points[i])
+    length = from.distance(to)
+    steps = (length / spacing).round().to_int_clamped(1, 1000)
+    (start, end) = (handle(line, i - 1, length / 3.0), handle(line, i, -length / 3.0))
+    for step in 1..steps {
+      curve.push(on_bezier(from, start, end, to, F64(step) / F64(steps)))
+    }
+
+    curve.push(to)
+  }
+
+  curve
+}
+
+// The point that's `distance` ahead of one of the line's points, in the direction that it has
+// there.
+fn handle(line: Isobar, index: Size, distance: F64) -> Point {
+  (before, after) = neighbors(line.points, index)
+  scale = distance / max(before.distance(after), 1.0)
+  point = line.points[index]
+  Point.nearest(
+    F64(point.x) + F64(after.x - before.x) * scale,
+    F64(point.y) + F64(after.y - before.y) * scale,
+  )
+}
+
+fn on_bezier(a: Point, b: Point, c: Point, d: Point, share: F64) -> Point {
+  middle = b.toward(c, share)
+  a.toward(b, share).toward(middle, share).toward(middle.toward(c.toward(d, share), share), share)
+}
+
+// A ring's first and last points are the same one. An open line's ends are their own neighbors.
+fn neighbors(points: [Point], index: Size) -> (Point, Point) {
+  last = points.size - 1
+  if points[0] == points[last] and (index == 0 or index == last) {
+    return (points[last - 1], points[1])
+  }
+
+  (points[max(index - 1, 0)], points[min(index + 1, last)])
+}
+
+// Each pass moves every point halfway to the middle of its neighbors. The ends stay on the edge.
+fn relaxed(points: [Point], passes: Int) -> List<Point> {
+  var smooth = points.list()
+  for _ in 0..passes {
+    smooth = List.filled_by(points.size, i => {
+      (before, after) = neighbors(smooth, i)
+      (x, y) = (before.x + 2 * smooth[i].x + after.x, before.y + 2 * smooth[i].y + after.y)
+      if smooth[i].is_on_edge() { smooth[i] } else { inside(F64(x) / 4.0, F64(y) / 4.0) }
+    })
+  }
+
+  smooth
+}
+
+fn inside(x: F64, y: F64) -> Point {
+  Point.nearest(
+    x.round_half_even().clamp(1.0, F64(width - 1)),
+    y.round_half_even().clamp(1.0, F64(height - 1)),
+  )
+}
+
+// The line with the part that's nearest to `from` dragged along to `to`, like a length of string.
+// The further it's pulled, the more of it follows. An end slides along its edge.
+pub fn pull(line: Isobar, from: Point, to: Point) -> Isobar? {
+  points = subdivided(line.points)
+  held = try points.find(try points.min_by(point => point.squared_distance(from)))
+  (total, held_at) = (length_of(points), length_of(points[..held + 1]))
+  spread = 200.0 + 0.6 * from.distance(to)
+
+  var pulled = List<Point>(), along = 0.0
+  for i, point in points {
+    along += point.distance(points[max(i - 1, 0)])
+    apart = (along - held_at).abs()
+    distance = if line.is_ring() { min(apart, total - apart) } else { apart }
+    share = (-(distance / spread).powi(2)).exp()
+    pulled.push(shifted(point, F64(to.x - from.x) * share, F64(to.y - from.y) * share))
+  }
+
+  if line.is_ring() { pulled[pulled.size - 1] = pulled[0] }
+  Isobar.through(pulled, line.level)
+}
+
+fn shifted(point: Point, dx: F64, dy: F64) -> Point {
+  moved = inside(F64(point.x) + dx, F64(point.y) + dy)
+  if point.x == 0 or point.x == width { return Point { x: point.x, y: moved.y } }
+  if point.y == 0 or point.y == height { Point { x: moved.x, y: point.y } } else { moved }
+}
+
+// The same path, with points added wherever it has a long straight stretch.
+pub fn subdivided(path: [Point]) -> List<Point> {
+  var points = path[..1].list()
+  for i in 1..path.size {
+    steps = (path[i].distance(path[i - 1]) / spacing).to_int_clamped(1, 1000)
+    for step in 1..=steps {
+      points.push(path[i - 1].toward(path[i], F64(step) / F64(steps)))
+    }
+  }
+
+  points
+}
