@@ -1,8 +1,15 @@
+import widgets/tooltips { Tooltips }
 import ./views/chart_view { ChartView }
+import ./views/toolbar { Advice, Toolbar }
 
 view Page() {
   <div class="desk dark">
-    <header><h1>"Isobars by Hand"</h1></header>
-    <main><ChartView/></main>
+    <main>
+      <Toolbar/>
+      <ChartView/>
+      <Advice/>
+    </main>
+    <aside><h1>"Isobars by Hand"</h1></aside>
+    <Tooltips/>
   </div>
 }

@@ -1,7 +1,77 @@
-// The chart that's on the desk.
+// The chart that's on the desk, and the student's work on it, with its undo history.
+import extra/undo { History }
+import ../rules/analysis { Analysis }
 import ../weather/chart { Chart }
 import ../weather/code { Code }
+import ./wording { explain }
+
+pub type Tone = plain | good | bad
+pub data Notice { text: Text, tone: Tone }
 
 pub var chart = Chart(Code { difficulty: :settled, number: 1 })
+pub var work = Analysis()
+
+// What came of the latest thing that was done.
+pub var notice: Notice? = none
+
+var history = History<Analysis>.new(200)
+
+// The work as it was when the step in progress began. A whole stroke is one step.
+var before: Analysis? = none
 
 pub live reports = @chart.survey.plotted()
+pub live lines = @work.lines.all
+pub live verdicts = @chart.survey.check(@lines)
+pub live is_in_step = @before is not none
+pub live can_undo = @history.can_undo()
+pub live can_redo = @history.can_redo()
+
+pub fn tell(text: Str, tone: Tone = :plain) { @notice = Notice { text, tone } }
+
+pub fn tell_verdict(index: Size) {
+  (level, verdict) = (@lines[index].level, @verdicts[index])
+  tell("{level} hPa. {explain(verdict, level)}", if verdict.is_fault() { :bad } else { :good })
+}
+
+pub fn hush() { @notice = none }
+
+pub fn begin_step() {
+  end_step()
+  @notice = none
+  @before = @work
+}
+
+pub fn revise<E>(change: fn(edit Analysis) fails E) fails E { change(edit @work) }
+
+pub fn end_step() {
+  earlier = @before.take() else return
+  if earlier != @work { @history.record(earlier) }
+}
+
+pub fn abandon_step() {
+  @work = @before.take() else return
+  @notice = none
+}
+
+// Makes a change as a step of its own.
+pub fn step<E>(change: fn(edit Analysis) fails E) fails E {
+  begin_step()
+  revise(change) catch problem {
+    abandon_step()
+    fail problem
+  }
+
+  end_step()
+}
+
+pub fn take_back() {
+  end_step()
+  @history.undo(edit @work)
+  @notice = none
+}
+
+pub fn put_back() {
+  end_step()
+  @history.redo(edit @work)
+  @notice = none
+}

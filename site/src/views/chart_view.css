@@ -8,3 +8,6 @@ svg {
   touch-action: none;
   user-select: none;
 }
+
+.station.below { --tint: var(--below) }
+.station.above { --tint: var(--above) }

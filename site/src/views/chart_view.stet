@@ -1,18 +1,40 @@
 // The chart, in its layers from the paper up.
+import ../desk/hand
+import ../desk/pencil
 import ../desk/session
-import ../rules/geometry { height, width }
-import ./paper { Paper, margin }
+import ../desk/viewport
+import ./isobar_view { DraftView, IsobarView }
+import ./paper { Paper }
 import ./station { Station }
 
 pub view ChartView() {
+  live places = session.reports.map(report => report.at)
+
   <div class="frame">
     <svg
       id="chart"
-      viewBox="{-margin} {-margin} {width + 2 * margin} {height + 2 * margin}"
+      viewBox={viewport.view_box}
+      role="application"
       aria-label="Weather chart"
+      on.pointerdown={hand.press(event)}
+      on.pointermove={hand.move(event)}
+      on.pointerup={hand.lift(event)}
+      on.pointercancel={hand.cancel(event)}
     >
       <Paper code={session.chart.code}/>
-      for report in session.reports key report.name { <Station report={report}/> }
+      for i, line in session.lines key i {
+        <IsobarView line={line} stations={@places} is_faulted={session.verdicts[i].is_fault()}/>
+      }
+      for report in session.reports key report.name {
+        <Station
+          report={report}
+          class.below={report.tenths < pencil.level * 10}
+          class.above={report.tenths > pencil.level * 10}
+        />
+      }
+      if session.work.draft is some(draft) {
+        <DraftView draft={draft} blocked_at={pencil.blocked_at}/>
+      }
     </svg>
   </div>
 }

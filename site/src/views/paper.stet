@@ -1,11 +1,9 @@
 // The printed sheet: its sea, its land, its grid and its margins.
+import ../desk/viewport { margin, sheet_height, sheet_width }
 import ../rules/geometry { height, width }
 import ../weather/code { Code }
 import ../weather/land { terrain }
 import ./paths { shape }
-
-// The blank border round the chart, where a stroke may begin or end.
-pub const margin = 90
 
 const grid_step = 400
 
@@ -13,14 +11,7 @@ pub view Paper(code: Code) {
   live ground = terrain(code.seed())
 
   <g aria-hidden="true">
-    <rect
-      class="sheet"
-      x={-margin}
-      y={-margin}
-      width={width + 2 * margin}
-      height={height + 2 * margin}
-      rx="16"
-    />
+    <rect class="sheet" x={-margin} y={-margin} width={sheet_width} height={sheet_height} rx="16"/>
     <rect class="sea" width={width} height={height}/>
     <path class="shallows" d={shape(@ground.outlines(-0.35))}/>
     <path class="land" d={shape(@ground.outlines(0.0))}/>

@@ -1,7 +1,6 @@
-.station { --tint: var(--ink) }
 .wind { fill: none; stroke: #55666e; stroke-width: 4.5; stroke-linecap: round; stroke-linejoin: round }
-.site { fill: var(--tint); stroke: var(--paper); stroke-width: 4; transition: fill 0.2s }
+.site { fill: var(--tint, var(--ink)); stroke: var(--paper); stroke-width: 4; transition: fill 0.2s }
 
 text { text-anchor: middle }
-.reading { fill: var(--tint); font-size: 50px; font-weight: 700; transition: fill 0.2s }
+.reading { fill: var(--tint, var(--ink)); font-size: 50px; font-weight: 700; transition: fill 0.2s }
 .name { fill: #66706f; font: italic 35px var(--font-heading) }

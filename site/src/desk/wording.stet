@@ -1,0 +1,51 @@
+// Puts the rules' findings into sentences.
+import ../rules/isobar { Level }
+import ../rules/report { Report }
+import ../rules/verdict { Verdict }
+
+pub fn cite(report: Report) -> Text { "{report.name} ({report.reading()})" }
+
+fn cite_all(reports: [Report]) -> Text {
+  match reports {
+    [only] => cite(only)
+    [first, second] => "{cite(first)} and {cite(second)}"
+    [first, second, third] => "{cite(first)}, {cite(second)} and {cite(third)}"
+    else => "{cite(reports[0])}, {cite(reports[1])} and {reports.size - 2} more"
+  }
+}
+
+fn side_of(report: Report, level: Level) -> Str {
+  if report.tenths > level * 10 { "above" } else { "below" }
+}
+
+pub fn explain(verdict: Verdict, level: Level) -> Text {
+  match verdict {
+    :fits => "Fits the reports on either side."
+    :unconfirmed => "No report rules it out, though none calls for it."
+    :mislabeled(other) => "The reports on either side make this a {other} line."
+    :wrong_side(strays) => "Passes on the wrong side of {cite_all(strays)}."
+    :doubled(a, b) =>
+      "Another {level} line also runs between {cite(a)} and {cite(b)}, and one is enough."
+    :uncalled_for(a, b) =>
+      "Can't be here: {cite(a)} and {cite(b)} are both {side_of(a, level)} {level}."
+    :out_of_order(report, other) => explain_order(report, level, other)
+  }
+}
+
+fn explain_order(report: Report, level: Level, other: Level) -> Text {
+  if (level > other) == (report.tenths > other * 10) {
+    return "Can't be here: a {other} line parts it from {cite(report)}, yet both are {side_of(report, other)} {other}."
+  }
+
+  "Can't be here without a {other} line between it and {cite(report)}."
+}
+
+// The stations that a verdict speaks of.
+pub fn cited_in(verdict: Verdict) -> List<Report> {
+  match verdict {
+    :fits | :unconfirmed | :mislabeled(_) => []
+    :wrong_side(strays) => strays
+    :doubled(a, b) | :uncalled_for(a, b) => [a, b]
+    :out_of_order(report, _) => [report]
+  }
+}

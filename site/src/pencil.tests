@@ -1,0 +1,109 @@
+import test_tabs { css, open_tab }
+import ./rules/samples { at }
+import ./student {
+  advice, choose_level, click_at, first_chart, hold_and_move, labels, point_to, stroke, trace_line,
+  true_line,
+}
+
+with test_tabs
+
+// On the first chart, these go round Kaldo, which is the only reading below 996.
+const round_the_low = [
+  at(2400, 1300), at(2750, 1300), at(2750, 1600), at(2400, 1600), at(2400, 1300),
+]
+
+test "a line is labeled and checked as soon as it closes" {
+  tab = open_tab("/")
+  choose_level(tab, 996)
+  stroke(tab, round_the_low)
+  expect labels(tab) == ["996"] and tab.count(css(".faulted, .draft")) == 0
+  expect advice(tab) == "996 hPa. Fits the reports on either side."
+}
+
+test "a line round the wrong stations names the one on the wrong side" {
+  tab = open_tab("/")
+  choose_level(tab, 996)
+  stroke(tab, [at(2400, 1250), at(3150, 1200), at(3150, 1550), at(2400, 1600), at(2400, 1250)])
+  expect advice(tab) == "996 hPa. Passes on the wrong side of Varn (996.8)."
+  expect tab.count(css(".faulted")) == 1
+}
+
+test "a line is drawn where the pencil went, and ends on the edge" {
+  tab = open_tab("/")
+  stroke(tab, [at(1000, 30), at(1000, 1400), at(1000, 2770)])
+  drawn = tab.attribute(css(".isobar .stroke"), "d") else ""
+  expect drawn.starts_with("M1000 0L1000 ") and drawn.ends_with("L1000 2800")
+}
+
+test "the readings are tinted by which side of the pencil's level they're on" {
+  tab = open_tab("/")
+  choose_level(tab, 1000)
+  expect tab.texts(css(".station.below .reading")).sorted()
+    == ["994.3", "996.8", "998.6", "999.2", "999.6"]
+  expect tab.count(css(".station.above")) == first_chart.survey.plotted().size - 5
+}
+
+test "a line that stops short waits to be carried on, from either end" {
+  tab = open_tab("/")
+  stroke(tab, [at(1000, 1000), at(1000, 1500)])
+  expect labels(tab).is_empty() and tab.count(css(".loose-end")) == 2
+  stroke(tab, [at(1010, 990), at(1000, 500), at(1000, 0)])
+  expect labels(tab).is_empty() and tab.count(css(".loose-end")) == 1
+  expect advice(tab) == "Carry on from the loose end until you reach the edge again."
+  stroke(tab, [at(1000, 1520), at(1000, 2000), at(1000, 2800)])
+  expect labels(tab) == ["1008"] and tab.count(css(".draft")) == 0
+}
+
+test "a ring can be clicked out, and Undo takes back one click at a time" {
+  tab = open_tab("/")
+  choose_level(tab, 996)
+  for point in round_the_low { click_at(tab, point) }
+
+  expect labels(tab) == ["996"]
+  tab.click("Undo")
+  tab.click("Undo")
+  expect tab.attribute(css(".draft .stroke"), "d") == "M2400 1300L2750 1300L2750 1600"
+  tab.click("Redo")
+  tab.click("Redo")
+  expect labels(tab) == ["996"] and tab.is_disabled("Redo")
+}
+
+test "the pencil stops at a line of another pressure, and can go round it" {
+  tab = open_tab("/")
+  trace_line(tab, true_line(996))
+  choose_level(tab, 1000)
+  hold_and_move(tab, [at(2650, 0), at(2650, 900), at(2650, 2000)])
+  expect advice(tab) == "A 1000 line can't cross the 996 line. One place can't have two pressures."
+  expect tab.attribute(css(".draft .stroke"), "d") == "M2650 0L2650 900"
+  point_to(tab, at(1500, 1000))
+  expect tab.count(css(".stop")) == 0 and advice(tab).starts_with("Carry on")
+  point_to(tab, at(1500, 2800))
+  tab.pointer_up()
+  expect labels(tab) == ["996", "1000"]
+}
+
+test "an unfinished line that crosses its own level can't change to another" {
+  tab = open_tab("/")
+  stroke(tab, [at(1000, 0), at(1000, 2800)])
+  stroke(tab, [at(500, 1000), at(1500, 1000)])
+  choose_level(tab, 1012)
+  expect advice(tab) == "The unfinished line crosses a 1008 line, so it can't become 1012."
+  expect tab.texts(css(".levels [aria-pressed=true]")) == ["1008"]
+  tab.click("Drop this line")
+  expect tab.count(css(".draft")) == 0
+}
+
+test "a stroke that's interrupted, or joined by a second finger, leaves nothing" {
+  tab = open_tab("/")
+  chart = css("#chart")
+  tab.finger_down(chart, 1000.0, 1000.0)
+  tab.finger_move(chart, 1000.0, 1500.0)
+  expect tab.count(css(".draft")) == 1
+  if each(true, false) {
+    tab.cancel_touch()
+  } else {
+    tab.finger_down(chart, 2000.0, 1000.0, finger: 2)
+  }
+
+  expect tab.count(css(".draft")) == 0 and tab.is_disabled("Undo")
+}

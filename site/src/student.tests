@@ -1,0 +1,45 @@
+// What a student does to the page, for the page tests to share.
+import test_tabs { BrowserTab, css }
+import ./rules/geometry { Point }
+import ./rules/isobar { Isobar, Level }
+import ./weather/chart { Chart }
+import ./weather/code { Code }
+
+// The chart that a first visit opens.
+pub const first_chart = Chart(Code { difficulty: :settled, number: 1 })
+
+pub fn true_line(level: Level) -> Isobar {
+  first_chart.true_lines.first_where(line => line.level == level) else panic("no such line")
+}
+
+pub fn point_to(tab: BrowserTab, point: Point) {
+  tab.point_at(css("#chart"), F64(point.x), F64(point.y))
+}
+
+// Presses at the first point and moves through the others, without letting go.
+pub fn hold_and_move(tab: BrowserTab, points: [Point]) {
+  point_to(tab, points[0])
+  tab.pointer_down()
+  for point in points[1..] { point_to(tab, point) }
+}
+
+pub fn stroke(tab: BrowserTab, points: [Point]) {
+  hold_and_move(tab, points)
+  tab.pointer_up()
+}
+
+pub fn click_at(tab: BrowserTab, point: Point) { stroke(tab, [point]) }
+
+pub fn choose_level(tab: BrowserTab, level: Level) {
+  tab.click(css(".levels button", text: "{level}"))
+}
+
+// Follows a line roughly, as a quick hand would.
+pub fn trace_line(tab: BrowserTab, line: Isobar) {
+  choose_level(tab, line.level)
+  stroke(tab, line.points.chunks(4).map(chunk => chunk[0]) + [line.points[line.points.size - 1]])
+}
+
+pub fn labels(tab: BrowserTab) -> List<Text> { tab.texts(css(".isobar .label")) }
+
+pub fn advice(tab: BrowserTab) -> Text { tab.texts(css(".advice p")).join("") }

@@ -1,0 +1,34 @@
+.toolbar { display: flex; flex-wrap: wrap; align-items: center; justify-content: center; gap: 8px 16px }
+.history { display: flex }
+
+.levels { display: flex; max-width: 100%; overflow-x: auto; padding: 3px; border-radius: 99px; background: var(--well) }
+.levels button {
+  position: relative;
+  flex: none;
+  padding: 5px 9px;
+  border-radius: 99px;
+  color: var(--muted-foreground);
+  font-size: 0.875rem;
+  font-weight: 600;
+}
+.levels button:hover, .levels .drawn { color: var(--foreground) }
+.levels button[aria-pressed="true"] { background: var(--paper); color: var(--ink) }
+
+/* A dot marks each level that has a line. */
+.drawn::after {
+  content: "";
+  position: absolute;
+  inset: auto calc(50% - 2px) 1px;
+  height: 4px;
+  border-radius: 2px;
+  background: var(--primary);
+}
+
+/* Its height is fixed, so that the chart never moves under the pencil when the advice changes. */
+.advice { display: flex; align-items: center; justify-content: center; gap: 12px; height: 2.75rem }
+.advice p { margin: 0; text-align: center; line-height: 1.3 }
+.advice button { flex: none }
+[data-tone="good"] { color: var(--good) }
+[data-tone="bad"] { color: var(--bad) }
+.below { color: #86bdf2 }
+.above { color: #f5a96b }

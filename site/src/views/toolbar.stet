@@ -1,0 +1,67 @@
+// The controls above the chart, and the line of advice below it.
+import icons { Icon }
+import ../desk/pencil
+import ../desk/session
+
+pub view Toolbar() {
+  <div class="toolbar">
+    <div class="levels" role="group" aria-label="Pressure of the pencil, in hPa">
+      for level in pencil.levels {
+        <button
+          class="plain"
+          class.drawn={session.lines.any(line => line.level == level)}
+          aria-pressed={level == pencil.level}
+          on.click={pencil.choose_level(level)}
+        >
+          "{level}"
+        </button>
+      }
+    </div>
+    <div class="history">
+      <button
+        class="ghost icon"
+        aria-label="Undo"
+        data-tip="Undo"
+        disabled={not session.can_undo}
+        on.click={session.take_back()}
+      >
+        <Icon name={icons.undo_2}/>
+      </button>
+      <button
+        class="ghost icon"
+        aria-label="Redo"
+        data-tip="Redo"
+        disabled={not session.can_redo}
+        on.click={session.put_back()}
+      >
+        <Icon name={icons.redo_2}/>
+      </button>
+    </div>
+  </div>
+}
+
+pub view Advice() {
+  <div class="advice">
+    <p role="status" data-tone={session.notice?.tone.name}>
+      if session.notice is some(notice) { {notice.text} } else { <Hint/> }
+    </p>
+    if session.work.draft is not none {
+      <button class="small" on.click={pencil.drop_draft()}>"Drop this line"</button>
+    }
+  </div>
+}
+
+view Hint() {
+  match session.work.draft {
+    some(draft)
+      if draft.is_anchored() => "Carry on from the loose end until you reach the edge again."
+    some(_) => "Carry on from a loose end. The line has to close, or reach the edge at both ends."
+    none => {
+      "Drag or click a {pencil.level} line, with the "
+      <b class="below">"lower"</b>
+      " readings on one side and the "
+      <b class="above">"higher"</b>
+      " on the other."
+    }
+  }
+}
