@@ -12,6 +12,7 @@
   --graphite: #3b4248;
   --pencil: #0b7a6b;
   --fault: #c21f4a;
+  --highlight: #ffd23fb0;
   --below: #1b62b3;
   --above: #b4500a;
 
@@ -32,8 +33,44 @@
 
 main {
   display: grid;
-  grid-template: auto minmax(0, 1fr) auto / minmax(0, 1fr);
-  gap: 8px;
+  grid-template:
+    ".     toolbar" auto
+    "tools chart" minmax(0, 1fr)
+    ".     advice" auto
+    / auto minmax(0, 1fr);
+  gap: 6px 8px;
   min-height: 0;
-  padding: 12px 16px 4px;
+  padding: 12px 14px 4px 8px;
+}
+
+aside {
+  display: grid;
+  grid-template-rows: auto minmax(0, 1fr) auto;
+  min-height: 0;
+  border-inline-start: 1px solid var(--rule);
+  background: var(--well);
+  font-size: 0.875rem;
+}
+
+aside > header, aside > footer { display: grid; gap: 8px; padding: 14px 16px }
+aside > header { border-bottom: 1px solid var(--rule) }
+aside > footer { border-top: 1px solid var(--rule) }
+h1 { font-size: 1.6rem; font-weight: 600 }
+
+/* The worksheet and the debrief both go through the same numbered jobs. */
+.panel-body { display: grid; align-content: start; gap: 20px; padding: 16px; overflow-y: auto; counter-reset: job }
+.panel-body section { display: grid; gap: 8px; counter-increment: job }
+.panel-body section > p { color: var(--muted-foreground); line-height: 1.4 }
+.panel-body h2 { display: flex; align-items: center; gap: 8px; font-size: 1.1rem; font-weight: 600 }
+
+.panel-body h2::before {
+  content: counter(job);
+  display: grid;
+  place-content: center;
+  width: 1.4rem;
+  height: 1.4rem;
+  border: 1px solid var(--primary);
+  border-radius: 50%;
+  color: var(--primary-text);
+  font: 600 0.75rem var(--font-sans);
 }

@@ -25,7 +25,7 @@ test "a line round the wrong stations names the one on the wrong side" {
   choose_level(tab, 996)
   stroke(tab, [at(2400, 1250), at(3150, 1200), at(3150, 1550), at(2400, 1600), at(2400, 1250)])
   expect advice(tab) == "996 hPa. Passes on the wrong side of Varn (996.8)."
-  expect tab.count(css(".faulted")) == 1
+  expect tab.count(css(".isobar.faulted")) == 1
 }
 
 test "a line is drawn where the pencil went, and ends on the edge" {

@@ -43,3 +43,6 @@ pub fn trace_line(tab: BrowserTab, line: Isobar) {
 pub fn labels(tab: BrowserTab) -> List<Text> { tab.texts(css(".isobar .label")) }
 
 pub fn advice(tab: BrowserTab) -> Text { tab.texts(css(".advice p")).join("") }
+
+// The verdicts in the list of lines, which has the newest first.
+pub fn verdicts(tab: BrowserTab) -> List<Text> { tab.texts(css(".line p")) }

@@ -1,18 +1,34 @@
-// Turns presses and drags on the chart into uses of the pencil.
+// Turns presses and drags on the chart into uses of the tool that's in hand.
 import extra/gestures { Pointers }
 import ../rules/geometry { Point }
+import ./mending { Grip }
 import ./pencil
 import ./session
 import ./viewport
+
+pub table Tool | label: Str {
+  pencil       | "Pencil"
+  nudge        | "Nudge"
+  eraser       | "Eraser"
+}
 
 type Gesture =
   | idle
   // The pointer is down, and this may yet be a click or a drag.
   | pressed(Point)
   | drawing
+  | pulling(Grip)
+
+pub var tool = Tool.pencil
 
 var pointers = Pointers()
 var gesture = Gesture.idle
+
+pub fn pick_up(next: Tool) {
+  let_go()
+  session.hush()
+  @tool = next
+}
 
 pub fn press(event: PointerEvent) {
   if event.button != 0 { return }
@@ -27,25 +43,48 @@ pub fn move(event: PointerEvent) {
 
   // Something else, such as Undo, may have ended the step while the pointer was down.
   if not session.is_in_step { return let_go() }
-  if @gesture is :pressed(start) {
-    pencil.begin_stroke(start)
-    @gesture = :drawing
+  if @gesture is :pressed(start) { @gesture = begin_drag(start) }
+  at = viewport.point_under(event)
+  match @gesture {
+    :drawing => if not pencil.continue_stroke(at) { let_go() }
+    :pulling(grip) => mending.pull_to(grip, at)
+    :idle | :pressed(_) => {}
   }
+}
 
-  if not pencil.continue_stroke(viewport.point_under(event)) { let_go() }
+// With a tool that only clicks, a press that slips is still a click.
+fn begin_drag(start: Point) -> Gesture {
+  match @tool {
+    :pencil => {
+      pencil.begin_stroke(start)
+      :drawing
+    }
+    :nudge => if mending.take_hold(start) is some(grip) { :pulling(grip) } else { :idle }
+    else => :pressed(start)
+  }
 }
 
 pub fn lift(event: PointerEvent) {
+  held = @pointers.count()
   @pointers.lift(event)
+  if @pointers.count() == held { return }
   if session.is_in_step {
     match @gesture {
-      :pressed(at) => pencil.click(at)
+      :pressed(at) => click(at)
       :drawing => pencil.end_stroke(viewport.point_under(event))
-      :idle => {}
+      :idle | :pulling(_) => {}
     }
   }
 
   let_go()
+}
+
+fn click(at: Point) {
+  match @tool {
+    :pencil => pencil.click(at)
+    :nudge => if mending.take_hold(at) is some(grip) { session.tell_verdict(grip.index) }
+    :eraser => mending.erase_at(at)
+  }
 }
 
 pub fn cancel(event: PointerEvent) {

@@ -1,4 +1,4 @@
-.frame { position: relative; min-height: 0; min-width: 0 }
+.frame { grid-area: chart; position: relative; min-height: 0; min-width: 0 }
 
 svg {
   position: absolute;
@@ -7,7 +7,11 @@ svg {
   height: 100%;
   touch-action: none;
   user-select: none;
+  cursor: crosshair;
 }
 
 .station.below { --tint: var(--below) }
 .station.above { --tint: var(--above) }
+
+svg[data-tool="nudge"] { cursor: grab }
+svg[data-tool="nudge"]:active { cursor: grabbing }

@@ -2,18 +2,22 @@
 import ../desk/hand
 import ../desk/pencil
 import ../desk/session
+import ../desk/spotlight
 import ../desk/viewport
+import ../desk/wording { cited_in }
 import ./isobar_view { DraftView, IsobarView }
 import ./paper { Paper }
 import ./station { Station }
 
 pub view ChartView() {
   live places = session.reports.map(report => report.at)
+  live objectors = session.verdicts.flat_map(verdict => cited_in(verdict))
 
   <div class="frame">
     <svg
       id="chart"
       viewBox={viewport.view_box}
+      data-tool={hand.tool.name}
       role="application"
       aria-label="Weather chart"
       on.pointerdown={hand.press(event)}
@@ -23,11 +27,17 @@ pub view ChartView() {
     >
       <Paper code={session.chart.code}/>
       for i, line in session.lines key i {
-        <IsobarView line={line} stations={@places} is_faulted={session.verdicts[i].is_fault()}/>
+        <IsobarView
+          line={line}
+          stations={@places}
+          is_faulted={session.verdicts[i].is_fault()}
+          is_lit={spotlight.subject == :line(line)}
+        />
       }
       for report in session.reports key report.name {
         <Station
           report={report}
+          is_objecting={@objectors.has(report)}
           class.below={report.tenths < pencil.level * 10}
           class.above={report.tenths > pencil.level * 10}
         />

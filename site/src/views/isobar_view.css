@@ -12,3 +12,4 @@ path { fill: none; stroke-linecap: round; stroke-linejoin: round }
 .loose-end { fill: var(--paper); stroke: var(--lead); stroke-width: 9 }
 .blocked { stroke: var(--fault); stroke-width: 6; stroke-dasharray: 2 18 }
 .stop { stroke: var(--fault); stroke-width: 14 }
+.halo { stroke: var(--highlight); stroke-width: 46 }

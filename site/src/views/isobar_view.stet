@@ -21,8 +21,9 @@ fn room_at(point: Point, stations: [Point]) -> Int {
   min(to_edge, stations.map(station => station.squared_distance(point)).min() else to_edge)
 }
 
-pub view IsobarView(line: Isobar, stations: [Point], is_faulted: Bool) {
+pub view IsobarView(line: Isobar, stations: [Point], is_faulted: Bool, is_lit: Bool) {
   <g class="isobar" class.faulted={is_faulted}>
+    if is_lit { <path class="halo" d={path(line.points)}/> }
     <path class="stroke" d={path(line.points)}/>
     <g class="label" transform={label_place(line, stations)}>
       <rect x="-66" y="-27" width="132" height="54" rx="27"/>

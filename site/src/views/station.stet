@@ -36,11 +36,11 @@ fn arrow(knots: Int) -> Text {
 fn label_offset(wind: Wind) -> (F64, F64) {
   bearing = F64(wind.toward).to_radians()
   (x, y) = (bearing.cos(), bearing.sin())
-  distance = 1.0 / max(x.abs() / 112.0, y.abs() / 74.0)
+  distance = 1.0 / max(x.abs() / 120.0, y.abs() / 78.0)
   ((x * distance).round(), (y * distance).round())
 }
 
-pub view Station(report: Report, ...g) {
+pub view Station(report: Report, is_objecting: Bool, ...g) {
   live offset = label_offset(report.wind)
 
   <g
@@ -50,6 +50,7 @@ pub view Station(report: Report, ...g) {
     aria-label="{report.name}, {report.reading()} hPa, {describe(report.wind)}"
     ...
   >
+    if is_objecting { <circle class="objection" r="46"/> }
     if report.wind.knots < calm_knots {
       <circle class="wind" r="26"/>
     } else {
@@ -57,7 +58,7 @@ pub view Station(report: Report, ...g) {
     }
     <circle class="site" r="15"/>
     <text class="reading" x={@offset.0} y={@offset.1}>{report.reading()}</text>
-    <text class="name" x={@offset.0} y={@offset.1 + 38.0}>{report.name}</text>
+    <text class="name" x={@offset.0} y={@offset.1 + 42.0}>{report.name}</text>
   </g>
 }
 

@@ -1,4 +1,4 @@
-.toolbar { display: flex; flex-wrap: wrap; align-items: center; justify-content: center; gap: 8px 16px }
+.toolbar { grid-area: toolbar; display: flex; flex-wrap: wrap; align-items: center; justify-content: center; gap: 8px 16px }
 .history { display: flex }
 
 .levels { display: flex; max-width: 100%; overflow-x: auto; padding: 3px; border-radius: 99px; background: var(--well) }
@@ -25,10 +25,25 @@
 }
 
 /* Its height is fixed, so that the chart never moves under the pencil when the advice changes. */
-.advice { display: flex; align-items: center; justify-content: center; gap: 12px; height: 2.75rem }
+.advice { grid-area: advice; display: flex; align-items: center; justify-content: center; gap: 12px; height: 2.75rem }
 .advice p { margin: 0; text-align: center; line-height: 1.3 }
 .advice button { flex: none }
 [data-tone="good"] { color: var(--good) }
 [data-tone="bad"] { color: var(--bad) }
 .below { color: #86bdf2 }
 .above { color: #f5a96b }
+
+.tools { grid-area: tools; display: flex; flex-direction: column; justify-content: center; gap: 4px }
+.tools button {
+  display: grid;
+  justify-items: center;
+  gap: 3px;
+  width: 3.5rem;
+  padding: 9px 0 7px;
+  border-radius: var(--radius);
+  color: var(--muted-foreground);
+  font-size: 0.72rem;
+}
+.tools :global(svg) { width: 1.3rem; height: 1.3rem }
+.tools button:hover { background: var(--well); color: var(--foreground) }
+.tools button[aria-pressed="true"] { background: var(--paper); color: var(--ink) }

@@ -1,7 +1,32 @@
 // The controls above the chart, and the line of advice below it.
 import icons { Icon }
+import ../desk/hand { Tool }
 import ../desk/pencil
 import ../desk/session
+import ../rules/isobar { Level }
+
+table icon_of(tool: Tool) -> icons.Drawing {
+  :pencil => icons.pencil
+  :nudge  => icons.spline_pointer
+  :eraser => icons.eraser
+}
+
+// Choosing a pressure means that one is about to draw.
+fn choose_level(level: Level) {
+  hand.pick_up(:pencil)
+  pencil.choose_level(level)
+}
+
+pub view Tools() {
+  <div class="tools" role="group" aria-label="Tools">
+    for tool in Tool.all {
+      <button class="plain" aria-pressed={tool == hand.tool} on.click={hand.pick_up(tool)}>
+        <Icon name={icon_of(tool)}/>
+        {tool.label}
+      </button>
+    }
+  </div>
+}
 
 pub view Toolbar() {
   <div class="toolbar">
@@ -11,7 +36,7 @@ pub view Toolbar() {
           class="plain"
           class.drawn={session.lines.any(line => line.level == level)}
           aria-pressed={level == pencil.level}
-          on.click={pencil.choose_level(level)}
+          on.click={choose_level(level)}
         >
           "{level}"
         </button>
@@ -52,6 +77,14 @@ pub view Advice() {
 }
 
 view Hint() {
+  match hand.tool {
+    :pencil => <PencilHint/>
+    :nudge => "Drag any part of a line to bend it into place."
+    :eraser => "Click something that you've drawn to erase it."
+  }
+}
+
+view PencilHint() {
   match session.work.draft {
     some(draft)
       if draft.is_anchored() => "Carry on from the loose end until you reach the edge again."

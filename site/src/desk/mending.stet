@@ -1,0 +1,66 @@
+// Changes to lines that are already drawn.
+import ../rules/geometry { Point }
+import ../rules/isobar { Isobar, Level }
+import ../rules/shaping { pull, subdivided }
+import ./session
+
+// How near to a line a press has to be, in kilometers.
+const reach = 110
+
+// A line that's being pulled, as it was when it was taken hold of.
+pub data Grip { index: Size, line: Isobar, at: Point }
+
+fn distance_to(line: Isobar, point: Point) -> Int {
+  subdivided(line.points).map(part => part.squared_distance(point)).min()
+    else panic("an empty line")
+}
+
+pub fn line_near(point: Point) -> Size? {
+  distances = session.lines.map(line => distance_to(line, point))
+  nearest = try distances.min()
+  if nearest <= reach * reach { distances.find(nearest) } else { none }
+}
+
+pub fn take_hold(at: Point) -> Grip? {
+  index = line_near(at) else {
+    session.tell("There's no line here. Press on one, and drag it.")
+    return none
+  }
+
+  Grip { index, line: session.lines[index], at }
+}
+
+// If the line would cross another, it stays where it last was.
+pub fn pull_to(grip: Grip, to: Point) {
+  pulled = pull(grip.line, grip.at, to) else return
+  session.revise(work => work.replace_line(grip.index, pulled)) catch crossing {
+    session.tell("A {pulled.level} line can't be pulled across the {crossing.level} line.", :bad)
+    return
+  }
+
+  session.tell_verdict(grip.index)
+}
+
+pub fn relabel(index: Size, level: Level) {
+  line = Isobar { ..session.lines[index], level }
+  session.step(work => work.replace_line(index, line)) catch crossing {
+    session.tell("That line crosses a {crossing.level} line, so it can't become {level}.", :bad)
+    return
+  }
+
+  session.tell_verdict(index)
+}
+
+pub fn erase(index: Size) {
+  level = session.lines[index].level
+  session.step(work => work.erase_line(index))
+  session.tell("Erased a {level} line.")
+}
+
+pub fn erase_at(point: Point) {
+  if line_near(point) is some(index) {
+    erase(index)
+  } else {
+    session.tell("There's nothing here to erase.")
+  }
+}

@@ -1,0 +1,18 @@
+ul { display: grid; gap: 4px; margin: 0; padding: 0; list-style: none; outline: none }
+ul:empty { display: none }
+
+.line {
+  display: grid;
+  grid-template-columns: auto 1fr auto;
+  align-items: center;
+  gap: 8px;
+  padding: 4px 0 4px 4px;
+  border-radius: var(--radius);
+  background: #ffffff08;
+  color: var(--good);
+}
+
+.line:hover { background: #ffffff14 }
+.faulted { color: var(--bad) }
+p { margin: 0; font-size: 0.8125rem; line-height: 1.25 }
+select { width: 4.6rem; height: 1.9rem; min-height: 0; padding-block: 0; padding-inline-start: 8px; font-size: 0.8125rem; font-weight: 600 }

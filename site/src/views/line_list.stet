@@ -1,0 +1,44 @@
+// The lines that are drawn, newest first, each with its verdict.
+import icons { Icon }
+import ../desk/mending
+import ../desk/pencil
+import ../desk/session
+import ../desk/spotlight
+import ../desk/wording { explain }
+import ../rules/isobar { Isobar }
+import ../rules/verdict { Verdict }
+
+pub view LineList() {
+  <ul aria-label="Your isobars" tabindex="-1">
+    for i in reverse 0..session.lines.size key i {
+      <LineRow index={i} line={session.lines[i]} verdict={session.verdicts[i]}/>
+    }
+  </ul>
+}
+
+view LineRow(index: Size, line: Isobar, verdict: Verdict) {
+  <li
+    class="line"
+    class.faulted={verdict.is_fault()}
+    on.pointerenter={spotlight.shine_on(:line(line))}
+    on.pointerleave={spotlight.turn_off()}
+    on.focusin={spotlight.shine_on(:line(line))}
+    on.focusout={spotlight.turn_off()}
+  >
+    <select
+      aria-label="Label of line {index + 1}"
+      value={line.level}
+      on.change={mending.relabel(index, value)}
+    >
+      for level in pencil.levels { <option value="{level}">"{level}"</option> }
+    </select>
+    <p>{explain(verdict, line.level)}</p>
+    <button
+      class="ghost icon small"
+      aria-label="Erase line {index + 1}"
+      on.click={mending.erase(index)}
+    >
+      <Icon name={icons.x}/>
+    </button>
+  </li>
+}
