@@ -13,6 +13,7 @@
   --pencil: #0b7a6b;
   --fault: #c21f4a;
   --highlight: #ffd23fb0;
+  --doubt: #7a3fb0;
   --below: #1b62b3;
   --above: #b4500a;
 
@@ -61,6 +62,7 @@ h1 { font-size: 1.6rem; font-weight: 600 }
 .panel-body { display: grid; align-content: start; gap: 20px; padding: 16px; overflow-y: auto; counter-reset: job }
 .panel-body section { display: grid; gap: 8px; counter-increment: job }
 .panel-body section > p { color: var(--muted-foreground); line-height: 1.4 }
+.panel-body section > .progress { color: var(--foreground) }
 .panel-body h2 { display: flex; align-items: center; gap: 8px; font-size: 1.1rem; font-weight: 600 }
 
 .panel-body h2::before {

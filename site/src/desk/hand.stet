@@ -1,6 +1,7 @@
 // Turns presses and drags on the chart into uses of the tool that's in hand.
 import extra/gestures { Pointers }
 import ../rules/geometry { Point }
+import ./marking
 import ./mending { Grip }
 import ./pencil
 import ./session
@@ -9,6 +10,9 @@ import ./viewport
 pub table Tool | label: Str {
   pencil       | "Pencil"
   nudge        | "Nudge"
+  high | "High"
+  low | "Low"
+  suspect | "Suspect"
   eraser       | "Eraser"
 }
 
@@ -83,7 +87,10 @@ fn click(at: Point) {
   match @tool {
     :pencil => pencil.click(at)
     :nudge => if mending.take_hold(at) is some(grip) { session.tell_verdict(grip.index) }
-    :eraser => mending.erase_at(at)
+    :high => marking.toggle_mark(:high, at)
+    :low => marking.toggle_mark(:low, at)
+    :suspect => marking.toggle_suspect(at)
+    :eraser => if not marking.erase_at(at) { mending.erase_at(at) }
   }
 }
 

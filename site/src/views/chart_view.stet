@@ -1,11 +1,13 @@
 // The chart, in its layers from the paper up.
 import ../desk/hand
+import ../desk/marking
 import ../desk/pencil
 import ../desk/session
 import ../desk/spotlight
 import ../desk/viewport
 import ../desk/wording { cited_in }
 import ./isobar_view { DraftView, IsobarView }
+import ./marks { MarkView, SuspectCircle }
 import ./paper { Paper }
 import ./station { Station }
 
@@ -42,6 +44,8 @@ pub view ChartView() {
           class.above={report.tenths > pencil.level * 10}
         />
       }
+      for i, mark in session.work.marks key i { <MarkView mark={mark}/> }
+      if marking.suspect is some(report) { <SuspectCircle key={report.name} report={report}/> }
       if session.work.draft is some(draft) {
         <DraftView draft={draft} blocked_at={pencil.blocked_at}/>
       }

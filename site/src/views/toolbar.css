@@ -47,3 +47,4 @@
 .tools :global(svg) { width: 1.3rem; height: 1.3rem }
 .tools button:hover { background: var(--well); color: var(--foreground) }
 .tools button[aria-pressed="true"] { background: var(--paper); color: var(--ink) }
+.letter { font: 700 1.35rem / 1.3rem var(--font-heading) }

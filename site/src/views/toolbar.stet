@@ -5,10 +5,15 @@ import ../desk/pencil
 import ../desk/session
 import ../rules/isobar { Level }
 
-table icon_of(tool: Tool) -> icons.Drawing {
-  :pencil => icons.pencil
-  :nudge  => icons.spline_pointer
-  :eraser => icons.eraser
+view ToolIcon(tool: Tool) {
+  match tool {
+    :pencil => <Icon name={icons.pencil}/>
+    :nudge => <Icon name={icons.spline_pointer}/>
+    :high => <span class="letter" aria-hidden="true">"H"</span>
+    :low => <span class="letter" aria-hidden="true">"L"</span>
+    :suspect => <Icon name={icons.lasso}/>
+    :eraser => <Icon name={icons.eraser}/>
+  }
 }
 
 // Choosing a pressure means that one is about to draw.
@@ -21,7 +26,7 @@ pub view Tools() {
   <div class="tools" role="group" aria-label="Tools">
     for tool in Tool.all {
       <button class="plain" aria-pressed={tool == hand.tool} on.click={hand.pick_up(tool)}>
-        <Icon name={icon_of(tool)}/>
+        <ToolIcon tool={tool}/>
         {tool.label}
       </button>
     }
@@ -80,6 +85,9 @@ view Hint() {
   match hand.tool {
     :pencil => <PencilHint/>
     :nudge => "Drag any part of a line to bend it into place."
+    :high => "Click where the pressure peaks. Click an H again to take it away."
+    :low => "Click where the pressure is lowest. Click an L again to take it away."
+    :suspect => "Click the station whose reading doesn't belong with its neighbors'."
     :eraser => "Click something that you've drawn to erase it."
   }
 }
