@@ -1,20 +1,38 @@
+import widgets/dialog { ConfirmDialog }
 import widgets/tooltips { Tooltips }
+import ./desk/debrief
 import ./views/chart_view { ChartView }
+import ./views/debrief_panel { DebriefPanel }
 import ./views/toolbar { Advice, Toolbar, Tools }
 import ./views/worksheet { Worksheet }
 
 view Page() {
   <div class="desk dark">
     <main>
-      <Toolbar/>
-      <Tools/>
+      if not debrief.is_open {
+        <Toolbar/>
+        <Tools/>
+      }
       <ChartView/>
-      <Advice/>
+      if not debrief.is_open { <Advice/> }
     </main>
-    <aside>
-      <header><h1>"Isobars by Hand"</h1></header>
-      <Worksheet/>
-    </aside>
+    <SidePanel/>
+    <ConfirmDialog/>
     <Tooltips/>
   </div>
+}
+
+view SidePanel() {
+  <aside>
+    <header><h1>"Isobars by Hand"</h1></header>
+    if debrief.review is some(review) {
+      <DebriefPanel review={review}/>
+      <footer><button on.click={debrief.close()}>"Back to the pencil"</button></footer>
+    } else {
+      <Worksheet/>
+      <footer>
+        <button class="primary" on.click={debrief.hand_in()}>"Hand in for the debrief"</button>
+      </footer>
+    }
+  </aside>
 }

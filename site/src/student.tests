@@ -37,7 +37,17 @@ pub fn choose_level(tab: BrowserTab, level: Level) {
 // Follows a line roughly, as a quick hand would.
 pub fn trace_line(tab: BrowserTab, line: Isobar) {
   choose_level(tab, line.level)
-  stroke(tab, line.points.chunks(4).map(chunk => chunk[0]) + [line.points[line.points.size - 1]])
+  stroke(tab, line.points.chunks(8).map(chunk => chunk[0]) + [line.points[line.points.size - 1]])
+}
+
+pub fn mark(tab: BrowserTab, tool: Str, point: Point) {
+  tab.click(tool)
+  click_at(tab, point)
+}
+
+pub fn hand_in_unfinished(tab: BrowserTab) {
+  tab.click("Hand in for the debrief")
+  tab.click("Hand it in")
 }
 
 pub fn labels(tab: BrowserTab) -> List<Text> { tab.texts(css(".isobar .label")) }

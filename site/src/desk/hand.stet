@@ -1,6 +1,7 @@
 // Turns presses and drags on the chart into uses of the tool that's in hand.
 import extra/gestures { Pointers }
 import ../rules/geometry { Point }
+import ./debrief
 import ./marking
 import ./mending { Grip }
 import ./pencil
@@ -10,9 +11,9 @@ import ./viewport
 pub table Tool | label: Str {
   pencil       | "Pencil"
   nudge        | "Nudge"
-  high | "High"
-  low | "Low"
-  suspect | "Suspect"
+  high         | "High"
+  low          | "Low"
+  suspect      | "Suspect"
   eraser       | "Eraser"
 }
 
@@ -28,9 +29,13 @@ pub var tool = Tool.pencil
 var pointers = Pointers()
 var gesture = Gesture.idle
 
-pub fn pick_up(next: Tool) {
+pub fn put_down() {
   let_go()
   session.hush()
+}
+
+pub fn pick_up(next: Tool) {
+  put_down()
   @tool = next
 }
 
@@ -38,6 +43,7 @@ pub fn press(event: PointerEvent) {
   if event.button != 0 { return }
   @pointers.press(event)
   if @pointers.count() > 1 { return interrupt() }
+  if debrief.is_open { return }
   session.begin_step()
   @gesture = :pressed(viewport.point_under(event))
 }

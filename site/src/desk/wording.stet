@@ -1,6 +1,7 @@
 // Puts the rules' findings into sentences.
 import ../rules/isobar { Level }
-import ../rules/report { Report }
+import ../rules/missing { Missing }
+import ../rules/report { Report, hectopascals }
 import ../rules/verdict { Verdict }
 
 pub fn cite(report: Report) -> Text { "{report.name} ({report.reading()})" }
@@ -38,6 +39,17 @@ fn explain_order(report: Report, level: Level, other: Level) -> Text {
   }
 
   "Can't be here without a {other} line between it and {cite(report)}."
+}
+
+pub fn explain_missing(missing: Missing) -> Text {
+  gap = missing.gaps[0]
+  "Missing. It has to pass between {cite(gap.lower)} and {cite(gap.higher)}."
+}
+
+pub fn explain_fault(faulty: Report, true_tenths: Int) -> Text {
+  error = faulty.tenths - true_tenths
+  direction = if error > 0 { "high" } else { "low" }
+  "{cite(faulty)} read {hectopascals(error.abs())} hPa too {direction}. It wasn't counted against any line."
 }
 
 // The stations that a verdict speaks of.

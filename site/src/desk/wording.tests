@@ -16,3 +16,6 @@ expect explain(:out_of_order(wick, 1008), 1004)
 
 expect explain(:out_of_order(wick, 1008), 1012)
   == "Can't be here: a 1008 line parts it from Wick (1013.5), yet both are above 1008."
+
+expect explain_fault(wick, 10201)
+  == "Wick (1013.5) read 6.6 hPa too low. It wasn't counted against any line."

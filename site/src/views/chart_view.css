@@ -15,3 +15,4 @@ svg {
 
 svg[data-tool="nudge"] { cursor: grab }
 svg[data-tool="nudge"]:active { cursor: grabbing }
+svg[data-tool="none"] { cursor: default }

@@ -1,4 +1,5 @@
 // The chart, in its layers from the paper up.
+import ../desk/debrief
 import ../desk/hand
 import ../desk/marking
 import ../desk/pencil
@@ -6,6 +7,7 @@ import ../desk/session
 import ../desk/spotlight
 import ../desk/viewport
 import ../desk/wording { cited_in }
+import ./corrections { Corrections }
 import ./isobar_view { DraftView, IsobarView }
 import ./marks { MarkView, SuspectCircle }
 import ./paper { Paper }
@@ -19,7 +21,7 @@ pub view ChartView() {
     <svg
       id="chart"
       viewBox={viewport.view_box}
-      data-tool={hand.tool.name}
+      data-tool={if debrief.is_open { "none" } else { hand.tool.name }}
       role="application"
       aria-label="Weather chart"
       on.pointerdown={hand.press(event)}
@@ -40,13 +42,15 @@ pub view ChartView() {
         <Station
           report={report}
           is_objecting={@objectors.has(report)}
-          class.below={report.tenths < pencil.level * 10}
-          class.above={report.tenths > pencil.level * 10}
+          class.below={not debrief.is_open and report.tenths < pencil.level * 10}
+          class.above={not debrief.is_open and report.tenths > pencil.level * 10}
         />
       }
       for i, mark in session.work.marks key i { <MarkView mark={mark}/> }
       if marking.suspect is some(report) { <SuspectCircle key={report.name} report={report}/> }
-      if session.work.draft is some(draft) {
+      if debrief.review is some(review) {
+        <Corrections review={review}/>
+      } else if session.work.draft is some(draft) {
         <DraftView draft={draft} blocked_at={pencil.blocked_at}/>
       }
     </svg>

@@ -4,7 +4,8 @@ import ../rules/report { Report }
 import ./paths { move_to }
 
 // A loop that overshoots its beginning, as one that's drawn by hand does.
-const pencil_loop = "M40 -150C-110 -175 -215 -80 -205 15S-90 165 25 158S215 90 208 -15S90 -170 -50 -128"
+const pencil_loop =
+  "M40 -150C-110 -175 -215 -80 -205 15S-90 165 25 158S215 90 208 -15S90 -170 -50 -128"
 
 pub view MarkView(mark: Mark, ...g) {
   <g class="mark {mark.kind.name}" transform={move_to(mark.at)} ...>

@@ -35,6 +35,11 @@ fn Field.pressure_at(self, x: F64, y: F64) -> F64 {
 
 pub fn Field.pressure(self, point: Point) -> F64 { @pressure_at(F64(point.x), F64(point.y)) }
 
+// What a sound barometer would read, in tenths of a hectopascal.
+pub fn Field.reading(self, point: Point) -> Int {
+  (@pressure(point) * 10.0).round().to_int_clamped(0, 20_000)
+}
+
 // How fast the pressure rises toward the east and toward the south, in hPa a kilometer.
 fn Field.gradient(self, point: Point) -> (F64, F64) {
   (x, y) = (F64(point.x), F64(point.y))

@@ -75,7 +75,7 @@ pub fn invent_reports(edit rng: Rng, field: Field, centers: [Point]) -> List<Rep
 
     if reports.any(other => other.at.is_within(station_spacing, at)) { continue }
 
-    tenths = (field.pressure(at) * 10.0).round().to_int_clamped(0, 20_000)
+    tenths = field.reading(at)
     if not (clearance <= tenths % (interval * 10) <= interval * 10 - clearance) { continue }
     reports.push(Report { name: names.pop() else break, at, tenths, wind: field.wind(at) })
   }

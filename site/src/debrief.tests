@@ -1,0 +1,94 @@
+import test_tabs { BrowserTab, css, open_tab }
+import ./rules/samples { at }
+import ./student {
+  choose_level, first_chart, hand_in_unfinished, labels, mark, stroke, trace_line, true_line,
+}
+
+with test_tabs
+
+// On the first chart, the high is near Kirna and the low near Kaldo, and Grisby is faulty. The
+// field there is 1006.62 hPa.
+const high = at(850, 1200)
+const low = at(2650, 1400)
+const grisby = first_chart.survey.faulty.at
+
+fn outcomes(tab: BrowserTab) -> List<Text> { tab.texts(css(".outcome")) }
+
+test "a full analysis is accepted" {
+  set_time_limit(2m)
+  tab = open_tab("/")
+  for line in first_chart.true_lines { trace_line(tab, line) }
+
+  mark(tab, "High", high)
+  mark(tab, "Low", low)
+  mark(tab, "Suspect", grisby)
+  tab.click("Hand in for the debrief")
+  expect tab.is_visible("A sound analysis. Pin it up.")
+  expect outcomes(tab) == ["Right", "Right", "Right"] and tab.count(css(".finding, .missing")) == 0
+  sound_count = tab.count(css(".station")) - 1
+  expect tab.texts(css(".panel-body section > p")) == [
+    "Every line agrees with the {sound_count} sound reports, and none is missing.",
+    "You found 2 of the 2 centers.",
+    "Grisby (1015.9) read 9.3 hPa too high. It wasn't counted against any line.",
+  ]
+
+  tab.click("Back to the pencil")
+  mark(tab, "Suspect", grisby)
+  hand_in_unfinished(tab)
+  expect tab.is_visible("Your isobars hold up.") and outcomes(tab) == ["Right", "Right", "To mend"]
+}
+
+test "missing and impossible lines are listed, and shown on the chart" {
+  set_time_limit(2m)
+  tab = open_tab("/")
+  for level in [996, 1004, 1012] { trace_line(tab, true_line(level)) }
+
+  choose_level(tab, 992)
+  stroke(tab, [at(3300, 2800), at(3500, 2700), at(3800, 2800)])
+  hand_in_unfinished(tab)
+  expect tab.is_visible("The isobars need more work.")
+  expect tab.texts(css("#isobars .finding b")) == ["992", "1000", "1008", "1008", "1016"]
+  expect tab.texts(css("#isobars .finding span"))[0]
+    == "Can't be here without a 996 line between it and Wick (1008.7)."
+  expect tab.texts(css(".missing text")) == ["1000?", "1008?", "1008?", "1016?"]
+  tab.hover(css("#isobars .finding", showing: "1016"))
+  expect tab.texts(css(".missing.lit text")) == ["1016?"]
+}
+
+test "a wrong mark and a wrong suspect are each explained" {
+  tab = open_tab("/")
+  mark(tab, "Low", low)
+  mark(tab, "High", grisby)
+  mark(tab, "Suspect", at(2580, 1450))
+  hand_in_unfinished(tab)
+  expect tab.is_visible("You found 1 of the 2 centers.")
+  expect tab.texts(css("#centers .finding span, #fault .finding span")) == [
+    "The high near Kirna (1018.6) isn't marked.",
+    "The reports show no high near Bodrin (1001.2).",
+    "You circled Kaldo (994.3), which is sound.",
+  ]
+
+  expect tab.texts(css(".unmarked, .faulty text")) == ["H?", "Faulty: really 1006.6"]
+}
+
+test "it asks before giving the answers away, and says what's left to do" {
+  tab = open_tab("/")
+  stroke(tab, [at(1000, 1000), at(1000, 1500)])
+  mark(tab, "Low", low)
+  tab.click("Hand in for the debrief")
+  expect tab.is_visible(
+    "One line has a loose end, and won't count. There are no isobars. No station is circled. The debrief shows the answers."
+  )
+  tab.click("Keep working")
+  expect tab.count(css(".faulty")) == 0 and tab.count(css(".draft")) == 1
+}
+
+test "nothing can be drawn during the debrief" {
+  tab = open_tab("/")
+  hand_in_unfinished(tab)
+  stroke(tab, [at(1000, 0), at(1000, 2800)])
+  tab.click("Back to the pencil")
+  expect labels(tab).is_empty() and tab.count(css(".faulty, .missing")) == 0
+  stroke(tab, [at(1000, 0), at(1000, 2800)])
+  expect labels(tab) == ["1008"]
+}
