@@ -51,6 +51,8 @@ test "missing and impossible lines are listed, and shown on the chart" {
   expect tab.texts(css("#isobars .finding span"))[0]
     == "Can't be here without a 996 line between it and Wick (1008.7)."
   expect tab.texts(css(".missing text")) == ["1000?", "1008?", "1008?", "1016?"]
+  expect tab.texts(css("#isobars .finding span"))[1]
+    == "Missing. It has to pass between Varn (996.8) and Balmor (1006.1)."
   tab.hover(css("#isobars .finding", showing: "1016"))
   expect tab.texts(css(".missing.lit text")) == ["1016?"]
 }

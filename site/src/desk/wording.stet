@@ -42,7 +42,7 @@ fn explain_order(report: Report, level: Level, other: Level) -> Text {
 }
 
 pub fn explain_missing(missing: Missing) -> Text {
-  gap = missing.gaps[0]
+  gap = missing.clearest_gap()
   "Missing. It has to pass between {cite(gap.lower)} and {cite(gap.higher)}."
 }
 

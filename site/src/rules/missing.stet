@@ -19,6 +19,14 @@ pub fn Gap.place_of(self, level: Level) -> Point {
   )
 }
 
+// The gap in which the line would be furthest from both stations, and so easiest to point out.
+pub fn Missing.clearest_gap(self) -> Gap {
+  @gaps.max_by(gap => {
+    place = gap.place_of(@level)
+    min(place.squared_distance(gap.lower.at), place.squared_distance(gap.higher.at))
+  }) else panic("a missing line has no gaps")
+}
+
 pub fn missing_lines(network: Network, lines: [Isobar]) -> List<Missing> {
   levels_between(lowest_level, highest_level).flat_map(level => missing_at(network, lines, level))
 }

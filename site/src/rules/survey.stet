@@ -48,14 +48,30 @@ pub fn Survey.review(self, lines: [Isobar], marks: [Mark]) -> Review {
   claim if result.is_accepted { result.verdicts.all(verdict => not verdict.is_fault()) }
 
   centers = centers_of(@sound.reports)
+  verdicts = @check(lines)
   Review {
     is_accepted: accepts(@sound.reports, lines),
-    verdicts: @check(lines),
-    missing: missing_lines(@sound, lines),
+    verdicts,
+    missing: missing_lines(@sound, as_meant(lines, verdicts)),
     centers,
     unmarked: centers.filter(center => not marks.any(mark => center.is_marked_by(mark, lines))),
     stray_marks: marks.filter(mark => not mark.is_supported(@sound, lines)),
   }
+}
+
+// The drawing with its labels put right, and without the lines that nothing calls for. Looking for
+// missing lines in this keeps one slip from being reported twice, or from hiding another.
+fn as_meant(lines: [Isobar], verdicts: [Verdict]) -> List<Isobar> {
+  var meant = List<Isobar>()
+  for i, line in lines {
+    match verdicts[i] {
+      :mislabeled(level) => meant.push(Isobar { ..line, level })
+      :uncalled_for(_, _) => {}
+      else => meant.push(line)
+    }
+  }
+
+  meant
 }
 
 // Whatever the faulty station reads, and wherever it stands, the checks and the review are the

@@ -24,6 +24,12 @@ test "the same swerve is faulted if that station is sound" {
   expect not review.is_accepted and review.verdicts[1] is :wrong_side(_)
 }
 
+test "a mislabeled line stands in for the level that it fits, and not for its label" {
+  review = spoiled.review([north_south(1004, 3000), right_lines[1]], [])
+  expect review.verdicts == [:mislabeled(1012), :fits]
+  expect review.missing.map(missing => missing.level) == [1004]
+}
+
 type Step = Int where 0 <= it <= 4
 type Slot = Int where 1 <= it <= 12
 

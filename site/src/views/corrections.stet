@@ -45,7 +45,7 @@ view MissingLine(missing: Missing) {
         <path class="dash" d="M0 -60V60"/>
       </g>
     }
-    <text class="note" transform={move_to(missing.gaps[0].place_of(missing.level))} y="16">
+    <text class="note" transform={move_to(missing.clearest_gap().place_of(missing.level))} y="16">
       "{missing.level}?"
     </text>
   </g>
