@@ -4,17 +4,20 @@ import ./desk/debrief
 import ./views/chart_view { ChartView }
 import ./views/debrief_panel { DebriefPanel }
 import ./views/toolbar { Advice, Toolbar, Tools }
+import ./views/true_field { Fader, Legend }
 import ./views/worksheet { Worksheet }
 
 view Page() {
   <div class="desk dark">
     <main>
-      if not debrief.is_open {
+      if debrief.is_open {
+        <Fader/>
+      } else {
         <Toolbar/>
         <Tools/>
       }
       <ChartView/>
-      if not debrief.is_open { <Advice/> }
+      if debrief.is_open { <Legend/> } else { <Advice/> }
     </main>
     <SidePanel/>
     <ConfirmDialog/>

@@ -1,4 +1,4 @@
-import test_tabs { BrowserTab, css, open_tab }
+import test_tabs { BrowserTab, css, open_tab, wait }
 import ./rules/samples { at }
 import ./student {
   choose_level, first_chart, hand_in_unfinished, labels, mark, stroke, trace_line, true_line,
@@ -28,6 +28,7 @@ test "a full analysis is accepted" {
   sound_count = tab.count(css(".station")) - 1
   expect tab.texts(css(".panel-body section > p")) == [
     "Every line agrees with the {sound_count} sound reports, and none is missing.",
+    "They're 0.0 hPa from the true field on average, which doesn't count against them.",
     "You found 2 of the 2 centers.",
     "Grisby (1015.9) read 9.3 hPa too high. It wasn't counted against any line.",
   ]
@@ -52,7 +53,7 @@ test "missing and impossible lines are listed, and shown on the chart" {
     == "Can't be here without a 996 line between it and Wick (1008.7)."
   expect tab.texts(css(".missing text")) == ["1000?", "1008?", "1008?", "1016?"]
   expect tab.texts(css("#isobars .finding span"))[1]
-    == "Missing. It has to pass between Varn (996.8) and Balmor (1006.1)."
+    == "Missing between Varn (996.8) and Balmor (1006.1)."
   tab.hover(css("#isobars .finding", showing: "1016"))
   expect tab.texts(css(".missing.lit text")) == ["1016?"]
 }
@@ -93,4 +94,35 @@ test "nothing can be drawn during the debrief" {
   expect labels(tab).is_empty() and tab.count(css(".faulty, .missing")) == 0
   stroke(tab, [at(1000, 0), at(1000, 2800)])
   expect labels(tab) == ["1008"]
+}
+
+fn truth_opacity(tab: BrowserTab) -> F64? { tab.attribute(css(".truth"), "opacity")?.to_float() }
+
+test "the findings come first, and then the true field fades in" {
+  tab = open_tab("/")
+  expect tab.count(css(".truth")) == 0
+  hand_in_unfinished(tab)
+  wait(1.9s)
+  expect truth_opacity(tab) == 0.0 and tab.count(css(".finding")) > 0
+  wait(1.35s)
+  expect (truth_opacity(tab) else 0.0).is_near(0.5, 0.05)
+  wait(1.5s)
+  expect truth_opacity(tab) == 1.0
+  expect tab.texts(css(".legend span")) == ["996", "1000", "1004", "1008", "1012", "1016"]
+  expect tab.count(css(".true-line")) == 7 and tab.count(css(".true-center")) == 2
+  start = true_line(996).points[0]
+  expect tab.count(css(".true-line[d^='M{start.x} {start.y}L']")) == 1
+}
+
+test "the slider takes over from the fade, and a second debrief fades in afresh" {
+  tab = open_tab("/")
+  hand_in_unfinished(tab)
+  wait(3s)
+  tab.type("Show the true field", "20")
+  wait(3s)
+  expect truth_opacity(tab) == 0.2
+  tab.click("Back to the pencil")
+  expect tab.count(css(".truth")) == 0
+  hand_in_unfinished(tab)
+  expect truth_opacity(tab) == 0.0
 }

@@ -5,7 +5,12 @@ import ./hand
 import ./session
 import ./spotlight
 
+// The findings have the chart to themselves for a moment, and then the true field fades in.
+const pause = 2s
+const fade_ms = 2500.0
+
 pub var is_open = false
+pub var truth_percent = 0
 
 pub live review: Review? = if @is_open {
   session.chart.survey.review(session.lines, session.work.marks)
@@ -32,10 +37,29 @@ pub action hand_in() {
   }
 
   @is_open = true
+  fade_in()
+}
+
+action fade_in() {
+  restart if running
+
+  @truth_percent = 0
+  await sleep(pause)
+  start = await Window.next_frame()
+  while @truth_percent < 100 {
+    now = await Window.next_frame()
+    @truth_percent = ((now - start) / fade_ms * 100.0).to_int_clamped(0, 100)
+  }
+}
+
+pub fn show_truth(percent: Int) {
+  fade_in.stop()
+  @truth_percent = percent
 }
 
 pub fn close() {
   @is_open = false
+  show_truth(0)
   spotlight.turn_off()
 }
 

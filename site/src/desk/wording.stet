@@ -43,7 +43,7 @@ fn explain_order(report: Report, level: Level, other: Level) -> Text {
 
 pub fn explain_missing(missing: Missing) -> Text {
   gap = missing.clearest_gap()
-  "Missing. It has to pass between {cite(gap.lower)} and {cite(gap.higher)}."
+  "Missing between {cite(gap.lower)} and {cite(gap.higher)}."
 }
 
 pub fn explain_fault(faulty: Report, true_tenths: Int) -> Text {

@@ -4,6 +4,8 @@ import ./geometry { Point }
 // The direction that the wind blows toward is in degrees clockwise from north.
 pub data Wind { toward: Int = 0, knots: Int = 0 }
 
+pub fn Wind.is_calm(self) -> Bool { @knots < 3 }
+
 // The pressure is in tenths of a hectopascal.
 pub data Report { name: Text, at: Point, tenths: Int, wind: Wind = Wind {} }
 

@@ -12,6 +12,7 @@ import ./isobar_view { DraftView, IsobarView }
 import ./marks { MarkView, SuspectCircle }
 import ./paper { Paper }
 import ./station { Station }
+import ./true_field { TrueField }
 
 pub view ChartView() {
   live places = session.reports.map(report => report.at)
@@ -29,7 +30,9 @@ pub view ChartView() {
       on.pointerup={hand.lift(event)}
       on.pointercancel={hand.cancel(event)}
     >
-      <Paper code={session.chart.code}/>
+      <Paper code={session.chart.code}>
+        if debrief.is_open { <TrueField chart={session.chart} percent={debrief.truth_percent}/> }
+      </Paper>
       for i, line in session.lines key i {
         <IsobarView
           line={line}
@@ -38,6 +41,7 @@ pub view ChartView() {
           is_lit={spotlight.subject == :line(line)}
         />
       }
+      for i, mark in session.work.marks key i { <MarkView mark={mark}/> }
       for report in session.reports key report.name {
         <Station
           report={report}
@@ -46,7 +50,6 @@ pub view ChartView() {
           class.above={not debrief.is_open and report.tenths > pencil.level * 10}
         />
       }
-      for i, mark in session.work.marks key i { <MarkView mark={mark}/> }
       if marking.suspect is some(report) { <SuspectCircle key={report.name} report={report}/> }
       if debrief.review is some(review) {
         <Corrections review={review}/>

@@ -52,6 +52,11 @@ view LineFindings(review: Review) {
 
   if review.is_accepted {
     <p>"Every line agrees with the {@sound_count} sound reports, and none is missing."</p>
+    if session.chart.field.mean_error(session.lines) is some(error) {
+      <p>
+        "They're {error.to_fixed(1)} hPa from the true field on average, which doesn't count against them."
+      </p>
+    }
   }
   <ul>
     for i, line in session.lines if review.verdicts[i].is_fault() key i {

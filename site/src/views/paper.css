@@ -1,7 +1,8 @@
 .sheet { fill: var(--paper); filter: drop-shadow(0 14px 30px rgb(0 0 0 / 0.4)) }
 .sea { fill: #dfeae9 }
 .shallows { fill: #e8f0ec; fill-rule: evenodd }
-.land { fill: #f6efdc; fill-rule: evenodd; stroke: #b3b9a6; stroke-width: 3; stroke-linejoin: round }
+.land { fill: #f6efdc; fill-rule: evenodd }
+.coast { fill: none; stroke: #4d5c4a60; stroke-width: 3; stroke-linejoin: round }
 .hills { fill: #f1e8d0; fill-rule: evenodd }
 .grid { stroke: #5f7c8022; stroke-width: 3 }
 .neatline { fill: none; stroke: var(--ink); stroke-width: 6 }

@@ -7,15 +7,19 @@ import ./paths { shape }
 
 const grid_step = 400
 
-pub view Paper(code: Code) {
+// Its children are washed over the land and the sea, and under the printed lines.
+pub view Paper(code: Code, children: view()) {
   live ground = terrain(code.seed())
+  live coast = shape(@ground.outlines(0.0))
 
   <g aria-hidden="true">
     <rect class="sheet" x={-margin} y={-margin} width={sheet_width} height={sheet_height} rx="16"/>
     <rect class="sea" width={width} height={height}/>
     <path class="shallows" d={shape(@ground.outlines(-0.35))}/>
-    <path class="land" d={shape(@ground.outlines(0.0))}/>
+    <path class="land" d={@coast}/>
     <path class="hills" d={shape(@ground.outlines(1.2))}/>
+    children()
+    <path class="coast" d={@coast}/>
     for x in grid_step..width by grid_step { <path class="grid" d="M{x} 0V{height}"/> }
     for y in grid_step..height by grid_step { <path class="grid" d="M0 {y}H{width}"/> }
     <rect class="neatline" width={width} height={height}/>

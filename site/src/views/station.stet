@@ -2,15 +2,12 @@
 import ../rules/report { Report, Wind }
 import ./paths { move_to }
 
-// Below this many knots there's no arrow, and the station has a second ring.
-const calm_knots = 3
-
 const compass = [
   "north", "northeast", "east", "southeast", "south", "southwest", "west", "northwest",
 ]
 
 fn describe(wind: Wind) -> Text {
-  if wind.knots < calm_knots { return "calm" }
+  if wind.is_calm() { return "calm" }
   "wind from the {compass[(wind.toward + 180 + 22) / 45 % 8]} at {wind.knots} knots"
 }
 
@@ -51,7 +48,7 @@ pub view Station(report: Report, is_objecting: Bool, ...g) {
     ...
   >
     if is_objecting { <circle class="objection" r="46"/> }
-    if report.wind.knots < calm_knots {
+    if report.wind.is_calm() {
       <circle class="wind" r="26"/>
     } else {
       <path class="wind" d={arrow(report.wind.knots)} transform="rotate({report.wind.toward})"/>

@@ -1,6 +1,8 @@
 // The hidden pressure field, and the wind that it drives in the northern hemisphere.
 import ../rules/geometry { Point }
+import ../rules/isobar { Isobar }
 import ../rules/report { Wind }
+import ../rules/shaping { subdivided }
 
 // A high or a low, in the shape of an oval bell. A low's `strength`, in hPa, is negative. `bearing`
 // is the direction of its long axis in radians, and `bend` curves that axis like a trough's.
@@ -38,6 +40,14 @@ pub fn Field.pressure(self, point: Point) -> F64 { @pressure_at(F64(point.x), F6
 // What a sound barometer would read, in tenths of a hectopascal.
 pub fn Field.reading(self, point: Point) -> Int {
   (@pressure(point) * 10.0).round().to_int_clamped(0, 20_000)
+}
+
+// How far the true pressure is from the lines' labels, in hPa, on average along their length.
+pub fn Field.mean_error(self, lines: [Isobar]) -> F64? {
+  errors = lines.flat_map(
+    line => subdivided(line.points).map(point => (@pressure(point) - F64(line.level)).abs())
+  )
+  if errors.is_empty() { none } else { errors.sum() / F64(errors.size) }
 }
 
 // How fast the pressure rises toward the east and toward the south, in hPa a kilometer.

@@ -1,4 +1,4 @@
-import ../rules/samples { at }
+import ../rules/samples { at, west_east }
 
 fn round_system(strength: F64) -> System {
   System { at: at(2000, 1400), strength, length: 600.0, breadth: 600.0 }
@@ -20,6 +20,12 @@ test "the wind circles a high clockwise, and blows a little out of it" {
 test "a slope of 1 hPa in 100 km drives a westerly of 13 knots" {
   expect Field { base: 1000.0, slope: 0.01, systems: [] }.wind(at(50, 50))
     == Wind { toward: 75, knots: 13 }
+}
+
+test "a line's error is how far the true pressure along it is from its label" {
+  slope = Field { base: 1000.0, slope: 0.01, systems: [] }
+  expect slope.mean_error([west_east(1004, 500), west_east(1012, 1000)]) == 1.5
+  expect slope.mean_error([]) is none
 }
 
 test "a slope shifts a low's center downhill" {
