@@ -55,8 +55,9 @@ aside {
 
 aside > header, aside > footer { display: grid; gap: 8px; padding: 14px 16px }
 aside > header { border-bottom: 1px solid var(--rule) }
-aside > footer { border-top: 1px solid var(--rule) }
-h1 { font-size: 1.6rem; font-weight: 600 }
+aside > footer { grid-auto-flow: column; border-top: 1px solid var(--rule) }
+.chart-name { color: var(--muted-foreground) }
+h1 { margin: 0; font-size: 1.6rem; font-weight: 600 }
 
 /* The worksheet and the debrief both go through the same numbered jobs. */
 .panel-body { display: grid; align-content: start; gap: 20px; padding: 16px; overflow-y: auto; counter-reset: job }

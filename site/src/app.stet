@@ -1,11 +1,30 @@
 import widgets/dialog { ConfirmDialog }
 import widgets/tooltips { Tooltips }
+import ./desk/address
 import ./desk/debrief
+import ./desk/hand
+import ./desk/pencil
+import ./desk/session
+import ./views/chart_picker { ChartPicker }
 import ./views/chart_view { ChartView }
 import ./views/debrief_panel { DebriefPanel }
 import ./views/toolbar { Advice, Toolbar, Tools }
 import ./views/true_field { Fader, Legend }
 import ./views/worksheet { Worksheet }
+
+task follow_address {
+  restart on address.code
+
+  if session.chart.code != address.code { session.open(address.code) }
+  debrief.close()
+  hand.pick_up(:pencil)
+  pencil.sharpen()
+  if address.unknown_name is some(name) {
+    session.tell("There's no chart called {name}, so here is {address.code.name()}.", :bad)
+  }
+
+  address.remember()
+}
 
 view Page() {
   <div class="desk dark">
@@ -26,16 +45,30 @@ view Page() {
 }
 
 view SidePanel() {
+  var is_picking = false
+
   <aside>
-    <header><h1>"Isobars by Hand"</h1></header>
+    <header>
+      <h1>"Isobars by Hand"</h1>
+      <div class="row">
+        <span class="chart-name">
+          "Chart {session.chart.code.name()} · {session.chart.code.difficulty.label}"
+        </span>
+        <button class="small end" on.click={@is_picking = true}>"Charts"</button>
+      </div>
+    </header>
     if debrief.review is some(review) {
       <DebriefPanel review={review}/>
-      <footer><button on.click={debrief.close()}>"Back to the pencil"</button></footer>
+      <footer>
+        <button on.click={debrief.close()}>"Back to the pencil"</button>
+        <button class="primary" on.click={@is_picking = true}>"Next chart"</button>
+      </footer>
     } else {
       <Worksheet/>
       <footer>
         <button class="primary" on.click={debrief.hand_in()}>"Hand in for the debrief"</button>
       </footer>
     }
+    if @is_picking { <ChartPicker on.close={@is_picking = false}/> }
   </aside>
 }

@@ -56,6 +56,9 @@ pub fn click(at: Point) {
   if session.work.draft is none { sketch(Draft(@level, at, edge_reach)) } else { end_stroke(at) }
 }
 
+// A new chart may not have the level that was last in use.
+pub fn sharpen() { @chosen_level = @levels[@levels.size / 2] }
+
 pub fn lift_off() { @blocked_at = none }
 
 pub fn drop_draft() { session.step(work => work.drop_draft()) }

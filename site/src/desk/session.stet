@@ -1,14 +1,16 @@
 // The chart that's on the desk, and the student's work on it, with its undo history.
+import storage
 import extra/undo { History }
 import ../rules/analysis { Analysis }
 import ../weather/chart { Chart }
 import ../weather/code { Code }
+import ./address
 import ./wording { explain }
 
 pub type Tone = plain | good | bad
 pub data Notice { text: Text, tone: Tone }
 
-pub var chart = Chart(Code { difficulty: :settled, number: 1 })
+pub var chart = Chart(address.code)
 pub var work = Analysis()
 
 // What came of the latest thing that was done.
@@ -19,12 +21,45 @@ var history = History<Analysis>.new(200)
 // The work as it was when the step in progress began. A whole stroke is one step.
 var before: Analysis? = none
 
+// The work on each chart is kept under the chart's code.
+live folder = storage.records<Analysis>("work", on.outside_change: load())
+
+pub live started = @folder.all.keys().sorted().filter_map(name => Code.parse(name))
 pub live reports = @chart.survey.plotted()
 pub live lines = @work.lines.all
 pub live verdicts = @chart.survey.check(@lines)
 pub live is_in_step = @before is not none
 pub live can_undo = @history.can_undo()
 pub live can_redo = @history.can_redo()
+
+task load_at_first {
+  run while not @folder.is_loading
+
+  load()
+}
+
+pub fn open(code: Code) {
+  end_step()
+  @chart = Chart(code)
+  @work = Analysis()
+  @history.clear()
+  @notice = none
+  load()
+}
+
+// If another tab has changed the work, the history is dropped, so that Undo can't erase that.
+fn load() {
+  saved = @folder.all.get(@chart.code.name()) else Analysis()
+  if saved == (@before else @work) { return }
+  @work = saved
+  @before = none
+  @history.clear()
+}
+
+fn save() {
+  name = @chart.code.name()
+  if @work == Analysis() { @folder.remove(name) } else { @folder.set(name, @work) }
+}
 
 pub fn tell(text: Str, tone: Tone = :plain) { @notice = Notice { text, tone } }
 
@@ -45,7 +80,9 @@ pub fn revise<E>(change: fn(edit Analysis) fails E) fails E { change(edit @work)
 
 pub fn end_step() {
   earlier = @before.take() else return
-  if earlier != @work { @history.record(earlier) }
+  if earlier == @work { return }
+  @history.record(earlier)
+  save()
 }
 
 pub fn abandon_step() {
@@ -64,14 +101,19 @@ pub fn step<E>(change: fn(edit Analysis) fails E) fails E {
   end_step()
 }
 
+pub fn start_over() {
+  step(work => work = Analysis())
+  tell("The chart is clean again. Undo brings your work back.")
+}
+
 pub fn take_back() {
   end_step()
-  @history.undo(edit @work)
+  if @history.undo(edit @work) { save() }
   @notice = none
 }
 
 pub fn put_back() {
   end_step()
-  @history.redo(edit @work)
+  if @history.redo(edit @work) { save() }
   @notice = none
 }

@@ -1,4 +1,5 @@
 // All that the student has put on a chart.
+import json { Json }
 import ./centers { Mark }
 import ./draft { Draft }
 import ./geometry { paths_meet }
@@ -57,4 +58,27 @@ pub fn Analysis.erase_line(edit self, index: Size) {
   require index < @lines.all.size
 
   @lines.remove(index)
+}
+
+// What's saved. Loading it draws each line again, so saved work that breaks a rule isn't loaded.
+pub data Saved { lines: List<Isobar>, draft: Draft?, marks: List<Mark>, suspect: Text? }
+
+pub Analysis is Json
+
+pub Analysis is StandIn {
+  fn stand_in(self) -> Saved {
+    Saved { lines: @lines.all, draft: @draft, marks: @marks, suspect: @suspect }
+  }
+
+  fn from_stand_in(take saved: Saved) -> Analysis? {
+    claim if result is some(analysis) { analysis.stand_in() == saved }
+
+    lines = Lines.of(saved.lines) catch _ { return none }
+    var analysis = Analysis { lines, marks: saved.marks, suspect: saved.suspect }
+    if saved.draft is some(draft) {
+      analysis.sketch(draft) catch _ { return none }
+    }
+
+    analysis
+  }
 }

@@ -31,7 +31,9 @@ pub view ChartView() {
       on.pointercancel={hand.cancel(event)}
     >
       <Paper code={session.chart.code}>
-        if debrief.is_open { <TrueField chart={session.chart} percent={debrief.truth_percent}/> }
+        if debrief.is_open {
+          <TrueField chart={session.chart} percent={debrief.truth_percent}/>
+        }
       </Paper>
       for i, line in session.lines key i {
         <IsobarView

@@ -3,6 +3,7 @@ import icons { Icon }
 import ../desk/hand { Tool }
 import ../desk/pencil
 import ../desk/session
+import ../rules/analysis { Analysis }
 import ../rules/isobar { Level }
 
 view ToolIcon(tool: Tool) {
@@ -65,6 +66,15 @@ pub view Toolbar() {
         on.click={session.put_back()}
       >
         <Icon name={icons.redo_2}/>
+      </button>
+      <button
+        class="ghost icon"
+        aria-label="Start over"
+        data-tip="Start over"
+        disabled={session.work == Analysis()}
+        on.click={session.start_over()}
+      >
+        <Icon name={icons.trash_2}/>
       </button>
     </div>
   </div>
