@@ -61,6 +61,7 @@ h1 { margin: 0; font-size: 1.6rem; font-weight: 600 }
 
 /* The worksheet and the debrief both go through the same numbered jobs. */
 .panel-body { display: grid; align-content: start; gap: 20px; padding: 16px; overflow-y: auto; counter-reset: job }
+.panel-body :is(h2, p) { margin: 0 }
 .panel-body section { display: grid; gap: 8px; counter-increment: job }
 .panel-body section > p { color: var(--muted-foreground); line-height: 1.4 }
 .panel-body section > .progress { color: var(--foreground) }
@@ -76,4 +77,18 @@ h1 { margin: 0; font-size: 1.6rem; font-weight: 600 }
   border-radius: 50%;
   color: var(--primary-text);
   font: 600 0.75rem var(--font-sans);
+}
+
+/* On a narrow screen, the side panel's header goes above the chart and the rest of it below. */
+@media (max-width: 860px) {
+  .desk { grid-template-columns: minmax(0, 1fr); align-content: start; height: auto; min-height: 100dvh }
+  aside { display: contents }
+  aside > header { order: -1; display: flex; flex-wrap: wrap; justify-content: space-between; gap: 4px 12px; padding: 8px 12px }
+  aside > * { background: var(--well) }
+  h1 { font-size: 1.25rem }
+
+  main {
+    grid-template: "toolbar" auto "chart" clamp(16rem, 100vw, 100dvh - 17rem) "tools" auto "advice" auto / minmax(0, 1fr);
+    padding: 8px;
+  }
 }

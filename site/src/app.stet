@@ -5,8 +5,9 @@ import ./desk/debrief
 import ./desk/hand
 import ./desk/pencil
 import ./desk/session
+import ./desk/viewport
 import ./views/chart_picker { ChartPicker }
-import ./views/chart_view { ChartView }
+import ./views/chart_view { ChartView, ZoomButtons }
 import ./views/debrief_panel { DebriefPanel }
 import ./views/toolbar { Advice, Toolbar, Tools }
 import ./views/true_field { Fader, Legend }
@@ -19,6 +20,7 @@ task follow_address {
   debrief.close()
   hand.pick_up(:pencil)
   pencil.sharpen()
+  viewport.show_all()
   if address.unknown_name is some(name) {
     session.tell("There's no chart called {name}, so here is {address.code.name()}.", :bad)
   }
@@ -37,6 +39,7 @@ view Page() {
       }
       <ChartView/>
       if debrief.is_open { <Legend/> } else { <Advice/> }
+      <ZoomButtons/>
     </main>
     <SidePanel/>
     <ConfirmDialog/>

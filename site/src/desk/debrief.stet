@@ -4,6 +4,7 @@ import ../rules/survey { Review }
 import ./hand
 import ./session
 import ./spotlight
+import ./viewport
 
 // The findings have the chart to themselves for a moment, and then the true field fades in.
 const pause = 2s
@@ -37,6 +38,8 @@ pub action hand_in() {
   }
 
   @is_open = true
+  viewport.show_all()
+  Window.scroll_into_view("chart")
   fade_in()
 }
 

@@ -23,6 +23,7 @@ type Gesture =
   | pressed(Point)
   | drawing
   | pulling(Grip)
+  | panning
 
 pub var tool = Tool.pencil
 
@@ -42,14 +43,19 @@ pub fn pick_up(next: Tool) {
 pub fn press(event: PointerEvent) {
   if event.button != 0 { return }
   @pointers.press(event)
-  if @pointers.count() > 1 { return interrupt() }
-  if debrief.is_open { return }
+  if @pointers.count() > 1 or debrief.is_open {
+    interrupt()
+    @gesture = :panning
+    return
+  }
+
   session.begin_step()
   @gesture = :pressed(viewport.point_under(event))
 }
 
 pub fn move(event: PointerEvent) {
-  if @pointers.move(event) is none { return }
+  motion = @pointers.move(event) else return
+  if @gesture is :panning { return viewport.follow(motion, event) }
 
   // Something else, such as Undo, may have ended the step while the pointer was down.
   if not session.is_in_step { return let_go() }
@@ -58,7 +64,7 @@ pub fn move(event: PointerEvent) {
   match @gesture {
     :drawing => if not pencil.continue_stroke(at) { let_go() }
     :pulling(grip) => mending.pull_to(grip, at)
-    :idle | :pressed(_) => {}
+    :idle | :pressed(_) | :panning => {}
   }
 }
 
@@ -77,12 +83,12 @@ fn begin_drag(start: Point) -> Gesture {
 pub fn lift(event: PointerEvent) {
   held = @pointers.count()
   @pointers.lift(event)
-  if @pointers.count() == held { return }
+  if @pointers.count() == held or @pointers.count() > 0 { return }
   if session.is_in_step {
     match @gesture {
       :pressed(at) => click(at)
       :drawing => pencil.end_stroke(viewport.point_under(event))
-      :idle | :pulling(_) => {}
+      :idle | :pulling(_) | :panning => {}
     }
   }
 

@@ -1,4 +1,7 @@
 // Which part of the sheet is in view, and so which point of the chart is under the pointer.
+import extra/gestures { Motion }
+import extra/zoomable/zoom { Extent, Zoom, point_at }
+import page
 import ../rules/geometry { Point, height, width }
 
 // The blank border round the chart, where a stroke may begin or end.
@@ -6,13 +9,53 @@ pub const margin = 90
 pub const sheet_width = width + 2 * margin
 pub const sheet_height = height + 2 * margin
 
-pub const view_box = "{-margin} {-margin} {sheet_width} {sheet_height}"
+const largest_scale = 4.0
 
-// The sheet is as large as fits in its frame, and in the middle of it.
+var lens = Zoom()
+
+pub live can_zoom_in = @lens.scale < largest_scale
+pub live is_zoomed = @lens.scale > 1.0
+pub live view_box = view_box_of(@lens)
+
+// The browser centers this box in the frame, and fills any room that's left with what's beside it.
+fn view_box_of(seen: Zoom) -> Text {
+  (wide, tall) = (F64(sheet_width) / seen.scale, F64(sheet_height) / seen.scale)
+  left = seen.x * F64(sheet_width) - F64(margin) - wide / 2.0
+  top = seen.y * F64(sheet_height) - F64(margin) - tall / 2.0
+  "{left} {top} {wide} {tall}"
+}
+
+// Before it's zoomed, the sheet is as large as fits in its frame.
+fn extents(frame_width: F64, frame_height: F64) -> (Extent, Extent) {
+  fit = min(frame_width / F64(sheet_width), frame_height / F64(sheet_height))
+  (Extent.new(frame_width, F64(sheet_width) * fit), Extent.new(frame_height, F64(sheet_height) * fit))
+}
+
 pub fn point_under(event: PointerEvent) -> Point {
-  scale = min(event.width / F64(sheet_width), event.height / F64(sheet_height))
+  (across, down) = extents(event.width, event.height)
   Point.nearest(
-    F64(width) / 2.0 + (event.x - event.width / 2.0) / scale,
-    F64(height) / 2.0 + (event.y - event.height / 2.0) / scale,
+    point_at(event.x, @lens.x, @lens.scale, across) * F64(sheet_width) - F64(margin),
+    point_at(event.y, @lens.y, @lens.scale, down) * F64(sheet_height) - F64(margin),
   )
 }
+
+pub fn follow(motion: Motion, event: PointerEvent) {
+  (across, down) = extents(event.width, event.height)
+  @lens.follow(motion, across, down, largest_scale)
+}
+
+// While the whole sheet shows, a plain turn of the wheel is left to scroll the page.
+pub fn turn_wheel(event: PointerEvent) {
+  motion = gestures.wheel(event)
+  if motion.scale == 1.0 and not @is_zoomed { return }
+  event.prevent_default()
+  follow(motion, event)
+}
+
+pub fn zoom_by(scale: F64) {
+  frame = page.rect("#chart") else return
+  (across, down) = extents(frame.width, frame.height)
+  @lens.follow(Motion { x: frame.width / 2.0, y: frame.height / 2.0, scale }, across, down, largest_scale)
+}
+
+pub fn show_all() { @lens = Zoom() }

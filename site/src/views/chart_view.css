@@ -16,3 +16,11 @@ svg {
 svg[data-tool="nudge"] { cursor: grab }
 svg[data-tool="nudge"]:active { cursor: grabbing }
 svg[data-tool="none"] { cursor: default }
+
+/* The buttons sit in this box's corner, which keeps them off the chart's edge. */
+.zoom { grid-area: advice; position: relative; margin-bottom: -4px; pointer-events: none }
+.zoom :global(button) { pointer-events: auto }
+
+@media (max-width: 860px) {
+  .zoom { grid-area: chart }
+}

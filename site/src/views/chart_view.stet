@@ -1,4 +1,5 @@
 // The chart, in its layers from the paper up.
+import extra/zoomable/buttons { Buttons }
 import ../desk/debrief
 import ../desk/hand
 import ../desk/marking
@@ -29,6 +30,7 @@ pub view ChartView() {
       on.pointermove={hand.move(event)}
       on.pointerup={hand.lift(event)}
       on.pointercancel={hand.cancel(event)}
+      on.wheel={viewport.turn_wheel(event)}
     >
       <Paper code={session.chart.code}>
         if debrief.is_open {
@@ -59,5 +61,11 @@ pub view ChartView() {
         <DraftView draft={draft} blocked_at={pencil.blocked_at}/>
       }
     </svg>
+  </div>
+}
+
+pub view ZoomButtons() {
+  <div class="zoom">
+    <Buttons can_zoom_in={viewport.can_zoom_in} can_zoom_out={viewport.is_zoomed} on.zoom={viewport.zoom_by(value)}/>
   </div>
 }

@@ -25,7 +25,7 @@
 }
 
 /* Its height is fixed, so that the chart never moves under the pencil when the advice changes. */
-.advice { grid-area: advice; display: flex; align-items: center; justify-content: center; gap: 12px; height: 2.75rem }
+.advice { grid-area: advice; display: flex; align-items: center; justify-content: center; gap: 12px; height: 2.75rem; padding-inline-end: 8rem }
 .advice p { margin: 0; text-align: center; line-height: 1.3 }
 .advice button { flex: none }
 [data-tone="good"] { color: var(--good) }
@@ -48,3 +48,14 @@
 .tools button:hover { background: var(--well); color: var(--foreground) }
 .tools button[aria-pressed="true"] { background: var(--paper); color: var(--ink) }
 .letter { font: 700 1.35rem / 1.3rem var(--font-heading) }
+
+@media (max-width: 860px) {
+  .toolbar { gap: 0 4px }
+  .levels { flex-wrap: wrap; justify-content: center; border-radius: 18px }
+  .tools { flex-direction: row }
+  .advice { height: 3.5rem; padding: 0; font-size: 0.8125rem }
+}
+
+@media not (pointer: coarse) {
+  .pinch { display: none }
+}

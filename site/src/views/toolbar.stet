@@ -113,6 +113,7 @@ view PencilHint() {
       " readings on one side and the "
       <b class="above">"higher"</b>
       " on the other."
+      <span class="pinch">" Two fingers zoom and pan."</span>
     }
   }
 }

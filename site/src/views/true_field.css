@@ -26,6 +26,7 @@
 .fader input { width: min(18rem, 40vw) }
 
 .legend { grid-area: advice; display: flex; flex-wrap: wrap; align-items: center; justify-content: center; gap: 0 24px; min-height: 2.75rem }
+@media (min-width: 861px) { .legend { padding-inline-end: 8rem } }
 .legend ol { display: flex; flex: 0 1 26rem; min-width: 0; margin: 0; padding: 0; list-style: none }
 .legend li { flex: 1; min-width: 0; margin: 0; border-top: 10px solid; font-size: 0.7rem }
 .legend span { display: inline-block; translate: -50% }
