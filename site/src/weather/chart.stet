@@ -30,8 +30,10 @@ fn propose(edit rng: Rng, code: Code) -> Chart? {
     at: field.center_of(system),
   })
 
+  // Two systems of a kind can merge, and a strong one can push another off the chart.
   places = true_centers.map(center => center.at)
   if places.any(place => place.distance_to_edge() < 500) { return none }
+  if places.any(place => places.count(other => other.is_within(900, place)) > 1) { return none }
   reports = invent_reports(edit rng, field, places)
   survey = try invent_fault(edit rng, reports, places, code.difficulty.error)
   Chart { code, survey, field, true_lines: isobars_of(field), true_centers }
@@ -59,7 +61,7 @@ fn Chart.is_fair(self) -> Bool {
   review.is_accepted
     and review.centers.size == @true_centers.size
     and review.unmarked.is_empty()
-    and review.stray_marks.is_empty()
+    and @true_centers.all(mark => review.centers.any(center => center.is_marked_by(mark, [])))
     and @true_lines.all(line => not @survey.check([line])[0].is_fault())
 }
 

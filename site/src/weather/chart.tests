@@ -1,6 +1,6 @@
 import math
 import ../rules/lines { Lines }
-import ./code { Difficulty }
+import ./code { Difficulty, chart_count }
 
 test "a code always gives the same chart, and another code gives another" {
   code = Code { difficulty: :changeable, number: 7 }
@@ -26,6 +26,14 @@ test "every report but one reads the true field, and that one is off by the prom
   faulty = chart.survey.faulty
   error = F64(faulty.tenths) - chart.field.pressure(faulty.at) * 10.0
   expect error.abs().is_near(F64(chart.code.difficulty.error), 5.5)
+}
+
+test "two highs that have merged don't count as two centers" {
+  // One of the proposals for this chart has a single ridge, with two stations tied on top of it.
+  centers = Chart(Code { difficulty: :stormy, number: 1 }).survey.review([], []).centers
+  for center in centers {
+    expect centers.count(other => other.report.at.is_within(500, center.report.at)) == 1
+  }
 }
 
 test "the true lines could be penciled in, and none is faulted on the way" {
@@ -67,4 +75,17 @@ test "a different field that fits the sound reports is accepted too" {
 
   review = chart.survey.review(lines, [])
   expect lines != chart.true_lines and review.is_accepted and review.missing.is_empty()
+}
+
+test "every code gives a chart whose true lines can all be drawn" {
+  set_time_limit(10m)
+  difficulty = each(Difficulty.settled, :changeable, :stormy)
+  for number in 1..=chart_count {
+    chart = Chart(Code { difficulty, number })
+    lines = Lines.of(chart.true_lines)
+    expect lines.all.size >= 3 and chart.true_centers.size == difficulty.systems
+    for line in lines.all {
+      expect chart.levels().has(line.level) or chart.survey.check([line]) == [:unconfirmed]
+    }
+  }
 }
