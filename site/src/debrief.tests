@@ -48,12 +48,13 @@ test "missing and impossible lines are listed, and shown on the chart" {
   stroke(tab, [at(3300, 2800), at(3500, 2700), at(3800, 2800)])
   hand_in_unfinished(tab)
   expect tab.is_visible("The isobars need more work.")
-  expect tab.texts(css("#isobars .finding b")) == ["992", "1000", "1008", "1008", "1016"]
+  expect tab.texts(css("#isobars .finding b")) == ["992", "1000", "1008", "1016"]
   expect tab.texts(css("#isobars .finding span"))[0]
     == "Can't be here without a 996 line between it and Wick (1008.7)."
-  expect tab.texts(css(".missing text")) == ["1000?", "1008?", "1008?", "1016?"]
+  expect tab.texts(css(".missing text")) == ["1000?", "1008?", "1016?"]
+  gaps = tab.count(css(".missing[data-level='1000'] .dash"))
   expect tab.texts(css("#isobars .finding span"))[1]
-    == "Missing between Varn (996.8) and Balmor (1006.1)."
+    == "Missing between Varn (996.8) and Balmor (1006.1), and in {gaps - 1} other gaps."
   tab.hover(css("#isobars .finding", showing: "1016"))
   expect tab.texts(css(".missing.lit text")) == ["1016?"]
 }

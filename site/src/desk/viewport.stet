@@ -1,7 +1,7 @@
 // Which part of the sheet is in view, and so which point of the chart is under the pointer.
+import page
 import extra/gestures { Motion }
 import extra/zoomable/zoom { Extent, Zoom, point_at }
-import page
 import ../rules/geometry { Point, height, width }
 
 // The blank border round the chart, where a stroke may begin or end.
@@ -28,7 +28,10 @@ fn view_box_of(seen: Zoom) -> Text {
 // Before it's zoomed, the sheet is as large as fits in its frame.
 fn extents(frame_width: F64, frame_height: F64) -> (Extent, Extent) {
   fit = min(frame_width / F64(sheet_width), frame_height / F64(sheet_height))
-  (Extent.new(frame_width, F64(sheet_width) * fit), Extent.new(frame_height, F64(sheet_height) * fit))
+  (
+    Extent.new(frame_width, F64(sheet_width) * fit),
+    Extent.new(frame_height, F64(sheet_height) * fit),
+  )
 }
 
 pub fn point_under(event: PointerEvent) -> Point {
@@ -55,7 +58,12 @@ pub fn turn_wheel(event: PointerEvent) {
 pub fn zoom_by(scale: F64) {
   frame = page.rect("#chart") else return
   (across, down) = extents(frame.width, frame.height)
-  @lens.follow(Motion { x: frame.width / 2.0, y: frame.height / 2.0, scale }, across, down, largest_scale)
+  @lens.follow(
+    Motion { x: frame.width / 2.0, y: frame.height / 2.0, scale },
+    across,
+    down,
+    largest_scale,
+  )
 }
 
 pub fn show_all() { @lens = Zoom() }

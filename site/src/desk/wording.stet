@@ -43,7 +43,9 @@ fn explain_order(report: Report, level: Level, other: Level) -> Text {
 
 pub fn explain_missing(missing: Missing) -> Text {
   gap = missing.clearest_gap()
-  "Missing between {cite(gap.lower)} and {cite(gap.higher)}."
+  between = "Missing between {cite(gap.lower)} and {cite(gap.higher)}"
+  if missing.gaps.size == 1 { return "{between}." }
+  "{between}, and in {(missing.gaps.size - 1).with_noun("other gap", "other gaps")}."
 }
 
 pub fn explain_fault(faulty: Report, true_tenths: Int) -> Text {

@@ -1,3 +1,4 @@
+import ../rules/missing { Gap }
 import ../rules/samples { station }
 
 const wick = station("Wick", 500, 500, 10135)
@@ -19,3 +20,11 @@ expect explain(:out_of_order(wick, 1008), 1012)
 
 expect explain_fault(wick, 10201)
   == "Wick (1013.5) read 6.6 hPa too low. It wasn't counted against any line."
+
+test "a missing line names one gap, and counts the rest" {
+  gap = Gap { lower: station("Holt", 100, 500, 10110), higher: wick }
+  expect explain_missing(Missing { level: 1012, gaps: [gap] })
+    == "Missing between Holt (1011.0) and Wick (1013.5)."
+  expect explain_missing(Missing { level: 1012, gaps: [gap, gap, gap] })
+    .ends_with("(1013.5), and in 2 other gaps.")
+}

@@ -9,6 +9,7 @@ import ./report { Report }
 // Two neighboring stations that a line has to pass between.
 pub data Gap { lower: Report, higher: Report }
 
+// The reports seldom settle how many separate lines a level lacks, so its gaps are kept together.
 pub data Missing { level: Level, gaps: List<Gap> }
 
 // Where the level falls, if the pressure changes steadily from one station to the other.
@@ -28,13 +29,13 @@ pub fn Missing.clearest_gap(self) -> Gap {
 }
 
 pub fn missing_lines(network: Network, lines: [Isobar]) -> List<Missing> {
-  levels_between(lowest_level, highest_level).flat_map(level => missing_at(network, lines, level))
+  levels_between(lowest_level, highest_level).filter_map(level => missing_at(network, lines, level))
 }
 
 // Neighbors that agree about the level form patches, and each border between two patches is one
 // mistake. If a line of the level runs along any of a border, then that line has strayed, and its
 // own verdict says so. If none does, a line is missing there.
-fn missing_at(network: Network, lines: [Isobar], level: Level) -> List<Missing> {
+fn missing_at(network: Network, lines: [Isobar], level: Level) -> Missing? {
   votes = network.reports.map(report => Witness.at_station(report).vote(lines, level))
   var patches = UnionFind(), disputes = List<Link>()
   for link in network.links {
@@ -51,9 +52,12 @@ fn missing_at(network: Network, lines: [Isobar], level: Level) -> List<Missing> 
     borders.get_or_insert((min(a, b), max(a, b)), []).push(gap_of(network, link))
   }
 
-  borders.values()
-    .filter(gaps => not gaps.any(gap => gap.has_line(lines, level)))
-    .map(gaps => Missing { level, gaps })
+  unlined = borders.values().filter(border => not border.any(gap => gap.has_line(lines, level)))
+  if unlined.is_empty() {
+    none
+  } else {
+    Missing { level, gaps: unlined.flat_map(border => border) }
+  }
 }
 
 fn gap_of(network: Network, link: Link) -> Gap {

@@ -22,14 +22,14 @@ test "a line that strays isn't also called missing" {
   expect levels_missing(slope, [swerve(1008, 2000, 2700)]) == [1004, 1012]
 }
 
-test "a level that's needed twice is missing twice" {
+test "a level that's needed twice is missing until both lines are drawn" {
   two_lows = Network([
     station("West", 500, 1400, 10020),
     station("Ridge", 2000, 1400, 10060),
     station("East", 3500, 1400, 10020),
   ])
 
-  expect levels_missing(two_lows, []) == [1004, 1004]
+  expect missing_lines(two_lows, []).map(both => (both.level, both.gaps.size)) == [(1004, 2)]
   [missing] = missing_lines(two_lows, [ring(1004, 500, 1400, 200)]) else panic("not just one")
   expect missing.gaps.map(gap => gap.lower.name) == ["East"]
 }

@@ -66,6 +66,10 @@ pub view ChartView() {
 
 pub view ZoomButtons() {
   <div class="zoom">
-    <Buttons can_zoom_in={viewport.can_zoom_in} can_zoom_out={viewport.is_zoomed} on.zoom={viewport.zoom_by(value)}/>
+    <Buttons
+      can_zoom_in={viewport.can_zoom_in}
+      can_zoom_out={viewport.is_zoomed}
+      on.zoom={viewport.zoom_by(value)}
+    />
   </div>
 }

@@ -1,11 +1,13 @@
 // What the debrief writes on the chart, in red.
+import ../desk/debrief
 import ../desk/session
 import ../desk/spotlight
 import ../rules/isobar { Level }
 import ../rules/missing { Gap, Missing }
-import ../rules/report { hectopascals }
+import ../rules/report { Report, hectopascals }
 import ../rules/survey { Review }
 import ./paths { move_to }
+import ./station { label_offset }
 
 pub view Corrections(review: Review) {
   live faulty = session.chart.survey.faulty
@@ -15,7 +17,7 @@ pub view Corrections(review: Review) {
   }
   for i, missing in review.missing key i { <MissingLine missing={missing}/> }
   for i, center in review.unmarked key i {
-    <text class="note unmarked" transform={move_to(center.report.at)} x="0" y="-110">
+    <text class="note unmarked" transform={opposite_words(center.report)} y="46">
       "{center.kind.letter}?"
     </text>
   }
@@ -30,6 +32,12 @@ pub view Corrections(review: Review) {
   </g>
 }
 
+// The place across a station from its reading, where a letter won't hide that.
+fn opposite_words(report: Report) -> Text {
+  (x, y) = label_offset(report.wind)
+  "{move_to(report.at)} translate({-x} {-y * 1.3})"
+}
+
 // A dash lies across each gap, in the direction that the line would take through it.
 fn dash_place(gap: Gap, level: Level) -> Text {
   (from, to) = (gap.lower.at, gap.higher.at)
@@ -38,9 +46,14 @@ fn dash_place(gap: Gap, level: Level) -> Text {
 }
 
 view MissingLine(missing: Missing) {
-  <g class="missing" class.lit={spotlight.subject == :missing(missing)}>
+  live is_lit = spotlight.subject == :missing(missing)
+
+  // The dots give way to the true lines, unless they're being pointed out.
+  live opacity = if @is_lit { 1.0 } else { 1.0 - 0.008 * F64(debrief.truth_percent) }
+
+  <g class="missing" class.lit={@is_lit} data-level={missing.level}>
     for i, gap in missing.gaps key i {
-      <g transform={dash_place(gap, missing.level)}>
+      <g transform={dash_place(gap, missing.level)} opacity={@opacity}>
         <path class="halo" d="M0 -60V60"/>
         <path class="dash" d="M0 -60V60"/>
       </g>

@@ -30,7 +30,7 @@ fn arrow(knots: Int) -> Text {
 }
 
 // The words go square to the arrow, on the side that has no feathers, and just clear of the circle.
-fn label_offset(wind: Wind) -> (F64, F64) {
+pub fn label_offset(wind: Wind) -> (F64, F64) {
   bearing = F64(wind.toward).to_radians()
   (x, y) = (bearing.cos(), bearing.sin())
   distance = 1.0 / max(x.abs() / 120.0, y.abs() / 78.0)
