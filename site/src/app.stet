@@ -3,6 +3,7 @@ import widgets/tooltips { Tooltips }
 import ./desk/address
 import ./desk/debrief
 import ./desk/hand
+import ./desk/keys
 import ./desk/pencil
 import ./desk/session
 import ./desk/viewport
@@ -29,7 +30,7 @@ task follow_address {
 }
 
 view Page() {
-  <div class="desk dark">
+  <div class="desk dark" on.keydown={keys.press(event)}>
     <main>
       if debrief.is_open {
         <Fader/>

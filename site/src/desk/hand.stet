@@ -1,6 +1,7 @@
 // Turns presses and drags on the chart into uses of the tool that's in hand.
 import extra/gestures { Pointers }
 import ../rules/geometry { Point }
+import ../rules/isobar { Level }
 import ./debrief
 import ./marking
 import ./mending { Grip }
@@ -38,6 +39,12 @@ pub fn put_down() {
 pub fn pick_up(next: Tool) {
   put_down()
   @tool = next
+}
+
+// Choosing a pressure means that one is about to draw.
+pub fn choose_level(level: Level) {
+  pick_up(:pencil)
+  pencil.choose_level(level)
 }
 
 pub fn press(event: PointerEvent) {
@@ -92,6 +99,14 @@ pub fn lift(event: PointerEvent) {
     }
   }
 
+  let_go()
+}
+
+// A click that's made with the keyboard.
+pub fn tap(at: Point) {
+  let_go()
+  session.begin_step()
+  click(at)
   let_go()
 }
 

@@ -13,6 +13,9 @@ svg {
 .station.below { --tint: var(--below) }
 .station.above { --tint: var(--above) }
 
+.cursor { stroke: var(--pencil); stroke-width: 10; stroke-linecap: round }
+svg:focus:not(:focus-visible) { outline: none }
+
 svg[data-tool="nudge"] { cursor: grab }
 svg[data-tool="nudge"]:active { cursor: grabbing }
 svg[data-tool="none"] { cursor: default }

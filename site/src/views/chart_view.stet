@@ -2,6 +2,7 @@
 import extra/zoomable/buttons { Buttons }
 import ../desk/debrief
 import ../desk/hand
+import ../desk/keys
 import ../desk/marking
 import ../desk/pencil
 import ../desk/session
@@ -12,6 +13,7 @@ import ./corrections { Corrections }
 import ./isobar_view { DraftView, IsobarView }
 import ./marks { MarkView, SuspectCircle }
 import ./paper { Paper }
+import ./paths { move_to }
 import ./station { Station }
 import ./true_field { TrueField }
 
@@ -26,7 +28,10 @@ pub view ChartView() {
       data-tool={if debrief.is_open { "none" } else { hand.tool.name }}
       role="application"
       aria-label="Weather chart"
-      on.pointerdown={hand.press(event)}
+      tabindex="0"
+      on.keydown={keys.press_on_chart(event)}
+      on.blur={keys.hide_cursor()}
+      on.pointerdown={keys.hide_cursor(); hand.press(event)}
       on.pointermove={hand.move(event)}
       on.pointerup={hand.lift(event)}
       on.pointercancel={hand.cancel(event)}
@@ -60,6 +65,7 @@ pub view ChartView() {
       } else if session.work.draft is some(draft) {
         <DraftView draft={draft} blocked_at={pencil.blocked_at}/>
       }
+      if keys.cursor is some(at) { <path class="cursor" d="M-70 0H-16M16 0H70M0 -70V-16M0 16V70" transform={move_to(at)}/> }
     </svg>
   </div>
 }

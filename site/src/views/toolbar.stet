@@ -4,7 +4,6 @@ import ../desk/hand { Tool }
 import ../desk/pencil
 import ../desk/session
 import ../rules/analysis { Analysis }
-import ../rules/isobar { Level }
 
 view ToolIcon(tool: Tool) {
   match tool {
@@ -15,12 +14,6 @@ view ToolIcon(tool: Tool) {
     :suspect => <Icon name={icons.lasso}/>
     :eraser => <Icon name={icons.eraser}/>
   }
-}
-
-// Choosing a pressure means that one is about to draw.
-fn choose_level(level: Level) {
-  hand.pick_up(:pencil)
-  pencil.choose_level(level)
 }
 
 pub view Tools() {
@@ -42,7 +35,7 @@ pub view Toolbar() {
           class="plain"
           class.drawn={session.lines.any(line => line.level == level)}
           aria-pressed={level == pencil.level}
-          on.click={choose_level(level)}
+          on.click={hand.choose_level(level)}
         >
           "{level}"
         </button>

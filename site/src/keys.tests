@@ -1,0 +1,55 @@
+import test_tabs { BrowserTab, css, open_tab }
+import ./rules/samples { at }
+import ./student { advice, hand_in_unfinished, hold_and_move, labels, point_to, stroke }
+
+with test_tabs
+
+fn press_times(tab: BrowserTab, key: Str, count: Int) {
+  for _ in 0..count { tab.press(key) }
+}
+
+test "a ring can be drawn and marked with the keys alone" {
+  tab = open_tab("/")
+  tab.focus(css("#chart"))
+  press_times(tab, "[", 3)
+  for (key, count) in [("right", 4), ("up", 1), ("right", 3), ("down", 3), ("left", 3), ("up", 3)] {
+    press_times(tab, key, count)
+    tab.press("enter")
+  }
+
+  expect advice(tab) == "996 hPa. Fits the reports on either side."
+  for key in ["l", "right", "shift+down", "space"] { tab.press(key) }
+
+  expect tab.attribute(css(".mark.low"), "transform") == "translate(2500 1320)"
+}
+
+test "the pressure keys stop at the ends of the scale" {
+  tab = open_tab("/")
+  press_times(tab, "]", 9)
+  expect tab.texts(css(".levels [aria-pressed=true]")) == ["1020"]
+  press_times(tab, "[", 9)
+  expect tab.texts(css(".levels [aria-pressed=true]")) == ["992"]
+}
+
+test "a key that's pressed in the middle of a stroke ends the stroke" {
+  tab = open_tab("/")
+  hold_and_move(tab, [at(1000, 0), at(1000, 1000)])
+  key = each("ctrl+z", "escape", "e")
+  tab.press(key)
+  point_to(tab, at(1000, 2800))
+  tab.pointer_up()
+  expect labels(tab).is_empty() and tab.count(css(".draft")) == Int(key == "e")
+}
+
+test "Undo's key does nothing during the debrief" {
+  tab = open_tab("/")
+  stroke(tab, [at(1000, 0), at(1000, 2800)])
+  hand_in_unfinished(tab)
+  tab.press("ctrl+z")
+  expect labels(tab) == ["1008"]
+  tab.click("Back to the pencil")
+  tab.press("ctrl+z")
+  expect labels(tab).is_empty()
+  tab.press("ctrl+shift+z")
+  expect labels(tab) == ["1008"]
+}
