@@ -56,6 +56,7 @@ aside {
 aside > header, aside > footer { display: grid; gap: 8px; padding: 14px 16px }
 aside > header { border-bottom: 1px solid var(--rule) }
 aside > footer { grid-auto-flow: column; border-top: 1px solid var(--rule) }
+aside .row { --gap: 6px }
 .chart-name { color: var(--muted-foreground) }
 h1 { margin: 0; font-size: 1.6rem; font-weight: 600 }
 

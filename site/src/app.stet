@@ -10,6 +10,7 @@ import ./desk/viewport
 import ./views/chart_picker { ChartPicker }
 import ./views/chart_view { ChartView, ZoomButtons }
 import ./views/debrief_panel { DebriefPanel }
+import ./views/guide { Guide }
 import ./views/toolbar { Advice, Toolbar, Tools }
 import ./views/true_field { Fader, Legend }
 import ./views/worksheet { Worksheet }
@@ -50,6 +51,7 @@ view Page() {
 
 view SidePanel() {
   var is_picking = false
+  var is_reading = false
 
   <aside>
     <header>
@@ -59,6 +61,7 @@ view SidePanel() {
           "Chart {session.chart.code.name()} · {session.chart.code.difficulty.label}"
         </span>
         <button class="small end" on.click={@is_picking = true}>"Charts"</button>
+        <button class="small" on.click={@is_reading = true}>"Guide"</button>
       </div>
     </header>
     if debrief.review is some(review) {
@@ -74,5 +77,6 @@ view SidePanel() {
       </footer>
     }
     if @is_picking { <ChartPicker on.close={@is_picking = false}/> }
+    if @is_reading { <Guide on.close={@is_reading = false}/> }
   </aside>
 }

@@ -52,6 +52,7 @@
 @media (max-width: 860px) {
   .toolbar { gap: 0 4px }
   .levels { flex-wrap: wrap; justify-content: center; border-radius: 18px }
+  .levels button { padding-inline: 7px }
   .tools { flex-direction: row }
   .advice { height: 3.5rem; padding: 0; font-size: 0.8125rem }
 }

@@ -1,5 +1,7 @@
 // The side panel while the student works: the jobs to do, and how each is going.
+import ../desk/hand
 import ../desk/marking
+import ../desk/pencil
 import ../desk/session
 import ../desk/wording { cite }
 import ../rules/centers { Kind }
@@ -19,6 +21,7 @@ pub view Worksheet() {
           "between the blue readings and the orange ones. "
           "Each line closes in a ring, or runs from edge to edge."
         </p>
+        <button class="small" on.click={hand.pick_up(:pencil); pencil.show_example()}>"Draw the first one for me"</button>
       }
       <LineList/>
     </section>
