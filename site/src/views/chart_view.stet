@@ -11,6 +11,7 @@ import ../desk/viewport
 import ../desk/wording { cited_in }
 import ./corrections { Corrections }
 import ./isobar_view { DraftView, IsobarView }
+import ./lettering { letter }
 import ./marks { MarkView, SuspectCircle }
 import ./paper { Paper }
 import ./paths { move_to }
@@ -19,6 +20,7 @@ import ./true_field { TrueField }
 
 pub view ChartView() {
   live places = session.reports.map(report => report.at)
+  live offsets = letter(session.reports)
   live objectors = session.verdicts.flat_map(verdict => cited_in(verdict))
 
   <div class="frame">
@@ -31,7 +33,10 @@ pub view ChartView() {
       tabindex="0"
       on.keydown={keys.press_on_chart(event)}
       on.blur={keys.hide_cursor()}
-      on.pointerdown={keys.hide_cursor(); hand.press(event)}
+      on.pointerdown={
+        keys.hide_cursor()
+        hand.press(event)
+      }
       on.pointermove={hand.move(event)}
       on.pointerup={hand.lift(event)}
       on.pointercancel={hand.cancel(event)}
@@ -54,6 +59,7 @@ pub view ChartView() {
       for report in session.reports key report.name {
         <Station
           report={report}
+          offset={@offsets.get(report.name) else panic("a station has no offset")}
           is_objecting={@objectors.has(report)}
           class.below={not debrief.is_open and report.tenths < pencil.level * 10}
           class.above={not debrief.is_open and report.tenths > pencil.level * 10}
@@ -65,7 +71,9 @@ pub view ChartView() {
       } else if session.work.draft is some(draft) {
         <DraftView draft={draft} blocked_at={pencil.blocked_at}/>
       }
-      if keys.cursor is some(at) { <path class="cursor" d="M-70 0H-16M16 0H70M0 -70V-16M0 16V70" transform={move_to(at)}/> }
+      if keys.cursor is some(at) {
+        <path class="cursor" d="M-70 0H-16M16 0H70M0 -70V-16M0 16V70" transform={move_to(at)}/>
+      }
     </svg>
   </div>
 }

@@ -6,8 +6,8 @@ import ../rules/isobar { Level }
 import ../rules/missing { Gap, Missing }
 import ../rules/report { Report, hectopascals }
 import ../rules/survey { Review }
+import ./lettering { usual_offset }
 import ./paths { move_to }
-import ./station { label_offset }
 
 pub view Corrections(review: Review) {
   live faulty = session.chart.survey.faulty
@@ -32,10 +32,10 @@ pub view Corrections(review: Review) {
   </g>
 }
 
-// The place across a station from its reading, where a letter won't hide that.
+// The place across a station from where its reading usually is, so that a letter won't hide it.
 fn opposite_words(report: Report) -> Text {
-  (x, y) = label_offset(report.wind)
-  "{move_to(report.at)} translate({-x} {-y * 1.3})"
+  offset = usual_offset(report.wind)
+  "{move_to(report.at)} translate({-offset.x} {-offset.y * 4 / 3})"
 }
 
 // A dash lies across each gap, in the direction that the line would take through it.

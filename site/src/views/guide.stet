@@ -4,23 +4,36 @@ import widgets/shortcuts
 import ../desk/keys
 import ../rules/geometry { Point }
 import ../rules/report { Report, Wind }
+import ./lettering { usual_offset }
 import ./station { Station }
 
-const sample = Report { name: "Wick", at: Point { x: 300, y: 90 }, tenths: 10094, wind: Wind { toward: 80, knots: 25 } }
+const sample = Report {
+  name: "Wick",
+  at: Point { x: 300, y: 90 },
+  tenths: 10094,
+  wind: Wind { toward: 80, knots: 25 },
+}
 
 pub view Guide(on.close) {
   <Dialog class="guide" aria-label="How to analyze a chart" on.close={on.close()}>
     <h2 tabindex="-1" autofocus>"How to analyze a chart"</h2>
     <div class="sample">
-      <svg viewBox="130 10 320 240"><Station report={sample} is_objecting={false}/></svg>
+      <svg viewBox="130 10 320 240">
+        <Station report={sample} offset={usual_offset(sample.wind)} is_objecting={false}/>
+      </svg>
       <p>
         "Wick reports 1009.4 hPa. Its arrow flies with the wind, here from the west at 25 knots. "
         "A feather is 10 knots, half of one is 5, and a pennant is 50. A second ring means calm."
       </p>
     </div>
     <ol>
-      <li><b>"Start at a center."</b>" Ring the lowest reading, and work outward 4 hPa at a time."</li>
-      <li><b>"Share out the gap."</b>" Between 1007 and 1011, the 1008 line runs a quarter of the way across."</li>
+      <li>
+        <b>"Start at a center."</b>" Ring the lowest reading, and work outward 4 hPa at a time."
+      </li>
+      <li>
+        <b>"Share out the gap."</b>
+        " Between 1007 and 1011, the 1008 line runs a quarter of the way across."
+      </li>
       <li>
         <b>"Follow the wind."</b>
         " It blows almost along the isobars, with low pressure on its left. The stronger it is, the closer they lie."
@@ -35,7 +48,9 @@ pub view Guide(on.close) {
       "You can lift the pencil and carry on from a loose end, but a stroke that begins elsewhere starts over."
     </p>
     <h3>"Keys"</h3>
-    <p>"On the chart, the arrow keys move a cursor, Shift makes its steps finer, and Enter clicks."</p>
+    <p>
+      "On the chart, the arrow keys move a cursor, Shift makes its steps finer, and Enter clicks."
+    </p>
     <shortcuts.Sheet commands={keys.commands} class="keys"/>
     <footer><button class="primary" on.click={on.close()}>"Back to the chart"</button></footer>
   </Dialog>

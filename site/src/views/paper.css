@@ -1,4 +1,4 @@
-.sheet { fill: var(--paper); filter: drop-shadow(0 14px 30px rgb(0 0 0 / 0.4)) }
+.sheet { fill: var(--paper) }
 .sea { fill: #dfeae9 }
 .shallows { fill: #e8f0ec; fill-rule: evenodd }
 .land { fill: #f6efdc; fill-rule: evenodd }

@@ -1,5 +1,6 @@
 // A station as it's plotted: a circle, its reading, and an arrow that flies with the wind.
 import ../rules/report { Report, Wind }
+import ./lettering { Offset }
 import ./paths { move_to }
 
 const compass = [
@@ -29,17 +30,7 @@ fn arrow(knots: Int) -> Text {
   drawing
 }
 
-// The words go square to the arrow, on the side that has no feathers, and just clear of the circle.
-pub fn label_offset(wind: Wind) -> (F64, F64) {
-  bearing = F64(wind.toward).to_radians()
-  (x, y) = (bearing.cos(), bearing.sin())
-  distance = 1.0 / max(x.abs() / 120.0, y.abs() / 78.0)
-  ((x * distance).round(), (y * distance).round())
-}
-
-pub view Station(report: Report, is_objecting: Bool, ...g) {
-  live offset = label_offset(report.wind)
-
+pub view Station(report: Report, offset: Offset, is_objecting: Bool, ...g) {
   <g
     class="station"
     transform={move_to(report.at)}
@@ -54,8 +45,8 @@ pub view Station(report: Report, is_objecting: Bool, ...g) {
       <path class="wind" d={arrow(report.wind.knots)} transform="rotate({report.wind.toward})"/>
     }
     <circle class="site" r="15"/>
-    <text class="reading" x={@offset.0} y={@offset.1}>{report.reading()}</text>
-    <text class="name" x={@offset.0} y={@offset.1 + 42.0}>{report.name}</text>
+    <text class="reading" x={offset.x} y={offset.y}>{report.reading()}</text>
+    <text class="name" x={offset.x} y={offset.y + 42}>{report.name}</text>
   </g>
 }
 

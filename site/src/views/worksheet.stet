@@ -21,7 +21,15 @@ pub view Worksheet() {
           "between the blue readings and the orange ones. "
           "Each line closes in a ring, or runs from edge to edge."
         </p>
-        <button class="small" on.click={hand.pick_up(:pencil); pencil.show_example()}>"Draw the first one for me"</button>
+        <button
+          class="small"
+          on.click={
+            hand.pick_up(:pencil)
+            pencil.show_example()
+          }
+        >
+          "Draw the first one for me"
+        </button>
       }
       <LineList/>
     </section>
