@@ -10,14 +10,16 @@ const grid_step = 400
 // Its children are washed over the land and the sea, and under the printed lines.
 pub view Paper(code: Code, children: view()) {
   live ground = terrain(code.seed())
+  live shallows = shape(@ground.outlines(-0.35))
   live coast = shape(@ground.outlines(0.0))
+  live hills = shape(@ground.outlines(1.2))
 
   <g aria-hidden="true">
     <rect class="sheet" x={-margin} y={-margin} width={sheet_width} height={sheet_height} rx="16"/>
     <rect class="sea" width={width} height={height}/>
-    <path class="shallows" d={shape(@ground.outlines(-0.35))}/>
+    <path class="shallows" d={@shallows}/>
     <path class="land" d={@coast}/>
-    <path class="hills" d={shape(@ground.outlines(1.2))}/>
+    <path class="hills" d={@hills}/>
     children()
     <path class="coast" d={@coast}/>
     for x in grid_step..width by grid_step { <path class="grid" d="M{x} 0V{height}"/> }
