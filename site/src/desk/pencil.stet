@@ -63,9 +63,14 @@ pub fn sharpen() { @chosen_level = @levels[@levels.size / 2] }
 pub fn show_example() {
   fitting = session.chart.true_lines.filter(line => session.chart.survey.check([line]) == [:fits])
   line = fitting.max_by(candidate => candidate.points.size) else return
-  session.step(work => work.finish(line)) catch _ { panic("the example is only for a chart with no lines") }
+  session.step(work => work.finish(line)) catch _ {
+    panic("the example is only for a chart with no lines")
+  }
+
   @chosen_level = line.level
-  session.tell("All along this {line.level} line, the readings are lower on one side and higher on the other. Now try another.")
+  session.tell(
+    "All along this {line.level} line, the readings are lower on one side and higher on the other. Now try another."
+  )
 }
 
 pub fn lift_off() { @blocked_at = none }

@@ -68,7 +68,11 @@ pub fn zoom_by(scale: F64) {
 
 pub fn bring_into_view(point: Point) {
   if not @is_zoomed { return }
-  @lens = Zoom(scale: @lens.scale, x: F64(point.x + margin) / F64(sheet_width), y: F64(point.y + margin) / F64(sheet_height))
+  @lens = Zoom(
+    scale: @lens.scale,
+    x: F64(point.x + margin) / F64(sheet_width),
+    y: F64(point.y + margin) / F64(sheet_height),
+  )
 }
 
 pub fn show_all() { @lens = Zoom() }

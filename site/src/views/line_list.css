@@ -1,5 +1,10 @@
 ul { display: grid; gap: 4px; margin: 0; padding: 0; list-style: none; outline: none }
-ul:empty { display: none }
+ul:not(:has(li)) { display: none }
+
+/* A long list scrolls by itself, so that the other two jobs stay in sight. */
+@media (min-width: 861px) {
+  ul { max-height: max(9rem, 100dvh - 27rem); overflow-y: auto }
+}
 
 .line {
   display: grid;
