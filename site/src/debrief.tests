@@ -1,4 +1,5 @@
 import test_tabs { BrowserTab, css, open_tab, wait }
+import ./rules/isobar { Level }
 import ./rules/samples { at }
 import ./student {
   choose_level, first_chart, hand_in_unfinished, labels, mark, stroke, trace_line, true_line,
@@ -126,4 +127,42 @@ test "the slider takes over from the fade, and a second debrief fades in afresh"
   expect tab.count(css(".truth")) == 0
   hand_in_unfinished(tab)
   expect truth_opacity(tab) == 0.0
+}
+
+// Each band's color is given twice, since the browser rewrites the one in the legend's style.
+const bands: List<(Level, Text, Text)> = [
+  (996, "hsl(208 75% 68%)", "rgb(112, 177, 235)"),
+  (1000, "hsl(205 75% 74%)", "rgb(139, 197, 238)"),
+  (1004, "hsl(202 75% 80%)", "rgb(166, 214, 242)"),
+  (1008, "hsl(199 75% 86%)", "rgb(193, 229, 246)"),
+  (1012, "hsl(42 75% 83%)", "rgb(244, 225, 179)"),
+  (1016, "hsl(37 75% 76%)", "rgb(240, 205, 148)"),
+]
+
+test "the true field's bands have the legend's colors, and lie where its lines do" {
+  tab = open_tab("/")
+  hand_in_unfinished(tab)
+  for i, (level, hsl, rgb) in bands {
+    (band, swatch) = (css(".bands > :nth-child({i + 2})"), css(".legend li:nth-child({i + 2})"))
+    point = true_line(level).points[5]
+    expect (tab.attribute(band, "d") else "").contains("L{point.x} {point.y}L")
+    expect tab.attribute(band, "fill") == hsl
+    expect tab.attribute(swatch, "style") == "border-top-color: {rgb};"
+  }
+}
+
+test "a missing line is dotted in where the readings put it, and the faulty station is struck out" {
+  tab = open_tab("/")
+  hand_in_unfinished(tab)
+
+  // 996 is 17/25 of the way from Kaldo's 994.3 to Varn's 996.8.
+  [kaldo, varn] = ["Kaldo", "Varn"].map(name => {
+    first_chart.survey.plotted().first_where(report => report.name == name)
+      else panic("no such station")
+  }) else panic("not two stations")
+
+  place = kaldo.at.toward(varn.at, 0.68)
+  expect tab.count(css(".missing[data-level='996'] g[transform^='translate({place.x} {place.y})']"))
+    == 1
+  expect tab.attribute(css(".faulty"), "transform") == "translate({grisby.x} {grisby.y})"
 }

@@ -33,6 +33,7 @@ test "a line is drawn where the pencil went, and ends on the edge" {
   stroke(tab, [at(1000, 30), at(1000, 1400), at(1000, 2770)])
   drawn = tab.attribute(css(".isobar .stroke"), "d") else ""
   expect drawn.starts_with("M1000 0L1000 ") and drawn.ends_with("L1000 2800")
+  expect (tab.attribute(css(".isobar .label"), "transform") else "").starts_with("translate(1000 ")
 }
 
 test "the readings are tinted by which side of the pencil's level they're on" {

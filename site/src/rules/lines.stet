@@ -1,6 +1,6 @@
 // The isobars on a chart. Only the functions here can change them, and each has to keep the claim.
 import ./geometry { paths_meet }
-import ./isobar { Isobar, Level, is_whole }
+import ./isobar { Isobar, Level }
 
 pub type Lines { pub readonly all: List<Isobar> }
   // Lines of different pressure never cross, or even touch.
@@ -8,7 +8,10 @@ pub type Lines { pub readonly all: List<Isobar> }
     every b in @all { a.level == b.level or not paths_meet(a.points, b.points) }
   }
   // Each line closes or reaches the chart's edge.
-  claim every line in @all { is_whole(line.points) }
+  claim every line in @all {
+    (first, last) = (line.points[0], line.points[line.points.size - 1])
+    first == last or (first.distance_to_edge() == 0 and last.distance_to_edge() == 0)
+  }
 
 // A change was refused, because it would have met a line of this level.
 pub data Crossing { level: Level }

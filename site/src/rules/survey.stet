@@ -14,6 +14,8 @@ pub data Survey { sound: Network, faulty: Report }
 pub fn Survey.new(reports: [Report], spoiled: Size, error: Int) -> Survey {
   require spoiled < reports.size
   claim result.sound.reports == reports[..spoiled] + reports[spoiled + 1..]
+  claim result.faulty.at == reports[spoiled].at
+  claim result.faulty.tenths == reports[spoiled].tenths + error
 
   Survey {
     sound: Network(reports[..spoiled] + reports[spoiled + 1..]),
