@@ -76,6 +76,16 @@ test "a wrong mark and a wrong suspect are each explained" {
   expect tab.texts(css(".unmarked, .faulty text")) == ["H?", "Faulty: really 1006.6"]
 }
 
+test "a stray mark spoils the highs and lows, even when every center is found" {
+  tab = open_tab("/")
+  mark(tab, "Low", low)
+  mark(tab, "High", high)
+  mark(tab, "High", grisby)
+  hand_in_unfinished(tab)
+  expect tab.is_visible("You found 2 of the 2 centers.")
+  expect tab.texts(css("#centers .outcome")) == ["To mend"]
+}
+
 test "it asks before giving the answers away, and says what's left to do" {
   tab = open_tab("/")
   stroke(tab, [at(1000, 1000), at(1000, 1500)])

@@ -12,7 +12,7 @@ test "a mislabeled line is told its value, and can be relabeled" {
   trace_line(tab, true_line(1004))
   tab.type("Label of line 1", "996")
   expect verdicts(tab) == [fits, "The reports on either side make this a 1000 line."]
-  expect labels(tab) == ["996", "1004"]
+  expect labels(tab) == ["996", "1004"] and tab.texts(css(".isobar.faulted .label")) == ["996"]
   tab.type("Label of line 1", "1000")
   expect verdicts(tab) == [fits, fits]
 }

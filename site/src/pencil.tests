@@ -36,6 +36,14 @@ test "a line is drawn where the pencil went, and ends on the edge" {
   expect (tab.attribute(css(".isobar .label"), "transform") else "").starts_with("translate(1000 ")
 }
 
+test "a ring that's overshot closes once, and its corners are rounded" {
+  tab = open_tab("/")
+  choose_level(tab, 996)
+  stroke(tab, round_the_low + [at(2600, 1280), at(2800, 1300)])
+  expect labels(tab) == ["996"] and tab.count(css(".draft")) == 0
+  expect (tab.attribute(css(".isobar .stroke"), "d") else "").split('L').list().size > 30
+}
+
 test "the readings are tinted by which side of the pencil's level they're on" {
   tab = open_tab("/")
   choose_level(tab, 1000)
