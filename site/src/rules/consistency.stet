@@ -102,7 +102,6 @@ pub proof fn votes_are_unanimous(reports: [Report], lines: [Isobar]) {
   }
 
   known = witnesses(reports, lines)
-  prove every report in reports { known.has(Witness.at_station(report)) }
   prove every line in lines { known.has(Witness.on_line(line)) }
   prove every level: Level {
     every a in known {

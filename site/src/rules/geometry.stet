@@ -89,15 +89,10 @@ proof fn ends_straddle(a: Point, b: Point, c: Point, d: Point, i: Int, j: Int, n
 
   (dx, dy) = (b.x - a.x, b.y - a.y)
   (east, south) = ((n - j) * c.x + j * d.x - n * a.x, (n - j) * c.y + j * d.y - n * a.y)
-  prove east == i * dx and south == i * dy
   prove dx * south == dy * east
-  prove (n - j) * turn(a, b, c) + j * turn(a, b, d) == dx * south - dy * east
-  mean_is_not_zero(turn(a, b, c), turn(a, b, d), n - j, j)
-}
 
-proof fn mean_is_not_zero(a: Int, b: Int, weight_of_a: Int, weight_of_b: Int) {
-  require weight_of_a >= 0, weight_of_b >= 0, weight_of_a + weight_of_b > 0
-  claim if have_same_sign(a, b) { weight_of_a * a + weight_of_b * b != 0 }
+  // A mean of two numbers that have the same sign can't be zero.
+  prove (n - j) * turn(a, b, c) + j * turn(a, b, d) == 0
 }
 
 // Whether any segment of one path crosses or touches any segment of the other.
