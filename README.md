@@ -51,7 +51,7 @@ The claims are in site/src/rules. They hold for every call that returns.
 
 - Rules 1 and 2 hold for all work that the page can hold, whether it's drawn, nudged, relabeled or
   loaded. Rule 1 covers drafts too. The test for two segments never misses a point that they share.
-- A whole line is refused only if that test finds it meeting a line of another pressure.
+- A draft or a new line is refused only if that test finds it meeting a line of another pressure.
 - Rule 3: the debrief's answer is just the definition above. So an accepted drawing leaves out no
   line that has to pass between two sound stations, and no line of a consistent drawing is faulted.
   Working out which side of a line a point is on is only tested.

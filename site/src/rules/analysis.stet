@@ -23,6 +23,10 @@ pub type Analysis {
 pub fn Analysis.new() -> Analysis { Analysis {} }
 
 pub fn Analysis.sketch(edit self, draft: Draft) {
+  claim fails == any line in @lines.all {
+    line.level != draft.level and paths_meet(draft.points, line.points)
+  }
+
   claim if fails { identical(self, old self) } else { @draft == draft }
 
   for line in @lines.all {
@@ -38,6 +42,8 @@ pub fn Analysis.drop_draft(edit self) { @draft = none }
 
 // Adds a line, in the place of the draft that it grew from.
 pub fn Analysis.finish(edit self, line: Isobar) {
+  claim fails == (old @lines.all).any(other => line.clashes_with(other))
+  claim if succeeds { @lines.all == old @lines.all + [line] and @draft is none }
   claim if fails { @lines.all == old @lines.all and @draft == old @draft }
 
   @lines.add(line)
