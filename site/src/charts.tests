@@ -1,12 +1,24 @@
 import test_tabs { BrowserTab, becomes_true, css, open_tab, wait }
 import ./rules/samples { at }
-import ./student { advice, hand_in_unfinished, labels, mark, stroke }
+import ./student { advice, hand_in_unfinished, labels, mark, stroke, verdicts }
 import ./weather/chart { Chart }
 import ./weather/code { Code }
 
 with test_tabs
 
 const down_the_chart = [at(1000, 0), at(1000, 2800)]
+
+const b417_readings = """
+  1016.4 1018.3 1006.2 1010.6 1012.7 1022.3 998.3 1015.6 1023.5 1011.2 1026.5 1005.1 994.6 1002.6
+  1022.2 1014.3 1027.4 1005.9 998.5 1023.2 1000.7 1018.4 1022.6 1022.6 1012.6 1008.8 997.9 1009.6
+  1003.3 1016.9 1015.6 1018.3 1003.3 1011.1 1017.3 1005.2 1015.0 1017.4 1011.2 1016.5 1017.3
+  1020.8 1017.8 1013.4 1015.1 1017.6 1018.0 1017.0 1017.0 1018.0
+  """
+
+// A ring round Ilma, which is the only reading below 996, with a low in it.
+const b417_work = `{"lines":[{"level":996,"points":[{"x":3250,"y":700},{"x":3450,"y":700},`
+  + `{"x":3350,"y":900},{"x":3250,"y":700}]}],"draft":null,`
+  + `"marks":[{"kind":"low","at":{"x":3348,"y":777}}],"suspect":"Arvik"}`
 
 fn chart_name(tab: BrowserTab) -> Text { tab.texts(css(".chart-name")).join("") }
 
@@ -23,6 +35,27 @@ test "a link opens its chart, and a later visit opens the same one" {
   expect tab.texts(css(".reading")) == reports.map(report => report.reading())
   tab.visit("/")
   expect tab.address() == "/?chart=C417"
+}
+
+// The figures here are written out, so that they can't change along with the generator.
+test "a link that was shared shows the weather that it always has" {
+  tab = open_tab("/?chart=B417")
+  expect tab.texts(css(".reading")).join(" ") == b417_readings.words().list().join(" ")
+  expect tab.texts(css(".station[transform='translate(1000 152)'] text")) == ["1016.4", "Holt"]
+  expect tab.texts(css(".station[transform='translate(3805 2628)'] text")) == ["1018.0", "Torsk"]
+  hand_in_unfinished(tab)
+  expect tab.attribute(css(".faulty"), "transform") == "translate(2099 2382)"
+  expect tab.count(css(".true-center[transform='translate(2423 1473)']")) == 1
+}
+
+test "work that an earlier version saved still fits its chart" {
+  tab = open_tab("/?chart=B417")
+  tab.store_file("work/B417", b417_work.bytes)
+  tab.reload()
+  expect becomes_true(2s, () => labels(tab) == ["996"])
+  expect verdicts(tab) == ["Fits the reports on either side."]
+  expect tab.texts(css(".progress"))
+    == ["You've marked 0 highs and 1 low.", "You suspect Arvik (1020.8)."]
 }
 
 test "a code that means nothing is explained, in a link or in the form" {

@@ -1,3 +1,4 @@
+import fnv
 import math
 import ../rules/lines { Lines }
 import ./code { Difficulty, chart_count }
@@ -77,15 +78,48 @@ test "a different field that fits the sound reports is accepted too" {
   expect lines != chart.true_lines and review.is_accepted and review.missing.is_empty()
 }
 
-test "every code gives a chart whose true lines can all be drawn" {
+// A chart's weather, in a form that doesn't depend on how its types are laid out.
+fn weather_of(chart: Chart) -> Text {
+  var text = "{chart.survey.faulty.name} is faulty."
+  for report in chart.survey.plotted() {
+    (at, wind) = (report.at, report.wind)
+    text.add(" {report.name} {at.x} {at.y} {report.tenths} {wind.toward} {wind.knots}")
+  }
+
+  for center in chart.true_centers {
+    text.add(" {center.kind.letter} {center.at.x} {center.at.y}")
+  }
+
+  for line in chart.true_lines {
+    text.add(" {line.level}:")
+    for point in line.points { text.add(" {point.x} {point.y}") }
+  }
+
+  text
+}
+
+// Links that were shared, and work that was saved, rely on each code keeping its weather. So if one
+// of these hashes stops matching, undo the change, or give the new weather codes of its own.
+table published_hash(difficulty: Difficulty) -> u64 {
+  :settled    => 0x4cdb_a38c_a78b_e1dc
+  :changeable => 0x3c52_bf9e_bf55_4b38
+  :stormy     => 0x5a2b_99aa_b407_2f06
+}
+
+// site/test/same-charts.sh finds this test by its title, and runs it as JavaScript too.
+test "every code gives the chart that it always has, whose true lines can all be drawn" {
   set_time_limit(10m)
   difficulty = each(Difficulty.settled, :changeable, :stormy)
+  var hash = fnv.hash_64("")
   for number in 1..=chart_count {
     chart = Chart(Code { difficulty, number })
+    hash = fnv.hash_64(weather_of(chart), earlier: hash)
     lines = Lines.of(chart.true_lines)
     expect lines.all.size >= 3 and chart.true_centers.size == difficulty.systems
     for line in lines.all {
       expect chart.levels().has(line.level) or chart.survey.check([line]) == [:unconfirmed]
     }
   }
+
+  expect hash == published_hash(difficulty)
 }
