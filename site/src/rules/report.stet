@@ -1,5 +1,6 @@
 // What a weather station reports.
 import ./geometry { Point }
+import ./isobar { interval }
 
 // The direction that the wind blows toward is in degrees clockwise from north.
 pub data Wind { toward: Int = 0, knots: Int = 0 }
@@ -8,6 +9,13 @@ pub fn Wind.is_calm(self) -> Bool { @knots < 3 }
 
 // The pressure is in tenths of a hectopascal.
 pub data Report { name: Text, at: Point, tenths: Int, wind: Wind = Wind {} }
+
+pub spec fn Report.is_on_a_level(self) -> Bool { @tenths % (interval * 10) == 0 }
+
+// There's at least one report, and each is either above or below every level.
+pub spec fn are_decisive(reports: [Report]) -> Bool {
+  not reports.is_empty() and every report in reports { not report.is_on_a_level() }
+}
 
 pub fn hectopascals(tenths: Int) -> Text { "{tenths / 10}.{tenths % 10}" }
 

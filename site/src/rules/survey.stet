@@ -25,6 +25,8 @@ pub fn Survey.new(reports: [Report], spoiled: Size, error: Int) -> Survey {
 
 // The reports as they're plotted, from north to south, so that their order gives nothing away.
 pub fn Survey.plotted(self) -> List<Report> {
+  claim is_permutation(result, @sound.reports + [@faulty])
+
   (@sound.reports + [@faulty]).sorted_by(report => (report.at.y, report.at.x))
 }
 

@@ -2,21 +2,33 @@
 import random { Rng }
 import ../rules/centers { Mark }
 import ../rules/isobar { Isobar, Level, interval, levels_between }
+import ../rules/report { are_decisive }
 import ../rules/survey { Survey }
 import ./code { Code }
 import ./contours { Surface }
 import ./field { Field }
-import ./invent { invent_fault, invent_field, invent_reports }
+import ./invent { invent_fault, invent_field, invent_reports, is_near_error }
 
-pub data Chart {
-  code: Code,
-  survey: Survey,
-  field: Field,
-  true_lines: List<Isobar>,
-  true_centers: List<Mark>,
+pub type Chart {
+  pub readonly code: Code,
+  pub readonly survey: Survey,
+  pub readonly field: Field,
+  pub readonly true_lines: List<Isobar>,
+  pub readonly true_centers: List<Mark>,
 }
+  // The report that's set aside is the only wrong one. Each of the others reads the true field.
+  claim every report in @survey.sound.reports { report.tenths == @field.reading(report.at) }
+  // That one is wrong by what its difficulty promises, to within half a hectopascal.
+  claim is_near_error(
+    @survey.faulty.tenths - @field.reading(@survey.faulty.at),
+    @code.difficulty.error,
+  )
+  // The debrief needs this to be sure of finding what's wrong with a drawing.
+  claim are_decisive(@survey.sound.reports)
 
 pub fn Chart.new(code: Code) -> Chart {
+  claim result.code == code
+
   var rng = random.new(code.seed())
   loop {
     if propose(edit rng, code) is some(chart) and chart.is_fair() { return chart }
@@ -24,6 +36,8 @@ pub fn Chart.new(code: Code) -> Chart {
 }
 
 fn propose(edit rng: Rng, code: Code) -> Chart? {
+  claim if result is some(chart) { chart.code == code }
+
   field = invent_field(edit rng, code.difficulty)
   true_centers = field.systems.map(system => Mark {
     kind: if system.strength > 0.0 { :high } else { :low },
@@ -67,6 +81,15 @@ fn Chart.is_fair(self) -> Bool {
 
 // The levels to offer. They reach past every reading, the faulty one too, so as not to betray it.
 pub fn Chart.levels(self) -> List<Level> {
+  // Each line that the reports call for can be drawn.
+  claim every a in @survey.sound.reports {
+    every b in @survey.sound.reports {
+      every level: Level {
+        if a.tenths < level * 10 < b.tenths { result.has(level) }
+      }
+    }
+  }
+
   readings = @survey.plotted().map(report => report.tenths)
   (lowest, highest) = (readings.min() else return [], readings.max() else return [])
   levels_between(lowest / 10 - interval + 1, highest / 10 + interval)

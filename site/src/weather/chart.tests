@@ -1,5 +1,6 @@
 import fnv
 import math
+import ../rules/isobar { highest_level, lowest_level }
 import ../rules/lines { Lines }
 import ./code { Difficulty, chart_count }
 
@@ -16,17 +17,8 @@ fn sample_chart() -> Chart {
   })
 }
 
-test "every report but one reads the true field, and that one is off by the promised amount" {
-  chart = sample_chart()
-  expect chart.survey.sound.reports.size >= 40
-  for report in chart.survey.sound.reports {
-    expect (F64(report.tenths) / 10.0).is_near(chart.field.pressure(report.at), 0.051)
-    expect report.tenths % 40 != 0
-  }
-
-  faulty = chart.survey.faulty
-  error = F64(faulty.tenths) - chart.field.pressure(faulty.at) * 10.0
-  expect error.abs().is_near(F64(chart.code.difficulty.error), 5.5)
+test "a typical chart has at least forty sound reports" {
+  expect sample_chart().survey.sound.reports.size >= 40
 }
 
 test "two highs that have merged don't count as two centers" {
@@ -78,6 +70,28 @@ test "a different field that fits the sound reports is accepted too" {
   expect lines != chart.true_lines and review.is_accepted and review.missing.is_empty()
 }
 
+// Every report but one reads the true field, and that one is off by the promised amount.
+fn expect_one_fault(chart: Chart) {
+  for report in chart.survey.sound.reports {
+    expect (F64(report.tenths) / 10.0).is_near(chart.field.pressure(report.at), 0.051)
+    expect report.tenths % 40 != 0
+  }
+
+  faulty = chart.survey.faulty
+  error = F64(faulty.tenths) - chart.field.pressure(faulty.at) * 10.0
+  expect error.abs().is_near(F64(chart.code.difficulty.error), 5.5)
+}
+
+// The rules take no account of the edge itself, or of levels beyond their range, and the suspect is
+// saved by its name.
+fn expect_stations_in_scope(chart: Chart) {
+  reports = chart.survey.plotted()
+  expect 39 <= reports.size <= 55
+  expect reports.all(report => report.at.distance_to_edge() >= 140)
+  expect reports.all(report => lowest_level * 10 < report.tenths < highest_level * 10)
+  expect Set.of(reports.map(report => report.name)).size == reports.size
+}
+
 // A chart's weather, in a form that doesn't depend on how its types are laid out.
 fn weather_of(chart: Chart) -> Text {
   var text = "{chart.survey.faulty.name} is faulty."
@@ -107,13 +121,15 @@ table published_hash(difficulty: Difficulty) -> u64 {
 }
 
 // site/test/same-charts.sh finds this test by its title, and runs it as JavaScript too.
-test "every code gives the chart that it always has, whose true lines can all be drawn" {
+test "every code gives the chart that it always has, with one fault and lines that can be drawn" {
   set_time_limit(10m)
   difficulty = each(Difficulty.settled, :changeable, :stormy)
   var hash = fnv.hash_64("")
   for number in 1..=chart_count {
     chart = Chart(Code { difficulty, number })
     hash = fnv.hash_64(weather_of(chart), earlier: hash)
+    expect_one_fault(chart)
+    expect_stations_in_scope(chart)
     lines = Lines.of(chart.true_lines)
     expect lines.all.size >= 3 and chart.true_centers.size == difficulty.systems
     for line in lines.all {

@@ -63,6 +63,9 @@ fn spread_out(edit rng: Rng, count: Int) -> List<Point> {
 
 // Scatters stations over the chart, beginning with one close to each center.
 pub fn invent_reports(edit rng: Rng, field: Field, centers: [Point]) -> List<Report> {
+  claim every report in result { report.tenths == field.reading(report.at) }
+  claim every report in result { not report.is_on_a_level() }
+
   var names = station_names(), reports = List<Report>()
   rng.shuffle(edit names)
   for attempt in 0..1500 {
@@ -83,9 +86,20 @@ pub fn invent_reports(edit rng: Rng, field: Field, centers: [Point]) -> List<Rep
   reports
 }
 
+pub spec fn is_near_error(error: Int, size: Int) -> Bool { size - 5 <= error.abs() <= size + 5 }
+
 // Spoils a report so that it can be found: it's away from the edge and the real centers, and it
 // reads higher or lower than all of its neighbors. Its wind stays true, and so belies it.
 pub fn invent_fault(edit rng: Rng, reports: [Report], centers: [Point], size: Int) -> Survey? {
+  require size > 5
+  claim if result is some(survey) {
+    any i, victim in reports {
+      survey.sound.reports == reports[..i] + reports[i + 1..]
+        and survey.faulty.at == victim.at
+        and is_near_error(survey.faulty.tenths - victim.tenths, size)
+    }
+  }
+
   for _ in 0..40 {
     index = rng.below(reports.size)
     error = (size + rng.between(-5, 5)) * if rng.chance(0.5) { 1 } else { -1 }
