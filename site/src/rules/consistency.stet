@@ -3,8 +3,10 @@
 // To get from below 1008 hPa to above it, one has to cross the 1008 isobars an odd number of times,
 // and to stay on one side, an even number. A drawing is consistent if that holds at every level,
 // between every two places whose pressure is known.
-import ./geometry { Point }
-import ./isobar { Isobar, Level, highest_level, levels_between, lowest_level }
+import ./geometry { Point, segments_meet }
+import ./isobar {
+  Isobar, Level, highest_level, levels_between, lowest_level, only_a_meeting_separates,
+}
 import ./report { Report }
 
 // A place whose pressure is known: a station, or a point of a labeled line.
@@ -125,4 +127,26 @@ pub proof fn no_line_is_left_out(
   require accepts(reports, lines), reports.has(a), reports.has(b)
   require a.tenths < level * 10 < b.tenths
   claim any line in lines { line.level == level and line.separates(a.at, b.at) }
+}
+
+// The same without any notion of sides: a ruler laid from one station to the other meets the line.
+pub proof fn a_ruler_finds_the_line(
+  reports: [Report],
+  lines: [Isobar],
+  a: Report,
+  b: Report,
+  level: Level,
+) {
+  require accepts(reports, lines), reports.has(a), reports.has(b)
+  require a.tenths < level * 10 < b.tenths, not a.at.is_on_edge(), not b.at.is_on_edge()
+  claim any line in lines {
+    line.level == level and any i in 1..line.points.size {
+      segments_meet(line.points[i - 1], line.points[i], a.at, b.at)
+    }
+  }
+
+  no_line_is_left_out(reports, lines, a, b, level)
+  if lines.first_where(line => line.level == level and line.separates(a.at, b.at)) is some(line) {
+    only_a_meeting_separates(line, a.at, b.at)
+  }
 }

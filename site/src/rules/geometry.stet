@@ -95,6 +95,27 @@ proof fn ends_straddle(a: Point, b: Point, c: Point, d: Point, i: Int, j: Int, n
   prove (n - j) * turn(a, b, c) + j * turn(a, b, d) == 0
 }
 
+// Segments that aren't in line meet if neither has both of its ends on one side of the other.
+pub proof fn straddling_segments_meet(a: Point, b: Point, c: Point, d: Point) {
+  claim if turn(a, b, c) != turn(a, b, d)
+      and not have_same_sign(turn(a, b, c), turn(a, b, d))
+      and not have_same_sign(turn(c, d, a), turn(c, d, b)) {
+    segments_meet(a, b, c, d)
+  }
+
+  (at_a, at_b, at_c, at_d) = (turn(c, d, a), turn(c, d, b), turn(a, b, c), turn(a, b, d))
+  prove at_c - at_d == at_b - at_a
+  prove at_b * a.x - at_a * b.x == at_c * d.x - at_d * c.x
+  prove at_b * a.y - at_a * b.y == at_c * d.y - at_d * c.y
+  if at_c > at_d and at_c >= 0 >= at_d and at_b >= 0 >= at_a {
+    shared_point_is_seen(a, b, c, d, -at_a, at_c, at_c - at_d)
+  }
+
+  if at_c < at_d and at_c <= 0 <= at_d and at_b <= 0 <= at_a {
+    shared_point_is_seen(a, b, c, d, at_a, -at_c, at_d - at_c)
+  }
+}
+
 // Whether any segment of one path crosses or touches any segment of the other.
 pub fn paths_meet(first: [Point], second: [Point]) -> Bool {
   claim result == any i in 1..first.size {

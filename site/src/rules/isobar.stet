@@ -1,6 +1,8 @@
 // An isobar is a line of equal pressure. Each one closes or runs from edge to edge, so it cuts the
 // chart into two sides.
-import ./geometry { Point, paths_meet, turn }
+import ./geometry { Point, paths_meet, segments_meet, straddling_segments_meet, turn }
+
+part sides
 
 // Isobars are drawn at every fourth hectopascal.
 pub const interval = 4
@@ -54,9 +56,14 @@ pub fn Isobar.clashes_with(self, other: Isobar) -> Bool {
 // Whether the line lies between `point` and the chart's north-west corner, which for a ring means
 // that the point is inside it. Imagine walking due west from the point until just off the chart,
 // and then north to the corner. The answer is whether that walk crosses an odd number of times.
+// A point on the line counts as west of it, or as south of a stretch that runs due east and west.
 pub fn Isobar.cuts_off(self, point: Point) -> Bool {
+  claim result == ((passes_west(@points, point) + ends_passed(@points, point)) % 2 == 1)
+
   var is_odd = false
   for i in 1..@points.size {
+    invariant is_odd == (passes_west(@points[..i], point) % 2 == 1)
+
     if passes_west_of(@points[i - 1], @points[i], point) { is_odd = not is_odd }
   }
 

@@ -1,4 +1,4 @@
-import ./geometry { height, segments_meet, width }
+import ./geometry { height, width }
 import ./samples { at, north_south, ring, west_east }
 
 test "a line has to close, or reach the edge at both ends" {
@@ -25,6 +25,31 @@ test "an open line separates the points on its two sides" {
   expect not west_east(1000, 500).separates(at(10, 501), at(3990, 2700))
   expect north_south(1000, 500).separates(at(499, 10), at(501, 2000))
   expect not north_south(1000, 500).separates(at(10, 10), at(499, 2700))
+}
+
+test "a line that ends at a corner, or twice on the west edge, has two sides like any other" {
+  (north_east, south_west) = (at(3000, 500), at(1000, 2300))
+  falling = Isobar { level: 1000, points: [at(0, 0), at(2000, 1400), at(width, height)] }
+  expect falling.separates(north_east, south_west) and not falling.separates(at(2, 1), north_east)
+  rising = Isobar { level: 1000, points: [at(0, height), at(2000, 1400), at(width, 0)] }
+  expect rising.separates(at(1, 2799), at(2, 2799)) and not rising.separates(at(1, 2799), at(1, 1))
+
+  bay = Isobar { level: 1000, points: [at(0, 500), at(900, 700), at(0, 900)] }
+  expect bay.separates(at(100, 700), each(at(100, 500), at(100, 900), at(901, 700), south_west))
+}
+
+test "a station that a line runs through counts as west of it, or else as south" {
+  expect not north_south(1000, 500).separates(at(500, each(700, 1400)), at(499, 700))
+  expect not west_east(1000, 500).separates(at(each(700, 2000), 500), at(700, 501))
+}
+
+test "where a line loops over itself, the part that's circled twice is outside again" {
+  star = Isobar {
+    level: 1000,
+    points: [at(500, 100), at(740, 820), at(120, 380), at(880, 380), at(260, 820), at(500, 100)],
+  }
+
+  expect star.cuts_off(at(500, 300)) and not star.cuts_off(at(500, 500))
 }
 
 test "only lines of different pressure clash" {
