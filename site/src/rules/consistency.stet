@@ -24,15 +24,19 @@ spec fn witnesses(reports: [Report], lines: [Isobar]) -> [Witness] {
   reports.map(Witness.at_station) + lines.map(Witness.on_line)
 }
 
-spec fn lines_between(lines: [Isobar], level: Level, a: Point, b: Point) -> Int {
+pub spec fn lines_between(lines: [Isobar], level: Level, a: Point, b: Point) -> Int {
   lines.count(line => line.level == level and line.separates(a, b))
 }
 
 // A reading that's exactly on a level may be on either side of that level's lines.
-spec fn agree(lines: [Isobar], level: Level, a: Witness, b: Witness) -> Bool {
+pub spec fn agree(lines: [Isobar], level: Level, a: Witness, b: Witness) -> Bool {
   (low, high) = (min(a.tenths, b.tenths), max(a.tenths, b.tenths))
   is_odd = lines_between(lines, level, a.at, b.at) % 2 == 1
   low == level * 10 or high == level * 10 or is_odd == (low < level * 10 < high)
+}
+
+pub spec fn stations_agree(lines: [Isobar], level: Level, a: Report, b: Report) -> Bool {
+  agree(lines, level, Witness.at_station(a), Witness.at_station(b))
 }
 
 pub spec fn is_consistent(reports: [Report], lines: [Isobar]) -> Bool {
@@ -85,6 +89,18 @@ proof fn parities_add(lines: [Isobar], level: Level, a: Point, b: Point) {
     == (lines_cutting_off(lines, level, a) + lines_cutting_off(lines, level, b)) % 2
 
   if lines.size > 0 { parities_add(lines[..lines.size - 1], level, a, b) }
+}
+
+pub proof fn votes_decide(lines: [Isobar]) {
+  claim every level: Level {
+    every a: Witness {
+      every b: Witness {
+        agree(lines, level, a, b) == not votes_differ(a.vote(lines, level), b.vote(lines, level))
+      }
+    }
+  } by {
+    parities_add(lines, level, a.at, b.at)
+  }
 }
 
 // In a consistent drawing, no station votes against another station, or against a line.

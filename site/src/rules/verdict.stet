@@ -1,8 +1,11 @@
 // Checks one line against the stations on either side of it. This works on a drawing that's only
 // partly done, so a line isn't blamed for others that are still to come.
-import ./consistency { Witness, is_consistent, votes_are_unanimous, votes_differ }
+import ./consistency {
+  Witness, agree, is_consistent, lines_between, stations_agree, votes_decide, votes_are_unanimous,
+  votes_differ,
+}
 import ./isobar { Isobar, Level, highest_level, levels_between, lowest_level }
-import ./network { Network }
+import ./network { Network, some_link_is_split }
 import ./report { Report }
 
 pub type Verdict =
@@ -22,6 +25,26 @@ pub type Verdict =
 
 pub fn Verdict.is_fault(self) -> Bool { self is not (:fits | :unconfirmed) }
 
+// It passes between two neighbors, and its level's lines are wrong for those two.
+pub spec fn is_misplaced(network: Network, lines: [Isobar], line: Isobar) -> Bool {
+  any link in network.links {
+    (a, b) = network.ends(link)
+    line.separates(a.at, b.at) and not stations_agree(lines, line.level, a, b)
+  }
+}
+
+// At some level, it disagrees with all the stations.
+pub spec fn is_stranded(network: Network, lines: [Isobar], line: Isobar) -> Bool {
+  not network.reports.is_empty()
+    and any level: Level { disagrees_with_all(lines, level, line, network.reports) }
+}
+
+spec fn disagrees_with_all(lines: [Isobar], level: Level, line: Isobar, reports: [Report]) -> Bool {
+  every report in reports {
+    not agree(lines, level, Witness.on_line(line), Witness.at_station(report))
+  }
+}
+
 // Two neighboring stations with the line between them. `inner` is the one that it cuts off.
 data Flank { inner: Report, outer: Report }
 
@@ -29,6 +52,11 @@ pub fn check_line(network: Network, lines: [Isobar], line: Isobar) -> Verdict {
   // No line of a consistent drawing is ever faulted.
   claim if lines.has(line) and is_consistent(network.reports, lines) { not result.is_fault() }
 
+  // A wrong line always is.
+  claim if is_misplaced(network, lines, line) { result.is_fault() }
+  claim if is_stranded(network, lines, line) { result.is_fault() }
+
+  proof votes_decide(lines)
   proof votes_are_unanimous(network.reports, lines)
   flanks = flanks_of(network, line)
   objections = flanks.filter(flank => flank.objects(lines, line.level))
@@ -36,6 +64,7 @@ pub fn check_line(network: Network, lines: [Isobar], line: Isobar) -> Verdict {
 
   var beside = flanks.map(flank => flank.inner) + flanks.map(flank => flank.outer)
   if beside.is_empty() and network.nearest(line.inner_point()) is some(report) { beside = [report] }
+  prove every report in beside { network.reports.has(report) }
   if not beside.is_empty() and skipped_level(lines, line, beside) is some(level) {
     return :out_of_order(beside[0], level)
   }
@@ -46,6 +75,14 @@ pub fn check_line(network: Network, lines: [Isobar], line: Isobar) -> Verdict {
 fn flanks_of(network: Network, line: Isobar) -> List<Flank> {
   claim every flank in result {
     network.reports.has(flank.inner) and network.reports.has(flank.outer)
+  }
+
+  claim every flank in result { line.separates(flank.inner.at, flank.outer.at) }
+  claim every link in network.links {
+    (a, b) = network.ends(link)
+    if line.separates(a.at, b.at) {
+      result.has(Flank { inner: a, outer: b }) or result.has(Flank { inner: b, outer: a })
+    }
   }
 
   is_inner = network.reports.map(report => line.cuts_off(report.at))
@@ -110,6 +147,15 @@ fn strays(level: Level, flanks: [Flank], misplaced: [Flank]) -> List<Report> {
 
 // A level at which the line disagrees with every station beside it.
 fn skipped_level(lines: [Isobar], line: Isobar, beside: [Report]) -> Level? {
+  claim if result is some(level) {
+    level != line.level and disagrees_with_all(lines, level, line, beside)
+  } else {
+    every level: Level {
+      beside.is_empty() or not disagrees_with_all(lines, level, line, beside)
+    }
+  }
+
+  proof votes_decide(lines)
   levels_nearest(line.level).first_where(level => {
     vote = Witness.on_line(line).vote(lines, level)
     beside.all(report => votes_differ(vote, Witness.at_station(report).vote(lines, level)))
@@ -118,6 +164,8 @@ fn skipped_level(lines: [Isobar], line: Isobar, beside: [Report]) -> Level? {
 
 // All the other levels, starting with the closest.
 fn levels_nearest(level: Level) -> List<Level> {
+  claim every other: Level { result.has(other) == (other != level) }
+
   levels_between(lowest_level, highest_level)
     .filter(other => other != level)
     .sorted_by(other => (other - level).abs())
