@@ -20,7 +20,7 @@ pub fn Witness.on_line(line: Isobar) -> Witness {
   Witness { at: line.inner_point(), tenths: line.level * 10 }
 }
 
-spec fn witnesses(reports: [Report], lines: [Isobar]) -> [Witness] {
+pub spec fn witnesses(reports: [Report], lines: [Isobar]) -> [Witness] {
   reports.map(Witness.at_station) + lines.map(Witness.on_line)
 }
 
@@ -37,6 +37,13 @@ pub spec fn agree(lines: [Isobar], level: Level, a: Witness, b: Witness) -> Bool
 
 pub spec fn stations_agree(lines: [Isobar], level: Level, a: Report, b: Report) -> Bool {
   agree(lines, level, Witness.at_station(a), Witness.at_station(b))
+}
+
+// The level's lines are right for every two stations.
+pub spec fn suits_stations(reports: [Report], lines: [Isobar], level: Level) -> Bool {
+  every a in reports {
+    every b in reports { stations_agree(lines, level, a, b) }
+  }
 }
 
 pub spec fn is_consistent(reports: [Report], lines: [Isobar]) -> Bool {
@@ -100,6 +107,12 @@ pub proof fn votes_decide(lines: [Isobar]) {
     }
   } by {
     parities_add(lines, level, a.at, b.at)
+  }
+}
+
+pub proof fn consistent_lines_suit_stations(reports: [Report], lines: [Isobar]) {
+  claim if is_consistent(reports, lines) {
+    every level: Level { suits_stations(reports, lines, level) }
   }
 }
 

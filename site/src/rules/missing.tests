@@ -33,3 +33,19 @@ test "a level that's needed twice is missing until both lines are drawn" {
   [missing] = missing_lines(two_lows, [ring(1004, 500, 1400, 200)]) else panic("not just one")
   expect missing.gaps.map(gap => gap.lower.name) == ["East"]
 }
+
+test "a line that strays doesn't hide one of its level that's missing elsewhere" {
+  two_lows = Network([
+    station("West", 500, 1400, 10020),
+    station("Beside", 1000, 1400, 10030),
+    station("Ridge", 2000, 1400, 10060),
+    station("Slope", 2800, 1400, 10050),
+    station("East", 3500, 1400, 10020),
+    station("North", 750, 700, 10060),
+    station("North of the ridge", 1700, 700, 10060),
+  ])
+
+  // This ring should have gone round Beside too.
+  [missing] = missing_lines(two_lows, [ring(1004, 500, 1400, 200)]) else panic("not just one")
+  expect missing.gaps.map(gap => (gap.lower.name, gap.higher.name)) == [("East", "Slope")]
+}

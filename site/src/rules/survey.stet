@@ -1,12 +1,16 @@
 // All the reports on a chart, and the review of a drawing against them. This is where the faulty
 // report is set aside, so that no other rule ever sees it.
 import ./centers { Center, Mark, centers_of }
-import ./consistency { accepts, is_consistent }
-import ./isobar { Isobar }
-import ./missing { Missing, missing_lines }
+import ./consistency {
+  accepts, is_consistent, lines_between, stations_agree, suits_stations,
+  consistent_lines_suit_stations,
+}
+import ./geometry { Point }
+import ./isobar { Isobar, Level }
+import ./missing { Missing, has_stray_line, is_listed, missing_lines }
 import ./network { Network }
-import ./report { Report }
-import ./verdict { Verdict, check_line }
+import ./report { Report, are_decisive }
+import ./verdict { Verdict, check_line, is_misplaced, is_stranded, only_a_stranded_line_is_left }
 
 pub data Survey { sound: Network, faulty: Report }
 
@@ -34,6 +38,11 @@ pub fn Survey.plotted(self) -> List<Report> {
 pub fn Survey.check(self, lines: [Isobar]) -> List<Verdict> {
   claim result.size == lines.size
   claim if is_consistent(@sound.reports, lines) { result.all(verdict => not verdict.is_fault()) }
+  claim every i, line in lines {
+    if is_misplaced(@sound, lines, line) or is_stranded(@sound, lines, line) {
+      result[i].is_fault()
+    }
+  }
 
   lines.map(line => check_line(@sound, lines, line))
 }
@@ -47,25 +56,110 @@ pub data Review {
   stray_marks: List<Mark>,
 }
 
+pub spec fn Review.has_findings(self) -> Bool {
+  not @missing.is_empty() or any verdict in @verdicts { verdict.is_fault() }
+}
+
 pub fn Survey.review(self, lines: [Isobar], marks: [Mark]) -> Review {
   claim result.is_accepted == is_consistent(@sound.reports, lines)
-  claim if result.is_accepted { result.verdicts.all(verdict => not verdict.is_fault()) }
+  claim result.verdicts == @check(lines)
+
+  // Something is listed just when the drawing isn't accepted.
+  claim if result.is_accepted { not result.has_findings() }
+  claim if are_decisive(@sound.reports) and not result.is_accepted { result.has_findings() }
+
+  // Each level that's wrong for any two stations is named, as missing or in a line's verdict.
+  claim every level: Level {
+    if are_decisive(@sound.reports) and not suits_stations(@sound.reports, lines, level) {
+      is_listed(result.missing, level) or is_blamed(lines, result.verdicts, level)
+    }
+  }
+
+  // A line is only called missing where one is needed, and any that's there has been faulted.
+  claim every missing in result.missing { missing.is_true_of(@sound.reports, []) }
+  claim every missing in result.missing {
+    every gap in missing.gaps {
+      every i, line in lines {
+        if line.level == missing.level and line.separates(gap.lower.at, gap.higher.at) {
+          result.verdicts[i].is_fault()
+        }
+      }
+    }
+  }
 
   centers = centers_of(@sound.reports)
   verdicts = @check(lines)
+  meant = as_meant(lines, verdicts)
+  missing = missing_lines(@sound, meant)
+  prove every level: Level {
+    if not is_blamed(lines, verdicts, level) {
+      suits_stations(@sound.reports, lines, level) == suits_stations(@sound.reports, meant, level)
+    }
+  }
+
+  prove every level: Level {
+    if not is_blamed(lines, verdicts, level) { not has_stray_line(@sound, meant, level) }
+  } by {
+    prove not has_stray_line(@sound, lines, level)
+  }
+
+  prove every level: Level {
+    if are_decisive(@sound.reports) and not suits_stations(@sound.reports, lines, level) {
+      is_listed(missing, level) or is_blamed(lines, verdicts, level)
+    }
+  }
+
+  prove if is_consistent(@sound.reports, lines) { missing.is_empty() } by {
+    consistent_lines_suit_stations(@sound.reports, lines)
+    if missing.first() is some(first) {
+      prove not is_blamed(lines, verdicts, first.level)
+      prove not stations_agree(meant, first.level, first.gaps[0].lower, first.gaps[0].higher)
+    }
+  }
+
+  prove if are_decisive(@sound.reports)
+      and missing.is_empty()
+      and verdicts.all(verdict => not verdict.is_fault()) {
+    is_consistent(@sound.reports, lines)
+  } by {
+    prove every level: Level { not is_blamed(lines, verdicts, level) }
+    only_a_stranded_line_is_left(@sound, lines)
+  }
+
   Review {
     is_accepted: accepts(@sound.reports, lines),
     verdicts,
-    missing: missing_lines(@sound, as_meant(lines, verdicts)),
+    missing,
     centers,
     unmarked: centers.filter(center => not marks.any(mark => center.is_marked_by(mark, lines))),
     stray_marks: marks.filter(mark => not mark.is_supported(@sound, lines)),
   }
 }
 
+// A line of this level is faulted, or some line is said to need this level as its label.
+spec fn is_blamed(lines: [Isobar], verdicts: [Verdict], level: Level) -> Bool {
+  any i, verdict in verdicts {
+    i < lines.size
+      and ((lines[i].level == level and verdict.is_fault()) or verdict == :mislabeled(level))
+  }
+}
+
 // The drawing with its labels put right, and without the lines that nothing calls for. Looking for
 // missing lines in this keeps one slip from being reported twice, or from hiding another.
 fn as_meant(lines: [Isobar], verdicts: [Verdict]) -> List<Isobar> {
+  require verdicts.size == lines.size
+  claim every level: Level {
+    if not is_blamed(lines, verdicts, level) {
+      every a: Point {
+        every b: Point {
+          lines_between(result, level, a, b) == lines_between(lines, level, a, b)
+        }
+      }
+    }
+  }
+
+  claim every i, line in lines { verdicts[i].is_fault() or result.has(line) }
+
   var meant = List<Isobar>()
   for i, line in lines {
     match verdicts[i] {

@@ -1,12 +1,12 @@
 // Checks one line against the stations on either side of it. This works on a drawing that's only
 // partly done, so a line isn't blamed for others that are still to come.
 import ./consistency {
-  Witness, agree, is_consistent, lines_between, stations_agree, votes_decide, votes_are_unanimous,
-  votes_differ,
+  Witness, agree, is_consistent, lines_between, stations_agree, suits_stations, witnesses,
+  votes_decide, votes_are_unanimous, votes_differ,
 }
 import ./isobar { Isobar, Level, highest_level, levels_between, lowest_level }
 import ./network { Network, some_link_is_split }
-import ./report { Report }
+import ./report { Report, are_decisive }
 
 pub type Verdict =
   | fits
@@ -169,4 +169,29 @@ fn levels_nearest(level: Level) -> List<Level> {
   levels_between(lowest_level, highest_level)
     .filter(other => other != level)
     .sorted_by(other => (other - level).abs())
+}
+
+// Once the lines are right for every two stations, all that can still be wrong is a stranded line.
+pub proof fn only_a_stranded_line_is_left(network: Network, lines: [Isobar]) {
+  require are_decisive(network.reports)
+  require every level: Level { suits_stations(network.reports, lines, level) }
+  require every line in lines { not is_stranded(network, lines, line) }
+  claim is_consistent(network.reports, lines)
+
+  votes_decide(lines)
+  first = Witness.at_station(network.reports[0])
+  prove every level: Level { first.vote(lines, level) is not none }
+  prove every level: Level {
+    every line in lines {
+      not votes_differ(Witness.on_line(line).vote(lines, level), first.vote(lines, level))
+    }
+  } by {
+    prove not disagrees_with_all(lines, level, line, network.reports)
+  }
+
+  prove every level: Level {
+    every witness in witnesses(network.reports, lines) {
+      not votes_differ(witness.vote(lines, level), first.vote(lines, level))
+    }
+  }
 }

@@ -1,7 +1,9 @@
 import fnv
 import math
+import ../rules/geometry { Point }
 import ../rules/isobar { highest_level, lowest_level }
 import ../rules/lines { Lines }
+import ../rules/shaping { pull }
 import ./code { Difficulty, chart_count }
 
 test "a code always gives the same chart, and another code gives another" {
@@ -49,6 +51,35 @@ test "leaving out a line that passes between stations is found" {
       expect not review.is_accepted and not review.missing.is_empty()
       expect review.missing.all(missing => missing.level == left_out.level)
     }
+  }
+}
+
+type Slip = erase | relabel(Level) | pull(Point, Point)
+
+test "on any chart, the debrief lists something just when the drawing isn't accepted" (
+  code: Code,
+  slips: List<(u8, Slip)>,
+) {
+  set_time_limit(2m)
+  chart = Chart(code)
+  var lines = Lines.of(chart.true_lines)
+  for (choice, slip) in slips[..min(slips.size, 3)] {
+    index = Int(choice) % lines.all.size
+    line = copy lines.all[index]
+
+    // A change that would cross another line is left out, as it is on the page.
+    match slip {
+      :erase => lines.remove(index)
+      :relabel(level) => lines.replace(index, Isobar { ..line, level }) catch _ {}
+      :pull(from, toward) => {
+        pulled = pull(line, from, from.toward(toward, 0.1)) else continue
+        lines.replace(index, pulled) catch _ {}
+      }
+    }
+
+    review = chart.survey.review(lines.all, [])
+    is_clean = review.missing.is_empty() and review.verdicts.all(verdict => not verdict.is_fault())
+    expect is_clean == review.is_accepted
   }
 }
 
