@@ -44,6 +44,8 @@ pub fn Survey.check(self, lines: [Isobar]) -> List<Verdict> {
     }
   }
 
+  claim every i, line in lines { result[i].is_true_of(@sound.reports, lines, line) }
+
   lines.map(line => check_line(@sound, lines, line))
 }
 

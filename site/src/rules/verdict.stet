@@ -25,6 +25,42 @@ pub type Verdict =
 
 pub fn Verdict.is_fault(self) -> Bool { self is not (:fits | :unconfirmed) }
 
+// What each verdict tells the student, of a line that's one of `lines`.
+pub spec fn Verdict.is_true_of(self, reports: [Report], lines: [Isobar], line: Isobar) -> Bool {
+  level = line.level
+  match self {
+    :fits => any a in reports {
+      any b in reports { line.separates(a.at, b.at) }
+    }
+    :unconfirmed => every a in reports {
+      every b in reports { not line.separates(a.at, b.at) }
+    }
+    :mislabeled(other) => other != level and any a in reports {
+      any b in reports {
+        line.separates(a.at, b.at) and a.tenths < other * 10 < b.tenths
+      }
+    }
+    :wrong_side(strays) => not strays.is_empty() and every a in strays {
+      reports.has(a) and any b in reports { is_parted_wrongly(line, a, b) }
+    }
+    :doubled(a, b) => reports.has(a)
+      and reports.has(b)
+      and line.separates(a.at, b.at)
+      and a.tenths < level * 10 < b.tenths
+      and lines_between(lines, level, a.at, b.at) >= 2
+    :uncalled_for(a, b) => reports.has(a) and reports.has(b) and is_parted_wrongly(line, a, b)
+    :out_of_order(report, other) => reports.has(report)
+      and other != level
+      and not agree(lines, other, Witness.on_line(line), Witness.at_station(report))
+  }
+}
+
+// The line passes between the two, yet both are above its level or both are below.
+spec fn is_parted_wrongly(line: Isobar, a: Report, b: Report) -> Bool {
+  line.separates(a.at, b.at)
+    and (max(a.tenths, b.tenths) < line.level * 10 or min(a.tenths, b.tenths) > line.level * 10)
+}
+
 // It passes between two neighbors, and its level's lines are wrong for those two.
 pub spec fn is_misplaced(network: Network, lines: [Isobar], line: Isobar) -> Bool {
   any link in network.links {
@@ -55,6 +91,7 @@ pub fn check_line(network: Network, lines: [Isobar], line: Isobar) -> Verdict {
   // A wrong line always is.
   claim if is_misplaced(network, lines, line) { result.is_fault() }
   claim if is_stranded(network, lines, line) { result.is_fault() }
+  claim if lines.has(line) { result.is_true_of(network.reports, lines, line) }
 
   proof votes_decide(lines)
   proof votes_are_unanimous(network.reports, lines)
@@ -67,6 +104,14 @@ pub fn check_line(network: Network, lines: [Isobar], line: Isobar) -> Verdict {
   prove every report in beside { network.reports.has(report) }
   if not beside.is_empty() and skipped_level(lines, line, beside) is some(level) {
     return :out_of_order(beside[0], level)
+  }
+
+  prove every i, a in network.reports {
+    every j, b in network.reports {
+      if line.separates(a.at, b.at) { not flanks.is_empty() }
+    }
+  } by {
+    some_link_is_split(network, network.reports.map(report => line.cuts_off(report.at)), i, j)
   }
 
   if flanks.is_empty() { :unconfirmed } else { :fits }
@@ -116,7 +161,21 @@ fn Flank.straddles(self, level: Level) -> Bool {
 // Picks the most useful thing to say about a line that some of its flanks object to.
 fn diagnose(lines: [Isobar], level: Level, flanks: [Flank], objections: [Flank]) -> Verdict {
   require not objections.is_empty()
+  proved require every flank in objections { flanks.has(flank) and flank.objects(lines, level) }
   claim result.is_fault()
+  claim match result {
+    :mislabeled(other) => other != level
+      and every flank in flanks { flank.straddles(other) and flank.objects(lines, other) }
+    :uncalled_for(a, b) =>
+      (a, b) == objections[0].by_pressure() and not objections[0].straddles(level)
+    :doubled(a, b) => (a, b) == objections[0].by_pressure() and objections[0].straddles(level)
+    :wrong_side(named) => not named.is_empty() and every report in named {
+      any flank in flanks {
+        not flank.straddles(level) and (report == flank.inner or report == flank.outer)
+      }
+    }
+    else => false
+  }
 
   for other in levels_nearest(level) {
     if flanks.all(flank => flank.straddles(other) and flank.objects(lines, other)) {
@@ -134,6 +193,11 @@ fn diagnose(lines: [Isobar], level: Level, flanks: [Flank], objections: [Flank])
 
 // Of each pair that's on one side of the level, this is the station on the line's other side.
 fn strays(level: Level, flanks: [Flank], misplaced: [Flank]) -> List<Report> {
+  claim result.is_empty() == misplaced.is_empty()
+  claim every report in result {
+    any flank in misplaced { report == flank.inner or report == flank.outer }
+  }
+
   is_inner_high = flanks.sum(flank => flank.inner.tenths - flank.outer.tenths) > 0
   var found = List<Report>()
   for flank in misplaced {
