@@ -53,8 +53,9 @@ The claims are in site/src/rules. They hold for every call that returns.
   loaded. Rule 1 covers drafts too. The test for two segments never misses a point that they share.
 - A draft or a new line is refused only if that test finds it meeting a line of another pressure.
 - Rule 3: the debrief's answer is just the definition above. So an accepted drawing leaves out no
-  line that has to pass between two sound stations, and no line of a consistent drawing is faulted.
-  Working out which side of a line a point is on is only tested.
+  line that has to pass between two sound stations, and no line of a consistent drawing is faulted
+  once the whole drawing is there. Until then, one can be. On C781, a 1024 ring round Ulva alone
+  "passes on the wrong side of Korsk", and then fits when a second ring goes round Korsk.
 - Rule 4: the spoiled report is left out of the sound ones, and each line's verdict and the whole
   review stay the same whatever it reads and wherever it stands.
 - Smoothing keeps a line's label, and never moves it past a station. That's checked on every call,

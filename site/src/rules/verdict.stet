@@ -1,5 +1,6 @@
-// Checks one line against the stations on either side of it. This works on a drawing that's only
-// partly done, so a line isn't blamed for others that are still to come.
+// Checks one line against the stations on either side of it. It judges the drawing as it stands,
+// and only looks near the line, so most lines can be drawn in any order. But a line is faulted for
+// now if it needs another beside it that's still to come.
 import ./consistency {
   Witness, agree, is_consistent, lines_between, stations_agree, suits_stations, witnesses,
   votes_decide, votes_are_unanimous, votes_differ,
@@ -88,7 +89,12 @@ pub fn check_line(network: Network, lines: [Isobar], line: Isobar) -> Verdict {
   // No line of a consistent drawing is ever faulted.
   claim if lines.has(line) and is_consistent(network.reports, lines) { not result.is_fault() }
 
-  // A wrong line always is.
+  // Once its own level is all drawn and right, it can only be faulted over another level's lines.
+  claim if suits_stations(network.reports, lines, line.level) {
+    result is :fits | :unconfirmed | :out_of_order(_, _)
+  }
+
+  // A wrong line is always faulted.
   claim if is_misplaced(network, lines, line) { result.is_fault() }
   claim if is_stranded(network, lines, line) { result.is_fault() }
   claim if lines.has(line) { result.is_true_of(network.reports, lines, line) }

@@ -3,6 +3,7 @@ import math
 import ../rules/geometry { Point }
 import ../rules/isobar { highest_level, lowest_level }
 import ../rules/lines { Lines }
+import ../rules/samples { at, ring }
 import ../rules/shaping { pull }
 import ./code { Difficulty, chart_count }
 
@@ -52,6 +53,26 @@ test "leaving out a line that passes between stations is found" {
       expect review.missing.all(missing => missing.level == left_out.level)
     }
   }
+}
+
+test "a line of a consistent drawing can be faulted until the rest of its level is drawn" {
+  chart = Chart(Code { difficulty: :stormy, number: 781 })
+
+  // The true field has one 1024 ring, round Ulva and its neighbor Korsk and three more.
+  round_ulva = ring(1024, 1064, 1372, 80)
+  round_the_rest = Isobar {
+    level: 1024,
+    points: [
+      at(1620, 1620), at(2350, 1720), at(2500, 2100), at(2400, 2400), at(2020, 2550),
+      at(1770, 2100), at(1620, 1620),
+    ],
+  }
+
+  :wrong_side([stray]) = chart.survey.check([round_ulva])[0] else panic("not on the wrong side")
+  expect stray.name == "Korsk"
+  expect chart.survey.check([round_ulva, round_the_rest]) == [:fits, :fits]
+  others = chart.true_lines.filter(line => line.level != 1024)
+  expect chart.survey.review(Lines.of(others + [round_ulva, round_the_rest]).all, []).is_accepted
 }
 
 type Slip = erase | relabel(Level) | pull(Point, Point)
