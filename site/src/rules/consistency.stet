@@ -179,3 +179,31 @@ pub proof fn a_ruler_finds_the_line(
     only_a_meeting_separates(line, a.at, b.at)
   }
 }
+
+// A line can be swapped for any other of its level that has the same things on each side.
+pub proof fn only_sides_matter(reports: [Report], lines: [Isobar], model: Isobar, line: Isobar) {
+  require lines.size < 1 << 48  // A list has room for one more.
+  require line.level == model.level, every other in lines { line.lies_like(model, other) }
+  require every report in reports { line.cuts_off(report.at) == model.cuts_off(report.at) }
+  claim if is_consistent(reports, lines + [model]) { is_consistent(reports, lines + [line]) }
+
+  (was, now) = (lines + [model], lines + [line])
+  (known, knows) = (witnesses(reports, was), witnesses(reports, now))
+  votes_decide(was)
+  votes_decide(now)
+  prove every level: Level {
+    Witness.on_line(line).vote(now, level) == Witness.on_line(model).vote(was, level)
+  } by {
+    if level != line.level {
+      count_same(
+        lines,
+        other => other.level == level and other.cuts_off(line.inner_point()),
+        other => other.level == level and other.cuts_off(model.inner_point()),
+      )
+    }
+  }
+
+  prove every level: Level {
+    every i, witness in knows { witness.vote(now, level) == known[i].vote(was, level) }
+  }
+}

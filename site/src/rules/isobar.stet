@@ -76,6 +76,14 @@ pub fn Isobar.cuts_off(self, point: Point) -> Bool {
 
 pub fn Isobar.separates(self, a: Point, b: Point) -> Bool { @cuts_off(a) != @cuts_off(b) }
 
+// Whether swapping `model` for this line would leave it and `other` on the same sides of each
+// other. That only matters if their pressures differ.
+pub fn Isobar.lies_like(self, model: Isobar, other: Isobar) -> Bool {
+  other.level == @level
+    or (@cuts_off(other.inner_point()) == model.cuts_off(other.inner_point())
+      and not other.separates(@inner_point(), model.inner_point()))
+}
+
 // A corner that's level with the point counts as north of it, so that it's only crossed once.
 fn passes_west_of(a: Point, b: Point, point: Point) -> Bool {
   if a.y <= point.y < b.y { return turn(a, b, point) < 0 }

@@ -1,23 +1,46 @@
 // Reshapes a line, either to take the tremble out of it or because it's being pulled.
+import ./consistency { is_consistent, only_sides_matter }
 import ./geometry { Point, height, length_of, width }
 import ./isobar { Isobar }
 import ./lines { Lines }
+import ./report { Report }
 
 // A reshaped line has a point about this often, in kilometers.
 const spacing = 32.0
 
-// Smooths a line as far as it can without moving it past a station or onto another line.
+// Smooths a line as far as it can without moving it past a station, or onto or past another line.
 pub fn tidy(line: Isobar, stations: [Point], lines: Lines) -> Isobar {
   claim result.level == line.level
   claim every station in stations { result.cuts_off(station) == line.cuts_off(station) }
+  claim every other in lines.all { result.lies_like(line, other) }
 
   for passes in [8, 2, 0] {
     smooth = Isobar.through(relaxed(curve_through(line), passes), line.level) else continue
     keeps_sides = stations.all(station => smooth.cuts_off(station) == line.cuts_off(station))
+      and lines.all.all(other => smooth.lies_like(line, other))
     if keeps_sides and not lines.all.any(other => smooth.clashes_with(other)) { return smooth }
   }
 
   line
+}
+
+// Smoothing a new line never changes whether the drawing is accepted.
+pub proof fn tidying_changes_no_answer(
+  line: Isobar,
+  stations: [Point],
+  lines: Lines,
+  reports: [Report],
+) {
+  require lines.all.size < 1 << 48  // A list has room for one more.
+  require every report in reports { stations.has(report.at) }
+  claim if tidy(line, stations, lines) returns smooth {
+    is_consistent(reports, lines.all + [smooth]) == is_consistent(reports, lines.all + [line])
+  }
+
+  if tidy(line, stations, lines) returns smooth {
+    only_sides_matter(reports, lines.all, line, smooth)
+    only_sides_matter(reports, lines.all, smooth, line)
+  }
 }
 
 // Evenly spaced points of a curve that passes through each of the line's own.

@@ -1,4 +1,5 @@
-import ./samples { at, north_south, ring, west_east }
+import ./consistency { accepts }
+import ./samples { at, north_south, ring, station, west_east }
 
 fn zigzag() -> Isobar {
   points = List.filled_by(101, i => at(i * 40, 1000 + 20 * (i % 2)))
@@ -12,9 +13,9 @@ test "tidying takes out a tremble, and leaves the ends on the edge" {
 }
 
 test "tidying leaves a tremble that goes round a station" {
-  station = at(2000, 1005)
-  expect tidy(zigzag(), [station], Lines()).cuts_off(station) == zigzag().cuts_off(station)
-  expect tidy(zigzag(), [], Lines()).cuts_off(station) != zigzag().cuts_off(station)
+  place = at(2000, 1005)
+  expect tidy(zigzag(), [place], Lines()).cuts_off(place) == zigzag().cuts_off(place)
+  expect tidy(zigzag(), [], Lines()).cuts_off(place) != zigzag().cuts_off(place)
 }
 
 test "a ring of four clicks is rounded, unless that would take it over another line" {
@@ -39,4 +40,15 @@ test "an end that's pulled inward slides along the edge" {
 test "a line can be pulled anywhere, and stays closed or open" (from: Point, to: Point) {
   line = each(ring(1000, 500, 500, 300), west_east(1000, 1000), north_south(1000, 20))
   expect pull(line, from, to)?.is_ring() == line.is_ring()
+}
+
+test "rounding a ring doesn't take it clean over a small one of another pressure" {
+  square = ring(1008, 2000, 1400, 900)
+  small = ring(1004, 3020, 1400, 50)
+  reports = [station("In", 2000, 1400, 10100), station("Out", 200, 200, 10060)]
+  expect accepts(reports, [small, square])
+  expect accepts(reports, [
+    small,
+    tidy(square, reports.map(report => report.at), Lines.of([small])),
+  ])
 }
