@@ -52,6 +52,14 @@ pub fn Analysis.finish(edit self, line: Isobar) {
 
 pub fn Analysis.replace_line(edit self, index: Size, line: Isobar) {
   require index < @lines.all.size
+  claim fails
+    == ((old @draft) is some(draft)
+        and draft.level != line.level
+        and paths_meet(draft.points, line.points)
+      or any i, other in old @lines.all { i != index and line.clashes_with(other) })
+  claim @lines.all
+    == if succeeds { (old @lines.all).with_item_at(index, line) } else { old @lines.all }
+  claim @draft == old @draft
 
   if @draft is some(draft) and draft.level != line.level and paths_meet(draft.points, line.points) {
     fail Crossing { level: draft.level }
@@ -62,6 +70,7 @@ pub fn Analysis.replace_line(edit self, index: Size, line: Isobar) {
 
 pub fn Analysis.erase_line(edit self, index: Size) {
   require index < @lines.all.size
+  claim @lines.all == (old @lines.all)[..index] + (old @lines.all)[index + 1..]
 
   @lines.remove(index)
 }
@@ -87,4 +96,9 @@ pub Analysis is StandIn {
 
     analysis
   }
+}
+
+// Work that was saved is never refused when it's loaded.
+pub proof fn saved_work_comes_back(analysis: Analysis) {
+  claim Analysis.from_stand_in(analysis.stand_in()) == analysis
 }

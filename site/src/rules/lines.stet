@@ -50,7 +50,11 @@ pub fn Lines.remove(edit self, index: Size) {
 }
 
 pub fn Lines.of(lines: [Isobar]) -> Lines {
-  claim if succeeds { result.all == lines }
+  claim if succeeds {
+    result.all == lines
+  } else {
+    any a in lines { lines.any(b => a.clashes_with(b)) }
+  }
 
   var kept = Lines()
   for line in lines { kept.add(line) }
