@@ -1,6 +1,8 @@
 // Points and straight segments on the chart. A unit is a kilometer, and y grows toward the south.
 // Coordinates are whole numbers, so whether two segments meet never depends on rounding.
 
+part meeting
+
 pub const width = 4000
 pub const height = 2800
 
@@ -67,53 +69,6 @@ pub fn segments_meet(a: Point, b: Point, c: Point, d: Point) -> Bool {
     and spans_overlap(a.y, b.y, c.y, d.y)
     and not have_same_sign(turn(a, b, c), turn(a, b, d))
     and not have_same_sign(turn(c, d, a), turn(c, d, b))
-}
-
-// No shared point is ever missed. Here one is i/n of the way from a to b, and j/n from c to d.
-pub proof fn shared_point_is_seen(a: Point, b: Point, c: Point, d: Point, i: Int, j: Int, n: Int) {
-  require n > 0, 0 <= i <= n, 0 <= j <= n
-  require (n - i) * a.x + i * b.x == (n - j) * c.x + j * d.x
-  require (n - i) * a.y + i * b.y == (n - j) * c.y + j * d.y
-  claim segments_meet(a, b, c, d)
-
-  ends_straddle(a, b, c, d, i, j, n)
-  ends_straddle(c, d, a, b, j, i, n)
-}
-
-// The shared point's turn is zero, and it's also a weighted mean of the turns of c and d.
-proof fn ends_straddle(a: Point, b: Point, c: Point, d: Point, i: Int, j: Int, n: Int) {
-  require n > 0, 0 <= j <= n
-  require (n - i) * a.x + i * b.x == (n - j) * c.x + j * d.x
-  require (n - i) * a.y + i * b.y == (n - j) * c.y + j * d.y
-  claim not have_same_sign(turn(a, b, c), turn(a, b, d))
-
-  (dx, dy) = (b.x - a.x, b.y - a.y)
-  (east, south) = ((n - j) * c.x + j * d.x - n * a.x, (n - j) * c.y + j * d.y - n * a.y)
-  prove dx * south == dy * east
-
-  // A mean of two numbers that have the same sign can't be zero.
-  prove (n - j) * turn(a, b, c) + j * turn(a, b, d) == 0
-}
-
-// Segments that aren't in line meet if neither has both of its ends on one side of the other.
-pub proof fn straddling_segments_meet(a: Point, b: Point, c: Point, d: Point) {
-  claim if turn(a, b, c) != turn(a, b, d)
-      and not have_same_sign(turn(a, b, c), turn(a, b, d))
-      and not have_same_sign(turn(c, d, a), turn(c, d, b)) {
-    segments_meet(a, b, c, d)
-  }
-
-  (at_a, at_b, at_c, at_d) = (turn(c, d, a), turn(c, d, b), turn(a, b, c), turn(a, b, d))
-  prove at_c - at_d == at_b - at_a
-  prove at_b * a.x - at_a * b.x == at_c * d.x - at_d * c.x
-  prove at_b * a.y - at_a * b.y == at_c * d.y - at_d * c.y
-  if at_c > at_d and at_c >= 0 >= at_d and at_b >= 0 >= at_a {
-    shared_point_is_seen(a, b, c, d, -at_a, at_c, at_c - at_d)
-  }
-
-  if at_c < at_d and at_c <= 0 <= at_d and at_b <= 0 <= at_a {
-    shared_point_is_seen(a, b, c, d, at_a, -at_c, at_d - at_c)
-  }
 }
 
 // Whether any segment of one path crosses or touches any segment of the other.

@@ -84,7 +84,7 @@ proof fn crossing_is_a_meeting(a: Point, b: Point, p: Point, q: Point) {
   ties_are_broken(a, b, q)
   way_misses_corner(p, q, a)
   way_misses_corner(p, q, b)
-  straddling_segments_meet(a, b, p, q)
+  if cross(exactly(a), exactly(b), beside(p), beside(q)) { straddling_segments_meet(a, b, p, q) }
 }
 
 // The way's shadow is all that lies due west of it. It's bounded by the way, and by the walks that
