@@ -98,6 +98,7 @@ proof fn parities_add(lines: [Isobar], level: Level, a: Point, b: Point) {
   if lines.size > 0 { parities_add(lines[..lines.size - 1], level, a, b) }
 }
 
+// Two witnesses agree unless they vote differently.
 pub proof fn votes_decide(lines: [Isobar]) {
   claim every level: Level {
     every a: Witness {
@@ -134,15 +135,7 @@ pub proof fn votes_are_unanimous(reports: [Report], lines: [Isobar]) {
 
   known = witnesses(reports, lines)
   prove every line in lines { known.has(Witness.on_line(line)) }
-  prove every level: Level {
-    every a in known {
-      every b in known {
-        agree(lines, level, a, b) == not votes_differ(a.vote(lines, level), b.vote(lines, level))
-      }
-    }
-  } by {
-    parities_add(lines, level, a.at, b.at)
-  }
+  votes_decide(lines)
 }
 
 // A drawing isn't accepted if it leaves out an isobar that has to pass between two stations.

@@ -20,10 +20,6 @@ proof fn ends_straddle(a: Point, b: Point, c: Point, d: Point, i: Int, j: Int, n
   require (n - i) * a.y + i * b.y == (n - j) * c.y + j * d.y
   claim not have_same_sign(turn(a, b, c), turn(a, b, d))
 
-  (dx, dy) = (b.x - a.x, b.y - a.y)
-  (east, south) = ((n - j) * c.x + j * d.x - n * a.x, (n - j) * c.y + j * d.y - n * a.y)
-  prove dx * south == dy * east
-
   // A mean of two numbers that have the same sign can't be zero.
   prove (n - j) * turn(a, b, c) + j * turn(a, b, d) == 0
 }
@@ -39,7 +35,6 @@ pub proof fn straddling_segments_meet(a: Point, b: Point, c: Point, d: Point) {
   require straddle(a, b, c, d)
   claim segments_meet(a, b, c, d)
 
-  crossing_coincides(a, b, c, d)
   shares = crossing_of(a, b, c, d)
   shared_point_is_seen(a, b, c, d, shares.i, shares.j, shares.n)
 }
@@ -60,8 +55,6 @@ pub proof fn meeting_has_a_point(a: Point, b: Point, c: Point, d: Point) {
   require segments_meet(a, b, c, d)
   claim any shares: Shares { shares.coincide(a, b, c, d) }
 
-  prove turn(a, b, c) - turn(a, b, d) == turn(c, d, b) - turn(c, d, a)
-
   if turn(a, b, c) != turn(a, b, d) {
     crossing_coincides(a, b, c, d)
   } else {
@@ -75,6 +68,7 @@ pub proof fn meeting_has_a_point(a: Point, b: Point, c: Point, d: Point) {
         a, b, c, d,
       )
     } else {
+      // Neither c nor d is in the first segment, so all of that is in the second.
       lies_along(c, d, a)
       prove Shares { i: 0, j: steps(c, a), n: max(steps(c, d), 1) }.coincide(a, b, c, d)
     }
@@ -92,16 +86,6 @@ spec fn crossing_of(a: Point, b: Point, c: Point, d: Point) -> Shares {
 proof fn crossing_coincides(a: Point, b: Point, c: Point, d: Point) {
   require straddle(a, b, c, d)
   claim crossing_of(a, b, c, d).coincide(a, b, c, d)
-
-  (at_a, at_b, at_c, at_d) = (turn(c, d, a), turn(c, d, b), turn(a, b, c), turn(a, b, d))
-  prove at_c - at_d == at_b - at_a
-  prove at_b * a.x - at_a * b.x == at_c * d.x - at_d * c.x
-  prove at_b * a.y - at_a * b.y == at_c * d.y - at_d * c.y
-  if at_c > at_d {
-    prove crossing_of(a, b, c, d) == Shares { i: -at_a, j: at_c, n: at_c - at_d }
-  } else {
-    prove crossing_of(a, b, c, d) == Shares { i: at_a, j: -at_c, n: at_d - at_c }
-  }
 }
 
 spec fn is_within_box(point: Point, a: Point, b: Point) -> Bool {
@@ -125,9 +109,6 @@ proof fn an_end_is_within(a: Point, b: Point, c: Point, d: Point) {
   claim is_within_box(c, a, b) or is_within_box(d, a, b) or is_within_box(a, c, d)
 
   in_line_signs(a, b, c)
-  in_line_signs(b, a, c)
-  in_line_signs(a, b, d)
-  in_line_signs(b, a, d)
 }
 
 proof fn in_line_signs(a: Point, b: Point, point: Point) {

@@ -98,15 +98,7 @@ fn missing_at(network: Network, lines: [Isobar], level: Level) -> Missing? {
     }
   }
 
-  prove every border in unlined {
-    every gap in border { gap.is_open(network.reports, lines, level) }
-  }
-
   if unlined.is_empty() {
-    prove if not borders.is_empty() {
-      any gap in borders[0] { gap.has_line(lines, level) }
-    }
-
     none
   } else {
     Missing { level, gaps: unlined.flat_map(border => border) }

@@ -24,8 +24,6 @@ pub fn Network.new(reports: [Report]) -> Network {
 
   var links = List<Link>()
   for b in 0..reports.size {
-    invariant are_links_before(reports, links, 0, b)
-
     for a in 0..b {
       invariant are_links_before(reports, links, a, b)
 

@@ -37,6 +37,7 @@ pub proof fn tidying_changes_no_answer(
     is_consistent(reports, lines.all + [smooth]) == is_consistent(reports, lines.all + [line])
   }
 
+  // Each line can be swapped for the other.
   if tidy(line, stations, lines) returns smooth {
     only_sides_matter(reports, lines.all, line, smooth)
     only_sides_matter(reports, lines.all, smooth, line)

@@ -80,10 +80,7 @@ proof fn crossings_are_meetings(path: [Point], p: Point, q: Point) {
 proof fn crossing_is_a_meeting(a: Point, b: Point, p: Point, q: Point) {
   claim if cross(exactly(a), exactly(b), beside(p), beside(q)) { segments_meet(a, b, p, q) }
 
-  ties_are_broken(a, b, p)
-  ties_are_broken(a, b, q)
   way_misses_corner(p, q, a)
-  way_misses_corner(p, q, b)
   if cross(exactly(a), exactly(b), beside(p), beside(q)) { straddling_segments_meet(a, b, p, q) }
 }
 
@@ -134,8 +131,6 @@ proof fn segment_adds_up(a: Point, b: Point, p: Point, q: Point) {
   if a != b and p != q {
     ties_are_broken(a, b, p)
     ties_are_broken(a, b, q)
-    way_misses_corner(p, q, a)
-    way_misses_corner(p, q, b)
     spots_add_up(exactly(a), exactly(b), beside(p), beside(q))
   }
 }
@@ -162,15 +157,14 @@ proof fn spots_add_up(a: Spot, b: Spot, p: Spot, q: Spot) {
 
   (at_p, at_q) = (fine_turn(a, b, p), fine_turn(a, b, q))
   (at_a, at_b) = (fine_turn(p, q, a), fine_turn(p, q, b))
+
+  // Seen from each of the four spots, the turns balance. The rest is only a matter of their signs.
   prove at_p - at_q == at_b - at_a
   prove at_a * (b.y - a.y) == at_q * (p.y - a.y) - at_p * (q.y - a.y)
   prove at_b * (b.y - a.y) == at_q * (p.y - b.y) - at_p * (q.y - b.y)
   prove at_p * (q.y - p.y) == at_b * (a.y - p.y) - at_a * (b.y - p.y)
   prove at_q * (q.y - p.y) == at_b * (a.y - q.y) - at_a * (b.y - q.y)
   signs_balance(at_a, b.y - a.y, at_q, p.y - a.y, at_p, q.y - a.y)
-  signs_balance(at_b, b.y - a.y, at_q, p.y - b.y, at_p, q.y - b.y)
-  signs_balance(at_p, q.y - p.y, at_b, a.y - p.y, at_a, b.y - p.y)
-  signs_balance(at_q, q.y - p.y, at_b, a.y - q.y, at_a, b.y - q.y)
 }
 
 spec fn are_alike(a: Int, b: Int) -> Bool { (a > 0 and b > 0) or (a < 0 and b < 0) }
@@ -189,5 +183,4 @@ proof fn shadow_on_edge(end: Point, p: Point, q: Point) {
   }
 
   way_misses_corner(p, q, end)
-  prove turn(p, q, end) == (q.x - end.x) * (end.y - p.y) + (p.x - end.x) * (q.y - end.y)
 }

@@ -2,8 +2,8 @@
 // report is set aside, so that no other rule ever sees it.
 import ./centers { Center, Mark, centers_of }
 import ./consistency {
-  accepts, is_consistent, lines_between, stations_agree, suits_stations,
-  consistent_lines_suit_stations,
+  accepts, consistent_lines_suit_stations, is_consistent, lines_between, stations_agree,
+  suits_stations,
 }
 import ./geometry { Point }
 import ./isobar { Isobar, Level }
@@ -93,6 +93,9 @@ pub fn Survey.review(self, lines: [Isobar], marks: [Mark]) -> Review {
   verdicts = @check(lines)
   meant = as_meant(lines, verdicts)
   missing = missing_lines(@sound, meant)
+
+  // A level that no verdict blames has the same lines as it was drawn with, and none has strayed.
+  // So if it's wrong, it's listed as missing.
   prove every level: Level {
     if not is_blamed(lines, verdicts, level) {
       suits_stations(@sound.reports, lines, level) == suits_stations(@sound.reports, meant, level)
@@ -111,6 +114,7 @@ pub fn Survey.review(self, lines: [Isobar], marks: [Mark]) -> Review {
     }
   }
 
+  // A gap would be two stations that disagree.
   prove if is_consistent(@sound.reports, lines) { missing.is_empty() } by {
     consistent_lines_suit_stations(@sound.reports, lines)
     if missing.first() is some(first) {
@@ -119,6 +123,7 @@ pub fn Survey.review(self, lines: [Isobar], marks: [Mark]) -> Review {
     }
   }
 
+  // With no findings, every level suits the stations, and no line is stranded.
   prove if are_decisive(@sound.reports)
       and missing.is_empty()
       and verdicts.all(verdict => not verdict.is_fault()) {

@@ -2,8 +2,8 @@
 // and only looks near the line, so most lines can be drawn in any order. But a line is faulted for
 // now if it needs another beside it that's still to come.
 import ./consistency {
-  Witness, agree, is_consistent, lines_between, stations_agree, suits_stations, witnesses,
-  votes_decide, votes_are_unanimous, votes_differ,
+  Witness, agree, is_consistent, lines_between, stations_agree, suits_stations, votes_are_unanimous,
+  votes_decide, votes_differ, witnesses,
 }
 import ./isobar { Isobar, Level, highest_level, levels_between, lowest_level }
 import ./network { Network, some_link_is_split }
@@ -97,6 +97,8 @@ pub fn check_line(network: Network, lines: [Isobar], line: Isobar) -> Verdict {
   // A wrong line is always faulted.
   claim if is_misplaced(network, lines, line) { result.is_fault() }
   claim if is_stranded(network, lines, line) { result.is_fault() }
+
+  // And what's said of it is true.
   claim if lines.has(line) { result.is_true_of(network.reports, lines, line) }
 
   proof votes_decide(lines)
@@ -112,6 +114,7 @@ pub fn check_line(network: Network, lines: [Isobar], line: Isobar) -> Verdict {
     return :out_of_order(beside[0], level)
   }
 
+  // A line that passes between any two stations passes between some two neighbors.
   prove every i, a in network.reports {
     every j, b in network.reports {
       if line.separates(a.at, b.at) { not flanks.is_empty() }
@@ -255,8 +258,6 @@ pub proof fn only_a_stranded_line_is_left(network: Network, lines: [Isobar]) {
     every line in lines {
       not votes_differ(Witness.on_line(line).vote(lines, level), first.vote(lines, level))
     }
-  } by {
-    prove not disagrees_with_all(lines, level, line, network.reports)
   }
 
   prove every level: Level {

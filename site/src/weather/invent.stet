@@ -86,6 +86,7 @@ pub fn invent_reports(edit rng: Rng, field: Field, centers: [Point]) -> List<Rep
   reports
 }
 
+// Whether an error, up or down, is within five tenths of a hectopascal of `size`.
 pub spec fn is_near_error(error: Int, size: Int) -> Bool { size - 5 <= error.abs() <= size + 5 }
 
 // Spoils a report so that it can be found: it's away from the edge and the real centers, and it
