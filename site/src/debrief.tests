@@ -3,6 +3,7 @@ import ./rules/isobar { Level }
 import ./rules/samples { at }
 import ./student {
   choose_level, first_chart, hand_in_unfinished, labels, mark, stroke, trace_line, true_line,
+  verdicts,
 }
 
 with test_tabs
@@ -38,6 +39,40 @@ test "a full analysis is accepted" {
   mark(tab, "Suspect", grisby)
   hand_in_unfinished(tab)
   expect tab.is_visible("Your isobars hold up.") and outcomes(tab) == ["Right", "Right", "To mend"]
+}
+
+// Grisby is outside the true 1004 ring, and reads above 1004 too. This ring takes it in.
+const round_grisby_too = [
+  at(2412, 760), at(2750, 700), at(2800, 350), at(3050, 350), at(3100, 800), at(3440, 1150),
+  at(3601, 1440), at(3520, 1823), at(3200, 1981), at(2320, 2077), at(1949, 1900), at(1874, 1560),
+  at(1986, 1200), at(2168, 920), at(2412, 760),
+]
+
+test "a line on the wrong side of the faulty station fits, and the drawing is accepted" {
+  set_time_limit(2m)
+  tab = open_tab("/")
+  choose_level(tab, 1004)
+  stroke(tab, round_grisby_too)
+  expect verdicts(tab) == ["Fits the reports on either side."]
+  for line in first_chart.true_lines.filter(other => other.level != 1004) { trace_line(tab, line) }
+
+  hand_in_unfinished(tab)
+  expect tab.is_visible("Your isobars hold up.") and tab.count(css("#isobars .finding")) == 0
+}
+
+test "one impossible line spoils a drawing that has none missing" {
+  set_time_limit(2m)
+  tab = open_tab("/")
+  for line in first_chart.true_lines { trace_line(tab, line) }
+
+  // This is the ring that Grisby's reading would call for, if it were sound. Narby is nearest.
+  choose_level(tab, 1012)
+  stroke(tab, [at(2820, 360), at(3020, 360), at(3020, 560), at(2820, 560), at(2820, 360)])
+  hand_in_unfinished(tab)
+  expect tab.is_visible("The isobars need more work.")
+  expect tab.texts(css("#isobars .outcome")) == ["To mend"] and tab.count(css("#isobars p")) == 0
+  expect tab.texts(css("#isobars .finding span"))
+    == ["Can't be here without a 1008 line between it and Narby (1007.2)."]
 }
 
 test "missing and impossible lines are listed, and shown on the chart" {

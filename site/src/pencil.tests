@@ -2,7 +2,7 @@ import test_tabs { css, open_tab }
 import ./rules/samples { at }
 import ./student {
   advice, choose_level, click_at, first_chart, hold_and_move, labels, point_to, stroke, trace_line,
-  true_line,
+  true_line, verdicts,
 }
 
 with test_tabs
@@ -26,6 +26,34 @@ test "a line round the wrong stations names the one on the wrong side" {
   stroke(tab, [at(2400, 1250), at(3150, 1200), at(3150, 1550), at(2400, 1600), at(2400, 1250)])
   expect advice(tab) == "996 hPa. Passes on the wrong side of Varn (996.8)."
   expect tab.count(css(".isobar.faulted")) == 1
+}
+
+test "each line is checked along with the others, and its verdict changes when they do" {
+  tab = open_tab("/")
+  choose_level(tab, 996)
+  stroke(tab, round_the_low)
+  stroke(tab, [at(2500, 1400), at(2650, 1400), at(2650, 1520), at(2500, 1520), at(2500, 1400)])
+  expect verdicts(tab).map(verdict => verdict.starts_with("Another 996 line also")) == [true, true]
+  tab.click("Erase line 1")
+  expect verdicts(tab) == ["Fits the reports on either side."]
+}
+
+test "a ring isn't rounded out past a station" {
+  tab = open_tab("/")
+  choose_level(tab, 996)
+
+  // Varn reads 996.8, and is 39 km beyond the east side.
+  stroke(tab, [at(2400, 1150), at(2960, 1150), at(2960, 1600), at(2400, 1600), at(2400, 1150)])
+  expect verdicts(tab) == ["Fits the reports on either side."]
+}
+
+test "a ring isn't rounded out onto another line, and so refused" {
+  tab = open_tab("/")
+  choose_level(tab, 1000)
+  stroke(tab, [at(2770, 0), at(2770, 2800)])
+  choose_level(tab, 996)
+  stroke(tab, round_the_low)
+  expect labels(tab) == ["1000", "996"]
 }
 
 test "a line is drawn where the pencil went, and ends on the edge" {
