@@ -58,7 +58,8 @@ pub proof fn only_a_meeting_separates(line: Isobar, p: Point, q: Point) {
 // So a line lies wholly on one side of any other that it doesn't meet, and its inner point can
 // stand for all of it.
 pub proof fn lies_on_one_side(line: Isobar, other: Isobar, index: Size) {
-  require not paths_meet(other.points, line.points), 1 <= index < line.points.size - 1
+  require not paths_meet(other.points, line.points)
+  require 1 <= index < line.points.size, not line.points[index].is_on_edge()
   claim not other.separates(line.inner_point(), line.points[index])
 
   if index > 1 {
