@@ -9,7 +9,7 @@ It's written in Stet, whose pages are experimental, and has only been tried in C
 server.
 
     stet run --watch    # serves it at http://127.0.0.1:8080
-    stet test           # runs the tests, some of which need Chromium
+    stet test           # runs the tests, some of which need Chromium; --scripts adds site/test
     stet prove          # proves the claims
     stet release        # writes the site to site/dist
 
@@ -32,6 +32,7 @@ server.
 3. A drawing is accepted just when it's consistent with the sound reports. The hidden field plays no
    part in that.
 4. The faulty report never counts against a line.
+5. A code gives the same chart in every version, since links and saved work rely on it.
 
 The brief leaves these open, and they're decided so:
 
@@ -39,7 +40,10 @@ The brief leaves these open, and they're decided so:
 - *Consistent* means that for each level, and any two sound stations or lines, an odd number of that
   level's lines part the two if the level is between their pressures, and otherwise an even number.
   So an extra ring that no report rules out is accepted, and one that skips a level isn't.
-- Lines of the same pressure may cross, as they do at a col.
+- Lines of the same pressure may cross, as they do at a col. So may a line and itself.
+- A station that a line runs exactly through counts as just west of it, or just south where the line
+  runs due east and west.
+- A verdict is on the drawing as it stands, so it can change when another line is drawn or erased.
 - A high or a low is right within 400 km of a report that's the highest or lowest for 800 km around,
   or in an innermost ring of your own that makes a center of that kind. One that's within 450 km of
   the edge needn't be marked.
@@ -47,30 +51,72 @@ The brief leaves these open, and they're decided so:
 
 ## What's proved
 
-The claims are in site/src/rules. They hold for every call that returns.
+The claims are in site/src/rules and site/src/weather. They hold for every call that returns, and
+stop short of the page: what it passes to the rules and shows of their answers is only tested.
 
-- Rules 1 and 2 hold for all work that the page can hold, whether it's drawn, nudged, relabeled or
-  loaded. Rule 1 covers drafts too. The test for two segments never misses a point that they share.
-- A draft or a new line is refused only if that test finds it meeting a line of another pressure.
-- Rule 3: the debrief's answer is just the definition above. So an accepted drawing leaves out no
-  line that has to pass between two sound stations, and no line of a consistent drawing is faulted
-  once the whole drawing is there. Until then, one can be. On C781, a 1024 ring round Ulva alone
-  "passes on the wrong side of Korsk", and then fits when a second ring goes round Korsk.
-- Rule 4: the spoiled report is left out of the sound ones, and each line's verdict and the whole
-  review stay the same whatever it reads and wherever it stands.
-- Smoothing keeps a line's label, and never moves it past a station. That's checked on every call,
-  and the line is left as it was drawn if the check fails.
+**Crossing (rules 1 and 2)**
+
+- Both rules hold for all work that the page can hold, whether it's drawn, nudged, relabeled or
+  loaded. Rule 1 covers drafts too, from their second point on.
+- Two segments are said to meet just when they share a point.
+- Once a draft or a line is made, it's refused only if it meets one of another pressure. Work that
+  keeps the rules is never refused when it's loaded. Making a line from a stroke or a nudge, and the
+  JSON that it's saved as, are only tested.
+
+**Acceptance (rule 3)**
+
+- The debrief's answer is just the definition of *consistent* above.
+- A line parts two points just when the straight way between them crosses it an odd number of times.
+  That's for any line, wherever it ends or however it crosses itself, and any points off the edge.
+  Apart from ends on the edge, a line lies wholly on one side of any other that it doesn't meet.
+- So in an accepted drawing, a ruler laid between two sound stations meets a line of every level
+  that's between their readings. The pencil offers all of those levels.
+- Smoothing a new line never changes whether the drawing is accepted. It's checked on every call
+  that the line keeps its stations and the other levels' lines on the same sides, and it's left as
+  it was drawn if that fails.
+
+**Findings**
+
+- The debrief lists a faulty or a missing line just when it doesn't accept the drawing. That needs a
+  chart to have sound reports, with none exactly on a level, which is proved of every chart.
+- A line is faulted if it passes between two neighboring stations and its level's lines are wrong
+  for those two, or if it's out of order with all the stations.
+- If a level's lines are wrong for any two stations, the level is listed as missing, or one of its
+  lines is faulted, or a line is told to take that label. The proof stops at one finding for a
+  level.
+- A line is only called missing between a sound station below its level and one above, where no line
+  of that level passes but a faulted one.
+- Each verdict is true of the stations that it names. For instance, if a line can't be between two,
+  then it does pass between them, and both are above its level or both below.
+- No line of a consistent drawing is faulted, **once the whole drawing is there.** Until then, one
+  can be. On C781, a 1024 ring round Ulva alone "passes on the wrong side of Korsk", and then fits
+  when a second ring goes round Korsk. Once a line's own level is all drawn and right, it can only
+  be faulted for being out of order with another level.
+
+**The faulty report (rule 4)**
+
+- On every chart, it's the only wrong one. Each other report reads the true field, and it's off by
+  the amount for its difficulty, to within 0.5 hPa.
+- It's plotted with the sound ones, but isn't among them. Each line's verdict and the whole review
+  stay the same whatever it reads and wherever it stands.
 
 ## What's only tested
 
-- That segments which don't meet are never said to, against a search on a small grid.
 - That the definition of *consistent* is the right one, against a model with no geometry in it, and
   on contours of fields other than the hidden one.
-- That the debrief lists a missing or a faulty line just when it doesn't accept the drawing, and
-  which fault it names. Judging the highs and lows.
-- That each of the 2,997 codes gives a chart. A chart is only used once its true field has passed
-  the debrief, with no true line faulted when it's drawn alone.
+- Which of several true faults a verdict names, and which station of a pair it blames. That a
+  level's second mistake is listed too, and that one mistake isn't listed twice. The wording of all
+  these.
+- Judging the highs and lows.
+- Rule 5. Hashes pin the stations, winds, fault, centers and true lines of all 2,997 charts, both in
+  native code and, in site/test/same-charts.sh, as JavaScript. In the page itself, B417 is held to
+  written figures, and to work that was saved on it.
+- On all 2,997, that there is a chart, that its stations have different names and are off the edge,
+  and that its readings are the field's pressure to the nearest tenth.
 - The page itself: gestures, Undo, saving, two tabs at once, and what it draws and says.
+
+One more thing is checked whenever a chart is made: its true field passes the debrief, and none of
+its true lines is faulted when it's drawn alone.
 
 ## The code
 
@@ -80,6 +126,8 @@ The claims are in site/src/rules. They hold for every call that returns.
 | weather | The invented field, its stations, contours and coast |
 | desk | The page's state, and what the tools and keys do to it |
 | views | The chart and the panels, each with its style sheet |
+
+In rules, meeting.stet and sides.stet hold only proofs.
 
 It uses Stet's look, icons, dialog, tooltips, shortcuts, extra/undo and extra/gestures, and the zoom
 rules and buttons of extra/zoomable. These were left out:
