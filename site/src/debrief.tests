@@ -121,6 +121,16 @@ test "a stray mark spoils the highs and lows, even when every center is found" {
   expect tab.texts(css("#centers .outcome")) == ["To mend"]
 }
 
+test "a ring round the whole chart doesn't make a high of the low, or a low of the high" {
+  tab = open_tab("/")
+  stroke(tab, [at(200, 200), at(3800, 200), at(3800, 2600), at(200, 2600), at(200, 200)])
+  mark(tab, "High", low)
+  mark(tab, "Low", high)
+  hand_in_unfinished(tab)
+  expect tab.is_visible("You found 0 of the 2 centers.")
+  expect tab.count(css(".isobar")) == 1 and tab.count(css("#centers .finding")) == 4
+}
+
 test "it asks before giving the answers away, and says what's left to do" {
   tab = open_tab("/")
   stroke(tab, [at(1000, 1000), at(1000, 1500)])

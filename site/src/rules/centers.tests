@@ -41,3 +41,7 @@ test "a center of the student's own is sound if its ring is of that kind" {
   expect not is_sound(:low, at(3000, 600), bump)
   expect not is_sound(:high, at(3000, 600), [])
 }
+
+test "a ring with the wrong label doesn't turn a low into a high" {
+  expect not is_sound(:high, at(2000, 1400), [ring(1000, 2000, 1400, 300)])
+}

@@ -75,6 +75,13 @@ test "a line of a consistent drawing can be faulted until the rest of its level 
   expect chart.survey.review(Lines.of(others + [round_ulva, round_the_rest]).all, []).is_accepted
 }
 
+test "a low that's marked on the high is stray, though its ring has the lowest reading nearby" {
+  // The true 1016 ring goes round Denholm, at 1019.3, and Oban, which is by the edge at 1016.8.
+  chart = Chart(Code { difficulty: :settled, number: 575 })
+  on_denholm = Mark { kind: :low, at: at(3134, 805) }
+  expect chart.survey.review(chart.true_lines, [on_denholm]).stray_marks == [on_denholm]
+}
+
 type Slip = erase | relabel(Level) | pull(Point, Point)
 
 test "on any chart, the debrief lists something just when the drawing isn't accepted" (
