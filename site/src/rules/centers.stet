@@ -64,3 +64,13 @@ fn innermost_rings(lines: [Isobar], point: Point) -> List<Isobar> {
     .filter(line => line.is_ring() and line.cuts_off(point))
     .filter(ring => lines.all(other => other == ring or not ring.cuts_off(other.inner_point())))
 }
+
+// Away from the extreme reports, no drawing makes one place right for both a high and a low.
+pub proof fn no_place_is_both(network: Network, lines: [Isobar], at: Point) {
+  require every center in extremes(network.reports) {
+    not at.is_within(mark_reach, center.report.at)
+  }
+
+  claim not (Mark { kind: :high, at }.is_supported(network, lines)
+    and Mark { kind: :low, at }.is_supported(network, lines))
+}

@@ -1,6 +1,6 @@
 import fnv
 import math
-import ../rules/geometry { Point }
+import ../rules/geometry { Point, height, width }
 import ../rules/isobar { highest_level, lowest_level }
 import ../rules/lines { Lines }
 import ../rules/samples { at, ring }
@@ -80,6 +80,31 @@ test "a low that's marked on the high is stray, though its ring has the lowest r
   chart = Chart(Code { difficulty: :settled, number: 575 })
   on_denholm = Mark { kind: :low, at: at(3134, 805) }
   expect chart.survey.review(chart.true_lines, [on_denholm]).stray_marks == [on_denholm]
+}
+
+type Radius = Int where 50 <= it <= 4000
+
+// A square ring that stops short of the chart's edge.
+fn ring_round(middle: Point, level: Level, radius: Radius) -> Isobar {
+  (west, east) = (max(middle.x - radius, 1), min(middle.x + radius, width - 1))
+  (north, south) = (max(middle.y - radius, 1), min(middle.y + radius, height - 1))
+  Isobar {
+    level,
+    points: [at(west, north), at(east, north), at(east, south), at(west, south), at(west, north)],
+  }
+}
+
+test "no ring, true or not, makes the wrong letter on a center right" (code: Code, radius: Radius) {
+  set_time_limit(2m)
+  chart = Chart(code)
+  for center in chart.survey.review([], []).centers {
+    wrong = Mark { kind: if center.kind == :high { :low } else { :high }, at: center.report.at }
+    rings = chart.true_lines + chart.levels().map(level => ring_round(wrong.at, level, radius))
+    for line in rings {
+      review = chart.survey.review([line], [wrong])
+      expect review.stray_marks == [wrong] and review.unmarked == review.centers
+    }
+  }
 }
 
 type Slip = erase | relabel(Level) | pull(Point, Point)
