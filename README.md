@@ -45,8 +45,9 @@ The brief leaves these open, and they're decided so:
   runs due east and west.
 - A verdict is on the drawing as it stands, so it can change when another line is drawn or erased.
 - A high or a low is right within 400 km of a report that's the highest or lowest for 800 km around,
-  or in an innermost ring of your own that makes a center of that kind. One that's within 450 km of
-  the edge needn't be marked.
+  or in an innermost ring of your own that makes a center of that kind. A ring makes none if it's
+  faulted, or if a reading in it calls for another ring. A center that's within 450 km of the edge
+  needn't be marked.
 - You can go back to the pencil after the debrief, though you'll have seen the answers.
 
 ## What's proved
@@ -100,6 +101,10 @@ stop short of the page: what it passes to the rules and shows of their answers i
 - It's plotted with the sound ones, but isn't among them. Each line's verdict and the whole review
   stay the same whatever it reads and wherever it stands.
 
+**Highs and lows**
+
+- More than 400 km from the extreme reports, no drawing makes one place right for both an H and an L.
+
 ## What's only tested
 
 - That the definition of *consistent* is the right one, against a model with no geometry in it, and
@@ -107,7 +112,7 @@ stop short of the page: what it passes to the rules and shows of their answers i
 - Which of several true faults a verdict names, and which station of a pair it blames. That a
   level's second mistake is listed too, and that one mistake isn't listed twice. The wording of all
   these.
-- Judging the highs and lows.
+- The rest of judging the highs and lows.
 - Rule 5. Hashes pin the stations, winds, fault, centers and true lines of all 2,997 charts, both in
   native code and, in site/test/same-charts.sh, as JavaScript. In the page itself, B417 is held to
   written figures, and to work that was saved on it.

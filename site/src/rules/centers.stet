@@ -2,9 +2,10 @@
 // own drawing, and not by the hidden field.
 import ./consistency { Witness, votes_differ }
 import ./geometry { Point }
-import ./isobar { Isobar }
+import ./isobar { Isobar, interval }
 import ./network { Network }
 import ./report { Report }
+import ./verdict { check_line }
 
 pub table Kind | letter: Str | sign: Int {
   high         | "H"         | 1
@@ -41,21 +42,40 @@ pub fn centers_of(reports: [Report]) -> List<Center> {
   extremes(reports).filter(center => center.report.at.distance_to_edge() >= edge_margin)
 }
 
-pub fn Center.is_marked_by(self, mark: Mark, lines: [Isobar]) -> Bool {
-  mark.kind == @kind
-    and (mark.at.is_within(mark_reach, @report.at)
-      or innermost_rings(lines, mark.at).any(ring => ring.cuts_off(@report.at)))
+pub fn Center.is_near(self, mark: Mark) -> Bool {
+  mark.kind == @kind and mark.at.is_within(mark_reach, @report.at)
+}
+
+pub fn Center.is_marked_by(self, mark: Mark, network: Network, lines: [Isobar]) -> Bool {
+  if @is_near(mark) { return true }
+  core = core_at(mark.at, network, lines) else return false
+  mark.kind == @kind and core.kind == @kind and core.ring.cuts_off(@report.at)
 }
 
 // A mark is sound beside an extreme report, or in a ring that makes a center of the right kind.
 pub fn Mark.is_supported(self, network: Network, lines: [Isobar]) -> Bool {
-  if extremes(network.reports).any(center => center.is_marked_by(self, lines)) { return true }
+  extremes(network.reports).any(center => center.is_near(self))
+    or core_at(@at, network, lines)?.kind == @kind
+}
 
-  nearest = Witness.at_station(network.nearest(@at) else return false)
-  innermost_rings(lines, @at).any(ring => {
-    inside = Witness { at: @at, tenths: ring.level * 10 + @kind.sign }
-    not votes_differ(inside.vote(lines, ring.level), nearest.vote(lines, ring.level))
+// A ring, and the one kind of center that it makes.
+data Core { ring: Isobar, kind: Kind }
+
+// A ring that's faulted makes no center, and nor does one that lacks a line inside it.
+fn core_at(point: Point, network: Network, lines: [Isobar]) -> Core? {
+  ring = try innermost_rings(lines, point).first()
+  if check_line(network, lines, ring).is_fault() { return none }
+
+  nearest = Witness.at_station(try network.nearest(point))
+  just_above = Witness { at: point, tenths: ring.level * 10 + 1 }
+  is_low = votes_differ(just_above.vote(lines, ring.level), nearest.vote(lines, ring.level))
+  kind = if is_low { Kind.low } else { :high }
+  is_filled_in = network.reports.all(report => {
+    not ring.cuts_off(report.at)
+      or 0 <= (report.tenths - ring.level * 10) * kind.sign < interval * 10
   })
+
+  if is_filled_in { Core { ring, kind } } else { none }
 }
 
 // The rings round a point that have no other line in them.

@@ -31,8 +31,15 @@ test "anywhere in the innermost ring will do" {
   outer = ring(1004, 2000, 1400, 600)
   far_corner = Mark { kind: :low, at: at(1500, 900) }
   low = centers_of(basin.reports)[0]
-  expect low.is_marked_by(far_corner, [outer])
-  expect not low.is_marked_by(far_corner, [outer, ring(1000, 2200, 1400, 50)])
+  expect low.is_marked_by(far_corner, basin, [outer])
+  expect not low.is_marked_by(far_corner, basin, [outer, ring(1000, 2200, 1400, 50)])
+}
+
+test "a ring that still needs another inside it only finds a center that's near the mark" {
+  deep = Network([station("Low", 2000, 1400, 9990)] + basin.reports[1..])
+  far_corner = Mark { kind: :low, at: at(1500, 900) }
+  expect not far_corner.is_supported(deep, [ring(1004, 2000, 1400, 600)])
+  expect far_corner.is_supported(deep, [ring(1004, 2000, 1400, 600), ring(1000, 2000, 1400, 550)])
 }
 
 test "a center of the student's own is sound if its ring is of that kind" {

@@ -138,7 +138,9 @@ pub fn Survey.review(self, lines: [Isobar], marks: [Mark]) -> Review {
     verdicts,
     missing,
     centers,
-    unmarked: centers.filter(center => not marks.any(mark => center.is_marked_by(mark, lines))),
+    unmarked: centers.filter(
+      center => not marks.any(mark => center.is_marked_by(mark, @sound, lines))
+    ),
     stray_marks: marks.filter(mark => not mark.is_supported(@sound, lines)),
   }
 }

@@ -75,7 +75,7 @@ fn Chart.is_fair(self) -> Bool {
   review.is_accepted
     and review.centers.size == @true_centers.size
     and review.unmarked.is_empty()
-    and @true_centers.all(mark => review.centers.any(center => center.is_marked_by(mark, [])))
+    and @true_centers.all(mark => review.centers.any(center => center.is_near(mark)))
     and @true_lines.all(line => not @survey.check([line])[0].is_fault())
 }
 
