@@ -50,6 +50,16 @@ test "a line can't be nudged across another" {
   expect drawn.contains("L1200 ") and not drawn.contains("L900 ")
 }
 
+test "a line can still be nudged after its end has been flattened against the edge" {
+  tab = open_tab("/")
+  stroke(tab, [at(2000, 0), at(2000, 1400), at(2000, 2800)])
+  tab.click("Nudge")
+  stroke(tab, [at(2000, 2400), at(2600, 2400)])
+  stroke(tab, [at(2550, 2400), at(3050, 2600)])
+  stroke(tab, [at(2000, 500), at(2300, 500)])
+  expect (tab.attribute(css(".isobar .stroke"), "d") else "").contains("L2300 ")
+}
+
 test "the eraser takes the line that's clicked, and the list's button takes its own" {
   tab = open_tab("/")
   for level in [996, 1000, 1004] { trace_line(tab, true_line(level)) }
