@@ -113,6 +113,9 @@ fn inside(x: F64, y: F64) -> Point {
 // The line with the part that's nearest to `from` dragged along to `to`, like a length of string.
 // The further it's pulled, the more of it follows. An end slides along its edge.
 pub fn pull(line: Isobar, from: Point, to: Point) -> Isobar? {
+  // Any line can be pulled anywhere, and it stays closed or open.
+  claim result?.level == line.level and result?.is_ring() == line.is_ring()
+
   points = subdivided(line.points)
   held = try points.find(try points.min_by(point => point.squared_distance(from)))
   (total, held_at) = (length_of(points), length_of(points[..held + 1]))
