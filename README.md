@@ -61,8 +61,8 @@ stop short of the page: what it passes to the rules and shows of their answers i
   loaded. Rule 1 covers drafts too, from their second point on.
 - Two segments are said to meet just when they share a point.
 - Once a draft or a line is made, it's refused only if it meets one of another pressure. Work that
-  keeps the rules is never refused when it's loaded. Making a line from a stroke or a nudge, and the
-  JSON that it's saved as, are only tested.
+  keeps the rules is never refused when it's loaded. A nudge always gives a line, which stays closed
+  or open. Its shape, making a line from a stroke, and the JSON that it's saved as are only tested.
 
 **Acceptance (rule 3)**
 

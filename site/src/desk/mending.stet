@@ -32,7 +32,7 @@ pub fn take_hold(at: Point) -> Grip? {
 
 // If the line would cross another, it stays where it last was.
 pub fn pull_to(grip: Grip, to: Point) {
-  pulled = pull(grip.line, grip.at, to) else return
+  pulled = pull(grip.line, grip.at, to)
   session.revise(work => work.replace_line(grip.index, pulled)) catch crossing {
     session.tell("A {pulled.level} line can't be pulled across the {crossing.level} line.", :bad)
     return

@@ -1,7 +1,7 @@
 // Reshapes a line, either to take the tremble out of it or because it's being pulled.
 import ./consistency { is_consistent, only_sides_matter }
 import ./geometry { Point, height, length_of, width }
-import ./isobar { Isobar }
+import ./isobar { Isobar, is_whole }
 import ./lines { Lines }
 import ./report { Report }
 
@@ -96,7 +96,8 @@ fn relaxed(points: [Point], passes: Int) -> List<Point> {
     smooth = List.filled_by(points.size, i => {
       (before, after) = neighbors(smooth, i)
       (x, y) = (before.x + 2 * smooth[i].x + after.x, before.y + 2 * smooth[i].y + after.y)
-      if smooth[i].is_on_edge() { smooth[i] } else { inside(F64(x) / 4.0, F64(y) / 4.0) }
+      is_end = (i == 0 or i == points.size - 1) and points[i].is_on_edge()
+      if is_end { points[i] } else { inside(F64(x) / 4.0, F64(y) / 4.0) }
     })
   }
 
@@ -104,44 +105,61 @@ fn relaxed(points: [Point], passes: Int) -> List<Point> {
 }
 
 fn inside(x: F64, y: F64) -> Point {
-  Point.nearest(
-    x.round_half_even().clamp(1.0, F64(width - 1)),
-    y.round_half_even().clamp(1.0, F64(height - 1)),
-  )
+  Point {
+    x: x.round_half_even().to_int_clamped(1, width - 1),
+    y: y.round_half_even().to_int_clamped(1, height - 1),
+  }
 }
 
 // The line with the part that's nearest to `from` dragged along to `to`, like a length of string.
 // The further it's pulled, the more of it follows. An end slides along its edge.
-pub fn pull(line: Isobar, from: Point, to: Point) -> Isobar? {
-  // Any line can be pulled anywhere, and it stays closed or open.
-  claim result?.level == line.level and result?.is_ring() == line.is_ring()
+pub fn pull(line: Isobar, from: Point, to: Point) -> Isobar {
+  claim result.level == line.level and result.is_ring() == line.is_ring()
 
   points = subdivided(line.points)
-  held = try points.find(try points.min_by(point => point.squared_distance(from)))
+  places = List.filled_by(points.size, i => i)
+  held = places.min_by(i => points[i].squared_distance(from)) else panic("an empty line")
   (total, held_at) = (length_of(points), length_of(points[..held + 1]))
   spread = 200.0 + 0.6 * from.distance(to)
 
   var pulled = List<Point>(), along = 0.0
   for i, point in points {
+    invariant pulled.size == i and pulled.all(moved => not moved.is_on_edge())
+
     along += point.distance(points[max(i - 1, 0)])
     apart = (along - held_at).abs()
     distance = if line.is_ring() { min(apart, total - apart) } else { apart }
     share = (-(distance / spread).powi(2)).exp()
-    pulled.push(shifted(point, F64(to.x - from.x) * share, F64(to.y - from.y) * share))
+    (dx, dy) = (F64(to.x - from.x) * share, F64(to.y - from.y) * share)
+    pulled.push(inside(F64(point.x) + dx, F64(point.y) + dy))
   }
 
-  if line.is_ring() { pulled[pulled.size - 1] = pulled[0] }
-  Isobar.through(pulled, line.level)
+  last = pulled.size - 1
+  if line.is_ring() {
+    pulled[last] = pulled[0]
+  } else {
+    pulled[0] = slid(line.points[0], pulled[0])
+    pulled[last] = slid(line.points[line.points.size - 1], pulled[last])
+  }
+
+  // So a pull can't fail.
+  prove is_whole(pulled)
+  Isobar { level: line.level, points: pulled }
 }
 
-fn shifted(point: Point, dx: F64, dy: F64) -> Point {
-  moved = inside(F64(point.x) + dx, F64(point.y) + dy)
-  if point.x == 0 or point.x == width { return Point { x: point.x, y: moved.y } }
-  if point.y == 0 or point.y == height { Point { x: moved.x, y: point.y } } else { moved }
+// A line's end, moved along its edge until it's abreast of `to`.
+fn slid(end: Point, to: Point) -> Point {
+  if end.x == 0 or end.x == width {
+    Point { x: end.x, y: to.y }
+  } else {
+    Point { x: to.x, y: end.y }
+  }
 }
 
 // The same path, with points added wherever it has a long straight stretch.
 pub fn subdivided(path: [Point]) -> List<Point> {
+  claim result.size >= path.size
+
   var points = path[..1].list()
   for i in 1..path.size {
     steps = (path[i].distance(path[i - 1]) / spacing).to_int_clamped(1, 1000)

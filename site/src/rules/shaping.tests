@@ -26,20 +26,29 @@ test "a ring of four clicks is rounded, unless that would take it over another l
   expect tidy(square, [], Lines.of([north_south(1004, 2320)])) == square
 }
 
+test "tidying smooths a line that hugs the edge" {
+  hugging = Isobar {
+    level: 1000,
+    points: [at(0, 2000), at(2000, 2799), at(3020, 2799), at(4000, 2000)],
+  }
+
+  expect tidy(hugging, [], Lines()).points.size > 100
+}
+
 test "pulling a line moves the part that's held, and leaves what's far off" {
-  pulled = pull(west_east(1000, 1000), at(2000, 1000), at(2000, 1300)) else panic("refused")
+  pulled = pull(west_east(1000, 1000), at(2000, 1000), at(2000, 1300))
   expect pulled.points.has(at(2000, 1300))
   expect pulled.points.first() == at(0, 1000) and pulled.points.last() == at(4000, 1000)
 }
 
 test "an end that's pulled inward slides along the edge" {
-  pulled = pull(west_east(1000, 1000), at(0, 1000), at(200, 1300)) else panic("refused")
+  pulled = pull(west_east(1000, 1000), at(0, 1000), at(200, 1300))
   expect pulled.points.first() == at(0, 1300)
 }
 
 test "a line can be pulled anywhere, and stays closed or open" (from: Point, to: Point) {
   line = each(ring(1000, 500, 500, 300), west_east(1000, 1000), north_south(1000, 20))
-  expect pull(line, from, to)?.is_ring() == line.is_ring()
+  expect pull(line, from, to).is_ring() == line.is_ring()
 }
 
 test "rounding a ring doesn't take it clean over a small one of another pressure" {

@@ -124,10 +124,10 @@ test "on any chart, the debrief lists something just when the drawing isn't acce
     match slip {
       :erase => lines.remove(index)
       :relabel(level) => lines.replace(index, Isobar { ..line, level }) catch _ {}
-      :pull(from, toward) => {
-        pulled = pull(line, from, from.toward(toward, 0.1)) else continue
-        lines.replace(index, pulled) catch _ {}
-      }
+      :pull(from, toward) => lines.replace(
+        index,
+        pull(line, from, from.toward(toward, 0.1)),
+      ) catch _ {}
     }
 
     review = chart.survey.review(lines.all, [])
