@@ -1,6 +1,6 @@
 import test_tabs { css, open_tab }
 import ./rules/samples { at }
-import ./student { advice, click_at, first_chart, stroke }
+import ./student { advice, click_at, first_chart, mark, stroke }
 
 with test_tabs
 
@@ -56,4 +56,12 @@ test "the eraser takes marks and the circle too, and Undo brings them back" {
   tab.click("Undo")
   tab.click("Undo")
   expect tab.count(css(".mark, .suspect")) == 2
+}
+
+test "the eraser takes the circle when the circle itself is clicked" {
+  tab = open_tab("/")
+  station = first_chart.survey.faulty.at
+  mark(tab, "Suspect", station)
+  mark(tab, "Eraser", at(station.x + 208, station.y - 15))
+  expect tab.count(css(".suspect")) == 0
 }

@@ -73,6 +73,15 @@ test "the eraser takes the line that's clicked, and the list's button takes its 
   expect labels(tab) == ["1004"]
 }
 
+test "the eraser takes an unfinished line, and not the finished one beside it" {
+  tab = open_tab("/")
+  stroke(tab, [at(1000, 0), at(1000, 2800)])
+  stroke(tab, [at(1100, 0), at(1100, 1000)])
+  tab.click("Eraser")
+  click_at(tab, at(1100, 500))
+  expect labels(tab) == ["1008"] and tab.count(css(".draft")) == 0
+}
+
 test "pointing at a row lights up its line" {
   tab = open_tab("/")
   for level in [996, 1000] { trace_line(tab, true_line(level)) }
