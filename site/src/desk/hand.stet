@@ -3,6 +3,7 @@ import extra/gestures { Pointers }
 import ../rules/geometry { Point }
 import ../rules/isobar { Level }
 import ./debrief
+import ./eraser
 import ./marking
 import ./mending { Grip }
 import ./pencil
@@ -117,7 +118,7 @@ fn click(at: Point) {
     :high => marking.toggle_mark(:high, at)
     :low => marking.toggle_mark(:low, at)
     :suspect => marking.toggle_suspect(at)
-    :eraser => if not marking.erase_at(at) { mending.erase_at(at) }
+    :eraser => eraser.erase_at(at)
   }
 }
 

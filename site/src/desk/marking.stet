@@ -34,16 +34,3 @@ pub fn toggle_suspect(at: Point) {
   session.step(work => work.suspect = nearest.name)
   session.tell("Circled {cite(nearest)}. The debrief will say whether you're right.")
 }
-
-// Returns false if there's no mark or circle at this point.
-pub fn erase_at(at: Point) -> Bool {
-  if mark_near(at) is some(mark) {
-    toggle_mark(mark.kind, at)
-  } else if @suspect is some(report) and report.at.is_within(mark_reach, at) {
-    session.step(work => work.suspect = none)
-  } else {
-    return false
-  }
-
-  true
-}

@@ -15,7 +15,7 @@ fn distance_to(line: Isobar, point: Point) -> Int {
     else panic("an empty line")
 }
 
-pub fn line_near(point: Point) -> Size? {
+fn line_near(point: Point) -> Size? {
   distances = session.lines.map(line => distance_to(line, point))
   nearest = try distances.min()
   if nearest <= reach * reach { distances.find(nearest) } else { none }
@@ -55,12 +55,4 @@ pub fn erase(index: Size) {
   level = session.lines[index].level
   session.step(work => work.erase_line(index))
   session.tell("Erased a {level} line.")
-}
-
-pub fn erase_at(point: Point) {
-  if line_near(point) is some(index) {
-    erase(index)
-  } else {
-    session.tell("There's nothing here to erase.")
-  }
 }

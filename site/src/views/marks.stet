@@ -3,7 +3,8 @@ import ../rules/centers { Mark }
 import ../rules/report { Report }
 import ./paths { move_to }
 
-// A loop that overshoots its beginning, as one that's drawn by hand does.
+// A loop that overshoots its beginning, as one that's drawn by hand does. desk/eraser.stet has its
+// size too.
 const pencil_loop =
   "M40 -150C-110 -175 -215 -80 -205 15S-90 165 25 158S215 90 208 -15S90 -170 -50 -128"
 
