@@ -42,6 +42,11 @@ test "a ring closes near its beginning, and loses its lead-in" {
   expect draw([at(400, 400)] + longer + [at(500, 520)]) == whole(longer + [at(500, 500)])
 }
 
+test "a figure of eight closes, though its loops are the same size" {
+  eight = [at(1000, 1000), at(2000, 1600), at(2000, 1000), at(1000, 1600), at(1000, 1000)]
+  expect draw(eight) == whole(eight)
+}
+
 test "going out and straight back isn't a ring" {
   expect draw([at(500, 500), at(900, 500), at(700, 505), at(505, 505)]) is :growing(_)
 }
