@@ -1,3 +1,4 @@
+import ./geometry { turn }
 import ./samples { at }
 
 fn draw(points: [Point]) -> Progress {
@@ -45,6 +46,18 @@ test "a ring closes near its beginning, and loses its lead-in" {
 test "a figure of eight closes, though its loops are the same size" {
   eight = [at(1000, 1000), at(2000, 1600), at(2000, 1000), at(1000, 1600), at(1000, 1000)]
   expect draw(eight) == whole(eight)
+}
+
+fn on_grid(index: Int) -> Point { at(500 + 500 * (index % 3), 500 + 500 * (index / 3)) }
+
+test "any four corners make a ring, in any order, unless they enclose nothing" {
+  corners = [on_grid(each(0..9)), on_grid(each(0..9)), on_grid(each(0..9)), on_grid(each(0..9))]
+  if corners[1..].has(corners[0]) or corners[1] == corners[2] or corners[2] == corners[3] { return }
+
+  // A path that comes back through its second corner has only gone out and back.
+  is_flat =
+    corners[1] == corners[3] or corners.all(corner => turn(corners[0], corners[1], corner) == 0)
+  expect (draw(corners + [corners[0]]) is :whole(_)) == not is_flat
 }
 
 test "going out and straight back isn't a ring" {
