@@ -1,6 +1,6 @@
 // A line that's still being drawn. It becomes an isobar when it closes, or has reached the edge at
 // both ends.
-import ./geometry { Point, length_of, turn }
+import ./geometry { Point, length_of }
 import ./isobar { Isobar, Level }
 
 // The pencil is at the last point. If either end is on the edge, it's the first.
@@ -82,9 +82,17 @@ fn Draft.closed_at(self, point: Point, reach: Int) -> Isobar? {
   Isobar.through(ring, @level)
 }
 
+// The area inside a ring, added up a row at a time. A ring may cross itself, and the usual formula
+// would then take one of its loops away from the other.
 fn area_of(ring: [Point]) -> Int {
-  var doubled = 0
-  for i in 1..ring.size { doubled += turn(ring[0], ring[i - 1], ring[i]) }
+  var crossings = List<(Int, Int)>()
+  for i in 1..ring.size {
+    (a, b) = (ring[i - 1], ring[i])
+    for y in min(a.y, b.y)..max(a.y, b.y) {
+      crossings.push((y, a.x + (b.x - a.x) * (2 * (y - a.y) + 1) / (2 * (b.y - a.y))))
+    }
+  }
 
-  doubled.abs() / 2
+  // Along the middle of each row, the ring is entered and left by turns.
+  crossings.sorted().chunks(2).map(pair => pair[1].1 - pair[0].1).sum()
 }

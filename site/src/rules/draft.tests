@@ -64,6 +64,12 @@ test "going out and straight back isn't a ring" {
   expect draw([at(500, 500), at(900, 500), at(700, 505), at(505, 505)]) is :growing(_)
 }
 
+test "a ring has to be about 95 km across" {
+  side = each(94, 95)
+  square = [at(500, 500), at(500 + side, 500), at(500 + side, 500 + side), at(500, 500 + side)]
+  expect (draw(square + [at(500, 500)]) is :whole(_)) == (side == 95)
+}
+
 test "a draft is taken up at a loose end, and nowhere else" {
   loose = Draft { level: 1000, points: [at(500, 500), at(900, 500)] }
   expect loose.taken_up_at(at(880, 500), 50) == loose
