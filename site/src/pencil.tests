@@ -105,6 +105,14 @@ test "a ring can be clicked out, and Undo takes back one click at a time" {
   expect labels(tab) == ["996"] and tab.is_disabled("Redo")
 }
 
+test "a click that slips doesn't throw away the line that's being clicked out" {
+  tab = open_tab("/")
+  for point in [at(1000, 0), at(1000, 600), at(1100, 1200)] { click_at(tab, point) }
+
+  stroke(tab, [at(1100, 1800), at(1120, 1800)])
+  expect tab.attribute(css(".draft .stroke"), "d") == "M1000 0L1000 600L1100 1200L1100 1800"
+}
+
 test "the pencil stops at a line of another pressure, and can go round it" {
   tab = open_tab("/")
   trace_line(tab, true_line(996))
