@@ -113,6 +113,23 @@ test "a click that slips doesn't throw away the line that's being clicked out" {
   expect tab.attribute(css(".draft .stroke"), "d") == "M1000 0L1000 600L1100 1200L1100 1800"
 }
 
+test "a line is clicked out the same, whichever way every click after the first slips" {
+  set_time_limit(2m)
+  tab = open_tab("/")
+  to_the_edge = [at(1000, 0), at(1200, 900), at(1000, 1800), at(1000, 2770)].list()
+  path = each(round_the_low.list(), to_the_edge)
+  for point in path { click_at(tab, point) }
+
+  steady = tab.attribute(css(".isobar .stroke"), "d") else panic("no line")
+  for (east, south) in [(50, 0), (-35, 30), (0, -50)] {
+    tab.click("Start over")
+    click_at(tab, path[0])
+    for point in path[1..] { stroke(tab, [point, at(point.x + east, point.y + south)]) }
+
+    expect tab.count(css(".draft")) == 0 and tab.attribute(css(".isobar .stroke"), "d") == steady
+  }
+}
+
 test "the pencil stops at a line of another pressure, and can go round it" {
   tab = open_tab("/")
   trace_line(tab, true_line(996))
