@@ -130,6 +130,16 @@ test "a line is clicked out the same, whichever way every click after the first 
   }
 }
 
+test "a short stroke still carries a line on, and a long one elsewhere starts over" {
+  tab = open_tab("/")
+  stroke(tab, [at(80, 1000), at(1000, 1000)])
+  stroke(tab, [at(1000, 1000), at(1040, 1000)])
+  stroke(tab, [at(45, 1000), at(0, 1000)])
+  expect tab.attribute(css(".draft .stroke"), "d") == "M0 1000L80 1000L1000 1000L1040 1000"
+  stroke(tab, [at(2000, 2000), at(2030, 2000), at(2100, 2000)])
+  expect tab.attribute(css(".draft .stroke"), "d") == "M2000 2000L2100 2000"
+}
+
 test "the pencil stops at a line of another pressure, and can go round it" {
   tab = open_tab("/")
   trace_line(tab, true_line(996))

@@ -67,8 +67,8 @@ pub fn move(event: PointerEvent) {
 
   // Something else, such as Undo, may have ended the step while the pointer was down.
   if not session.is_in_step { return let_go() }
-  if @gesture is :pressed(start) { @gesture = begin_drag(start) }
   at = viewport.point_under(event)
+  if @gesture is :pressed(start) { @gesture = begin_drag(start, at) }
   match @gesture {
     :drawing => if not pencil.continue_stroke(at) { let_go() }
     :pulling(grip) => mending.pull_to(grip, at)
@@ -77,8 +77,9 @@ pub fn move(event: PointerEvent) {
 }
 
 // With a tool that only clicks, a press that slips is still a click.
-fn begin_drag(start: Point) -> Gesture {
+fn begin_drag(start: Point, at: Point) -> Gesture {
   match @tool {
+    :pencil if pencil.is_slip(start, at) => :pressed(start)
     :pencil => {
       pencil.begin_stroke(start)
       :drawing

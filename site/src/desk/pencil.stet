@@ -7,6 +7,7 @@ import ./session
 
 // These are in kilometers. A pencil that's moving has to come closer than one that has stopped.
 const shortest_move = 24
+const longest_slip = 60
 const edge_reach = 60
 const passing_reach = 45
 const closing_reach = 110
@@ -33,6 +34,14 @@ pub fn choose_level(next: Level) {
   }
 
   @chosen_level = next
+}
+
+// Whether a short drag is only the next click of an unfinished line, made by an unsteady hand.
+pub fn is_slip(from: Point, to: Point) -> Bool {
+  draft = session.work.draft else return false
+  resumed = draft.taken_up_at(from, resuming_reach)
+  is_carrying_on = resumed == draft or (resumed is not none and to.is_on_edge())
+  not is_carrying_on and to.is_within(longest_slip, from)
 }
 
 // A stroke carries on from a loose end if it begins near one, and otherwise starts a new line.
