@@ -53,3 +53,15 @@ test "Undo's key does nothing during the debrief" {
   tab.press("ctrl+shift+z")
   expect labels(tab) == ["1008"]
 }
+
+test "the arrow keys pan a zoomed chart during the debrief, and Enter draws nothing" {
+  tab = open_tab("/")
+  hand_in_unfinished(tab)
+  tab.click("Zoom in")
+  tab.focus(css("#chart"))
+  press_times(tab, "left", 5)
+  expect tab.attribute(css("#chart"), "viewBox") == "455 655 2090 1490"
+  tab.press("enter")
+  tab.click("Back to the pencil")
+  expect tab.is_disabled("Undo")
+}
