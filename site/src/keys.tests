@@ -65,3 +65,17 @@ test "the arrow keys pan a zoomed chart during the debrief, and Enter draws noth
   tab.click("Back to the pencil")
   expect tab.is_disabled("Undo")
 }
+
+test "the keys reach the corners of a zoomed chart, whatever the page is doing" {
+  set_time_limit(2m)
+  tab = open_tab("/")
+  if each(false, true) { hand_in_unfinished(tab) }
+  tab.click("Zoom in")
+  tab.focus(css("#chart"))
+  for (across, down, view) in [("left", "up", "-1045 -745"), ("right", "down", "2955 2055")] {
+    press_times(tab, across, 40)
+    press_times(tab, down, 28)
+    corner = (tab.attribute(css("#chart"), "viewBox") else "").words().list()[..2]
+    expect corner.map(number => "{(number.to_float() else 0.0).round()}").join(" ") == view
+  }
+}
