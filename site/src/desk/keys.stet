@@ -52,14 +52,14 @@ fn step_level(steps: Int) {
 }
 
 pub fn press_on_chart(event: KeyEvent) {
-  if debrief.is_open or event.ctrl or event.alt or event.meta { return }
+  if event.ctrl or event.alt or event.meta { return }
   distance = if event.shift { short_stride } else { stride }
   match event.key {
     "ArrowLeft" => move_cursor(-distance, 0.0)
     "ArrowRight" => move_cursor(distance, 0.0)
     "ArrowUp" => move_cursor(0.0, -distance)
     "ArrowDown" => move_cursor(0.0, distance)
-    "Enter" | " " => if @cursor is some(at) and not event.repeat { hand.tap(at) }
+    "Enter" | " " => if @cursor is some(at) and not event.repeat and not debrief.is_open { hand.tap(at) }
     else => return
   }
 
