@@ -75,6 +75,14 @@ test "a line of a consistent drawing can be faulted until the rest of its level 
   expect chart.survey.review(Lines.of(others + [round_ulva, round_the_rest]).all, []).is_accepted
 }
 
+test "a line that nothing calls for has no say in what's missing" {
+  survey = Chart(Code { difficulty: :settled, number: 1 }).survey
+  (stray, needless) = (ring(1008, 2200, 1500, 600), ring(1008, 3000, 2400, 300))
+  review = survey.review([stray, needless], [])
+  expect review.verdicts[1] is :uncalled_for(_, _)
+  expect review.missing == survey.review([stray], []).missing
+}
+
 test "a low that's marked on the high is stray, though its ring has the lowest reading nearby" {
   // The true 1016 ring goes round Denholm, at 1019.3, and Oban, which is by the edge at 1016.8.
   chart = Chart(Code { difficulty: :settled, number: 575 })
