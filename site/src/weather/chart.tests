@@ -90,6 +90,13 @@ test "a low that's marked on the high is stray, though its ring has the lowest r
   expect chart.survey.review(chart.true_lines, [on_denholm]).stray_marks == [on_denholm]
 }
 
+test "a low that's marked on the high is stray, though the lowest reading by the edge is near" {
+  // Torsk reads 1030.4, and is 398 km from Harra, which is by the edge at 1026.4.
+  survey = Chart(Code { difficulty: :stormy, number: 175 }).survey
+  on_torsk = Mark { kind: :low, at: at(721, 1995) }
+  expect survey.review([], [on_torsk]).stray_marks == [on_torsk]
+}
+
 type Radius = Int where 50 <= it <= 4000
 
 // A square ring that stops short of the chart's edge.
