@@ -1,5 +1,6 @@
 import fnv
 import math
+import ../rules/centers { Center, centers_of }
 import ../rules/geometry { Point, height, width }
 import ../rules/isobar { highest_level, lowest_level }
 import ../rules/lines { Lines }
@@ -97,6 +98,10 @@ test "a low that's marked on the high is stray, though the lowest reading by the
   expect survey.review([], [on_torsk]).stray_marks == [on_torsk]
 }
 
+fn wrong_letter(center: Center) -> Mark {
+  Mark { kind: if center.kind == :high { :low } else { :high }, at: center.report.at }
+}
+
 type Radius = Int where 50 <= it <= 4000
 
 // A square ring that stops short of the chart's edge.
@@ -113,7 +118,7 @@ test "no ring, true or not, makes the wrong letter on a center right" (code: Cod
   set_time_limit(2m)
   chart = Chart(code)
   for center in chart.survey.review([], []).centers {
-    wrong = Mark { kind: if center.kind == :high { :low } else { :high }, at: center.report.at }
+    wrong = wrong_letter(center)
     rings = chart.true_lines + chart.levels().map(level => ring_round(wrong.at, level, radius))
     for line in rings {
       review = chart.survey.review([line], [wrong])
@@ -191,6 +196,15 @@ fn expect_stations_in_scope(chart: Chart) {
   expect Set.of(reports.map(report => report.name)).size == reports.size
 }
 
+// With the true lines, the true centers are right, and the other letter on a center is wrong.
+fn expect_fair_marking(chart: Chart) {
+  network = chart.survey.sound
+  expect chart.true_centers.all(mark => mark.is_supported(network, chart.true_lines))
+  for center in centers_of(network.reports) {
+    expect not wrong_letter(center).is_supported(network, chart.true_lines)
+  }
+}
+
 // A chart's weather, in a form that doesn't depend on how its types are laid out.
 fn weather_of(chart: Chart) -> Text {
   var text = "{chart.survey.faulty.name} is faulty."
@@ -229,6 +243,7 @@ test "every code gives the chart that it always has, with one fault and lines th
     hash = fnv.hash_64(weather_of(chart), earlier: hash)
     expect_one_fault(chart)
     expect_stations_in_scope(chart)
+    expect_fair_marking(chart)
     lines = Lines.of(chart.true_lines)
     expect lines.all.size >= 3 and chart.true_centers.size == difficulty.systems
     for line in lines.all {
