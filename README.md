@@ -47,7 +47,7 @@ The brief leaves these open, and they're decided so:
 - A high or a low is right within 400 km of a report that's the highest or lowest for 800 km around,
   or in an innermost ring of your own that makes a center of that kind. A ring makes none if it's
   faulted, or if a reading in it calls for another ring. A center that's within 450 km of the edge
-  needn't be marked.
+  needn't be marked, and doesn't count for a mark that's within 400 km of a center further in.
 - You can go back to the pencil after the debrief, though you'll have seen the answers.
 
 ## What's proved

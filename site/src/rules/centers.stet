@@ -37,9 +37,11 @@ fn extremes(reports: [Report]) -> List<Center> {
   found
 }
 
+fn Center.is_clear_of_edge(self) -> Bool { @report.at.distance_to_edge() >= edge_margin }
+
 // The centers that a finished analysis marks.
 pub fn centers_of(reports: [Report]) -> List<Center> {
-  extremes(reports).filter(center => center.report.at.distance_to_edge() >= edge_margin)
+  extremes(reports).filter(center => center.is_clear_of_edge())
 }
 
 pub fn Center.is_near(self, mark: Mark) -> Bool {
@@ -52,10 +54,13 @@ pub fn Center.is_marked_by(self, mark: Mark, network: Network, lines: [Isobar]) 
   mark.kind == @kind and core.kind == @kind and core.ring.cuts_off(@report.at)
 }
 
-// A mark is sound beside an extreme report, or in a ring that makes a center of the right kind.
+// A mark is sound beside an extreme report, or in a ring that makes a center of the right kind. A
+// report by the edge may only be extreme because the chart ends there, so it yields to a center.
 pub fn Mark.is_supported(self, network: Network, lines: [Isobar]) -> Bool {
-  extremes(network.reports).any(center => center.is_near(self))
-    or core_at(@at, network, lines)?.kind == @kind
+  nearby = extremes(network.reports).filter(center => @at.is_within(mark_reach, center.report.at))
+  further_in = nearby.filter(center => center.is_clear_of_edge())
+  deciding = if further_in.is_empty() { nearby } else { further_in }
+  deciding.any(center => center.kind == @kind) or core_at(@at, network, lines)?.kind == @kind
 }
 
 // A ring, and the one kind of center that it makes.
