@@ -13,6 +13,27 @@ server.
     stet prove          # proves the claims
     stet release        # writes the site to site/dist
 
+## Questions for the owner
+
+The brief doesn't settle these. Each says what the page does today, and what it could do instead.
+
+1. **Should a line be faulted while it only lacks its partner?** On C781, a 1024 ring round Ulva
+   alone "passes on the wrong side of Korsk", and then fits when a second ring goes round Korsk. The
+   page could say that a fault may clear, or hold such faults back until the debrief.
+2. **Should Start over ask first?** Undo brings the work back, but not after a reload or a visit to
+   another chart. Likewise, a stroke that begins elsewhere, or "Draw the first one for me", drops an
+   unfinished line without a word.
+3. **What about saved work that can't be read,** as when it's been edited by hand? The chart opens
+   blank, and the next change replaces it. The page could say so, and keep a copy.
+4. **Should each center need a mark of its own?** Where one innermost ring holds two, as on B30, one
+   mark finds both.
+5. **Should a line through a station be faulted?** It counts as passing just to one side, so it fits
+   if that's the right side. The page could ask for some room.
+6. **Should a stray line hide a missing one?** On A1, a small 1012 ring round Lanark is faulted, and
+   the 1012 line round the high isn't called missing until that ring is mended. Both could be listed.
+7. **May the page hint at the faulty report?** Only it can read exactly a level, and so go untinted.
+   And a small ring round it is told that no report calls for it.
+
 ## Using it
 
 - **Draw.** Choose a pressure above the chart, which tints the readings blue or orange. Drag between
@@ -90,9 +111,8 @@ stop short of the page: what it passes to the rules and shows of their answers i
 - Each verdict is true of the stations that it names. For instance, if a line can't be between two,
   then it does pass between them, and both are above its level or both below.
 - No line of a consistent drawing is faulted, **once the whole drawing is there.** Until then, one
-  can be. On C781, a 1024 ring round Ulva alone "passes on the wrong side of Korsk", and then fits
-  when a second ring goes round Korsk. Once a line's own level is all drawn and right, it can only
-  be faulted for being out of order with another level.
+  can be, as in question 1. Once a line's own level is all drawn and right, it can only be faulted
+  for being out of order with another level.
 
 **The faulty report (rule 4)**
 
@@ -103,16 +123,18 @@ stop short of the page: what it passes to the rules and shows of their answers i
 
 **Highs and lows**
 
-- More than 400 km from the extreme reports, no drawing makes one place right for both an H and an L.
+- No drawing makes one place right for both an H and an L, if it's over 400 km from every report
+  that's the highest or lowest around.
 
 ## What's only tested
 
 - That the definition of *consistent* is the right one, against a model with no geometry in it, and
   on contours of fields other than the hidden one.
-- Which of several true faults a verdict names, and which station of a pair it blames. That a
-  level's second mistake is listed too, and that one mistake isn't listed twice. The wording of all
-  these.
-- The rest of judging the highs and lows.
+- Which of several true faults a verdict names, which station of a pair it blames, and the wording.
+- That each mistake is listed just once, which holds for most drawings and not for all. A line that
+  strays can get the next line faulted too, be called missing as well, or hide one that is missing.
+- The rest of judging the highs and lows. On all 2,997 charts, with the true lines drawn, the true
+  centers are right and the other letter on a center is wrong.
 - Rule 5. Hashes pin the stations, winds, fault, centers and true lines of all 2,997 charts, both in
   native code and, in site/test/same-charts.sh, as JavaScript. In the page itself, B417 is held to
   written figures, and to work that was saved on it.
