@@ -32,7 +32,10 @@ fn all_drawn() -> List<Drawn> {
 fn oval(middle: Point, half_width: F64, half_height: F64) -> List<Point> {
   rim = List.filled_by(36, i => {
     angle = F64(i * 10).to_radians()
-    Point.nearest(F64(middle.x) + half_width * angle.cos(), F64(middle.y) + half_height * angle.sin())
+    Point.nearest(
+      F64(middle.x) + half_width * angle.cos(),
+      F64(middle.y) + half_height * angle.sin(),
+    )
   })
 
   rim + [middle]

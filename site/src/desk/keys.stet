@@ -59,7 +59,9 @@ pub fn press_on_chart(event: KeyEvent) {
     "ArrowRight" => move_cursor(distance, 0.0)
     "ArrowUp" => move_cursor(0.0, -distance)
     "ArrowDown" => move_cursor(0.0, distance)
-    "Enter" | " " => if @cursor is some(at) and not event.repeat and not debrief.is_open { hand.tap(at) }
+    "Enter" | " " => if @cursor is some(at) and not event.repeat and not debrief.is_open {
+      hand.tap(at)
+    }
     else => return
   }
 
