@@ -40,6 +40,18 @@ pub fn trace_line(tab: BrowserTab, line: Isobar) {
   stroke(tab, line.points.chunks(8).map(chunk => chunk[0]) + [line.points[line.points.size - 1]])
 }
 
+pub fn draw_ring(tab: BrowserTab, level: Level, corners: [Point]) {
+  choose_level(tab, level)
+  stroke(tab, corners + [corners[0]])
+}
+
+pub fn circle(middle: Point, radius: F64) -> List<Point> {
+  List.filled_by(12, i => {
+    angle = F64(i * 30).to_radians()
+    Point.nearest(F64(middle.x) + radius * angle.cos(), F64(middle.y) + radius * angle.sin())
+  })
+}
+
 pub fn mark(tab: BrowserTab, tool: Str, point: Point) {
   tab.click(tool)
   click_at(tab, point)
