@@ -64,6 +64,10 @@ pub spec fn is_listed(all: [Missing], level: Level) -> Bool {
   any missing in all { missing.level == level }
 }
 
+pub spec fn has_gap(all: [Missing], level: Level, gap: Gap) -> Bool {
+  any missing in all { missing.level == level and missing.gaps.has(gap) }
+}
+
 pub fn missing_lines(network: Network, lines: [Isobar]) -> List<Missing> {
   claim every missing in result { missing.is_true_of(network.reports, lines) }
   claim every level: Level {
@@ -150,7 +154,7 @@ spec fn is_border(network: Network, lines: [Isobar], level: Level, gaps: [Gap]) 
   }
 }
 
-fn gap_of(network: Network, link: Link) -> Gap {
+pub fn gap_of(network: Network, link: Link) -> Gap {
   (a, b) = network.ends(link)
   if a.tenths < b.tenths { Gap { lower: a, higher: b } } else { Gap { lower: b, higher: a } }
 }

@@ -7,7 +7,7 @@ import ./consistency {
 }
 import ./geometry { Point }
 import ./isobar { Isobar, Level }
-import ./missing { Missing, has_stray_line, is_listed, missing_lines }
+import ./missing { Gap, Missing, gap_of, has_gap, has_stray_line, is_listed, missing_lines }
 import ./network { Network }
 import ./report { Report, are_decisive }
 import ./verdict { Verdict, check_line, is_misplaced, is_stranded, only_a_stranded_line_is_left }
@@ -74,6 +74,18 @@ pub fn Survey.review(self, lines: [Isobar], marks: [Mark]) -> Review {
   claim every level: Level {
     if are_decisive(@sound.reports) and not suits_stations(@sound.reports, lines, level) {
       is_listed(result.missing, level) or is_blamed(lines, result.verdicts, level)
+    }
+  }
+
+  // Every gap is listed, except at a station that its level is said to pass on the wrong side of.
+  claim every level: Level {
+    every link in @sound.links {
+      gap = gap_of(@sound, link)
+      has_gap(result.missing, level, gap)
+        == (gap.lower.tenths < level * 10 < gap.higher.tenths
+          and not is_parted(lines, result.verdicts, level, gap.lower.at, gap.higher.at)
+          and not is_said_to_stray(lines, result.verdicts, level, gap.lower)
+          and not is_said_to_stray(lines, result.verdicts, level, gap.higher))
     }
   }
 
@@ -150,6 +162,32 @@ spec fn is_blamed(lines: [Isobar], verdicts: [Verdict], level: Level) -> Bool {
   any i, verdict in verdicts {
     i < lines.size
       and ((lines[i].level == level and verdict.is_fault()) or verdict == :mislabeled(level))
+  }
+}
+
+// A line passes between the two that has this level or is told to take it, and is called for.
+spec fn is_parted(lines: [Isobar], verdicts: [Verdict], level: Level, a: Point, b: Point) -> Bool {
+  any i, line in lines {
+    i < verdicts.size and line.separates(a, b) and match verdicts[i] {
+      :mislabeled(other) => other == level
+      :uncalled_for(_, _) => false
+      else => line.level == level
+    }
+  }
+}
+
+// A line of this level is said to pass on the wrong side of the station.
+spec fn is_said_to_stray(
+  lines: [Isobar],
+  verdicts: [Verdict],
+  level: Level,
+  report: Report,
+) -> Bool {
+  any i, line in lines {
+    i < verdicts.size
+      and line.level == level
+      and verdicts[i] is :wrong_side(named)
+      and named.has(report)
   }
 }
 

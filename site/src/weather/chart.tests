@@ -127,6 +127,32 @@ test "no ring, true or not, makes the wrong letter on a center right" (code: Cod
   }
 }
 
+test "a ring of any level only takes away the gaps that it fills, or that its verdict names" (
+  code: Code,
+  middle: u8,
+  radius: Radius,
+) {
+  set_time_limit(2m)
+  survey = Chart(code).survey
+  place = survey.sound.reports[Int(middle) % survey.sound.reports.size].at
+  for blank in survey.review([], []).missing {
+    line = ring_round(place, blank.level, radius)
+    review = survey.review([line], [])
+    unparted = blank.gaps.filter(gap => not line.separates(gap.lower.at, gap.higher.at))
+    left = match review.verdicts[0] {
+      :mislabeled(_) | :uncalled_for(_, _) => blank.gaps
+      :wrong_side(named) =>
+        unparted.filter(gap => not named.has(gap.lower) and not named.has(gap.higher))
+      else => unparted
+    }
+
+    listed = review.missing.filter(missing => missing.level == blank.level)
+    expect listed.size == min(left.size, 1)
+    gaps = listed.flat_map(missing => missing.gaps)
+    expect gaps.size == left.size and left.all(gap => gaps.has(gap))
+  }
+}
+
 type Slip = erase | relabel(Level) | pull(Point, Point)
 
 test "on any chart, the debrief lists something just when the drawing isn't accepted" (
