@@ -29,9 +29,7 @@ The brief doesn't settle these. Each says what the page does today, and what it 
    mark finds both.
 5. **Should a line through a station be faulted?** It counts as passing just to one side, so it fits
    if that's the right side. The page could ask for some room.
-6. **Should a stray line hide a missing one?** On A1, a small 1012 ring round Lanark is faulted, and
-   the 1012 line round the high isn't called missing until that ring is mended. Both could be listed.
-7. **May the page hint at the faulty report?** Only it can read exactly a level, and so go untinted.
+6. **May the page hint at the faulty report?** Only it can read exactly a level, and so go untinted.
    And a small ring round it is told that no report calls for it.
 
 ## Using it
@@ -54,6 +52,8 @@ The brief doesn't settle these. Each says what the page does today, and what it 
    part in that.
 4. The faulty report never counts against a line.
 5. A code gives the same chart in every version, since links and saved work rely on it.
+6. The debrief lists every gap, except at a station that it already says that level passes on the
+   wrong side of.
 
 The brief leaves these open, and they're decided so:
 
@@ -65,6 +65,9 @@ The brief leaves these open, and they're decided so:
 - A station that a line runs exactly through counts as just west of it, or just south where the line
   runs due east and west.
 - A verdict is on the drawing as it stands, so it can change when another line is drawn or erased.
+- To find what's missing, wrong labels are first put right, and lines that nothing calls for are set
+  aside. A *gap* is then two neighboring sound stations, one below a level and one above, that no
+  line of that level parts. A level's gaps make one finding, and each is dotted on the chart.
 - A high or a low is right within 400 km of a report that's the highest or lowest for 800 km around,
   or in an innermost ring of your own that makes a center of that kind. A ring makes none if it's
   faulted, or if a reading in it calls for another ring. A center that's within 450 km of the edge
@@ -104,8 +107,9 @@ stop short of the page: what it passes to the rules and shows of their answers i
 - A line is faulted if it passes between two neighboring stations and its level's lines are wrong
   for those two, or if it's out of order with all the stations.
 - If a level's lines are wrong for any two stations, the level is listed as missing, or one of its
-  lines is faulted, or a line is told to take that label. The proof stops at one finding for a
-  level.
+  lines is faulted, or a line is told to take that label.
+- Rule 6, both ways: two neighbors are listed just when they're a gap, and no line of that level is
+  said to pass on the wrong side of either.
 - A line is only called missing between a sound station below its level and one above, where no line
   of that level passes but a faulted one.
 - Each verdict is true of the stations that it names. For instance, if a line can't be between two,
@@ -132,7 +136,8 @@ stop short of the page: what it passes to the rules and shows of their answers i
   on contours of fields other than the hidden one.
 - Which of several true faults a verdict names, which station of a pair it blames, and the wording.
 - That each mistake is listed just once, which holds for most drawings and not for all. A line that
-  strays can get the next line faulted too, be called missing as well, or hide one that is missing.
+  strays can get the next line faulted too, or be called missing as well.
+- That a level has one "Missing" finding at most.
 - The rest of judging the highs and lows. On all 2,997 charts, with the true lines drawn, the true
   centers are right and the other letter on a center is wrong.
 - Rule 5. Hashes pin the stations, winds, fault, centers and true lines of all 2,997 charts, both in

@@ -1,8 +1,5 @@
 // Finds the isobars that the reports call for, and that haven't been drawn.
-import graph { UnionFind }
-import ./consistency {
-  Witness, lines_between, stations_agree, suits_stations, votes_decide, votes_differ,
-}
+import ./consistency { Witness, lines_between, stations_agree, suits_stations, votes_decide }
 import ./geometry { Point }
 import ./isobar { Isobar, Level, highest_level, levels_between, lowest_level }
 import ./network { Link, Network, some_link_is_split }
@@ -68,90 +65,56 @@ pub spec fn has_gap(all: [Missing], level: Level, gap: Gap) -> Bool {
   any missing in all { missing.level == level and missing.gaps.has(gap) }
 }
 
-pub fn missing_lines(network: Network, lines: [Isobar]) -> List<Missing> {
+// A station that a line of this level is said to pass on the wrong side of.
+pub data Stray { level: Level, report: Report }
+
+// No line of the level parts the two, though one has to, and neither is already named for that.
+fn Gap.is_due(self, lines: [Isobar], strays: [Stray], level: Level) -> Bool {
+  @lower.tenths < level * 10 < @higher.tenths
+    and not @has_line(lines, level)
+    and not strays.has(Stray { level, report: @lower })
+    and not strays.has(Stray { level, report: @higher })
+}
+
+pub fn missing_lines(network: Network, lines: [Isobar], strays: [Stray]) -> List<Missing> {
   claim every missing in result { missing.is_true_of(network.reports, lines) }
   claim every level: Level {
+    every link in network.links {
+      gap = gap_of(network, link)
+      has_gap(result, level, gap) == gap.is_due(lines, strays, level)
+    }
+  }
+
+  claim every level: Level {
     if are_decisive(network.reports) and not suits_stations(network.reports, lines, level) {
-      is_listed(result, level) or has_stray_line(network, lines, level)
+      is_listed(result, level)
+        or has_stray_line(network, lines, level)
+        or any stray in strays { stray.level == level }
     }
   }
 
   proof disputes_reach_neighbors(network, lines)
-  levels_between(lowest_level, highest_level).filter_map(level => missing_at(network, lines, level))
+  levels_between(lowest_level, highest_level)
+    .filter_map(level => missing_at(network, lines, strays, level))
 }
 
-// If a line of the level runs along any of a border, then that line has strayed, and its own
-// verdict says so. If none does, a line is missing there.
-fn missing_at(network: Network, lines: [Isobar], level: Level) -> Missing? {
+fn missing_at(network: Network, lines: [Isobar], strays: [Stray], level: Level) -> Missing? {
   claim if result is some(missing) {
     missing.level == level and missing.is_true_of(network.reports, lines)
   } else {
-    not has_dispute(network, lines, level) or has_stray_line(network, lines, level)
+    not has_dispute(network, lines, level)
+      or has_stray_line(network, lines, level)
+      or any stray in strays { stray.level == level }
   }
 
-  borders = borders_at(network, lines, level)
-  unlined = borders.filter(border => not border.any(gap => gap.has_line(lines, level)))
-  prove every link in network.links {
+  claim every link in network.links {
     gap = gap_of(network, link)
-    if is_disputed(network, lines, level, link) {
-      if gap.has_line(lines, level) {
-        has_stray_line(network, lines, level)
-      } else {
-        gap.is_open(network.reports, lines, level)
-      }
-    }
+    (result is some(missing) and missing.gaps.has(gap)) == gap.is_due(lines, strays, level)
   }
 
-  if unlined.is_empty() {
-    none
-  } else {
-    Missing { level, gaps: unlined.flat_map(border => border) }
-  }
-}
-
-// Neighbors that agree about the level form patches, and each border between two patches is one
-// mistake.
-fn borders_at(network: Network, lines: [Isobar], level: Level) -> List<List<Gap>> {
-  claim if has_dispute(network, lines, level) { not result.is_empty() }
-  claim every border in result { is_border(network, lines, level, border) }
-
-  proof votes_decide(lines)
-  votes = network.reports.map(report => Witness.at_station(report).vote(lines, level))
-  var patches = UnionFind(), disputes = List<Link>()
-  for done, link in network.links {
-    invariant disputes
-      == network.links[..done].filter(seen => is_disputed(network, lines, level, seen))
-
-    prove votes_differ(votes[link.a], votes[link.b]) == is_disputed(network, lines, level, link)
-    if votes_differ(votes[link.a], votes[link.b]) {
-      disputes.push(link)
-    } else if votes[link.a] == votes[link.b] {
-      _ = patches.union(link.a, link.b)
-    }
-  }
-
-  prove every link in disputes {
-    network.links.has(link) and is_disputed(network, lines, level, link)
-  }
-
-  var borders = Map<(Size, Size), List<Gap>>()
-  for done, link in disputes {
-    invariant done == 0 or borders.size > 0
-    invariant every _, border in borders { is_border(network, lines, level, border) }
-
-    (a, b) = (patches.find(link.a), patches.find(link.b))
-    borders.get_or_insert((min(a, b), max(a, b)), []).push(gap_of(network, link))
-  }
-
-  borders.values()
-}
-
-spec fn is_border(network: Network, lines: [Isobar], level: Level, gaps: [Gap]) -> Bool {
-  not gaps.is_empty() and every gap in gaps {
-    any link in network.links {
-      gap == gap_of(network, link) and is_disputed(network, lines, level, link)
-    }
-  }
+  gaps =
+    network.links.map(link => gap_of(network, link)).filter(gap => gap.is_due(lines, strays, level))
+  if gaps.is_empty() { none } else { Missing { level, gaps } }
 }
 
 pub fn gap_of(network: Network, link: Link) -> Gap {

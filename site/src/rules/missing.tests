@@ -3,7 +3,7 @@ import ./samples { at, north_south, ring, slope_reports, station, swerve }
 const slope = Network(slope_reports())
 
 fn levels_missing(network: Network, lines: [Isobar]) -> List<Level> {
-  missing_lines(network, lines).map(missing => missing.level)
+  missing_lines(network, lines, []).map(missing => missing.level)
 }
 
 test "each level that falls between the readings is missing until it's drawn" {
@@ -12,14 +12,17 @@ test "each level that falls between the readings is missing until it's drawn" {
 }
 
 test "a missing line is placed between the stations that call for it" {
-  gaps = missing_lines(slope, [])[1].gaps
+  gaps = missing_lines(slope, [], [])[1].gaps
   expect gaps.all(gap => gap.lower.name.starts_with("B") and gap.higher.name.starts_with("C"))
   gap = Gap { lower: station("", 1000, 500, 10070), higher: station("", 2000, 500, 10110) }
   expect gap.place_of(1008) == at(1250, 500)
 }
 
 test "a line that strays isn't also called missing" {
-  expect levels_missing(slope, [swerve(1008, 2000, 2700)]) == [1004, 1012]
+  c2 = Stray { level: 1008, report: slope.reports[7] }
+  expect missing_lines(slope, [swerve(1008, 2000, 2700)], [c2])
+      .map(missing => (missing.level, missing.gaps.size))
+    == [(1004, 7), (1012, 7)]
 }
 
 test "a level that's needed twice is missing until both lines are drawn" {
@@ -29,8 +32,8 @@ test "a level that's needed twice is missing until both lines are drawn" {
     station("East", 3500, 1400, 10020),
   ])
 
-  expect missing_lines(two_lows, []).map(both => (both.level, both.gaps.size)) == [(1004, 2)]
-  [missing] = missing_lines(two_lows, [ring(1004, 500, 1400, 200)]) else panic("not just one")
+  expect missing_lines(two_lows, [], []).map(both => (both.level, both.gaps.size)) == [(1004, 2)]
+  [missing] = missing_lines(two_lows, [ring(1004, 500, 1400, 200)], []) else panic("not just one")
   expect missing.gaps.map(gap => gap.lower.name) == ["East"]
 }
 
@@ -46,6 +49,8 @@ test "a line that strays doesn't hide one of its level that's missing elsewhere"
   ])
 
   // This ring should have gone round Beside too.
-  [missing] = missing_lines(two_lows, [ring(1004, 500, 1400, 200)]) else panic("not just one")
+  beside = Stray { level: 1004, report: two_lows.reports[1] }
+  [missing] =
+    missing_lines(two_lows, [ring(1004, 500, 1400, 200)], [beside]) else panic("not just one")
   expect missing.gaps.map(gap => (gap.lower.name, gap.higher.name)) == [("East", "Slope")]
 }

@@ -7,7 +7,7 @@ import ./consistency {
 }
 import ./geometry { Point }
 import ./isobar { Isobar, Level }
-import ./missing { Gap, Missing, gap_of, has_gap, has_stray_line, is_listed, missing_lines }
+import ./missing { Gap, Missing, Stray, gap_of, has_gap, has_stray_line, is_listed, missing_lines }
 import ./network { Network }
 import ./report { Report, are_decisive }
 import ./verdict { Verdict, check_line, is_misplaced, is_stranded, only_a_stranded_line_is_left }
@@ -104,7 +104,7 @@ pub fn Survey.review(self, lines: [Isobar], marks: [Mark]) -> Review {
   centers = centers_of(@sound.reports)
   verdicts = @check(lines)
   meant = as_meant(lines, verdicts)
-  missing = missing_lines(@sound, meant)
+  missing = missing_lines(@sound, meant, strays_in(lines, verdicts))
 
   // A level that no verdict blames has the same lines as it was drawn with, and none has strayed.
   // So if it's wrong, it's listed as missing.
@@ -205,6 +205,14 @@ fn as_meant(lines: [Isobar], verdicts: [Verdict]) -> List<Isobar> {
     }
   }
 
+  claim every level: Level {
+    every a: Point {
+      every b: Point {
+        (lines_between(result, level, a, b) > 0) == is_parted(lines, verdicts, level, a, b)
+      }
+    }
+  }
+
   claim every i, line in lines { verdicts[i].is_fault() or result.has(line) }
 
   var meant = List<Isobar>()
@@ -217,6 +225,22 @@ fn as_meant(lines: [Isobar], verdicts: [Verdict]) -> List<Isobar> {
   }
 
   meant
+}
+
+fn strays_in(lines: [Isobar], verdicts: [Verdict]) -> List<Stray> {
+  require verdicts.size == lines.size
+  claim every stray: Stray {
+    result.has(stray) == is_said_to_stray(lines, verdicts, stray.level, stray.report)
+  }
+
+  var strays = List<Stray>()
+  for i, line in lines {
+    if verdicts[i] is :wrong_side(named) {
+      strays += named.map(report => Stray { level: line.level, report })
+    }
+  }
+
+  strays
 }
 
 // Whatever the faulty station reads, and wherever it stands, the checks and the review are the
