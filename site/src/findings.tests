@@ -1,8 +1,10 @@
 // What the page says of a line that strays, and of the lines that are missing beside it.
 import test_tabs { BrowserTab, css, open_tab }
-import ./rules/isobar { Level }
+import ./rules/isobar { Isobar, Level }
 import ./rules/samples { at }
-import ./student { circle, draw_ring, hand_in_unfinished }
+import ./student { advice, circle, draw_ring, hand_in_unfinished, verdicts }
+import ./weather/chart { Chart }
+import ./weather/code { Code }
 
 with test_tabs
 
@@ -39,4 +41,54 @@ test "a ring that only leaves out Wyre isn't called missing too" {
   hand_in_unfinished(tab)
   expect findings(tab, 1012) == ["Passes on the wrong side of Wyre (1014.8)."]
   expect dotted_gaps(tab, 1012) == 0
+}
+
+const fits = "Fits the reports on either side."
+
+const round_ulva = [
+  at(720, 1480), at(800, 1320), at(1050, 1260), at(1300, 1350), at(1390, 1550), at(1250, 1680),
+  at(950, 1690), at(780, 1600),
+]
+
+test "a ring that only lacks its partner is offered one, wherever its verdict shows" {
+  set_time_limit(2m)
+  tab = open_tab("/?chart=C781")
+  draw_ring(tab, 1024, round_ulva)
+  told = "Passes on the wrong side of Korsk (1024.7). Move it, or draw another 1024 line there."
+  expect advice(tab) == "1024 hPa. {told}" and verdicts(tab) == [told]
+  expect tab.count(css(".isobar.faulted")) == 1
+  hand_in_unfinished(tab)
+  expect findings(tab, 1024)[0] == told and dotted_gaps(tab, 1024) == 8
+
+  tab.click("Back to the pencil")
+  draw_ring(tab, 1024, [
+    at(1560, 1640), at(1800, 1560), at(2200, 1680), at(2480, 1900), at(2500, 2300), at(2200, 2620),
+    at(1900, 2560), at(1700, 2200), at(1540, 1850),
+  ])
+  expect verdicts(tab) == [fits, fits]
+  hand_in_unfinished(tab)
+  expect findings(tab, 1024).is_empty()
+}
+
+test "that ring's partner is missing in every gap but Korsk's" {
+  survey = Chart(Code { difficulty: :stormy, number: 781 }).survey
+  review = survey.review([Isobar { level: 1024, points: round_ulva + [round_ulva[0]] }], [])
+  [missing] = review.missing.filter(it => it.level == 1024) else panic("not just one")
+  expect missing.gaps.map(gap => "{gap.higher.name} {gap.lower.name}").sorted() == [
+    "Fyrna Grisby", "Fyrna Malby", "Fyrna Unst", "Holt Malby", "Holt Varn", "Jessel Aldby",
+    "Jessel Tolva", "Jessel Unst",
+  ]
+}
+
+test "a ring that's drawn before the one round it is offered that one" {
+  tab = open_tab("/")
+  draw_ring(tab, 992, circle(at(2830, 1400), 70.0))
+  told = "Can't be here without a 996 line between it and Varn (996.8). Move it, or draw that line."
+  expect advice(tab) == "992 hPa. {told}" and verdicts(tab) == [told]
+  expect tab.count(css(".isobar.faulted")) == 1
+  draw_ring(tab, 996, [
+    at(2420, 1450), at(2550, 1280), at(2800, 1250), at(2940, 1330), at(2950, 1480), at(2750, 1620),
+    at(2500, 1600),
+  ])
+  expect tab.count(css(".isobar")) == 2 and tab.count(css(".faulted")) == 0
 }
