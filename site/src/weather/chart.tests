@@ -1,5 +1,6 @@
 import fnv
 import math
+import ../desk/wording { explain }
 import ../rules/centers { Center, centers_of }
 import ../rules/geometry { Point, height, width }
 import ../rules/isobar { highest_level, lowest_level }
@@ -182,22 +183,38 @@ test "on any chart, the debrief lists something just when the drawing isn't acce
   }
 }
 
-test "a different field that fits the sound reports is accepted too" {
-  chart = sample_chart()
+// The isobars of another field that fits the sound reports. It weights each reading by its
+// nearness, which makes it lumpy, with a bump at each one.
+fn lumpy_lines(chart: Chart) -> List<Isobar> {
   reports = chart.survey.sound.reports
-
-  // This weights each reading by its nearness, which makes a lumpy field with a bump at each one.
   surface = Surface.sample(point => {
     weights = reports.map(report => F64(report.at.squared_distance(point) + 1).powi(-2))
     math.dot(weights, reports.map(report => F64(report.tenths) / 10.0)) / math.sum(weights)
   })
 
-  lines = levels_of(surface).flat_map(level => {
+  levels_of(surface).flat_map(level => {
     surface.contours(F64(level)).map(points => Isobar { level, points })
   })
+}
 
+test "a different field that fits the sound reports is accepted too" {
+  chart = sample_chart()
+  lines = lumpy_lines(chart)
   review = chart.survey.review(lines, [])
   expect lines != chart.true_lines and review.is_accepted and review.missing.is_empty()
+}
+
+test "a good line that's drawn first is never just told that it's in the wrong place" {
+  set_time_limit(2m)
+  for number in 1..=100 {
+    chart = Chart(Code { difficulty: :stormy, number })
+    for line in lumpy_lines(chart) {
+      verdict = chart.survey.check([line])[0]
+      if verdict.is_fault() and verdict is not :mislabeled(_) {
+        expect explain(verdict, line.level).contains("Move it, or draw ")
+      }
+    }
+  }
 }
 
 // Every report but one reads the true field, and that one is off by the promised amount.
