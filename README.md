@@ -17,9 +17,6 @@ server.
 
 The brief doesn't settle these. Each says what the page does today, and what it could do instead.
 
-1. **Should a line be faulted while it only lacks its partner?** On C781, a 1024 ring round Ulva
-   alone "passes on the wrong side of Korsk", and then fits when a second ring goes round Korsk. The
-   page could say that a fault may clear, or hold such faults back until the debrief.
 2. **Should Start over ask first?** Undo brings the work back, but not after a reload or a visit to
    another chart. Likewise, a stroke that begins elsewhere, or "Draw the first one for me", drops an
    unfinished line without a word.
@@ -74,6 +71,14 @@ The brief leaves these open, and they're decided so:
   needn't be marked, and doesn't count for a mark that's within 400 km of a center further in.
 - You can go back to the pencil after the debrief, though you'll have seen the answers.
 
+## Limits
+
+- A good line can be faulted for one that's still to come, since the reports can't settle whether to
+  move a line or add one. On C781, a 1024 ring round Ulva alone "passes on the wrong side of Korsk",
+  and fits once a second ring goes round Korsk. So that verdict offers both, as does "Can't be here
+  without…". They still count as faults, and are shown at once. More rarely, such a line is told to
+  take another label, with no such offer.
+
 ## What's proved
 
 The claims are in site/src/rules and site/src/weather. They hold for every call that returns, and
@@ -115,7 +120,7 @@ stop short of the page: what it passes to the rules and shows of their answers i
 - Each verdict is true of the stations that it names. For instance, if a line can't be between two,
   then it does pass between them, and both are above its level or both below.
 - No line of a consistent drawing is faulted, **once the whole drawing is there.** Until then, one
-  can be, as in question 1. Once a line's own level is all drawn and right, it can only be faulted
+  can be, as the limits say. Once a line's own level is all drawn and right, it can only be faulted
   for being out of order with another level.
 
 **The faulty report (rule 4)**

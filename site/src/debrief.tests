@@ -71,8 +71,9 @@ test "one impossible line spoils a drawing that has none missing" {
   hand_in_unfinished(tab)
   expect tab.is_visible("The isobars need more work.")
   expect tab.texts(css("#isobars .outcome")) == ["To mend"] and tab.count(css("#isobars p")) == 0
-  expect tab.texts(css("#isobars .finding span"))
-    == ["Can't be here without a 1008 line between it and Narby (1007.2)."]
+  expect tab.texts(css("#isobars .finding span")) == [
+    "Can't be here without a 1008 line between it and Narby (1007.2). Move it, or draw that line.",
+  ]
 }
 
 test "missing and impossible lines are listed, and shown on the chart" {
@@ -86,7 +87,7 @@ test "missing and impossible lines are listed, and shown on the chart" {
   expect tab.is_visible("The isobars need more work.")
   expect tab.texts(css("#isobars .finding b")) == ["992", "1000", "1008", "1016"]
   expect tab.texts(css("#isobars .finding span"))[0]
-    == "Can't be here without a 996 line between it and Wick (1008.7)."
+    == "Can't be here without a 996 line between it and Wick (1008.7). Move it, or draw that line."
   expect tab.texts(css(".missing text")) == ["1000?", "1008?", "1016?"]
   gaps = tab.count(css(".missing[data-level='1000'] .dash"))
   expect tab.texts(css("#isobars .finding span"))[1]

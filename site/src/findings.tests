@@ -28,7 +28,8 @@ test "a stray ring round Lanark doesn't hide the line that the high lacks" {
   hand_in_unfinished(tab)
   expect dotted_gaps(tab, 1012) == 13
   [stray, missing] = findings(tab, 1012) else panic("not two findings")
-  expect stray == "Passes on the wrong side of Lanark (1011.5)."
+  expect stray
+    == "Passes on the wrong side of Lanark (1011.5). Move it, or draw another 1012 line there."
   expect missing.starts_with("Missing between ") and missing.ends_with(", and in 12 other gaps.")
 }
 
@@ -39,7 +40,8 @@ test "a ring that only leaves out Wyre isn't called missing too" {
     at(600, 1750), at(1000, 1520), at(1400, 1400),
   ])
   hand_in_unfinished(tab)
-  expect findings(tab, 1012) == ["Passes on the wrong side of Wyre (1014.8)."]
+  expect findings(tab, 1012)
+    == ["Passes on the wrong side of Wyre (1014.8). Move it, or draw another 1012 line there."]
   expect dotted_gaps(tab, 1012) == 0
 }
 

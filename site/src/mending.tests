@@ -32,7 +32,8 @@ test "nudging a line over a station rings that station, and Undo takes back the 
   east_side = true_line(996).points.max_by(point => point.x) else panic("an empty line")
   tab.click("Nudge")
   stroke(tab, [east_side, at(east_side.x + 100, east_side.y), at(east_side.x + 200, east_side.y)])
-  expect verdicts(tab) == ["Passes on the wrong side of Varn (996.8)."]
+  expect verdicts(tab)
+    == ["Passes on the wrong side of Varn (996.8). Move it, or draw another 996 line there."]
   expect tab.texts(css(".station:has(.objection) .name")) == ["Varn"]
   tab.click("Undo")
   expect verdicts(tab) == [fits] and tab.count(css(".objection")) == 0

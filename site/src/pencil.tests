@@ -24,7 +24,8 @@ test "a line round the wrong stations names the one on the wrong side" {
   tab = open_tab("/")
   choose_level(tab, 996)
   stroke(tab, [at(2400, 1250), at(3150, 1200), at(3150, 1550), at(2400, 1600), at(2400, 1250)])
-  expect advice(tab) == "996 hPa. Passes on the wrong side of Varn (996.8)."
+  expect advice(tab)
+    == "996 hPa. Passes on the wrong side of Varn (996.8). Move it, or draw another 996 line there."
   expect tab.count(css(".isobar.faulted")) == 1
 }
 

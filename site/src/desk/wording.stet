@@ -19,12 +19,14 @@ fn side_of(report: Report, level: Level) -> Str {
   if report.tenths > level * 10 { "above" } else { "below" }
 }
 
+// Where the reports can't settle whether to move a line or add one, this offers both.
 pub fn explain(verdict: Verdict, level: Level) -> Text {
   match verdict {
     :fits => "Fits the reports on either side."
     :unconfirmed => "No report rules it out, though none calls for it."
     :mislabeled(other) => "The reports on either side make this a {other} line."
-    :wrong_side(strays) => "Passes on the wrong side of {cite_all(strays)}."
+    :wrong_side(strays) =>
+      "Passes on the wrong side of {cite_all(strays)}. Move it, or draw another {level} line there."
     :doubled(a, b) =>
       "Another {level} line also runs between {cite(a)} and {cite(b)}, and one is enough."
     :uncalled_for(a, b) =>
@@ -38,7 +40,7 @@ fn explain_order(report: Report, level: Level, other: Level) -> Text {
     return "Can't be here: a {other} line parts it from {cite(report)}, yet both are {side_of(report, other)} {other}."
   }
 
-  "Can't be here without a {other} line between it and {cite(report)}."
+  "Can't be here without a {other} line between it and {cite(report)}. Move it, or draw that line."
 }
 
 pub fn explain_missing(missing: Missing) -> Text {

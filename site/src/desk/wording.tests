@@ -5,7 +5,7 @@ const wick = station("Wick", 500, 500, 10135)
 const unst = station("Unst", 900, 500, 10148)
 
 expect explain(:wrong_side([wick, unst]), 1012)
-  == "Passes on the wrong side of Wick (1013.5) and Unst (1014.8)."
+  == "Passes on the wrong side of Wick (1013.5) and Unst (1014.8). Move it, or draw another 1012 line there."
 
 expect cite_all([wick, unst, wick, unst, wick]) == "Wick (1013.5), Unst (1014.8) and 3 more"
 
@@ -13,7 +13,7 @@ expect explain(:uncalled_for(wick, unst), 1016)
   == "Can't be here: Wick (1013.5) and Unst (1014.8) are both below 1016."
 
 expect explain(:out_of_order(wick, 1008), 1004)
-  == "Can't be here without a 1008 line between it and Wick (1013.5)."
+  == "Can't be here without a 1008 line between it and Wick (1013.5). Move it, or draw that line."
 
 expect explain(:out_of_order(wick, 1008), 1012)
   == "Can't be here: a 1008 line parts it from Wick (1013.5), yet both are above 1008."
