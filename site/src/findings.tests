@@ -2,7 +2,7 @@
 import test_tabs { BrowserTab, css, open_tab }
 import ./rules/isobar { Isobar, Level }
 import ./rules/samples { at }
-import ./student { advice, circle, draw_ring, hand_in_unfinished, verdicts }
+import ./student { advice, circle, draw_ring, hand_in_unfinished, short_of_wyre, verdicts }
 import ./weather/chart { Chart }
 import ./weather/code { Code }
 
@@ -35,10 +35,7 @@ test "a stray ring round Lanark doesn't hide the line that the high lacks" {
 
 test "a ring that only leaves out Wyre isn't called missing too" {
   tab = open_tab("/")
-  draw_ring(tab, 1012, [
-    at(1450, 900), at(1100, 620), at(600, 540), at(200, 640), at(70, 900), at(200, 1650),
-    at(600, 1750), at(1000, 1520), at(1400, 1400),
-  ])
+  draw_ring(tab, 1012, short_of_wyre)
   hand_in_unfinished(tab)
   expect findings(tab, 1012)
     == ["Passes on the wrong side of Wyre (1014.8). Move it, or draw another 1012 line there."]

@@ -2,6 +2,7 @@
 import test_tabs { BrowserTab, css }
 import ./rules/geometry { Point }
 import ./rules/isobar { Isobar, Level }
+import ./rules/samples { at }
 import ./weather/chart { Chart }
 import ./weather/code { Code }
 
@@ -11,6 +12,12 @@ pub const first_chart = Chart(Code { difficulty: :settled, number: 1 })
 pub fn true_line(level: Level) -> Isobar {
   first_chart.true_lines.first_where(line => line.level == level) else panic("no such line")
 }
+
+// On the first chart, these go round every reading above 1012 but Wyre's.
+pub const short_of_wyre = [
+  at(1450, 900), at(1100, 620), at(600, 540), at(200, 640), at(70, 900), at(200, 1650),
+  at(600, 1750), at(1000, 1520), at(1400, 1400),
+]
 
 pub fn point_to(tab: BrowserTab, point: Point) {
   tab.point_at(css("#chart"), F64(point.x), F64(point.y))
