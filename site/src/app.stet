@@ -15,6 +15,9 @@ import ./views/toolbar { Advice, Toolbar, Tools }
 import ./views/true_field { Fader, Legend }
 import ./views/worksheet { Worksheet }
 
+// Undo doesn't outlast a reload, so the chart is only cleared once the student has said yes.
+claim before session.start_over() { dialog.confirm returned true }
+
 task follow_address {
   restart on address.code
 
