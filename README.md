@@ -34,7 +34,8 @@ The brief doesn't settle these. Each says what the page does today, and what it 
 - **Draw.** Choose a pressure above the chart, which tints the readings blue or orange. Drag between
   the two colors, or click from point to point. You can lift the pencil and carry on from a loose
   end. Each line is checked as soon as it closes or runs from edge to edge.
-- **Mend.** Nudge bends a line, and the list beside the chart relabels or erases one.
+- **Mend.** Nudge bends a line, and the list beside the chart relabels or erases one. Start over asks
+  first, since Undo doesn't outlast a reload or a change of chart.
 - **Hand it in.** Point at a finding to see it on the chart. The slider fades the true field.
 - **Charts** has three difficulties, with 999 charts each. A code such as B417 always gives the same
   one and is in the address, so a class can share a link. Your work on each is kept in the browser.

@@ -1,6 +1,6 @@
 import test_tabs { BrowserTab, becomes_true, css, open_tab, wait }
 import ./rules/samples { at }
-import ./student { advice, hand_in_unfinished, labels, mark, stroke, verdicts }
+import ./student { advice, hand_in_unfinished, labels, mark, start_over, stroke, verdicts }
 import ./weather/chart { Chart }
 import ./weather/code { Code }
 
@@ -95,7 +95,7 @@ test "starting over can be undone" {
   tab = open_tab("/")
   expect tab.is_disabled("Start over")
   stroke(tab, down_the_chart)
-  tab.click("Start over")
+  start_over(tab)
   expect labels(tab).is_empty()
   tab.click("Undo")
   tab.reload()

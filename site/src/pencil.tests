@@ -1,8 +1,8 @@
 import test_tabs { css, open_tab }
 import ./rules/samples { at }
 import ./student {
-  advice, choose_level, click_at, first_chart, hold_and_move, labels, point_to, stroke, trace_line,
-  true_line, verdicts,
+  advice, choose_level, click_at, first_chart, hold_and_move, labels, point_to, start_over, stroke,
+  trace_line, true_line, verdicts,
 }
 
 with test_tabs
@@ -123,7 +123,7 @@ test "a line is clicked out the same, whichever way every click after the first 
 
   steady = tab.attribute(css(".isobar .stroke"), "d") else panic("no line")
   for (east, south) in [(50, 0), (-35, 30), (0, -50)] {
-    tab.click("Start over")
+    start_over(tab)
     click_at(tab, path[0])
     for point in path[1..] { stroke(tab, [point, at(point.x + east, point.y + south)]) }
 

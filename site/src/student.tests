@@ -64,6 +64,11 @@ pub fn mark(tab: BrowserTab, tool: Str, point: Point) {
   click_at(tab, point)
 }
 
+pub fn start_over(tab: BrowserTab) {
+  tab.click("Start over")
+  tab.click("Clear the chart")
+}
+
 pub fn hand_in_unfinished(tab: BrowserTab) {
   tab.click("Hand in for the debrief")
   tab.click("Hand it in")

@@ -1,5 +1,6 @@
 // The controls above the chart, and the line of advice below it.
 import icons { Icon }
+import widgets/dialog
 import ../desk/hand { Tool }
 import ../desk/pencil
 import ../desk/session
@@ -25,6 +26,20 @@ pub view Tools() {
       </button>
     }
   </div>
+}
+
+action ask_to_start_over() {
+  skip if running
+
+  if await dialog.confirm(
+    "Start this chart over?",
+    detail: "This clears all your work on it. Undo brings that back, but not after a reload or a change of chart.",
+    accept: "Clear the chart",
+    decline: "Keep my work",
+    is_destructive: true,
+  ) {
+    session.start_over()
+  }
 }
 
 pub view Toolbar() {
@@ -65,7 +80,7 @@ pub view Toolbar() {
         aria-label="Start over"
         data-tip="Start over"
         disabled={session.work == Analysis()}
-        on.click={session.start_over()}
+        on.click={ask_to_start_over()}
       >
         <Icon name={icons.trash_2}/>
       </button>
