@@ -1,5 +1,6 @@
 // Work is never lost without a word.
 import test_tabs { BrowserTab, becomes_true, css, open_tab }
+import ./rules/geometry { Point }
 import ./rules/samples { at }
 import ./student { advice, choose_level, draw_ring, labels, short_of_wyre, start_over, stroke }
 
@@ -48,4 +49,29 @@ test "a stroke elsewhere, or the example, says that it dropped the unfinished li
   expect advice(tab).starts_with("{dropped} All along this 1008 line")
   tab.click("Undo")
   expect draft_path(tab) == "M1400 1000L1400 1300L1350 1600"
+}
+
+// Each way that a stroke can end, and what else the page then says. A 1008 line is at x = 2000.
+const endings: List<(List<Point>, Text)> = [
+  ([at(300, 600), at(900, 600)], "Carry on from a loose end."),
+  ([at(300, 600), at(300, 0)], "Carry on from the loose end"),
+  ([at(0, 60), at(120, 120), at(60, 0)], "1012 hPa. "),
+  ([at(300, 300), at(900, 300), at(900, 700), at(300, 700), at(300, 380)], "1012 hPa. "),
+  ([at(300, 600), at(2500, 600)], "A 1012 line can't cross"),
+  ([at(300, 600), at(2500, 600), at(900, 600)], "Carry on from a loose end."),
+]
+
+test "however a stroke ends, the page says what it dropped as well, and one Undo brings that back" {
+  set_time_limit(2m)
+  tab = open_tab("/")
+  stroke(tab, [at(2000, 0), at(2000, 2800)])
+  choose_level(tab, 1012)
+  stroke(tab, [at(1400, each(1000, 2800)), at(1400, 1500)])
+  earlier = draft_path(tab)
+  for (points, also) in endings {
+    stroke(tab, points)
+    expect advice(tab).starts_with("{dropped} {also}")
+    tab.click("Undo")
+    expect draft_path(tab) == earlier and not advice(tab).contains(dropped)
+  }
 }
