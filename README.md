@@ -17,9 +17,6 @@ server.
 
 The brief doesn't settle these. Each says what the page does today, and what it could do instead.
 
-2. **Should Start over ask first?** Undo brings the work back, but not after a reload or a visit to
-   another chart. Likewise, a stroke that begins elsewhere, or "Draw the first one for me", drops an
-   unfinished line without a word.
 3. **What about saved work that can't be read,** as when it's been edited by hand? The chart opens
    blank, and the next change replaces it. The page could say so, and keep a copy.
 4. **Should each center need a mark of its own?** Where one innermost ring holds two, as on B30, one
@@ -33,7 +30,9 @@ The brief doesn't settle these. Each says what the page does today, and what it 
 
 - **Draw.** Choose a pressure above the chart, which tints the readings blue or orange. Drag between
   the two colors, or click from point to point. You can lift the pencil and carry on from a loose
-  end. Each line is checked as soon as it closes or runs from edge to edge.
+  end. Each line is checked as soon as it closes or runs from edge to edge. A stroke that begins
+  elsewhere, or the example, drops an unfinished line. The page says so, unless that was a single
+  point, and Undo brings it back.
 - **Mend.** Nudge bends a line, and the list beside the chart relabels or erases one. Start over asks
   first, since Undo doesn't outlast a reload or a change of chart.
 - **Hand it in.** Point at a finding to see it on the chart. The slider fades the true field.

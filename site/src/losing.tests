@@ -2,7 +2,9 @@
 import test_tabs { BrowserTab, becomes_true, css, open_tab }
 import ./rules/geometry { Point }
 import ./rules/samples { at }
-import ./student { advice, choose_level, draw_ring, labels, short_of_wyre, start_over, stroke }
+import ./student {
+  advice, choose_level, click_at, draw_ring, labels, mark, short_of_wyre, start_over, stroke,
+}
 
 with test_tabs
 
@@ -73,5 +75,52 @@ test "however a stroke ends, the page says what it dropped as well, and one Undo
     expect advice(tab).starts_with("{dropped} {also}")
     tab.click("Undo")
     expect draft_path(tab) == earlier and not advice(tab).contains(dropped)
+  }
+}
+
+type Deed = carry_on | button | escape | eraser | interrupted_stroke
+
+test "nothing is said of a single point, or of a line that's kept or is dropped on purpose" {
+  set_time_limit(2m)
+  tab = open_tab("/")
+  choose_level(tab, 1012)
+  click_at(tab, at(300, 600))
+  stroke(tab, unfinished)
+  expect not advice(tab).contains(dropped)
+  match each(Deed.carry_on, :button, :escape, :eraser, :interrupted_stroke) {
+    :carry_on => stroke(tab, [unfinished[0], at(1400, 500)])
+    :button => tab.click("Drop this line")
+    :escape => tab.press("escape")
+    :eraser => mark(tab, "Eraser", unfinished[1])
+    :interrupted_stroke => {
+      tab.finger_down(css("#chart"), 300.0, 600.0)
+      tab.finger_move(css("#chart"), 900.0, 600.0)
+      tab.cancel_touch()
+    }
+  }
+
+  expect not advice(tab).contains(dropped)
+}
+
+test "the page stops offering a dropped line once one Undo wouldn't bring it back" {
+  (tab, other) = (open_tab("/"), open_tab("/"))
+  choose_level(tab, 1012)
+  stroke(tab, unfinished)
+  stroke(tab, [at(300, 600), at(900, 600)])
+  expect advice(tab).contains(dropped)
+  mark(if each(true, false) { tab } else { other }, "High", at(850, 1200))
+  expect becomes_true(2s, () => not advice(tab).contains(dropped))
+}
+
+test "the longest advice fits below the chart, on a screen of any width" {
+  set_time_limit(2m)
+  tab = open_tab("/")
+  tab.resize(each(360, 861, 1151, 1271), 800)
+  choose_level(tab, 1012)
+  stroke(tab, unfinished)
+  for points in [[at(300, 600), at(900, 600)], [at(700, 0), at(700, 2800)]] {
+    stroke(tab, points)
+    expect advice(tab).starts_with(dropped)
+    expect tab.bounding_box(css(".advice p")).height <= tab.bounding_box(css(".advice")).height
   }
 }

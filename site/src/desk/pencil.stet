@@ -46,7 +46,9 @@ pub fn is_slip(from: Point, to: Point) -> Bool {
 
 // A stroke carries on from a loose end if it begins near one, and otherwise starts a new line.
 pub fn begin_stroke(at: Point) {
-  sketch(session.work.draft?.taken_up_at(at, resuming_reach) else Draft(@level, at, edge_reach))
+  if session.work.draft?.taken_up_at(at, resuming_reach) is some(resumed) { return sketch(resumed) }
+  session.tell_dropped(session.work.draft)
+  sketch(Draft(@level, at, edge_reach))
 }
 
 // Returns false once the stroke has come to the edge or closed its ring.
@@ -72,11 +74,13 @@ pub fn sharpen() { @chosen_level = @levels[@levels.size / 2] }
 pub fn show_example() {
   fitting = session.chart.true_lines.filter(line => session.chart.survey.check([line]) == [:fits])
   line = fitting.max_by(candidate => candidate.points.size) else return
+  unfinished = session.work.draft
   session.step(work => work.finish(line)) catch _ {
     panic("the example is only for a chart with no lines")
   }
 
   @chosen_level = line.level
+  session.tell_dropped(unfinished)
   session.tell(
     "All along this {line.level} line, the readings are lower on one side and higher on the other. Now try another."
   )

@@ -2,6 +2,8 @@
 import storage
 import extra/undo { History }
 import ../rules/analysis { Analysis }
+import ../rules/draft { Draft }
+import ../rules/isobar { Level }
 import ../weather/chart { Chart }
 import ../weather/code { Code }
 import ./address
@@ -15,6 +17,10 @@ pub var work = Analysis()
 
 // What came of the latest thing that was done.
 pub var notice: Notice? = none
+
+// The level of an unfinished line that the latest step dropped, while one Undo brings it back. It's
+// kept apart from the notice, so that nothing else that the step says can take its place.
+pub var dropped: Level? = none
 
 var history = History<Analysis>.new(200)
 
@@ -43,7 +49,7 @@ pub fn open(code: Code) {
   @chart = Chart(code)
   @work = Analysis()
   @history.clear()
-  @notice = none
+  clear_news()
   load()
 }
 
@@ -53,6 +59,7 @@ fn load() {
   if saved == (@before else @work) { return }
   @work = saved
   @before = none
+  @dropped = none
   @history.clear()
 }
 
@@ -68,11 +75,21 @@ pub fn tell_verdict(index: Size) {
   tell("{level} hPa. {explain(verdict, level)}", if verdict.is_fault() { :bad } else { :good })
 }
 
+// This is for a step that puts something else in an unfinished line's place.
+pub fn tell_dropped(draft: Draft?) {
+  if draft is some(line) and line.points.size > 1 { @dropped = line.level }
+}
+
 pub fn hush() { @notice = none }
+
+fn clear_news() {
+  @notice = none
+  @dropped = none
+}
 
 pub fn begin_step() {
   end_step()
-  @notice = none
+  clear_news()
   @before = @work
 }
 
@@ -80,14 +97,18 @@ pub fn revise<E>(change: fn(edit Analysis) fails E) fails E { change(edit @work)
 
 pub fn end_step() {
   earlier = @before.take() else return
-  if earlier == @work { return }
+  if earlier == @work {
+    @dropped = none
+    return
+  }
+
   @history.record(earlier)
   save()
 }
 
 pub fn abandon_step() {
   @work = @before.take() else return
-  @notice = none
+  clear_news()
 }
 
 // Makes a change as a step of its own.
@@ -109,11 +130,11 @@ pub fn start_over() {
 pub fn take_back() {
   end_step()
   if @history.undo(edit @work) { save() }
-  @notice = none
+  clear_news()
 }
 
 pub fn put_back() {
   end_step()
   if @history.redo(edit @work) { save() }
-  @notice = none
+  clear_news()
 }

@@ -30,6 +30,7 @@
 .advice button { flex: none }
 [data-tone="good"] { color: var(--good) }
 [data-tone="bad"] { color: var(--bad) }
+.dropped { color: var(--primary-text) }
 .below { color: #86bdf2 }
 .above { color: #f5a96b }
 
@@ -49,12 +50,16 @@
 .tools button[aria-pressed="true"] { background: var(--paper); color: var(--ink) }
 .letter { font: 700 1.35rem / 1.3rem var(--font-heading) }
 
+/* The longest advice is a verdict with a dropped line before it. */
+@media (max-width: 1270px) { .advice { font-size: 0.8125rem } }
+@media (max-width: 1150px) { .advice { height: 5.5rem } }
+
 @media (max-width: 860px) {
   .toolbar { gap: 0 4px }
   .levels { flex-wrap: wrap; justify-content: center; border-radius: 18px }
   .levels button { padding-inline: 7px }
   .tools { flex-direction: row }
-  .advice { height: 3.5rem; padding: 0; font-size: 0.8125rem }
+  .advice { height: 4.5rem; padding: 0 }
 }
 
 @media not (pointer: coarse) {

@@ -91,6 +91,10 @@ pub view Toolbar() {
 pub view Advice() {
   <div class="advice">
     <p role="status" data-tone={session.notice?.tone.name}>
+      if session.dropped is some(level) {
+        <span class="dropped">"The unfinished {level} line was dropped. Undo brings it back."</span>
+        " "
+      }
       if session.notice is some(notice) { {notice.text} } else { <Hint/> }
     </p>
     if session.work.draft is not none {
