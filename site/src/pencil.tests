@@ -81,6 +81,14 @@ test "the readings are tinted by which side of the pencil's level they're on" {
   expect tab.count(css(".station.above")) == first_chart.survey.plotted().size - 5
 }
 
+test "a reading that's exactly on the pencil's level is tinted as a higher one" {
+  tab = open_tab("/?chart=A7")
+  choose_level(tab, 1004)
+  expect tab.count(css(".station.above[aria-label^='Calvo, 1004.0 hPa']")) == 1
+  choose_level(tab, 1008)
+  expect tab.count(css(".station.below[aria-label^='Calvo, 1004.0 hPa']")) == 1
+}
+
 test "a line that stops short waits to be carried on, from either end" {
   tab = open_tab("/")
   stroke(tab, [at(1000, 1000), at(1000, 1500)])
