@@ -89,6 +89,22 @@ test "a reading that's exactly on the pencil's level is tinted as a higher one" 
   expect tab.count(css(".station.below[aria-label^='Calvo, 1004.0 hPa']")) == 1
 }
 
+test "at every level, each reading has just the tint of its side" {
+  set_time_limit(2m)
+
+  // On all of these but the first, the faulty report reads exactly a level.
+  tab = open_tab("/?chart={each("A1", "A78", "B70", "C79")}")
+  readings = tab.texts(css(".reading"))
+  for level in tab.texts(css(".levels button")) {
+    tab.click(css(".levels button", text: level))
+    lower = readings.filter(reading => number_in(reading) < number_in(level))
+    expect tab.texts(css(".below .reading")) == lower
+    expect tab.texts(css(".above .reading")) == readings.filter(reading => not lower.has(reading))
+  }
+}
+
+fn number_in(text: Str) -> F64 { text.to_float() else panic("not a number") }
+
 test "a line that stops short waits to be carried on, from either end" {
   tab = open_tab("/")
   stroke(tab, [at(1000, 1000), at(1000, 1500)])
