@@ -62,7 +62,7 @@ pub view ChartView() {
           offset={@offsets.get(report.name) else panic("a station has no offset")}
           is_objecting={@objectors.has(report)}
           class.below={not debrief.is_open and report.tenths < pencil.level * 10}
-          class.above={not debrief.is_open and report.tenths > pencil.level * 10}
+          class.above={not debrief.is_open and report.tenths >= pencil.level * 10}
         />
       }
       if marking.suspect is some(report) { <SuspectCircle key={report.name} report={report}/> }
