@@ -13,19 +13,6 @@ server.
     stet prove          # proves the claims
     stet release        # writes the site to site/dist
 
-## Questions for the owner
-
-The brief doesn't settle these. Each says what the page does today, and what it could do instead.
-
-3. **What about saved work that can't be read,** as when it's been edited by hand? The chart opens
-   blank, and the next change replaces it. The page could say so, and keep a copy.
-4. **Should each center need a mark of its own?** Where one innermost ring holds two, as on B30, one
-   mark finds both.
-5. **Should a line through a station be faulted?** It counts as passing just to one side, so it fits
-   if that's the right side. The page could ask for some room.
-6. **May the page hint at the faulty report?** Only it can read exactly a level, and so go untinted.
-   And a small ring round it is told that no report calls for it.
-
 ## Using it
 
 - **Draw.** Choose a pressure above the chart, which tints the readings blue or orange. Drag between
@@ -60,7 +47,9 @@ The brief leaves these open, and they're decided so:
   So an extra ring that no report rules out is accepted, and one that skips a level isn't.
 - Lines of the same pressure may cross, as they do at a col. So may a line and itself.
 - A station that a line runs exactly through counts as just west of it, or just south where the line
-  runs due east and west.
+  runs due east and west. So the line may fit.
+- A reading that's exactly on the chosen level is tinted as a higher one, since only the faulty
+  report can be.
 - A verdict is on the drawing as it stands, so it can change when another line is drawn or erased.
 - To find what's missing, wrong labels are first put right, and lines that nothing calls for are set
   aside. A *gap* is then two neighboring sound stations, one below a level and one above, that no
@@ -69,6 +58,7 @@ The brief leaves these open, and they're decided so:
   or in an innermost ring of your own that makes a center of that kind. A ring makes none if it's
   faulted, or if a reading in it calls for another ring. A center that's within 450 km of the edge
   needn't be marked, and doesn't count for a mark that's within 400 km of a center further in.
+- Where one innermost ring holds two centers, as on B30, one mark finds both.
 - You can go back to the pencil after the debrief, though you'll have seen the answers.
 
 ## Limits
@@ -78,6 +68,10 @@ The brief leaves these open, and they're decided so:
   and fits once a second ring goes round Korsk. So that verdict offers both, as does "Can't be here
   without…". They still count as faults, and are shown at once. More rarely, such a line is told to
   take another label, with no such offer.
+- A ring round the faulty station is judged as if no station were there. So it may be told that no
+  report calls for it, which is a hint.
+- Saved work that can't be read, as when it's been edited by hand, opens as a blank chart, and the
+  next change replaces it.
 
 ## What's proved
 
