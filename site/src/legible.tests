@@ -2,6 +2,8 @@
 import test_tabs { BrowserTab, css, open_tab }
 import ./rules/samples { at }
 import ./student { hand_in_unfinished, mark }
+import ./weather/chart { Chart }
+import ./weather/code { Code, Difficulty }
 
 with test_tabs
 
@@ -30,4 +32,18 @@ test "Denholm's words make way for an H on A575's high" {
   mark(tab, "High", at(3300, 830))
   expect covered_by(tab, ".mark") == []
   expect tab.attribute(css(".mark"), "transform") == "translate(3300 830)"
+}
+
+test "on a wide screen or a phone, no note or mark covers a station's words" {
+  set_time_limit(2m)
+  code = Code { difficulty: each(Difficulty.settled, :changeable, :stormy), number: each(30, 781) }
+  tab = open_tab("/?chart={code.name()}")
+  tab.resize(each(1400, 390), 900)
+
+  // One center is marked, and one mark is stray and right on a station.
+  chart = Chart(code)
+  mark(tab, "Low", chart.true_centers[0].at)
+  mark(tab, "High", chart.survey.faulty.at)
+  hand_in_unfinished(tab)
+  expect covered_by(tab, ".note, .mark") == []
 }
