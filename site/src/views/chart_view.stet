@@ -11,7 +11,7 @@ import ../desk/viewport
 import ../desk/wording { cited_in }
 import ./corrections { Corrections }
 import ./isobar_view { DraftView, IsobarView }
-import ./lettering { letter }
+import ./lettering { letter, offset_of }
 import ./marks { MarkView, SuspectCircle }
 import ./paper { Paper }
 import ./paths { move_to }
@@ -20,7 +20,8 @@ import ./true_field { TrueField }
 
 pub view ChartView() {
   live places = session.reports.map(report => report.at)
-  live offsets = letter(session.reports)
+  live marks = session.work.marks
+  live offsets = letter(session.reports, @marks)
   live objectors = session.verdicts.flat_map(verdict => cited_in(verdict))
 
   <div class="frame">
@@ -55,11 +56,11 @@ pub view ChartView() {
           is_lit={spotlight.subject == :line(line)}
         />
       }
-      for i, mark in session.work.marks key i { <MarkView mark={mark}/> }
+      for i, mark in @marks key i { <MarkView mark={mark}/> }
       for report in session.reports key report.name {
         <Station
           report={report}
-          offset={@offsets.get(report.name) else panic("a station has no offset")}
+          offset={offset_of(report, @offsets)}
           is_objecting={@objectors.has(report)}
           class.below={not debrief.is_open and report.tenths < pencil.level * 10}
           class.above={not debrief.is_open and report.tenths >= pencil.level * 10}
