@@ -59,6 +59,9 @@ The brief leaves these open, and they're decided so:
   faulted, or if a reading in it calls for another ring. A center that's within 450 km of the edge
   needn't be marked, and doesn't count for a mark that's within 400 km of a center further in.
 - Where one innermost ring holds two centers, as on B30, one mark finds both.
+- The debrief's red words and letters keep off the stations' words, and the faulty note names its
+  station. A station's words make way for an H or an L, which stays where it was put. Where there's
+  no clear place, a name is given up before a reading, and the stations are drawn on top.
 - You can go back to the pencil after the debrief, though you'll have seen the answers.
 
 ## Limits
@@ -75,8 +78,8 @@ The brief leaves these open, and they're decided so:
 
 ## What's proved
 
-The claims are in site/src/rules and site/src/weather. They hold for every call that returns, and
-stop short of the page: what it passes to the rules and shows of their answers is only tested.
+Nearly all of the claims are in site/src/rules and site/src/weather. They hold for every call that
+returns. What the page passes to the rules, and shows of their answers, is only tested.
 
 **Crossing (rules 1 and 2)**
 
@@ -129,6 +132,13 @@ stop short of the page: what it passes to the rules and shows of their answers i
 - No drawing makes one place right for both an H and an L, if it's over 400 km from every report
   that's the highest or lowest around.
 
+**The page**
+
+- Start over only clears the chart after the student has said yes to a question.
+- Of the places that are tried for a red note, it takes one on a station's words only if they all
+  are, and one on a reading only if they all are. Which places are tried, and how large the words
+  are, is only tested.
+
 ## What's only tested
 
 - That the definition of *consistent* is the right one, against a model with no geometry in it, and
@@ -144,6 +154,9 @@ stop short of the page: what it passes to the rules and shows of their answers i
   written figures, and to work that was saved on it.
 - On all 2,997, that there is a chart, that its stations have different names and are off the edge,
   and that its readings are the field's pressure to the nearest tenth.
+- That there's room for every red note, and that words make way for a mark, on a sample of charts.
+  Some are measured in Chromium, wide and at a phone's width. The room for words is fixed, so in a
+  much wider font they could touch.
 - The page itself: gestures, Undo, saving, two tabs at once, and what it draws and says.
 
 One more thing is checked whenever a chart is made: its true field passes the debrief, and none of
@@ -156,7 +169,7 @@ its true lines is faulted when it's drawn alone.
 | rules | Geometry, isobars, drafts and the checks, with no vars or views |
 | weather | The invented field, its stations, contours and coast |
 | desk | The page's state, and what the tools and keys do to it |
-| views | The chart and the panels, each with its style sheet |
+| views | The chart and the panels, each with its style sheet, and where the words go |
 
 In rules, meeting.stet and sides.stet hold only proofs.
 

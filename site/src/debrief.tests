@@ -109,7 +109,7 @@ test "a wrong mark and a wrong suspect are each explained" {
     "You circled Kaldo (994.3), which is sound.",
   ]
 
-  expect tab.texts(css(".unmarked, .faulty text")) == ["H?", "Faulty: really 1006.6"]
+  expect tab.texts(css(".unmarked, .faulty text")) == ["H?", "Faulty: Grisby is really 1006.6"]
 }
 
 test "a stray mark spoils the highs and lows, even when every center is found" {

@@ -47,3 +47,23 @@ test "on a wide screen or a phone, no note or mark covers a station's words" {
   hand_in_unfinished(tab)
   expect covered_by(tab, ".note, .mark") == []
 }
+
+test "A575's faulty note names Solva, and is nearer to it than to any other station" {
+  tab = open_tab("/?chart=A575")
+  hand_in_unfinished(tab)
+  expect tab.texts(css(".faulty text")) == ["Faulty: Solva is really 1015.0"]
+  note = tab.bounding_box(css(".faulty text"))
+  (x, y) = (note.x + note.width / 2.0, note.y + note.height / 2.0)
+  expect tab.bounding_boxes(css(".site"))
+      .min_by(site => (site.x - x).powi(2) + (site.y - y).powi(2))
+    == tab.bounding_box(css("[aria-label^='Solva,'] .site"))
+}
+
+test "the stations are drawn over every mark and note, in case there's no clear place" {
+  tab = open_tab("/")
+  mark(tab, "High", at(2000, 2000))
+  hand_in_unfinished(tab)
+  for kind in [".mark", ".strike", ".missing", ".unmarked", ".faulty"] {
+    expect tab.count(css("{kind} ~ .station")) > 0 and tab.count(css(".station ~ {kind}")) == 0
+  }
+}

@@ -11,7 +11,7 @@ import ../desk/viewport
 import ../desk/wording { cited_in }
 import ./corrections { Corrections }
 import ./isobar_view { DraftView, IsobarView }
-import ./lettering { letter, offset_of }
+import ./lettering { inks_of, letter, offset_of }
 import ./marks { MarkView, SuspectCircle }
 import ./paper { Paper }
 import ./paths { move_to }
@@ -57,6 +57,11 @@ pub view ChartView() {
         />
       }
       for i, mark in @marks key i { <MarkView mark={mark}/> }
+      if marking.suspect is some(report) { <SuspectCircle key={report.name} report={report}/> }
+      if debrief.review is some(review) {
+        <Corrections review={review} inks={inks_of(session.reports, @offsets, @marks)}/>
+      }
+      // The stations go over all of that, so a reading stays legible where there's no clear place.
       for report in session.reports key report.name {
         <Station
           report={report}
@@ -66,10 +71,7 @@ pub view ChartView() {
           class.above={not debrief.is_open and report.tenths >= pencil.level * 10}
         />
       }
-      if marking.suspect is some(report) { <SuspectCircle key={report.name} report={report}/> }
-      if debrief.review is some(review) {
-        <Corrections review={review}/>
-      } else if session.work.draft is some(draft) {
+      if not debrief.is_open and session.work.draft is some(draft) {
         <DraftView draft={draft} blocked_at={pencil.blocked_at}/>
       }
       if keys.cursor is some(at) {

@@ -6,36 +6,45 @@ import ../rules/isobar { Level }
 import ../rules/missing { Gap, Missing }
 import ../rules/report { Report, hectopascals }
 import ../rules/survey { Review }
-import ./lettering { usual_offset }
+import ./notes { place_notes }
 import ./paths { move_to }
+import ./room { Ink, Rect }
 
-pub view Corrections(review: Review) {
+// `inks` is what's on the chart already.
+pub view Corrections(review: Review, inks: [Ink]) {
   live faulty = session.chart.survey.faulty
+  live notes = place_notes(review, @faulty, inks)
 
   if spotlight.subject is :place(point) {
     <circle class="glow" r="190" transform={move_to(point)}/>
   }
-  for i, missing in review.missing key i { <MissingLine missing={missing}/> }
+  for i, missing in review.missing key i {
+    <MissingLine missing={missing} note={@notes.missing[i]}/>
+  }
   for i, center in review.unmarked key i {
-    <text class="note unmarked" transform={opposite_words(center.report)} y="46">
+    <text class="note unmarked" x={@notes.unmarked[i].x} y={@notes.unmarked[i].y + 44}>
       "{center.kind.letter}?"
     </text>
   }
   for i, mark in review.stray_marks key i {
     <path class="strike" d="M-85 70L85 -70" transform={move_to(mark.at)}/>
   }
-  <g class="faulty" transform={move_to(@faulty.at)}>
-    <path class="strike" d="M-26 -26L26 26M26 -26L-26 26"/>
-    <text class="note" y="226">
-      "Faulty: really {hectopascals(session.chart.field.reading(@faulty.at))}"
-    </text>
-  </g>
+  <FaultyNote faulty={@faulty} note={@notes.faulty}/>
 }
 
-// The place across a station from where its reading usually is, so that a letter won't hide it.
-fn opposite_words(report: Report) -> Text {
-  offset = usual_offset(report.wind)
-  "{move_to(report.at)} translate({-offset.x} {-offset.y * 4 / 3})"
+// The note names its station, since another may be just as near.
+view FaultyNote(faulty: Report, note: Rect) {
+  live east = note.x - faulty.at.x
+
+  <g class="faulty" transform={move_to(faulty.at)}>
+    <path class="strike" d="M-30 -30L30 30M30 -30L-30 30"/>
+    <text class="note" y={note.y - faulty.at.y - 10}>
+      <tspan x={@east}>"Faulty: {faulty.name} "</tspan>
+      <tspan x={@east} dy="58">
+        "is really {hectopascals(session.chart.field.reading(faulty.at))}"
+      </tspan>
+    </text>
+  </g>
 }
 
 // A dash lies across each gap, in the direction that the line would take through it.
@@ -45,7 +54,7 @@ fn dash_place(gap: Gap, level: Level) -> Text {
   "{move_to(gap.place_of(level))} rotate({bearing.round()})"
 }
 
-view MissingLine(missing: Missing) {
+view MissingLine(missing: Missing, note: Rect) {
   live is_lit = spotlight.subject == :missing(missing)
 
   // The dots give way to the true lines, unless they're being pointed out.
@@ -58,8 +67,6 @@ view MissingLine(missing: Missing) {
         <path class="dash" d="M0 -60V60"/>
       </g>
     }
-    <text class="note" transform={move_to(missing.clearest_gap().place_of(missing.level))} y="16">
-      "{missing.level}?"
-    </text>
+    <text class="note" x={note.x} y={note.y + 19}>"{missing.level}?"</text>
   </g>
 }

@@ -34,10 +34,39 @@ pub data Ink { kind: Inked, rect: Rect }
 
 // The harm of the worst thing that it overlaps, or 0 if it's clear.
 pub fn Rect.harm(self, inks: [Ink]) -> Int {
+  claim every ink in inks {
+    if @overlaps(ink.rect) { ink.kind.harm <= result }
+  }
+
+  claim result == 0 or any ink in inks { @overlaps(ink.rect) and ink.kind.harm == result }
+
   var worst = 0
   for ink in inks {
     if @overlaps(ink.rect) { worst = max(worst, ink.kind.harm) }
   }
 
   worst
+}
+
+spec fn Rect.covers(self, inks: [Ink], kinds: [Inked]) -> Bool {
+  any ink in inks { kinds.has(ink.kind) and @overlaps(ink.rect) }
+}
+
+// The first near place that's clear, or else the first of all that does least harm. It isn't worth
+// going far just to miss an arrow.
+pub fn find_room(near: [Rect], far: [Rect], inks: [Ink]) -> Rect {
+  claim (near + far).has(result)
+
+  // It covers a station's words only if every place would, and a reading only if every place would.
+  claim if result.covers(inks, [:reading, :name]) {
+    every rect in near + far { rect.covers(inks, [:reading, :name]) }
+  }
+
+  claim if result.covers(inks, [:reading]) {
+    every rect in near + far { rect.covers(inks, [:reading]) }
+  }
+
+  near.first_where(rect => rect.harm(inks) == 0)
+    else (near + far).min_by(rect => max(rect.harm(inks), Inked.arrow.harm))
+    else panic("there's no place to choose from")
 }

@@ -1,0 +1,21 @@
+import ../rules/centers { Mark }
+import ../weather/chart { Chart }
+import ../weather/code { Code }
+import ./lettering { inks_of, letter }
+
+// The notes of a blank drawing that are on a station's words.
+fn notes_on_words(chart: Chart, marks: [Mark]) -> List<Rect> {
+  reports = chart.survey.plotted()
+  inks = inks_of(reports, letter(reports, marks), marks)
+  notes = place_notes(chart.survey.review([], marks), chart.survey.faulty, inks)
+  words = inks.filter(ink => ink.kind is :reading | :name)
+  (notes.unmarked + [notes.faulty] + notes.missing).filter(
+    note => words.any(ink => ink.rect.overlaps(note))
+  )
+}
+
+test "on any chart, there's room for every note" (code: Code) {
+  set_time_limit(2m)
+  chart = Chart(code)
+  expect notes_on_words(chart, []) == [] and notes_on_words(chart, chart.true_centers) == []
+}
