@@ -20,8 +20,8 @@ server.
   end. Each line is checked as soon as it closes or runs from edge to edge. A stroke that begins
   elsewhere, or the example, drops an unfinished line. The page says so, unless that was a single
   point, and Undo brings it back.
-- **Mend.** Nudge bends a line, and the list beside the chart relabels or erases one. Start over asks
-  first, since Undo doesn't outlast a reload or a change of chart.
+- **Mend.** Nudge bends a line, and the list beside the chart relabels or erases one. Start over
+  asks first, since Undo doesn't outlast a reload or a change of chart.
 - **Hand it in.** Point at a finding to see it on the chart. The slider fades the true field.
 - **Charts** has three difficulties, with 999 charts each. A code such as B417 always gives the same
   one and is in the address, so a class can share a link. Your work on each is kept in the browser.

@@ -128,7 +128,7 @@ fn name_of(report: Report, offset: Offset) -> Rect {
   Rect.round(report.at, 85, 25).moved(offset.x, offset.y + 33)
 }
 
-fn rect_of(mark: Mark) -> Rect { Rect.round(mark.at, 80, 108) }
+fn rect_of(mark: Mark) -> Rect { Rect.round(mark.at, 84, 108) }
 
 // Squares along the arrow, from its head to its tail.
 fn arrow_of(report: Report) -> List<Ink> {

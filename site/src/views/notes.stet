@@ -14,11 +14,11 @@ pub data Notes { unmarked: List<Rect>, faulty: Rect, missing: List<Rect> }
 const far_orbits = [110, 140, 170, 200, 240, 280, 320, 360, 400]
 
 // These hold what corrections.stet draws, with some to spare, since a pixel on a phone is 11 km.
-fn center_note(at: Point) -> Rect { Rect.round(at, 94, 82) }
+fn center_note(at: Point) -> Rect { Rect.round(at, 104, 82) }
 
-fn faulty_note(at: Point) -> Rect { Rect.round(at, 220, 74) }
+fn faulty_note(at: Point) -> Rect { Rect.round(at, 226, 74) }
 
-fn level_note(at: Point) -> Rect { Rect.round(at, 86, 42) }
+fn level_note(at: Point) -> Rect { Rect.round(at, 92, 42) }
 
 // Each note keeps off `inks`, and off the notes before it.
 pub fn place_notes(review: Review, faulty: Report, take inks: List<Ink>) -> Notes {
