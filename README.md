@@ -22,7 +22,10 @@ server.
   point, and Undo brings it back.
 - **Mend.** Nudge bends a line, and the list beside the chart relabels or erases one. Start over
   asks first, since Undo doesn't outlast a reload or a change of chart.
-- **Hand it in.** Point at a finding to see it on the chart. The slider fades the true field.
+- **Polish.** A line that fits may have tips under its verdict, on its spacing or on the wind. Point
+  at one, or give it the focus, to see its places on the chart and which way to move or turn.
+- **Hand it in.** Point at a finding to see it on the chart. The slider fades the true field. Any
+  tips are listed again, under "To polish".
 - **Charts** has three difficulties, with 999 charts each. A code such as B417 always gives the same
   one and is in the address, so a class can share a link. Your work on each is kept in the browser.
 - **Guide** explains the symbols and the keys. All but Nudge can be done with the keyboard. On a
@@ -38,6 +41,10 @@ server.
 5. A code gives the same chart in every version, since links and saved work rely on it.
 6. The debrief lists every gap, except at a station that it already says that level passes on the
    wrong side of.
+7. Tips, and the remark on believing the faulty report, change no verdict, finding, outcome,
+   headline or chart.
+8. The hidden field and the faulty report play no part in any tip.
+9. On every chart, the true lines get no tip and no remark.
 
 The brief leaves these open, and they're decided so:
 
@@ -63,6 +70,42 @@ The brief leaves these open, and they're decided so:
   station. A station's words make way for an H or an L, which stays where it was put. Where there's
   no clear place, a name is given up before a reading, and the stations are drawn on top.
 - You can go back to the pencil after the debrief, though you'll have seen the answers.
+- A true center's + is drawn over everything else. During the debrief, a station's words and the red
+  notes keep off it.
+
+### Tips
+
+Tips are advice, and never faults. Only a finished line that isn't faulted gets any. It's judged at
+each pair of neighboring sound stations, at most 600 km apart, with one reading below its level and
+one above, where it crosses the straight way between them just once.
+
+A wind implies an isobar that runs 15° clockwise from its arrow. Pressure rises square to that, on
+the wind's right, by 1 hPa in 1300 ÷ knots km.
+
+- **Spacing.** The pressure at the crossing is estimated straight from the two readings, and by the
+  cubic that also has the slopes that the two winds imply. If both are more than 1 hPa below the
+  level, the line is too near the lower station, and if both are more than 1 hPa above, the higher.
+  The smaller miss is how bad it is.
+- **Wind.** This needs two winds of 15 knots or more, at most 60° apart, and a line at least 400 km
+  long. The line's course is the straight way from 100 km before the crossing to 100 km after, going
+  on round a ring and stopping at an end. It cuts across the wind if that's more than 35° off each
+  implied isobar. The smaller angle is how bad it is.
+- A line shows its worst tip of each kind, spacing first, and counts its other places of that kind.
+  Ties go by the names, alphabetically.
+- **Believing the faulty report.** Of the levels that are strictly between its true pressure and its
+  reading, and more than 2 hPa from the true one, the debrief names the furthest from the truth that
+  has the station on the reading's side. That's only for an accepted drawing.
+
+The ticket for tips leaves these open, and they're decided so:
+
+- A tie goes by the name that the tip says first, and then by the other. Misses and angles are
+  compared to a millionth of a hectopascal or of a degree.
+- The true pressure is the one that the debrief gives, to a tenth. So 1008 is no more than 2 hPa
+  from a station that "is really 1006.0".
+- A wind of 1 or 2 knots is plotted as calm, but still implies its slight slope.
+- Where a line only touches the way between two stations, they count as just west of it, or just
+  south, as they do for a verdict. So that's two crossings or none.
+- A line that loops back, so that its course begins and ends at one spot, has no wind tip there.
 
 ## Limits
 
