@@ -76,6 +76,35 @@ pub fn Isobar.cuts_off(self, point: Point) -> Bool {
 
 pub fn Isobar.separates(self, a: Point, b: Point) -> Bool { @cuts_off(a) != @cuts_off(b) }
 
+// If the straight way from p to q crosses the line just once, the index of the line's point that
+// comes after that. A tie is settled as it is for `separates`.
+pub fn Isobar.only_crossing(self, p: Point, q: Point) -> Size? {
+  claim (result is not none) == (crossings(@points, p, q) == 1)
+  claim if result is some(i) {
+    1 <= i < @points.size and crossings(@points[i - 1..i + 1], p, q) == 1
+  }
+
+  var found = List<Size>()
+  for i in 1..@points.size {
+    if crosses(@points[i - 1], @points[i], p, q) { found.push(i) }
+  }
+
+  if found.size == 1 { found[0] } else { none }
+}
+
+// Moving the way a little west and south is the same as moving the segment east and north.
+fn crosses(a: Point, b: Point, p: Point, q: Point) -> Bool {
+  is_on_right(a, b, p, 1) != is_on_right(a, b, q, 1)
+    and is_on_right(p, q, a, -1) != is_on_right(p, q, b, -1)
+}
+
+// A point that's in line counts as just west, or else south. If `westward` is -1, it's the reverse.
+fn is_on_right(from: Point, to: Point, point: Point, westward: Int) -> Bool {
+  side = turn(from, to, point)
+  if side != 0 { return side > 0 }
+  westward * (if to.y != from.y { to.y - from.y } else { to.x - from.x }) > 0
+}
+
 // Whether swapping `model` for this line would leave it and `other` on the same sides of each
 // other. That only matters if their pressures differ.
 pub fn Isobar.lies_like(self, model: Isobar, other: Isobar) -> Bool {
