@@ -42,6 +42,10 @@ pub fn Passage.share(self, line: Isobar) -> F64 {
   share_to_meeting(@gap.lower.at, @gap.higher.at, line.points[@index - 1], line.points[@index])
 }
 
+pub fn Passage.place(self, line: Isobar) -> Point {
+  @gap.lower.at.toward(@gap.higher.at, @share(line))
+}
+
 // The bearing from 100 km before the crossing to 100 km after it, unless those are one spot.
 pub fn Passage.course(self, line: Isobar) -> F64? {
   (a, b) = (line.points[@index - 1], line.points[@index])

@@ -10,6 +10,7 @@ import ./isobar { Isobar, Level }
 import ./missing { Gap, Missing, Stray, gap_of, has_gap, has_stray_line, is_listed, missing_lines }
 import ./network { Network }
 import ./report { Report, are_decisive }
+import ./tips { Tip, tips_for }
 import ./verdict { Verdict, check_line, is_misplaced, is_stranded, only_a_stranded_line_is_left }
 
 pub data Survey { sound: Network, faulty: Report }
@@ -47,6 +48,21 @@ pub fn Survey.check(self, lines: [Isobar]) -> List<Verdict> {
   claim every i, line in lines { result[i].is_true_of(@sound.reports, lines, line) }
 
   lines.map(line => check_line(@sound, lines, line))
+}
+
+// The tips on each line, given the verdicts on them.
+pub fn Survey.tips(self, lines: [Isobar], verdicts: [Verdict]) -> List<List<Tip>> {
+  require verdicts.size == lines.size
+  claim result.size == lines.size
+  claim every i, line in lines {
+    if verdicts[i].is_fault() { result[i].is_empty() } else { result[i] == tips_for(@sound, line) }
+  }
+
+  List.filled_by(lines.size, i => if verdicts[i].is_fault() {
+    []
+  } else {
+    tips_for(@sound, lines[i])
+  })
 }
 
 pub data Review {
@@ -243,8 +259,8 @@ fn strays_in(lines: [Isobar], verdicts: [Verdict]) -> List<Stray> {
   strays
 }
 
-// Whatever the faulty station reads, and wherever it stands, the checks and the review are the
-// same.
+// Whatever the faulty station reads, and wherever it stands, the checks, the tips and the review
+// are the same.
 pub proof fn faulty_report_never_counts(
   survey: Survey,
   other: Report,
@@ -253,5 +269,9 @@ pub proof fn faulty_report_never_counts(
 ) {
   spec changed = Survey { ..survey, faulty: other }
   claim if survey.check(lines) returns verdicts { changed.check(lines) == verdicts }
+  claim if survey.check(lines) returns verdicts and survey.tips(lines, verdicts) returns tips {
+    changed.tips(lines, verdicts) == tips
+  }
+
   claim if survey.review(lines, marks) returns review { changed.review(lines, marks) == review }
 }

@@ -248,6 +248,11 @@ fn expect_fair_marking(chart: Chart) {
   }
 }
 
+fn expect_nothing_to_polish(chart: Chart) {
+  tips = chart.survey.tips(chart.true_lines, chart.survey.check(chart.true_lines))
+  expect (chart.code.name(), tips.flat_map(of_line => of_line)) == (chart.code.name(), [])
+}
+
 // A chart's weather, in a form that doesn't depend on how its types are laid out.
 fn weather_of(chart: Chart) -> Text {
   var text = "{chart.survey.faulty.name} is faulty."
@@ -287,6 +292,7 @@ test "every code gives the chart that it always has, with one fault and lines th
     expect_one_fault(chart)
     expect_stations_in_scope(chart)
     expect_fair_marking(chart)
+    expect_nothing_to_polish(chart)
     lines = Lines.of(chart.true_lines)
     expect lines.all.size >= 3 and chart.true_centers.size == difficulty.systems
     for line in lines.all {
