@@ -1,5 +1,5 @@
 // Advice on a line that fits. It goes by the sound reports' readings and winds alone.
-import ./geometry { Point }
+import ./geometry { Point, length_of }
 import ./isobar { Isobar, Level }
 import ./missing { Gap }
 import ./network { Network }
@@ -9,13 +9,22 @@ import ./report { Report, Wind }
 // Misses and angles are in millionths, so that a float's last digit can't decide a limit or a tie.
 const million = 1_000_000
 const allowed_miss = 1 * million
+const allowed_angle = 35 * million
+
+// A line is only held to winds that are this strong and this alike, and if it's this long.
+const least_knots = 15
+const most_degrees_apart = 60
+const shortest_line = 400.0
 
 // A wind implies an isobar this many degrees clockwise of its arrow, and a slope across that.
 const isobar_turn = 15
 const knots_per_hpa_per_km = 1300.0
 
-// The line should move from the place's first station toward its second.
-pub type Remedy = move
+pub type Remedy =
+  // The line should move from the place's first station toward its second.
+  | move
+  // It has this bearing, and should turn clockwise by this many degrees, which may be negative.
+  | turn(course: F64, degrees: F64)
 
 // Where a line could be better. The stations are in the order that the tip names them.
 pub data Place { at: Point, first: Report, second: Report, remedy: Remedy, badness: Int }
@@ -28,7 +37,8 @@ pub fn Tip.worst(self) -> Place { @places[0] }
 pub fn tips_for(network: Network, line: Isobar) -> List<Tip> {
   passages = passages_of(network, line)
   spacing = passages.filter_map(passage => judge_spacing(passage, line))
-  [spacing].filter_map(places => tip_of(places))
+  wind = passages.filter_map(passage => judge_wind(passage, line))
+  [spacing, wind].filter_map(places => tip_of(places))
 }
 
 fn tip_of(places: [Place]) -> Tip? {
@@ -78,4 +88,25 @@ fn implied_rise(wind: Wind, gap: Gap) -> F64 {
   uphill = F64(wind.toward + isobar_turn + 90).to_radians()
   (east, north) = (gap.higher.at.x - gap.lower.at.x, gap.lower.at.y - gap.higher.at.y)
   (F64(east) * uphill.sin() + F64(north) * uphill.cos()) * F64(wind.knots) / knots_per_hpa_per_km
+}
+
+fn judge_wind(passage: Passage, line: Isobar) -> Place? {
+  (first, second) = (passage.gap.lower, passage.gap.higher)
+  apart = (second.wind.toward - first.wind.toward + 180).floor_mod(360) - 180
+  if min(first.wind.knots, second.wind.knots) < least_knots { return none }
+  if apart.abs() > most_degrees_apart or length_of(line.points) < shortest_line { return none }
+
+  course = try passage.course(line)
+  (to_first, to_second) = (turn_onto(course, first.wind), turn_onto(course, second.wind))
+  badness = millionths(min(to_first.abs(), to_second.abs()))
+  if badness <= allowed_angle { return none }
+
+  // It should run midway between the two implied isobars.
+  degrees = turn_onto(course - F64(apart) / 2.0, first.wind)
+  Place { at: passage.place(line), first, second, remedy: :turn(course, degrees), badness }
+}
+
+// The least turn that lays a course along the wind's isobar, in either direction.
+fn turn_onto(course: F64, wind: Wind) -> F64 {
+  (F64(wind.toward + isobar_turn) - course + 90.0).floor_mod(180.0) - 90.0
 }

@@ -1,5 +1,5 @@
 import ./geometry { X, Y }
-import ./samples { at, north_south }
+import ./samples { at, north_south, west_east }
 
 // Pressure that rises by 2 hPa in 100 km toward the east.
 const steady = Wind { toward: 345, knots: 26 }
@@ -75,4 +75,67 @@ test "a tie at one station goes by the other" {
   ])
 
   expect summary(network, north_south(1004, 1040)) == ["Wick Holt 2200000, Wick Pell 2200000"]
+}
+
+// The isobar that this implies is so many degrees clockwise of north.
+fn off_north(degrees: Int, knots: Int = 15) -> Wind {
+  Wind { toward: (degrees - 15).floor_mod(360), knots }
+}
+
+const well_spaced = north_south(1004, 1150)
+
+test "a line cuts across the wind once it's more than 35° off both, whichever way it's drawn" {
+  line = each(well_spaced, Isobar { level: 1004, points: well_spaced.points.reversed() })
+  (side, back) = (each(1, -1), each(0, 180))
+  (barely, past, far) = (35 * side + back, 36 * side + back, 80 * side + back)
+  expect summary(pair(off_north(barely), off_north(far)), line) == []
+  expect summary(pair(off_north(far), off_north(barely)), line) == []
+  expect summary(pair(off_north(past), off_north(far)), line) == ["West East 36000000"]
+  expect summary(pair(off_north(far), off_north(past)), line) == ["West East 36000000"]
+}
+
+test "both winds have to be 15 knots or more" {
+  (enough, light) = (off_north(90, knots: 15), off_north(90, knots: 14))
+  expect summary(pair(enough, enough), well_spaced) == ["West East 90000000"]
+  expect summary(each(pair(enough, light), pair(light, enough)), well_spaced) == []
+}
+
+test "the winds have to be at most 60° apart, and opposite ones aren't alike" {
+  expect summary(pair(off_north(50), off_north(110)), well_spaced) == ["West East 50000000"]
+  expect summary(pair(off_north(50), off_north(each(111, 230))), well_spaced) == []
+}
+
+test "winds on either side of north are alike" {
+  network = Network([
+    blowing("South", 1000, 1400, 10020, Wind { toward: 350, knots: 15 }),
+    blowing("North", 1000, 1000, 10060, Wind { toward: 10, knots: 15 }),
+  ])
+
+  expect summary(network, west_east(1004, 1200)) == ["South North 65000000"]
+}
+
+fn ring_round_west(half_height: Int) -> Isobar {
+  (north, south) = (1000 - half_height, 1000 + half_height)
+  Isobar {
+    level: 1004,
+    points: [at(990, north), at(1110, north), at(1110, south), at(990, south), at(990, north)],
+  }
+}
+
+test "a line has to be 400 km long to be held to the wind" {
+  network = pair(off_north(90), off_north(90))
+  expect summary(network, ring_round_west(40)) == ["West East 90000000"]
+  expect summary(network, ring_round_west(39)) == []
+}
+
+test "the turn is the shorter one, to midway between the implied isobars" {
+  line = each(well_spaced, Isobar { level: 1004, points: well_spaced.points.reversed() })
+  (first, second, wanted) = each((40, 60, 50.0), (-60, -40, -50.0), (80, 120, -80.0))
+  place = tips_for(pair(off_north(first), off_north(second)), line)[0].worst()
+  expect place.remedy is :turn(_, degrees) and degrees.is_near(wanted, 1.0e-6)
+}
+
+test "spacing comes first, and the wind's tip names the lower station first" {
+  expect summary(pair(off_north(90), off_north(90)), north_south(1004, 1300))
+    == ["East West 3000000", "West East 90000000"]
 }
