@@ -23,6 +23,7 @@
   --rule: #ffffff1c;
   --good: #8fdcb0;
   --bad: #ff9fb0;
+  --tip-text: #a5dcf5;
 }
 
 .desk {

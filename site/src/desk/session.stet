@@ -34,6 +34,7 @@ pub live started = @folder.all.keys().sorted().filter_map(name => Code.parse(nam
 pub live reports = @chart.survey.plotted()
 pub live lines = @work.lines.all
 pub live verdicts = @chart.survey.check(@lines)
+pub live tips = @chart.survey.tips(@lines, @verdicts)
 pub live is_in_step = @before is not none
 pub live can_undo = @history.can_undo()
 pub live can_redo = @history.can_redo()

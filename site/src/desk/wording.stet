@@ -2,6 +2,7 @@
 import ../rules/isobar { Level }
 import ../rules/missing { Missing }
 import ../rules/report { Report, hectopascals }
+import ../rules/tips { Tip }
 import ../rules/verdict { Verdict }
 
 pub fn cite(report: Report) -> Text { "{report.name} ({report.reading()})" }
@@ -48,6 +49,18 @@ pub fn explain_missing(missing: Missing) -> Text {
   between = "Missing between {cite(gap.lower)} and {cite(gap.higher)}"
   if missing.gaps.size == 1 { return "{between}." }
   "{between}, and in {(missing.gaps.size - 1).with_noun("other gap", "other gaps")}."
+}
+
+pub fn explain_tip(tip: Tip) -> Text {
+  (first, second) = (tip.worst().first, tip.worst().second)
+  advice = match tip.topic {
+    :spacing => "Too near {cite(first)}. Move it toward {cite(second)}."
+    :wind =>
+      "Cuts across the wind between {first.name} and {second.name}. Turn it to follow their arrows."
+  }
+
+  if tip.places.size == 1 { return advice }
+  "{advice} {(tip.places.size - 1).with_noun("more place", "more places")} like it."
 }
 
 pub fn explain_fault(faulty: Report, true_tenths: Int) -> Text {

@@ -1,5 +1,6 @@
 import ../rules/missing { Gap }
 import ../rules/samples { station }
+import ../rules/tips { Place }
 
 const wick = station("Wick", 500, 500, 10135)
 const unst = station("Unst", 900, 500, 10148)
@@ -27,4 +28,13 @@ test "a missing line names one gap, and counts the rest" {
     == "Missing between Holt (1011.0) and Wick (1013.5)."
   expect explain_missing(Missing { level: 1012, gaps: [gap, gap, gap] })
     .ends_with("(1013.5), and in 2 other gaps.")
+}
+
+test "a tip names its worst place, and counts the rest" {
+  worst = Place { at: wick.at, first: unst, second: wick, remedy: :move, badness: 3 }
+  other = Place { ..worst, first: wick, second: unst, badness: 2 }
+  expect explain_tip(Tip { topic: :spacing, places: [worst, other, other] })
+    == "Too near Unst (1014.8). Move it toward Wick (1013.5). 2 more places like it."
+  expect explain_tip(Tip { topic: :wind, places: [other, worst] })
+    == "Cuts across the wind between Wick and Unst. Turn it to follow their arrows. 1 more place like it."
 }

@@ -29,8 +29,10 @@ pub type Remedy =
 // Where a line could be better. The stations are in the order that the tip names them.
 pub data Place { at: Point, first: Report, second: Report, remedy: Remedy, badness: Int }
 
-// All of a line's places of one kind, with the worst first.
-pub data Tip { places: List<Place> } where not places.is_empty()
+pub type Topic = spacing | wind
+
+// All of a line's places on one topic, with the worst first.
+pub data Tip { key topic: Topic, places: List<Place> } where not places.is_empty()
 
 pub fn Tip.worst(self) -> Place { @places[0] }
 
@@ -38,12 +40,13 @@ pub fn tips_for(network: Network, line: Isobar) -> List<Tip> {
   passages = passages_of(network, line)
   spacing = passages.filter_map(passage => judge_spacing(passage, line))
   wind = passages.filter_map(passage => judge_wind(passage, line))
-  [spacing, wind].filter_map(places => tip_of(places))
+  [tip_of(:spacing, spacing), tip_of(:wind, wind)].filter_map(tip => tip)
 }
 
-fn tip_of(places: [Place]) -> Tip? {
+fn tip_of(topic: Topic, places: [Place]) -> Tip? {
   if places.is_empty() { return none }
   Tip {
+    topic,
     places: places.sorted_by(
       place => (-place.badness, place.first.name[..], place.second.name[..])
     ),

@@ -10,7 +10,7 @@ ul:not(:has(li)) { display: none }
   display: grid;
   grid-template-columns: auto 1fr auto;
   align-items: center;
-  gap: 8px;
+  gap: 4px 8px;
   padding: 4px 0 4px 4px;
   border-radius: var(--radius);
   background: #ffffff08;
@@ -18,6 +18,7 @@ ul:not(:has(li)) { display: none }
 }
 
 .line:hover { background: #ffffff14 }
+.tips { grid-column: 1 / -1; display: grid; gap: 4px; padding-inline-end: 4px }
 .faulted { color: var(--bad) }
 p { margin: 0; font-size: 0.8125rem; line-height: 1.25 }
 select { width: 4.6rem; height: 1.9rem; min-height: 0; padding-block: 0; padding-inline-start: 8px; font-size: 0.8125rem; font-weight: 600 }

@@ -1,4 +1,4 @@
-// The lines that are drawn, newest first, each with its verdict.
+// The lines that are drawn, newest first, each with its verdict and its tips.
 import icons { Icon }
 import ../desk/mending
 import ../desk/pencil
@@ -6,17 +6,24 @@ import ../desk/session
 import ../desk/spotlight
 import ../desk/wording { explain }
 import ../rules/isobar { Isobar }
+import ../rules/tips { Tip }
 import ../rules/verdict { Verdict }
+import ./tip_view { TipView }
 
 pub view LineList() {
   <ul aria-label="Your isobars" tabindex="-1">
     for i in reverse 0..session.lines.size key i {
-      <LineRow index={i} line={session.lines[i]} verdict={session.verdicts[i]}/>
+      <LineRow
+        index={i}
+        line={session.lines[i]}
+        verdict={session.verdicts[i]}
+        tips={session.tips[i]}
+      />
     }
   </ul>
 }
 
-view LineRow(index: Size, line: Isobar, verdict: Verdict) {
+view LineRow(index: Size, line: Isobar, verdict: Verdict, tips: [Tip]) {
   <li
     class="line"
     class.faulted={verdict.is_fault()}
@@ -40,5 +47,10 @@ view LineRow(index: Size, line: Isobar, verdict: Verdict) {
     >
       <Icon name={icons.x}/>
     </button>
+    if not tips.is_empty() {
+      <div class="tips">
+        for tip in tips { <TipView tip={tip}/> }
+      </div>
+    }
   </li>
 }
