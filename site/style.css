@@ -14,6 +14,7 @@
   --fault: #c21f4a;
   --highlight: #ffd23fb0;
   --doubt: #7a3fb0;
+  --tip-ink: #00789e;
   --below: #1b62b3;
   --above: #b4500a;
 

@@ -1,6 +1,9 @@
 import test_tabs { BrowserTab, css, open_tab }
+import ./rules/geometry { Point }
+import ./rules/isobar { Isobar }
 import ./rules/samples { at }
-import ./student { choose_level, draw_ring, hold_and_move, stroke, verdicts }
+import ./rules/tips { Place, tips_for }
+import ./student { choose_level, draw_ring, first_chart, hold_and_move, stroke, verdicts }
 
 with test_tabs
 
@@ -26,56 +29,57 @@ const kinked = [
   at(2070, 1040),
 ].list()
 
-fn tips(tab: BrowserTab) -> List<Text> { tab.texts(css(".line .tip .words")) }
+fn tip_texts(tab: BrowserTab) -> List<Text> { tab.texts(css(".line .tip .words")) }
 
 test "a line that shares out its gaps has no tip" {
   tab = open_tab("/")
   draw_ring(tab, 1000, well_spaced)
-  expect verdicts(tab) == [fits] and tips(tab) == []
+  expect verdicts(tab) == [fits] and tip_texts(tab) == []
 }
 
 test "a tip outlasts a reload, goes during a nudge, and comes back with Undo" {
   tab = open_tab("/")
   draw_ring(tab, 1000, tight)
-  expect verdicts(tab) == [fits] and tips(tab) == [near_varn]
+  expect verdicts(tab) == [fits] and tip_texts(tab) == [near_varn]
   tab.reload()
-  expect tips(tab) == [near_varn]
+  expect tip_texts(tab) == [near_varn]
   tab.click("Nudge")
   hold_and_move(tab, [at(3095, 1420), at(3250, 1480)])
-  expect tips(tab) == []
+  expect tip_texts(tab) == []
   tab.pointer_up()
-  expect verdicts(tab) == [fits] and tips(tab) == []
+  expect verdicts(tab) == [fits] and tip_texts(tab) == []
   tab.click("Undo")
-  expect tips(tab) == [near_varn]
+  expect tip_texts(tab) == [near_varn]
 }
 
 test "a tip counts the other places like it" {
   tab = open_tab("/")
   draw_ring(tab, 1000, tighter)
-  expect tips(tab) == ["{near_varn} 1 more place like it."]
+  expect tip_texts(tab) == ["{near_varn} 1 more place like it."]
 }
 
 test "a line that cuts across the wind is told so, whichever way it's drawn" {
   tab = open_tab("/")
   draw_ring(tab, 1004, each(kinked, kinked.reversed()))
-  expect verdicts(tab) == [fits] and tips(tab) == [across_the_wind]
+  expect verdicts(tab) == [fits] and tip_texts(tab) == [across_the_wind]
 }
 
 test "a mislabeled line has no tip until it's relabeled" {
   tab = open_tab("/")
   draw_ring(tab, 1004, tight)
-  expect verdicts(tab) == ["The reports on either side make this a 1000 line."] and tips(tab) == []
+  expect verdicts(tab) == ["The reports on either side make this a 1000 line."]
+    and tip_texts(tab) == []
   tab.type("Label of line 1", "1000")
-  expect tips(tab) == [near_varn]
+  expect tip_texts(tab) == [near_varn]
 }
 
 test "a line loses its tip while another line gets it faulted" {
   tab = open_tab("/")
   draw_ring(tab, 1000, tight)
   draw_ring(tab, 1000, well_spaced)
-  expect tab.count(css(".line.faulted")) == 2 and tips(tab) == []
+  expect tab.count(css(".line.faulted")) == 2 and tip_texts(tab) == []
   tab.click("Erase line 2")
-  expect tips(tab) == [near_varn]
+  expect tip_texts(tab) == [near_varn]
 }
 
 test "each tip is under its own line, and an unfinished line has none" {
@@ -83,7 +87,97 @@ test "each tip is under its own line, and an unfinished line has none" {
   draw_ring(tab, 1004, kinked)
   choose_level(tab, 1000)
   stroke(tab, tight)
-  expect tab.count(css(".draft")) == 1 and tips(tab) == [across_the_wind]
+  expect tab.count(css(".draft")) == 1 and tip_texts(tab) == [across_the_wind]
   stroke(tab, [tight[tight.size - 1], tight[0]])
   expect tab.texts(css(".line p, .line .words")) == [fits, near_varn, fits, across_the_wind]
+}
+
+fn marks(tab: BrowserTab) -> Int { tab.count(css(".tip-mark")) }
+
+// The places of the tip on the page's one line, which is a 1000 ring, as it has been smoothed.
+fn places(tab: BrowserTab) -> List<Place> {
+  drawn = tab.attribute(css(".isobar .stroke"), "d") else panic("no line")
+  points = drawn[1..].split('L').list().map(pair => {
+    [x, y] = pair.words().list().filter_map(word => word.to_float()) else panic("not a point")
+    Point.nearest(x, y)
+  })
+
+  tips_for(first_chart.survey.sound, Isobar { level: 1000, points })[0].places
+}
+
+fn miss_at(place: Place) -> Text {
+  "{place.first.name} {place.second.name} {(F64(place.badness) / 1.0e6).to_fixed(1)}"
+}
+
+test "the tight ring misses by about 2 hPa, and the tighter one by about 2.4 and 1.7" {
+  tab = open_tab("/")
+  draw_ring(tab, 1000, tight)
+  expect places(tab).map(miss_at) == ["Varn Halden 1.9"]
+  tab.click("Undo")
+  draw_ring(tab, 1000, tighter)
+  expect places(tab).map(miss_at) == ["Varn Halden 2.4", "Varn Bodrin 1.7"]
+}
+
+test "pointing at a tip marks each of its places, with an arrow toward the other station" {
+  tab = open_tab("/")
+  draw_ring(tab, 1000, tighter)
+  expect marks(tab) == 0
+  tab.hover(css(".tip"))
+  expect marks(tab) == 2 and tab.count(css(".tip-mark .course")) == 0
+
+  // Halden is southeast of Varn, and Bodrin is just west of north.
+  for i, bearing in [129, -4] {
+    spot = places(tab)[i].at
+    expect tab.count(css(".tip-mark[transform='translate({spot.x} {spot.y}) rotate({bearing})']"))
+      == 1
+  }
+
+  tab.hover(css(".line p"))
+  expect marks(tab) == 0 and tab.count(css(".isobar .halo")) == 1
+}
+
+test "the wind's tip shows a clockwise turn onto the winds' course, however the line was drawn" {
+  tab = open_tab("/")
+  draw_ring(tab, 1004, each(kinked, kinked.reversed()))
+  tab.focus(css(".tip"))
+  expect marks(tab) == 1 and tab.count(css(".tip-mark .arrow[d*='A120 120 0 0 1 ']")) == 2
+
+  // The line runs north and south there, and the winds call for a little north of east.
+  course = tab.bounding_box(css(".tip-mark .course"))
+  expect course.width > 3.0 * course.height
+}
+
+test "a tip that has the focus keeps its marks, which keep up with Undo and Redo" {
+  tab = open_tab("/")
+  draw_ring(tab, 1000, tighter)
+  tab.click("Nudge")
+  stroke(tab, [at(2990, 1230), at(2990, 1130)])
+  tab.click(css(".tip"))
+  tab.hover("Hand in for the debrief")
+  expect marks(tab) == 1
+  tab.press("control+z")
+  expect marks(tab) == 2
+  tab.press("control+z")
+  expect marks(tab) == 0 and tip_texts(tab) == []
+
+  // It's back, but the focus isn't.
+  tab.press("control+shift+z")
+  expect marks(tab) == 0 and tip_texts(tab).size == 1
+}
+
+test "the marks are those of the tip that was last pointed at or given the focus" {
+  tab = open_tab("/")
+  draw_ring(tab, 1000, tighter)
+  draw_ring(tab, 1004, kinked)
+  (spacing, wind) = (css(".tip", showing: "Too near"), css(".tip", showing: "Cuts across"))
+  tab.hover(spacing)
+  tab.focus(wind)
+  expect marks(tab) == 1
+  tab.hover("Hand in for the debrief")
+  tab.hover(spacing)
+  expect marks(tab) == 2
+  tab.hover("Hand in for the debrief")
+  expect marks(tab) == 1
+  tab.focus("Guide")
+  expect marks(tab) == 0
 }

@@ -16,6 +16,7 @@ import ./marks { MarkView, SuspectCircle }
 import ./paper { Paper }
 import ./paths { move_to }
 import ./station { Station }
+import ./tip_marks { TipMark }
 import ./true_field { TrueField }
 
 pub view ChartView() {
@@ -60,6 +61,9 @@ pub view ChartView() {
       if marking.suspect is some(report) { <SuspectCircle key={report.name} report={report}/> }
       if debrief.review is some(review) {
         <Corrections review={review} inks={inks_of(session.reports, @offsets, @marks)}/>
+      }
+      if spotlight.tip is some(tip) {
+        for i, place in tip.places key i { <TipMark place={place}/> }
       }
       // The stations go over all of that, so a reading stays legible where there's no clear place.
       for report in session.reports key report.name {

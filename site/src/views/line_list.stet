@@ -49,7 +49,7 @@ view LineRow(index: Size, line: Isobar, verdict: Verdict, tips: [Tip]) {
     </button>
     if not tips.is_empty() {
       <div class="tips">
-        for tip in tips { <TipView tip={tip}/> }
+        for tip in tips { <TipView line={index} tip={tip}/> }
       </div>
     }
   </li>

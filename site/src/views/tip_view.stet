@@ -1,10 +1,22 @@
 // A tip in words, for the list of lines and for the debrief.
 import icons { Icon }
+import ../desk/spotlight { Slot }
 import ../desk/wording { explain_tip }
 import ../rules/tips { Tip }
 
-pub view TipView(tip: Tip) {
-  <div class="tip" role="note" tabindex="0">
+// `line` is the index of the tip's line.
+pub view TipView(line: Size, tip: Tip) {
+  live slot = Slot { line, topic: tip.topic }
+
+  <div
+    class="tip"
+    role="note"
+    tabindex="0"
+    on.pointerenter={spotlight.point_at(@slot)}
+    on.pointerleave={spotlight.point_at(none)}
+    on.focusin={spotlight.focus_on(@slot)}
+    on.focusout={spotlight.lose_focus()}
+  >
     <Icon name={icons.lightbulb}/>
     <span><span class="sr-only">"Tip: "</span><span class="words">{explain_tip(tip)}</span></span>
   </div>
