@@ -3,7 +3,10 @@ import ./rules/geometry { Point }
 import ./rules/isobar { Isobar }
 import ./rules/samples { at }
 import ./rules/tips { Place, tips_for }
-import ./student { choose_level, draw_ring, first_chart, hold_and_move, stroke, verdicts }
+import ./student {
+  choose_level, draw_ring, first_chart, hand_in_unfinished, hold_and_move, mark, stroke, trace_line,
+  verdicts,
+}
 
 with test_tabs
 
@@ -35,6 +38,8 @@ test "a line that shares out its gaps has no tip" {
   tab = open_tab("/")
   draw_ring(tab, 1000, well_spaced)
   expect verdicts(tab) == [fits] and tip_texts(tab) == []
+  hand_in_unfinished(tab)
+  expect tab.is_visible("The isobars need more work.") and not tab.is_visible("To polish")
 }
 
 test "a tip outlasts a reload, goes during a nudge, and comes back with Undo" {
@@ -179,5 +184,41 @@ test "the marks are those of the tip that was last pointed at or given the focus
   tab.hover("Hand in for the debrief")
   expect marks(tab) == 1
   tab.focus("Guide")
+  expect marks(tab) == 0
+}
+
+test "a sound analysis is still sound with something to polish" {
+  set_time_limit(2m)
+  tab = open_tab("/")
+  for line in first_chart.true_lines.filter(other => other.level != 1000) { trace_line(tab, line) }
+
+  draw_ring(tab, 1000, tight)
+  mark(tab, "Low", at(2620, 1420))
+  mark(tab, "High", at(810, 1230))
+  mark(tab, "Suspect", first_chart.survey.faulty.at)
+  tab.click("Hand in for the debrief")
+  expect tab.is_visible("A sound analysis. Pin it up.")
+  expect tab.texts(css(".outcome")) == ["Right", "Right", "Right"]
+  expect tab.count(css(".finding, .faulted")) == 0 and tab.is_visible("To polish")
+  expect tab.texts(css(".polish b, .polish .words")) == ["1000", near_varn]
+  tab.hover(css(".tip"))
+  expect marks(tab) == 1
+}
+
+test "the debrief lists the tips after the findings, with each line's spacing first" {
+  tab = open_tab("/")
+  draw_ring(tab, 1000, tighter)
+
+  // This comes in close to Oban too.
+  draw_ring(tab, 1004, [at(2570, 820)] + kinked[1..])
+  hand_in_unfinished(tab)
+  expect tab.texts(css("#isobars b, #isobars h3"))
+    == ["996", "1008", "1012", "1016", "To polish", "1000", "1004", "1004"]
+  [first, second, third] = tab.texts(css(".polish .words")) else panic("not three tips")
+  expect first == "{near_varn} 1 more place like it." and third == across_the_wind
+  expect second.starts_with("Too near Oban (1002.1).")
+  tab.focus(css(".tip", showing: "Too near Varn"))
+  expect marks(tab) == 2
+  tab.click("Back to the pencil")
   expect marks(tab) == 0
 }

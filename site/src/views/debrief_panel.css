@@ -19,3 +19,6 @@ ul:not(:has(li)) { display: none }
 
 .finding:hover, .finding:focus { background: #ffffff1a }
 .finding b { color: var(--bad) }
+
+h3 { margin: 4px 0 0; color: var(--tip-text); font: 600 0.875rem var(--font-sans) }
+.polish li { margin: 0 }

@@ -6,6 +6,7 @@ import ../desk/spotlight { Subject }
 import ../desk/wording { cite, explain, explain_fault, explain_missing }
 import ../rules/centers { Mark }
 import ../rules/survey { Review }
+import ./tip_view { TipView }
 
 pub view DebriefPanel(review: Review) {
   live are_centers_right = review.unmarked.is_empty() and review.stray_marks.is_empty()
@@ -23,6 +24,7 @@ pub view DebriefPanel(review: Review) {
     </p>
     <Job id="isobars" title="Isobars" is_right={review.is_accepted}>
       <LineFindings review={review}/>
+      if session.tips.any(tips => not tips.is_empty()) { <ToPolish/> }
     </Job>
     <Job id="centers" title="Highs and lows" is_right={@are_centers_right}>
       <CenterFindings review={review}/>
@@ -68,6 +70,15 @@ view LineFindings(review: Review) {
       <Finding subject={:missing(missing)} tag="{missing.level}">
         {explain_missing(missing)}
       </Finding>
+    }
+  </ul>
+}
+
+view ToPolish() {
+  <h3>"To polish"</h3>
+  <ul class="polish">
+    for i, tips in session.tips key i {
+      for tip in tips { <li><TipView line={i} tip={tip} level={session.lines[i].level}/></li> }
     }
   </ul>
 }

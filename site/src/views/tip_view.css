@@ -13,6 +13,7 @@
 }
 
 .tip:hover, .tip:focus { background: color-mix(in srgb, var(--tip-text) 20%, transparent) }
+.tip b { width: 2.3rem }
 
 /* The hidden word has to scroll with the list, or it would stretch the page. */
 .tip > span { position: relative }

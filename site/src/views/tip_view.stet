@@ -2,10 +2,11 @@
 import icons { Icon }
 import ../desk/spotlight { Slot }
 import ../desk/wording { explain_tip }
+import ../rules/isobar { Level }
 import ../rules/tips { Tip }
 
-// `line` is the index of the tip's line.
-pub view TipView(line: Size, tip: Tip) {
+// `line` is the index of the tip's line. Its level is shown where nothing else names the line.
+pub view TipView(line: Size, tip: Tip, level: Level? = none) {
   live slot = Slot { line, topic: tip.topic }
 
   <div
@@ -17,7 +18,7 @@ pub view TipView(line: Size, tip: Tip) {
     on.focusin={spotlight.focus_on(@slot)}
     on.focusout={spotlight.lose_focus()}
   >
-    <Icon name={icons.lightbulb}/>
+    if level is some(hpa) { <b>"{hpa}"</b> } else { <Icon name={icons.lightbulb}/> }
     <span><span class="sr-only">"Tip: "</span><span class="words">{explain_tip(tip)}</span></span>
   </div>
 }
