@@ -68,6 +68,7 @@ h1 { margin: 0; font-size: 1.6rem; font-weight: 600 }
 .panel-body section { display: grid; gap: 8px; counter-increment: job }
 .panel-body section > p { color: var(--muted-foreground); line-height: 1.4 }
 .panel-body section > .progress { color: var(--foreground) }
+.panel-body section > .remark { color: var(--tip-text) }
 .panel-body h2 { display: flex; align-items: center; gap: 8px; font-size: 1.1rem; font-weight: 600 }
 
 .panel-body h2::before {

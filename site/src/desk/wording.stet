@@ -69,6 +69,10 @@ pub fn explain_fault(faulty: Report, true_tenths: Int) -> Text {
   "{cite(faulty)} read {hectopascals(error.abs())} hPa too {direction}. It wasn't counted against any line."
 }
 
+pub fn explain_belief(faulty: Report, level: Level) -> Text {
+  "Your lines believe it: they put {faulty.name} {side_of(faulty, level)} {level}."
+}
+
 // The stations that a verdict speaks of.
 pub fn cited_in(verdict: Verdict) -> List<Report> {
   match verdict {

@@ -3,7 +3,8 @@ import icons { Icon }
 import ../desk/marking
 import ../desk/session
 import ../desk/spotlight { Subject }
-import ../desk/wording { cite, explain, explain_fault, explain_missing }
+import ../desk/wording { cite, explain, explain_belief, explain_fault, explain_missing }
+import ../rules/belief { believed_level }
 import ../rules/centers { Mark }
 import ../rules/survey { Review }
 import ./tip_view { TipView }
@@ -107,8 +108,12 @@ view CenterFindings(review: Review) {
 
 view FaultFindings(is_right: Bool) {
   live faulty = session.chart.survey.faulty
+  live true_tenths = session.chart.field.reading(@faulty.at)
 
-  <p>{explain_fault(@faulty, session.chart.field.reading(@faulty.at))}</p>
+  <p>{explain_fault(@faulty, @true_tenths)}</p>
+  if believed_level(session.chart.survey, @true_tenths, session.lines) is some(level) {
+    <p class="remark">{explain_belief(@faulty, level)}</p>
+  }
   <ul>
     if marking.suspect is none {
       <Finding subject={:place(@faulty.at)} tag="?">"You didn't circle a station."</Finding>

@@ -1,6 +1,7 @@
 import fnv
 import math
 import ../desk/wording { explain }
+import ../rules/belief { believed_level }
 import ../rules/centers { Center, centers_of }
 import ../rules/geometry { Point, height, width }
 import ../rules/isobar { highest_level, lowest_level }
@@ -248,9 +249,12 @@ fn expect_fair_marking(chart: Chart) {
   }
 }
 
-fn expect_nothing_to_polish(chart: Chart) {
+// The true lines get no tip and no remark.
+fn expect_no_advice(chart: Chart) {
   tips = chart.survey.tips(chart.true_lines, chart.survey.check(chart.true_lines))
   expect (chart.code.name(), tips.flat_map(of_line => of_line)) == (chart.code.name(), [])
+  true_tenths = chart.field.reading(chart.survey.faulty.at)
+  expect believed_level(chart.survey, true_tenths, chart.true_lines) is none
 }
 
 // A chart's weather, in a form that doesn't depend on how its types are laid out.
@@ -292,7 +296,7 @@ test "every code gives the chart that it always has, with one fault and lines th
     expect_one_fault(chart)
     expect_stations_in_scope(chart)
     expect_fair_marking(chart)
-    expect_nothing_to_polish(chart)
+    expect_no_advice(chart)
     lines = Lines.of(chart.true_lines)
     expect lines.all.size >= 3 and chart.true_centers.size == difficulty.systems
     for line in lines.all {
