@@ -58,8 +58,12 @@ aside {
 aside > header, aside > footer { display: grid; gap: 8px; padding: 14px 16px }
 aside > header { border-bottom: 1px solid var(--rule) }
 aside > footer { grid-auto-flow: column; border-top: 1px solid var(--rule) }
+
+/* In a font that's too wide for this row, the chart's name wraps and the buttons stay put. */
+aside > header > .row { flex-wrap: nowrap }
+aside > header > .row > button { flex: none }
 aside .row { --gap: 6px }
-.chart-name { color: var(--muted-foreground) }
+.chart-name { color: var(--muted-foreground); font-size: 0.8125rem }
 h1 { margin: 0; font-size: 1.6rem; font-weight: 600 }
 
 /* The worksheet and the debrief both go through the same numbered jobs. */

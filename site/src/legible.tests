@@ -67,3 +67,13 @@ test "the stations are drawn over every mark and note, in case there's no clear 
     expect tab.count(css("{kind} ~ .station")) > 0 and tab.count(css(".station ~ {kind}")) == 0
   }
 }
+
+test "the Guide button stays beside Charts and the chart's name" {
+  tab = open_tab("/?chart={each("B417", "B888", "C888")}")
+  for width in [1440, 900, 390, 320] {
+    tab.resize(width, 900)
+    (name, guide) = (tab.bounding_box(css(".chart-name")), tab.bounding_box("Guide"))
+    expect guide.y == tab.bounding_box("Charts").y and name.x + name.width <= guide.x
+    expect name.height < guide.height and not tab.overflows_horizontally(css("aside > header"))
+  }
+}
