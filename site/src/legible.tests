@@ -1,7 +1,8 @@
 // Words on the chart keep off each other, as the browser measures them.
 import test_tabs { BrowserTab, css, open_tab }
 import ./rules/samples { at }
-import ./student { hand_in_unfinished, mark }
+import ./student { first_chart, hand_in_unfinished, mark }
+import ./views/lettering { usual_offset }
 import ./weather/chart { Chart }
 import ./weather/code { Code, Difficulty }
 
@@ -34,7 +35,7 @@ test "Denholm's words make way for an H on A575's high" {
   expect tab.attribute(css(".mark"), "transform") == "translate(3300 830)"
 }
 
-test "on a wide screen or a phone, no note or mark covers a station's words" {
+test "on a wide screen or a phone, no note, mark or + covers a station's words" {
   set_time_limit(2m)
   code = Code { difficulty: each(Difficulty.settled, :changeable, :stormy), number: each(30, 781) }
   tab = open_tab("/?chart={code.name()}")
@@ -45,7 +46,7 @@ test "on a wide screen or a phone, no note or mark covers a station's words" {
   mark(tab, "Low", chart.true_centers[0].at)
   mark(tab, "High", chart.survey.faulty.at)
   hand_in_unfinished(tab)
-  expect covered_by(tab, ".note, .mark") == []
+  expect covered_by(tab, ".note, .mark, .true-center") == []
 }
 
 test "A575's faulty note names Solva, and is nearer to it than to any other station" {
@@ -66,6 +67,34 @@ test "the stations are drawn over every mark and note, in case there's no clear 
   for kind in [".mark", ".strike", ".missing", ".unmarked", ".faulty"] {
     expect tab.count(css("{kind} ~ .station")) > 0 and tab.count(css(".station ~ {kind}")) == 0
   }
+}
+
+test "a true center's + is over the student's mark, and clear of words and notes" {
+  tab = open_tab("/")
+  mark(tab, "High", at(810, 1230))
+  hand_in_unfinished(tab)
+  tab.type("Show the true field", "60")
+  expect tab.attribute(css(".true-centers"), "opacity") == "0.6"
+  expect tab.count(css(".mark ~ .station ~ .true-centers .true-center")) == 2
+  expect tab.count(css(".true-centers ~ *")) == 0 and covered_by(tab, ".true-center") == []
+  notes = tab.bounding_boxes(css(".note"))
+  for plus in tab.bounding_boxes(css(".true-center")) {
+    expect not notes.any(note => note.overlaps(plus))
+  }
+}
+
+test "words only make way for a + during the debrief, so they give no center away" {
+  tab = open_tab("/")
+
+  // Kirna's words are where the high's + will be.
+  kirna = first_chart.survey.plotted().first_where(it => it.name == "Kirna") else panic("no Kirna")
+  usual = usual_offset(kirna.wind)
+  in_place = css("[aria-label^='Kirna,'] .reading[x='{usual.x}'][y='{usual.y}']")
+  expect tab.count(in_place) == 1
+  hand_in_unfinished(tab)
+  expect tab.count(in_place) == 0
+  tab.click("Back to the pencil")
+  expect tab.count(in_place) == 1 and tab.count(css(".true-center")) == 0
 }
 
 test "the Guide button stays beside Charts and the chart's name" {

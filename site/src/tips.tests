@@ -201,6 +201,7 @@ test "a sound analysis is still sound with something to polish" {
   expect tab.texts(css(".outcome")) == ["Right", "Right", "Right"]
   expect tab.count(css(".finding, .faulted")) == 0 and tab.is_visible("To polish")
   expect tab.texts(css(".polish b, .polish .words")) == ["1000", near_varn]
+  expect tab.count(css(".mark ~ .station ~ .true-centers .true-center")) == 2
   tab.hover(css(".tip"))
   expect marks(tab) == 1
 }

@@ -9,6 +9,7 @@ import ../desk/session
 import ../desk/spotlight
 import ../desk/viewport
 import ../desk/wording { cited_in }
+import ../rules/geometry { Point }
 import ./corrections { Corrections }
 import ./isobar_view { DraftView, IsobarView }
 import ./lettering { inks_of, letter, offset_of }
@@ -17,12 +18,20 @@ import ./paper { Paper }
 import ./paths { move_to }
 import ./station { Station }
 import ./tip_marks { TipMark }
-import ./true_field { TrueField }
+import ./true_field { TrueCenters, TrueField }
 
 pub view ChartView() {
   live places = session.reports.map(report => report.at)
   live marks = session.work.marks
-  live offsets = letter(session.reports, @marks)
+
+  // Words only make way for the true centers in the debrief, or they'd give those away.
+  live pluses: List<Point> = if debrief.is_open {
+    session.chart.true_centers.map(center => center.at)
+  } else {
+    []
+  }
+
+  live offsets = letter(session.reports, @marks, pluses: @pluses)
   live objectors = session.verdicts.flat_map(verdict => cited_in(verdict))
 
   <div class="frame">
@@ -60,7 +69,10 @@ pub view ChartView() {
       for i, mark in @marks key i { <MarkView mark={mark}/> }
       if marking.suspect is some(report) { <SuspectCircle key={report.name} report={report}/> }
       if debrief.review is some(review) {
-        <Corrections review={review} inks={inks_of(session.reports, @offsets, @marks)}/>
+        <Corrections
+          review={review}
+          inks={inks_of(session.reports, @offsets, @marks, pluses: @pluses)}
+        />
       }
       if spotlight.tip is some(tip) {
         for i, place in tip.places key i { <TipMark place={place}/> }
@@ -74,6 +86,9 @@ pub view ChartView() {
           class.below={not debrief.is_open and report.tenths < pencil.level * 10}
           class.above={not debrief.is_open and report.tenths >= pencil.level * 10}
         />
+      }
+      if debrief.is_open {
+        <TrueCenters places={@pluses} percent={debrief.truth_percent}/>
       }
       if not debrief.is_open and session.work.draft is some(draft) {
         <DraftView draft={draft} blocked_at={pencil.blocked_at}/>

@@ -79,7 +79,9 @@ view ToPolish() {
   <h3>"To polish"</h3>
   <ul class="polish">
     for i, tips in session.tips key i {
-      for tip in tips { <li><TipView line={i} tip={tip} level={session.lines[i].level}/></li> }
+      for tip in tips {
+        <li><TipView line={i} tip={tip} level={session.lines[i].level}/></li>
+      }
     }
   </ul>
 }

@@ -32,8 +32,9 @@ fn words_offset(degrees: Int, spare: Int) -> Offset {
 pub fn usual_offset(wind: Wind) -> Offset { words_offset(wind.toward, 0) }
 
 // Each station's offset, by its name. Words that would run off the chart, or into others, go on the
-// side with the feathers instead. Then any that a mark touches make way for it.
-pub fn letter(reports: [Report], marks: [Mark]) -> Map<Text, Offset> {
+// side with the feathers instead. Then any that a mark or a true center's + touches make way for
+// it.
+pub fn letter(reports: [Report], marks: [Mark], pluses: [Point] = []) -> Map<Text, Offset> {
   var offsets = Map.of(reports, report => (report.name, usual_offset(report.wind)))
   for report in reports {
     usual = usual_offset(report.wind)
@@ -44,10 +45,11 @@ pub fn letter(reports: [Report], marks: [Mark]) -> Map<Text, Offset> {
     }
   }
 
+  signs = signs_of(marks, pluses)
   for report in reports {
     offset = offset_of(report, offsets)
-    if marks.any(mark => words_of(report, offset).any(ink => ink.rect.overlaps(rect_of(mark)))) {
-      others = inks_of(reports.filter(other => other != report), offsets, marks)
+    if signs.any(sign => words_of(report, offset).any(ink => ink.rect.overlaps(sign))) {
+      others = inks_of(reports.filter(other => other != report), offsets, marks, pluses: pluses)
       offsets[report.name] = make_way(report, offset, reports, others + arrow_of(report))
     }
   }
@@ -100,9 +102,14 @@ fn is_at_home(report: Report, offset: Offset, reports: [Report]) -> Bool {
     and reports.min_by(other => other.at.squared_distance(middle)) == report
 }
 
-// All that the stations and the marks put on the chart.
-pub fn inks_of(reports: [Report], offsets: Map<Text, Offset>, marks: [Mark]) -> List<Ink> {
-  var inks = marks.map(mark => Ink { kind: :letter, rect: rect_of(mark) })
+// All that the stations, the marks and the true centers put on the chart.
+pub fn inks_of(
+  reports: [Report],
+  offsets: Map<Text, Offset>,
+  marks: [Mark],
+  pluses: [Point] = [],
+) -> List<Ink> {
+  var inks = signs_of(marks, pluses).map(rect => Ink { kind: :letter, rect })
   for report in reports {
     inks.push(Ink { kind: :site, rect: Rect.round(report.at, 30, 30) })
     inks += words_of(report, offset_of(report, offsets)) + arrow_of(report)
@@ -118,8 +125,8 @@ fn words_of(report: Report, offset: Offset) -> List<Ink> {
   ]
 }
 
-// The sizes from here on hold what station.stet and marks.stet draw, with a phone's larger
-// readings.
+// The sizes from here on hold what station.stet, marks.stet and true_field.stet draw, with a
+// phone's larger readings.
 fn reading_of(report: Report, offset: Offset) -> Rect {
   Rect.round(report.at, 112, 42).moved(offset.x, offset.y - 24)
 }
@@ -129,6 +136,10 @@ fn name_of(report: Report, offset: Offset) -> Rect {
 }
 
 fn rect_of(mark: Mark) -> Rect { Rect.round(mark.at, 84, 108) }
+
+fn signs_of(marks: [Mark], pluses: [Point]) -> List<Rect> {
+  marks.map(rect_of) + pluses.map(plus => Rect.round(plus, 48, 48))
+}
 
 // Squares along the arrow, from its head to its tail.
 fn arrow_of(report: Report) -> List<Ink> {

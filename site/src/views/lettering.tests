@@ -43,3 +43,13 @@ test "where there's only room for the reading, that's what is kept clear" {
 
   expect tangled([blowing("A", 1000, each(0, 90, 270))], marks).map(ink => ink.kind) == [:name]
 }
+
+test "no words are under a true center's +, whether or not that's marked" (code: Code) {
+  chart = Chart(code)
+  (reports, pluses) = (chart.survey.plotted(), chart.true_centers.map(center => center.at))
+  for marks in [List<Mark>(), chart.true_centers] {
+    offsets = letter(reports, marks, pluses: pluses)
+    words = reports.flat_map(report => words_of(report, offset_of(report, offsets)))
+    expect not pluses.any(plus => words.any(ink => Rect.round(plus, 46, 46).overlaps(ink.rect)))
+  }
+}

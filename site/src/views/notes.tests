@@ -3,14 +3,16 @@ import ../weather/chart { Chart }
 import ../weather/code { Code }
 import ./lettering { inks_of, letter }
 
-// The notes of a blank drawing that are on a station's words.
+// The notes of a blank drawing that are on a station's words, or on a true center's +.
 fn notes_on_words(chart: Chart, marks: [Mark]) -> List<Rect> {
   reports = chart.survey.plotted()
-  inks = inks_of(reports, letter(reports, marks), marks)
+  pluses = chart.true_centers.map(center => center.at)
+  inks = inks_of(reports, letter(reports, marks, pluses: pluses), marks, pluses: pluses)
   notes = place_notes(chart.survey.review([], marks), chart.survey.faulty, inks)
   words = inks.filter(ink => ink.kind is :reading | :name)
   (notes.unmarked + [notes.faulty] + notes.missing).filter(
     note => words.any(ink => ink.rect.overlaps(note))
+      or pluses.any(plus => Rect.round(plus, 46, 46).overlaps(note))
   )
 }
 

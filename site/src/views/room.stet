@@ -21,7 +21,7 @@ pub fn Rect.is_on_chart(self) -> Bool {
   @half_width <= @x <= width - @half_width and @half_height <= @y <= height - @half_height
 }
 
-// What's on the chart, and how bad it is to write over it. A letter is a mark or a red note.
+// What's on the chart, and how bad it is to write over it. A letter is a mark, a + or a red note.
 pub table Inked | harm: Int {
   arrow         | 1
   site          | 2

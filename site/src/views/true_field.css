@@ -1,7 +1,8 @@
 .bands { opacity: 0.82; fill-rule: evenodd }
 .true-line, .true-center, .gust { fill: none; stroke: white; stroke-linecap: round; stroke-linejoin: round }
 .true-line { stroke-width: 11 }
-.true-center { stroke-width: 13 }
+.true-center { stroke-width: 10 }
+.true-center .outline { stroke: var(--ink); stroke-width: 20 }
 .gust { stroke: #1d4157; stroke-width: 5; opacity: 0; stroke-dasharray: 0.3 1.4 }
 
 @media (prefers-reduced-motion: no-preference) {

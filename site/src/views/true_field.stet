@@ -1,7 +1,7 @@
 // The hidden field, as bands of color with the wind streaming over them, and the key to its colors.
 import ../desk/debrief
 import ../desk/session
-import ../rules/geometry { height, width }
+import ../rules/geometry { Point, height, width }
 import ../rules/isobar { Level, interval }
 import ../weather/chart { Chart }
 import ../weather/contours { Surface }
@@ -10,6 +10,8 @@ import ./paths { move_to, path, shape }
 
 // Bands are blue below this level and orange above it, and get darker with each step away.
 const middle_level = 1012
+
+const plus_sign = "M-34 0H34M0 -34V34"
 
 data Shade { hue: Int, lightness: Int }
 
@@ -53,8 +55,17 @@ pub view TrueField(chart: Chart, percent: Int) {
         style.animation-delay="{-(i * 1370 % 3000)}ms"
       />
     }
-    for i, center in chart.true_centers key i {
-      <path class="true-center" d="M-34 0H34M0 -34V34" transform={move_to(center.at)}/>
+  </g>
+}
+
+// These fade in with the field, but are a layer of their own so that they can go on top.
+pub view TrueCenters(places: [Point], percent: Int) {
+  <g class="true-centers" opacity={F64(percent) / 100.0}>
+    for i, place in places key i {
+      <g class="true-center" transform={move_to(place)}>
+        <path class="outline" d={plus_sign}/>
+        <path d={plus_sign}/>
+      </g>
     }
   </g>
 }
