@@ -42,6 +42,14 @@ test "the guide's sample station is the one that its words describe" {
   expect tab.count(role(:dialog)) == 0
 }
 
+test "the guide explains both kinds of tip, and shows their marks" {
+  tab = open_tab("/")
+  tab.click("Guide")
+  expect tab.texts(css(".sample:has(.tip-mark) b")) == ["Too near.", "Cuts across the wind."]
+  expect tab.texts(css(".sample:has(.course) b")) == ["Cuts across the wind."]
+  expect tab.has_text(role(:dialog), "Tips are advice, and never count against you.")
+}
+
 test "nothing that's done at random makes the page panic" {
   set_time_limit(2m)
   open_tab("/").run_random_steps(80)

@@ -6,5 +6,6 @@ li + li { margin-top: 4px }
 
 .sample { display: flex; align-items: center; gap: 16px }
 .sample svg { flex: none; width: 7rem; border-radius: var(--radius); background: var(--paper) }
+.sample-line { stroke: var(--graphite); stroke-width: 9 }
 
 .keys { display: grid; grid-template-columns: repeat(auto-fit, minmax(16rem, 1fr)); gap: 0 32px }

@@ -1,11 +1,13 @@
-// How to read a station and analyze a chart, and what the keys do.
+// How to read a station and analyze a chart, what the tips mean, and what the keys do.
 import widgets/dialog { Dialog }
 import widgets/shortcuts
 import ../desk/keys
 import ../rules/geometry { Point }
 import ../rules/report { Report, Wind }
+import ../rules/tips { Place, Remedy }
 import ./lettering { usual_offset }
 import ./station { Station }
+import ./tip_marks { TipMark }
 
 const sample = Report {
   name: "Wick",
@@ -47,6 +49,26 @@ pub view Guide(on.close) {
       "You needn't match the hidden field. Any drawing that agrees with the sound reports is accepted. "
       "You can lift the pencil and carry on from a loose end, but a stroke that begins elsewhere starts over."
     </p>
+    <h3>"Tips"</h3>
+    <p>
+      "A line that fits may get a tip, in blue under its verdict. Tips are advice, and never count against you. "
+      "They go by the sound reports on either side of the line, and not by the hidden field. "
+      "Point at one, or give it the focus, to see its places on the chart."
+    </p>
+    <TipSample remedy={:move}>
+      <b>"Too near."</b>
+      " The line doesn't share out the gap between two stations. Even allowing for their winds, it's more than 1 hPa out. "
+      "Nudge it the way that the arrow points."
+    </TipSample>
+    <TipSample remedy={:turn(course: 0.0, degrees: 70.0)}>
+      <b>"Cuts across the wind."</b>
+      " An isobar runs about 15° clockwise from a wind's arrow. The winds on both sides are alike, and 15 knots or more, yet the line is over 35° off their course. "
+      "Turn it onto the dots."
+    </TipSample>
+    <p>
+      "The debrief lists the tips under “To polish”. If your drawing is accepted, it also tells you if your lines believed the faulty report. "
+      "That doesn't count against you either."
+    </p>
     <h3>"Keys"</h3>
     <p>
       "On the chart, the arrow keys move a cursor, Shift makes its steps finer, and Enter clicks."
@@ -54,4 +76,23 @@ pub view Guide(on.close) {
     <shortcuts.Sheet commands={keys.commands} class="keys"/>
     <footer><button class="primary" on.click={on.close()}>"Back to the chart"</button></footer>
   </Dialog>
+}
+
+// A tip's mark, on a line that runs north and south with a station to its east.
+view TipSample(remedy: Remedy, children: view()) {
+  live place = Place {
+    at: sample.at,
+    first: sample,
+    second: Report { ..sample, at: Point { x: 700, y: 90 } },
+    remedy,
+    badness: 0,
+  }
+
+  <div class="sample">
+    <svg viewBox="70 -70 460 320" aria-hidden="true">
+      <path class="sample-line" d="M300 -70V250"/>
+      <TipMark place={@place}/>
+    </svg>
+    <p>children()</p>
+  </div>
 }
