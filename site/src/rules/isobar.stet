@@ -86,6 +86,8 @@ pub fn Isobar.only_crossing(self, p: Point, q: Point) -> Size? {
 
   var found = List<Size>()
   for i in 1..@points.size {
+    invariant found.size == crossings(@points[..i], p, q)
+
     if crosses(@points[i - 1], @points[i], p, q) { found.push(i) }
   }
 

@@ -1,9 +1,9 @@
 // Advice on a line that fits. It goes by the sound reports' readings and winds alone.
 import ./geometry { Point, length_of }
 import ./isobar { Isobar, Level }
-import ./missing { Gap }
+import ./missing { Gap, gap_of }
 import ./network { Network }
-import ./passage { Passage, passages_of }
+import ./passage { Passage, is_judged_at, passages_of }
 import ./report { Report, Wind }
 
 // Misses and angles are in millionths, so that a float's last digit can't decide a limit or a tie.
@@ -24,7 +24,7 @@ pub type Remedy =
   // The line should move from the place's first station toward its second.
   | move
   // It has this bearing, and should turn clockwise by this many degrees, which may be negative.
-  | turn(course: F64, degrees: F64)
+  | turn(course: Int, degrees: Int)
 
 // Where a line could be better. The stations are in the order that the tip names them.
 pub data Place { at: Point, first: Report, second: Report, remedy: Remedy, badness: Int }
@@ -36,28 +36,84 @@ pub data Tip { key topic: Topic, places: List<Place> } where not places.is_empty
 
 pub fn Tip.worst(self) -> Place { @places[0] }
 
-pub fn tips_for(network: Network, line: Isobar) -> List<Tip> {
-  passages = passages_of(network, line)
-  spacing = passages.filter_map(passage => judge_spacing(passage, line))
-  wind = passages.filter_map(passage => judge_wind(passage, line))
-  [tip_of(:spacing, spacing), tip_of(:wind, wind)].filter_map(tip => tip)
-}
-
-fn tip_of(topic: Topic, places: [Place]) -> Tip? {
-  if places.is_empty() { return none }
-  Tip {
-    topic,
-    places: places.sorted_by(
-      place => (-place.badness, place.first.name[..], place.second.name[..])
-    ),
+spec fn Tip.is_true_of(self, network: Network, line: Isobar) -> Bool {
+  every place in @places {
+    place.is_judged(network, line) and place.is_worth(@topic) and @worst().ranks_before(place)
   }
 }
 
-fn millionths(amount: F64) -> Int {
-  (amount * F64(million)).round().to_int() else panic("a miss or an angle isn't a number")
+// The place is in one of the gaps between neighbors where the line is judged.
+spec fn Place.is_judged(self, network: Network, line: Isobar) -> Bool {
+  any link in network.links {
+    gap = gap_of(network, link)
+    is_judged_at(line, gap) and @is_in(gap)
+  }
 }
 
+spec fn Place.is_in(self, gap: Gap) -> Bool {
+  (@first == gap.lower and @second == gap.higher) or (@first == gap.higher and @second == gap.lower)
+}
+
+// What has to be so of a place before it's worth a tip on this topic.
+spec fn Place.is_worth(self, topic: Topic) -> Bool {
+  apart = (@first.wind.toward - @second.wind.toward).floor_mod(360)
+  match topic {
+    :spacing => @remedy is :move and @badness > 1_000_000
+    :wind => @remedy is :turn(_, _)
+      and @badness > 35_000_000
+      and @first.tenths < @second.tenths
+      and min(@first.wind.knots, @second.wind.knots) >= 15
+      and min(apart, 360 - apart) <= 60
+  }
+}
+
+spec fn Place.ranks_before(self, other: Place) -> Bool {
+  if @badness != other.badness { return @badness > other.badness }
+  if @first.name != other.first.name { return @first.name < other.first.name }
+  @second.name <= other.second.name
+}
+
+pub fn tips_for(network: Network, line: Isobar) -> List<Tip> {
+  // There's at most one tip on each topic, and spacing comes first.
+  claim result.size <= 1
+    or (result.size == 2 and result[0].topic == :spacing and result[1].topic == :wind)
+  claim every tip in result { tip.is_true_of(network, line) }
+
+  Topic.all.filter_map(topic => tip_on(topic, network, line))
+}
+
+fn tip_on(topic: Topic, network: Network, line: Isobar) -> Tip? {
+  claim if result is some(tip) { tip.topic == topic and tip.is_true_of(network, line) }
+
+  places = places_on(topic, network, line)
+  if places.is_empty() { none } else { Tip { topic, places: worst_first(places) } }
+}
+
+fn places_on(topic: Topic, network: Network, line: Isobar) -> List<Place> {
+  claim every place in result { place.is_judged(network, line) and place.is_worth(topic) }
+
+  passages_of(network, line).filter_map(passage => match topic {
+    :spacing => judge_spacing(passage, line)
+    :wind => judge_wind(passage, line)
+  })
+}
+
+fn worst_first(places: [Place]) -> List<Place> {
+  claim is_permutation(result, places)
+  claim every place in result { result[0].ranks_before(place) }
+
+  places.sorted_by(place => (-place.badness, place.first.name[..], place.second.name[..]))
+}
+
+fn rounded(amount: F64) -> Int {
+  amount.round().to_int() else panic("a miss or an angle isn't a number")
+}
+
+fn millionths(amount: F64) -> Int { rounded(amount * F64(million)) }
+
 fn judge_spacing(passage: Passage, line: Isobar) -> Place? {
+  claim if result is some(place) { place.is_in(passage.gap) and place.is_worth(:spacing) }
+
   (gap, share) = (passage.gap, passage.share(line))
   straight = millionths(straight_estimate(gap, share) - F64(line.level))
   cubic = millionths(cubic_estimate(gap, share) - F64(line.level))
@@ -94,6 +150,9 @@ fn implied_rise(wind: Wind, gap: Gap) -> F64 {
 }
 
 fn judge_wind(passage: Passage, line: Isobar) -> Place? {
+  require passage.gap.lower.tenths < passage.gap.higher.tenths
+  claim if result is some(place) { place.is_in(passage.gap) and place.is_worth(:wind) }
+
   (first, second) = (passage.gap.lower, passage.gap.higher)
   apart = (second.wind.toward - first.wind.toward + 180).floor_mod(360) - 180
   if min(first.wind.knots, second.wind.knots) < least_knots { return none }
@@ -106,7 +165,8 @@ fn judge_wind(passage: Passage, line: Isobar) -> Place? {
 
   // It should run midway between the two implied isobars.
   degrees = turn_onto(course - F64(apart) / 2.0, first.wind)
-  Place { at: passage.place(line), first, second, remedy: :turn(course, degrees), badness }
+  remedy = Remedy.turn(rounded(course), rounded(degrees))
+  Place { at: passage.place(line), first, second, remedy, badness }
 }
 
 // The least turn that lays a course along the wind's isobar, in either direction.

@@ -130,9 +130,9 @@ test "a line has to be 400 km long to be held to the wind" {
 
 test "the turn is the shorter one, to midway between the implied isobars" {
   line = each(well_spaced, Isobar { level: 1004, points: well_spaced.points.reversed() })
-  (first, second, wanted) = each((40, 60, 50.0), (-60, -40, -50.0), (80, 120, -80.0))
+  (first, second, wanted) = each((40, 60, 50), (-60, -40, -50), (80, 120, -80))
   place = tips_for(pair(off_north(first), off_north(second)), line)[0].worst()
-  expect place.remedy is :turn(_, degrees) and degrees.is_near(wanted, 1.0e-6)
+  expect place.remedy is :turn(_, degrees) and degrees == wanted
 }
 
 test "spacing comes first, and the wind's tip names the lower station first" {

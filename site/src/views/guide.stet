@@ -60,7 +60,7 @@ pub view Guide(on.close) {
       " The line doesn't share out the gap between two stations. Even allowing for their winds, it's more than 1 hPa out. "
       "Nudge it the way that the arrow points."
     </TipSample>
-    <TipSample remedy={:turn(course: 0.0, degrees: 70.0)}>
+    <TipSample remedy={:turn(course: 0, degrees: 70)}>
       <b>"Cuts across the wind."</b>
       " An isobar runs about 15° clockwise from a wind's arrow. The winds on both sides are alike, and 15 knots or more, yet the line is over 35° off their course. "
       "Turn it onto the dots."

@@ -9,9 +9,9 @@ const wanted_course = "M0 -160V160"
 const turning_radius = 120
 
 // An arrow that curves through this many degrees clockwise, and ends just short of straight up.
-fn curved_arrow(degrees: F64) -> Text {
-  side = if degrees > 0.0 { 1 } else { -1 }
-  (radius, start) = (turning_radius, (-degrees).to_radians())
+fn curved_arrow(degrees: Int) -> Text {
+  side = if degrees > 0 { 1 } else { -1 }
+  (radius, start) = (turning_radius, F64(-degrees).to_radians())
   (x, y) = ((F64(radius) * start.sin()).round(), (-F64(radius) * start.cos()).round())
   "M{x} {y}A{radius} {radius} 0 0 {max(side, 0)} {-12 * side} {-radius}"
     + "m{-34 * side} -19l{34 * side} 19l{-26 * side} 29"
@@ -22,7 +22,7 @@ fn bearing_of(place: Place) -> F64 {
   (from, to) = (place.first.at, place.second.at)
   match place.remedy {
     :move => F64(to.x - from.x).atan2(F64(from.y - to.y)).to_degrees()
-    :turn(course, degrees) => course + degrees
+    :turn(course, degrees) => F64(course + degrees)
   }
 }
 
@@ -46,5 +46,5 @@ view Arrow(drawing: Str) {
   <path class="arrow" d={drawing}/>
 }
 
-expect curved_arrow(90.0).starts_with("M-120 ") and curved_arrow(90.0).contains(" 0 0 1 -12 -120m")
-expect curved_arrow(-60.0).starts_with("M104 -60A120 120 0 0 0 12 -120m")
+expect curved_arrow(90).starts_with("M-120 ") and curved_arrow(90).contains(" 0 0 1 -12 -120m")
+expect curved_arrow(-60).starts_with("M104 -60A120 120 0 0 0 12 -120m")
