@@ -71,7 +71,7 @@ The brief leaves these open, and they're decided so:
   no clear place, a name is given up before a reading, and the stations are drawn on top.
 - You can go back to the pencil after the debrief, though you'll have seen the answers.
 - A true center's + is drawn over everything else. During the debrief, a station's words and the red
-  notes keep off it.
+  notes keep off it where there's room.
 
 ### Tips
 
@@ -105,6 +105,7 @@ The ticket for tips leaves these open, and they're decided so:
 - A wind of 1 or 2 knots is plotted as calm, but still implies its slight slope.
 - Where a line only touches the way between two stations, they count as just west of it, or just
   south, as they do for a verdict. So that's two crossings or none.
+- A wind tip's mark turns the line the shorter way, to midway between the two implied isobars.
 - A line that loops back, so that its course begins and ends at one spot, has no wind tip there.
 
 ## Limits
@@ -116,6 +117,8 @@ The ticket for tips leaves these open, and they're decided so:
   take another label, with no such offer.
 - A ring round the faulty station is judged as if no station were there. So it may be told that no
   report calls for it, which is a hint.
+- The feathers round a wind to 5 knots, and tips go by its exact speed. So winds of 13 or 14 knots
+  look like 15, and give no wind tip.
 - Saved work that can't be read, as when it's been edited by hand, opens as a blank chart, and the
   next change replaces it.
 
@@ -167,8 +170,20 @@ returns. What the page passes to the rules, and shows of their answers, is only 
 
 - On every chart, it's the only wrong one. Each other report reads the true field, and it's off by
   the amount for its difficulty, to within 0.5 hPa.
-- It's plotted with the sound ones, but isn't among them. Each line's verdict and the whole review
-  stay the same whatever it reads and wherever it stands.
+- It's plotted with the sound ones, but isn't among them. Each line's verdict, its tips and the
+  whole review stay the same whatever it reads and wherever it stands.
+
+**Tips, and believing the faulty report (rules 7 to 9)**
+
+- A faulted line gets no tip. Any other's tips come from that line and the sound reports alone.
+- A line is judged at just the pairs of stations that the rule gives, and each place of a tip is at
+  one of them. A spacing tip needs a miss of over 1 hPa. A wind tip needs an angle of over 35°,
+  between winds of 15 knots or more that are at most 60° apart, and names the lower station first.
+  Working out the misses and angles, and that each place that earns a tip gets one, is only tested.
+- A line has at most one tip of each kind, spacing first. It names the worst of its places, and ties
+  go by the names.
+- The remark is made just when its rule says, and names the level that's furthest from the truth.
+  Lines that would be right if the faulty station had read truly never get it.
 
 **Highs and lows**
 
@@ -192,14 +207,19 @@ returns. What the page passes to the rules, and shows of their answers, is only 
 - That a level has one "Missing" finding at most.
 - The rest of judging the highs and lows. On all 2,997 charts, with the true lines drawn, the true
   centers are right and the other letter on a center is wrong.
+- Tips, against a plain model on bent lines from 60 charts, and by hand at each limit. On a sample of
+  charts, a tip never moves a line away from its level in the true field, and the way that a line
+  was drawn makes no difference.
+- Rule 7, on the page. The checks and the review are worked out first, and aren't given the tips.
+- Rule 9, on all 2,997 charts, both in native code and as JavaScript.
 - Rule 5. Hashes pin the stations, winds, fault, centers and true lines of all 2,997 charts, both in
   native code and, in site/test/same-charts.sh, as JavaScript. In the page itself, B417 is held to
   written figures, and to work that was saved on it.
 - On all 2,997, that there is a chart, that its stations have different names and are off the edge,
   and that its readings are the field's pressure to the nearest tenth.
-- That there's room for every red note, and that words make way for a mark, on a sample of charts.
-  Some are measured in Chromium, wide and at a phone's width. The room for words is fixed, so in a
-  much wider font they could touch.
+- That there's room for every red note, and that words make way for a mark or a +, on a sample of
+  charts. Some are measured in Chromium, wide and at a phone's width. The room for words is fixed,
+  so in a much wider font they could touch.
 - The page itself: gestures, Undo, saving, two tabs at once, and what it draws and says.
 
 One more thing is checked whenever a chart is made: its true field passes the debrief, and none of
@@ -209,7 +229,7 @@ its true lines is faulted when it's drawn alone.
 
 | Folder in site/src | What it has |
 |-|-|
-| rules | Geometry, isobars, drafts and the checks, with no vars or views |
+| rules | Geometry, isobars, drafts, the checks and the tips, with no vars or views |
 | weather | The invented field, its stations, contours and coast |
 | desk | The page's state, and what the tools and keys do to it |
 | views | The chart and the panels, each with its style sheet, and where the words go |
@@ -222,4 +242,5 @@ rules and buttons of extra/zoomable. These were left out:
 - extra/zoomable's own frame pans on a drag, and here a drag has to draw.
 - extra/data_table, since the lines and findings are short lists of sentences, with no columns to
   sort or filter.
+- Tooltips for tips, since a tip has to be read at once, without pointing at anything.
 - Toasts, since a verdict should stay beside the chart until the next stroke, and not cover it.
