@@ -170,6 +170,24 @@ test "a tip that has the focus keeps its marks, which keep up with Undo and Redo
   expect marks(tab) == 0 and tip_texts(tab).size == 1
 }
 
+test "a tip that goes from under the pointer doesn't come back marked" {
+  tab = open_tab("/")
+  draw_ring(tab, 1000, tighter)
+  tab.hover(css(".tip"))
+  tab.press("control+z")
+  expect marks(tab) == 0
+  tab.hover("Guide")
+  tab.press("control+shift+z")
+  expect marks(tab) == 0 and tip_texts(tab).size == 1
+
+  // The debrief has the same tip, in another place.
+  tab.hover(css(".tip"))
+  tab.press_in("Hand in for the debrief", "enter")
+  tab.press_in("Hand it in", "enter")
+  tab.hover("Guide")
+  expect marks(tab) == 0 and tab.is_visible("To polish")
+}
+
 test "the marks are those of the tip that was last pointed at or given the focus" {
   tab = open_tab("/")
   draw_ring(tab, 1000, tighter)

@@ -38,6 +38,7 @@ pub action hand_in() {
   }
 
   @is_open = true
+  spotlight.forget_tips()
   viewport.show_all()
   Window.scroll_into_view("chart")
   fade_in()
@@ -64,6 +65,7 @@ pub fn close() {
   @is_open = false
   show_truth(0)
   spotlight.turn_off()
+  spotlight.forget_tips()
 }
 
 fn jobs_undone() -> List<Text> {

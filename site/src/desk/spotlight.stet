@@ -38,9 +38,15 @@ pub fn focus_on(slot: Slot) {
 
 pub fn lose_focus() { @focused = none }
 
-// A tip that's removed isn't told that it has lost the focus.
-task forget_removed_tip {
-  run while @focused is not none and tip_in(@focused, session.tips) is none
+// A tip that's removed isn't told that it has lost the pointer or the focus.
+pub fn forget_tips() {
+  @pointed = none
+  @focused = none
+}
 
-  lose_focus()
+task forget_removed_tip {
+  restart on session.tips
+
+  if tip_in(@pointed, session.tips) is none { @pointed = none }
+  if tip_in(@focused, session.tips) is none { @focused = none }
 }
