@@ -24,6 +24,7 @@ server.
   asks first, since Undo doesn't outlast a reload or a change of chart.
 - **Polish.** A line that fits may have tips under its verdict, on its spacing or on the wind. Point
   at one, or give it the focus, to see its places on the chart and which way to move or turn.
+  "Move it for me", on a spacing tip, moves the line at the place that the tip names.
 - **Hand it in.** Point at a finding to see it on the chart. The slider fades the true field. Any
   tips are listed again, under "To polish".
 - **Charts** has three difficulties, with 999 charts each. A code such as B417 always gives the same
@@ -45,6 +46,8 @@ server.
    headline or chart.
 8. The hidden field and the faulty report play no part in any tip.
 9. On every chart, the true lines get no tip and no remark.
+10. One Undo puts back exactly what a press of "Move it for me" changed.
+11. The hidden field and the faulty report play no part in where that press takes the line.
 
 The brief leaves these open, and they're decided so:
 
@@ -107,6 +110,24 @@ The ticket for tips leaves these open, and they're decided so:
   south, as they do for a verdict. So that's two crossings or none.
 - A wind tip's mark turns the line the shorter way, to midway between the two implied isobars.
 - A line that loops back, so that its course begins and ends at one spot, has no wind tip there.
+
+### Move it for me
+
+Each spacing tip in the list of lines has this button. Wind tips have none, and nor has the debrief.
+
+- A press deals with the one place that the tip names. It takes the line where it crosses the
+  straight way between the two stations, and brings it to where the two readings alone put its level.
+  The line bends as it would for that drag with Nudge, and nothing else changes.
+- The move is saved, and is one step for Undo and Redo. The line's verdict is then shown under the
+  chart. A press that moves nothing says why, and adds no step.
+- The button keeps the focus if the line still has a spacing tip. Otherwise the line's label gets it.
+
+Its ticket leaves these open, and they're decided so:
+
+- A line goes all the way or not at all. If it would then meet one of another pressure, finished or
+  not, it stays where it is.
+- As with Nudge, the bend may take the line past some other station, or clean over a small ring. The
+  move is still made, and the verdict says what's wrong.
 
 ## Limits
 
