@@ -113,11 +113,18 @@ fn inside(x: F64, y: F64) -> Point {
 
 // The line with the part that's nearest to `from` dragged along to `to`, like a length of string.
 // The further it's pulled, the more of it follows. An end slides along its edge.
-pub fn pull(line: Isobar, from: Point, to: Point) -> Isobar {
+// With `held_before`, it's held on the segment before that point, even if another part is nearer.
+pub fn pull(line: Isobar, from: Point, to: Point, held_before: Size? = none) -> Isobar {
   claim result.level == line.level and result.is_ring() == line.is_ring()
 
   points = subdivided(line.points)
-  places = List.filled_by(points.size, i => i)
+  (start, end) = if held_before is some(index) {
+    (subdivided(line.points[..index]).size - 1, subdivided(line.points[..index + 1]).size)
+  } else {
+    (0, points.size)
+  }
+
+  places = List.filled_by(end - start, i => start + i)
   held = places.min_by(i => points[i].squared_distance(from)) else panic("an empty line")
   (total, held_at) = (length_of(points), length_of(points[..held + 1]))
   spread = 200.0 + 0.6 * from.distance(to)

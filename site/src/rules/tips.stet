@@ -5,6 +5,7 @@ import ./missing { Gap, gap_of }
 import ./network { Network }
 import ./passage { Passage, is_judged_at, passages_of }
 import ./report { Report, Wind }
+import ./shaping { pull }
 
 // Misses and angles are in millionths, so that a float's last digit can't decide a limit or a tie.
 const million = 1_000_000
@@ -103,6 +104,20 @@ fn worst_first(places: [Place]) -> List<Place> {
   claim every place in result { result[0].ranks_before(place) }
 
   places.sorted_by(place => (-place.badness, place.first.name[..], place.second.name[..]))
+}
+
+// The line, pulled from one of its places to where the two readings alone put its level.
+pub fn respaced(line: Isobar, place: Place) -> Isobar {
+  claim result.level == line.level and result.is_ring() == line.is_ring()
+
+  (lower, higher) = if place.first.tenths < place.second.tenths {
+    (place.first, place.second)
+  } else {
+    (place.second, place.first)
+  }
+
+  crossing = line.only_crossing(lower.at, higher.at) else panic("the place is another line's")
+  pull(line, place.at, Gap { lower, higher }.place_of(line.level), held_before: crossing)
 }
 
 fn rounded(amount: F64) -> Int {

@@ -139,3 +139,44 @@ test "spacing comes first, and the wind's tip names the lower station first" {
   expect summary(pair(off_north(90), off_north(90)), north_south(1004, 1300))
     == ["East West 3000000", "West East 90000000"]
 }
+
+fn respaced_in(network: Network, line: Isobar) -> Isobar {
+  respaced(line, tips_for(network, line)[0].worst())
+}
+
+// This has a point on the way between the pair, so that it's held just there.
+fn upright(level: Level, x: X) -> Isobar {
+  Isobar { level, points: [at(x, 0), at(x, 1000), at(x, 2800)] }
+}
+
+test "between 1007 and 1011, a 1008 line is pulled a quarter of the way across, whatever the wind" {
+  wind = each(Wind {}, steady)
+  network =
+    Network([blowing("West", 1000, 1000, 10070, wind), blowing("East", 1400, 1000, 10110, wind)])
+
+  moved = respaced_in(network, upright(1008, 1350))
+  expect moved.points.has(at(1100, 1000))
+  expect moved == pull(upright(1008, 1350), at(1350, 1000), at(1100, 1000))
+}
+
+test "a line is respaced to the same point from either side, whichever way it's drawn" {
+  line = upright(1004, each(1020, 1380))
+  drawn = each(line, Isobar { ..line, points: line.points.reversed() })
+  expect respaced_in(pair(steady, steady), drawn).points.has(at(1150, 1000))
+}
+
+test "a line is taken where it crosses, even if it has a nearer point somewhere else" {
+  // It comes back to (1315, 1010), which is nearer to the crossing than (1300, 970) is.
+  points = [
+    at(1300, 0), at(1300, 970), at(1300, 1030), at(1300, 1800), at(1315, 1800), at(1315, 1010),
+    at(1700, 1010), at(1700, 2800),
+  ].list()
+
+  hooked = Isobar { level: 1004, points: each(points, points.reversed()) }
+  moved = respaced_in(pair(steady, steady), hooked)
+
+  // One end of the segment is held, and the other lags by 6 km.
+  ends = moved.points.filter(point => point.y == 970 or point.y == 1030)
+  expect ends.map(end => end.x).sorted() == [1150, 1156]
+  expect moved.points.has(at(1315, 1010))
+}

@@ -5,7 +5,7 @@ import ../rules/geometry { Point }
 import ../rules/isobar { Isobar }
 import ../rules/report { Report }
 import ../rules/shaping { pull }
-import ../rules/tips { Place, tips_for }
+import ../rules/tips { Place, respaced, tips_for }
 import ./chart { Chart }
 import ./code { Code, Difficulty }
 
@@ -195,4 +195,41 @@ test "a line gets the same tips whichever way it was drawn" (code: Code) {
 
     expect forth == back
   }
+}
+
+fn distance_to_path(spot: Vector, path: [Vector]) -> F64 {
+  List
+      .filled_by(path.size - 1, i => {
+        (step, offset) = (path[i].to(path[i + 1]), path[i].to(spot))
+        share = (offset.dot(step) / max(step.dot(step), 1.0)).clamp(0.0, 1.0)
+        Vector { x: step.x * share, y: step.y * share }.to(offset).length()
+      })
+      .min()
+    else panic("an empty path")
+}
+
+// Each station weighs as much as the other's reading is off the level.
+fn balance_point(place: Place, level: Int) -> Vector {
+  (a, b) = (vector(place.first.at), vector(place.second.at))
+  (p, q) = (F64(place.second.tenths - level * 10).abs(), F64(place.first.tenths - level * 10).abs())
+  Vector { x: (a.x * p + b.x * q) / (p + q), y: (a.y * p + b.y * q) / (p + q) }
+}
+
+test "on sixty charts, a line that's respaced passes where the readings put it, and loses that place" {
+  set_time_limit(2m)
+  var moves = 0
+  for chart in first_charts() {
+    for line in bent_lines(chart) {
+      places = tips_for(chart.survey.sound, line).flat_map(tip => tip.places)
+      for place in places.filter(it => it.remedy is :move) {
+        moved = respaced(line, place)
+        expect distance_to_path(balance_point(place, line.level), moved.points.map(vector)) < 5.0
+        left = tips_for(chart.survey.sound, moved).flat_map(tip => tip.places)
+        expect not left.map(words_of).has(words_of(place))
+        moves += 1
+      }
+    }
+  }
+
+  expect moves > 300
 }
