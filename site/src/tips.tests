@@ -10,10 +10,10 @@ import ./student {
 
 with test_tabs
 
-const fits = "Fits the reports on either side."
-const near_varn = "Too near Varn (996.8). Move it toward Halden (1001.4)."
+pub const fits = "Fits the reports on either side."
+pub const near_varn = "Too near Varn (996.8). Move it toward Halden (1001.4)."
 
-const across_the_wind =
+pub const across_the_wind =
   "Cuts across the wind between Corvik and Ranna. Turn it to follow their arrows."
 
 // The first three are 1000 rings on the first chart, and the last is a 1004 ring.
@@ -23,8 +23,8 @@ const west_arc = [
 ].list()
 
 const well_spaced = west_arc + [at(3000, 1080), at(3230, 1330), at(3260, 1560)]
-const tight = west_arc + [at(3000, 1080), at(3080, 1300), at(3100, 1520)]
-const tighter = west_arc + [at(2930, 1170), at(3050, 1300), at(3060, 1520)]
+pub const tight = west_arc + [at(3000, 1080), at(3080, 1300), at(3100, 1520)]
+pub const tighter = west_arc + [at(2930, 1170), at(3050, 1300), at(3060, 1520)]
 
 const kinked = [
   at(2400, 770), at(2880, 760), at(3320, 1020), at(3600, 1440), at(3520, 1820), at(3150, 1950),
@@ -32,7 +32,7 @@ const kinked = [
   at(2070, 1040),
 ].list()
 
-fn tip_texts(tab: BrowserTab) -> List<Text> { tab.texts(css(".line .tip .words")) }
+pub fn tip_texts(tab: BrowserTab) -> List<Text> { tab.texts(css(".line .tip .words")) }
 
 test "a line that shares out its gaps has no tip" {
   tab = open_tab("/")
@@ -97,17 +97,22 @@ test "each tip is under its own line, and an unfinished line has none" {
   expect tab.texts(css(".line p, .line .words")) == [fits, near_varn, fits, across_the_wind]
 }
 
-fn marks(tab: BrowserTab) -> Int { tab.count(css(".tip-mark")) }
+pub fn marks(tab: BrowserTab) -> Int { tab.count(css(".tip-mark")) }
+
+// The points of each line on the chart, oldest first.
+pub fn drawn(tab: BrowserTab) -> List<List<Point>> {
+  List.filled_by(tab.count(css(".isobar")), i => {
+    path = tab.attribute(css(":nth-child({i + 1} of .isobar) > .stroke"), "d") else panic("no line")
+    path[1..].split('L').list().map(pair => {
+      [x, y] = pair.words().list().filter_map(word => word.to_float()) else panic("not a point")
+      Point.nearest(x, y)
+    })
+  })
+}
 
 // The places of the tip on the page's one line, which is a 1000 ring, as it has been smoothed.
-fn places(tab: BrowserTab) -> List<Place> {
-  drawn = tab.attribute(css(".isobar .stroke"), "d") else panic("no line")
-  points = drawn[1..].split('L').list().map(pair => {
-    [x, y] = pair.words().list().filter_map(word => word.to_float()) else panic("not a point")
-    Point.nearest(x, y)
-  })
-
-  tips_for(first_chart.survey.sound, Isobar { level: 1000, points })[0].places
+pub fn places(tab: BrowserTab) -> List<Place> {
+  tips_for(first_chart.survey.sound, Isobar { level: 1000, points: drawn(tab)[0] })[0].places
 }
 
 fn miss_at(place: Place) -> Text {

@@ -2,6 +2,7 @@
 import ../rules/geometry { Point }
 import ../rules/isobar { Isobar, Level }
 import ../rules/shaping { pull, subdivided }
+import ../rules/tips { Tip, respaced }
 import ./session
 
 // How near to a line a press has to be, in kilometers.
@@ -30,15 +31,29 @@ pub fn take_hold(at: Point) -> Grip? {
   Grip { index, line: session.lines[index], at }
 }
 
+pub fn pull_to(grip: Grip, to: Point) { reshape(grip.index, pull(grip.line, grip.at, to)) }
+
+fn spacing_tip(index: Size) -> Tip? {
+  session.tips[index].first_where(tip => tip.topic == :spacing)
+}
+
+// Moves a line at the place that its spacing tip names, as a step of its own.
+pub fn respace(index: Size) {
+  tip = spacing_tip(index) else return
+  pulled = respaced(session.lines[index], tip.worst())
+  session.begin_step()
+  reshape(index, pulled)
+  session.end_step()
+}
+
 // If the line would cross another, it stays where it last was.
-pub fn pull_to(grip: Grip, to: Point) {
-  pulled = pull(grip.line, grip.at, to)
-  session.revise(work => work.replace_line(grip.index, pulled)) catch crossing {
+fn reshape(index: Size, pulled: Isobar) {
+  session.revise(work => work.replace_line(index, pulled)) catch crossing {
     session.tell("A {pulled.level} line can't be pulled across the {crossing.level} line.", :bad)
     return
   }
 
-  session.tell_verdict(grip.index)
+  session.tell_verdict(index)
 }
 
 pub fn relabel(index: Size, level: Level) {

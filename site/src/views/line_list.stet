@@ -49,7 +49,13 @@ view LineRow(index: Size, line: Isobar, verdict: Verdict, tips: [Tip]) {
     </button>
     if not tips.is_empty() {
       <div class="tips">
-        for tip in tips { <TipView line={index} tip={tip}/> }
+        for tip in tips {
+          <TipView line={index} tip={tip}>
+            if tip.topic == :spacing {
+              <button class="small move" on.click={mending.respace(index)}>"Move it for me"</button>
+            }
+          </TipView>
+        }
       </div>
     }
   </li>

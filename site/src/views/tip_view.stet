@@ -6,7 +6,7 @@ import ../rules/isobar { Level }
 import ../rules/tips { Tip }
 
 // `line` is the index of the tip's line. Its level is shown where nothing else names the line.
-pub view TipView(line: Size, tip: Tip, level: Level? = none) {
+pub view TipView(line: Size, tip: Tip, level: Level? = none, children: view()) {
   live slot = Slot { line, topic: tip.topic }
 
   <div
@@ -20,5 +20,6 @@ pub view TipView(line: Size, tip: Tip, level: Level? = none) {
   >
     if level is some(hpa) { <b>"{hpa}"</b> } else { <Icon name={icons.lightbulb}/> }
     <span><span class="sr-only">"Tip: "</span><span class="words">{explain_tip(tip)}</span></span>
+    children()
   </div>
 }

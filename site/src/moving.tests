@@ -1,0 +1,163 @@
+// The button on a spacing tip, which moves the line.
+import test_tabs { BrowserTab, css, open_tab }
+import ./rules/geometry { Point }
+import ./rules/samples { at }
+import ./student { advice, choose_level, draw_ring, hand_in_unfinished, mark, stroke, verdicts }
+import ./tips { across_the_wind, drawn, fits, near_varn, places, tight, tip_texts }
+
+with test_tabs
+
+const move_it = "Move it for me"
+
+// Where the two readings put 1000, between Varn and Halden.
+const short_of_halden = at(3250, 1551)
+
+// On the first chart, this 1004 ring is too near Ulva, and cuts across the wind elsewhere.
+const bulging = [
+  at(2400, 770), at(2880, 760), at(3320, 1020), at(3600, 1440), at(3520, 1820), at(3150, 1950),
+  at(3000, 1900), at(3000, 2130), at(2750, 2110), at(2320, 2080), at(1950, 1960), at(1720, 1600),
+  at(2070, 1040),
+].list()
+
+fn passes(line: [Point], spot: Point) -> Bool {
+  for i in 1..line.size {
+    for step in 0..=50 {
+      if line[i - 1].toward(line[i], F64(step) / 50.0).is_within(15, spot) { return true }
+    }
+  }
+
+  false
+}
+
+fn buttons(tab: BrowserTab) -> Int { tab.count(css("button", text: move_it)) }
+
+test "a press moves the line, as one step that's saved" {
+  tab = open_tab("/")
+  draw_ring(tab, 1000, tight)
+  [before] = drawn(tab) else panic("not one line")
+  expect tip_texts(tab) == [near_varn] and buttons(tab) == 1
+  expect not passes(before, short_of_halden)
+  tab.click(move_it)
+  [after] = drawn(tab) else panic("not one line")
+  expect passes(after, short_of_halden) and after.first() == after.last()
+  expect tip_texts(tab) == [] and buttons(tab) == 0 and advice(tab) == "1000 hPa. {fits}"
+  tab.click("Undo")
+  expect drawn(tab) == [before] and tip_texts(tab) == [near_varn]
+  tab.click("Redo")
+  expect drawn(tab) == [after]
+  tab.reload()
+  expect drawn(tab) == [after]
+}
+
+test "a wind tip has no button, and stays when the line is moved elsewhere" {
+  tab = open_tab("/")
+  draw_ring(tab, 1004, bulging)
+  near_ulva = "Too near Ulva (1010.4). Move it toward Morva (1002.9)."
+  expect tip_texts(tab) == [near_ulva, across_the_wind] and buttons(tab) == 1
+  expect tab.texts(css(".tip:has(button) .words")) == [near_ulva]
+  tab.click(move_it)
+  expect passes(drawn(tab)[0], at(1872, 1549))
+  expect tip_texts(tab) == [across_the_wind] and buttons(tab) == 0
+}
+
+test "an end that's near the move slides along its edge" {
+  tab = open_tab("/")
+  choose_level(tab, 1012)
+  stroke(tab, [
+    at(0, 680), at(300, 540), at(700, 520), at(1100, 560), at(1450, 800), at(1520, 1150),
+    at(1450, 1500), at(1330, 1760), at(900, 1960), at(550, 1930), at(400, 1670), at(0, 1600),
+  ])
+
+  expect tip_texts(tab) == ["Too near Rask (1015.3). Move it toward Orsa (1011.1)."]
+  tab.click(move_it)
+  [line] = drawn(tab) else panic("not one line")
+  expect passes(line, at(223, 1812)) and verdicts(tab) == [fits] and tip_texts(tab) == []
+  end = line[line.size - 1]
+  expect line[0] == at(0, 680) and end.x == 0 and end.is_within(5, at(0, 1630))
+}
+
+// What a press must leave alone.
+fn the_rest(tab: BrowserTab) -> List<Text?> {
+  [
+    tab.attribute(css(".draft .stroke"), "d"),
+    tab.attribute(css(".mark.low"), "transform"),
+    tab.texts(css("main [aria-pressed=true]")).join(" "),
+  ]
+}
+
+test "a press leaves the marks, an unfinished line, the tool and the pressure alone" {
+  tab = open_tab("/")
+  draw_ring(tab, 1000, tight)
+  mark(tab, "Low", at(2620, 1420))
+  choose_level(tab, 1012)
+  stroke(tab, [at(300, 540), at(700, 520), at(1100, 560)])
+  rest: List<Text?> = ["M300 540L700 520L1100 560", "translate(2620 1420)", "1012 Pencil"]
+  expect the_rest(tab) == rest
+  tab.click(move_it)
+  expect passes(drawn(tab)[0], short_of_halden) and advice(tab) == "1000 hPa. {fits}"
+  expect the_rest(tab) == rest
+}
+
+test "the debrief has no button, and nothing to polish once the line is moved" {
+  tab = open_tab("/")
+  draw_ring(tab, 1000, tight)
+  hand_in_unfinished(tab)
+  expect tab.is_visible("To polish") and tab.texts(css(".polish .words")) == [near_varn]
+  expect buttons(tab) == 0
+  tab.click("Back to the pencil")
+  tab.click(move_it)
+  hand_in_unfinished(tab)
+  expect tab.is_visible("The isobars need more work.") and not tab.is_visible("To polish")
+}
+
+test "with any tool in hand, a press moves only its own line, and one Undo puts back just that" {
+  set_time_limit(2m)
+  tab = open_tab("/")
+  draw_ring(tab, 1000, tight)
+  draw_ring(tab, 1004, bulging)
+  mark(tab, "Low", at(2620, 1420))
+  mark(tab, "Suspect", at(3250, 1551))
+  choose_level(tab, 1012)
+  stroke(tab, [at(300, 540), at(700, 520)])
+  before = drawn(tab)
+  for tool in ["Pencil", "Nudge", "High", "Low", "Suspect", "Eraser"] {
+    tab.click(tool)
+    rest = the_rest(tab)
+    tab.click(css(".line:last-child .tip button"))
+    expect passes(drawn(tab)[0], short_of_halden) and drawn(tab)[1..] == before[1..]
+    expect the_rest(tab) == rest and tab.count(css(".progress", showing: "Halden")) == 1
+    tab.click("Undo")
+    expect drawn(tab) == before and the_rest(tab) == rest
+    expect tab.count(css(".progress", showing: "Halden")) == 1
+  }
+}
+
+test "the line bends just as it does for the same drag with Nudge" {
+  tab = open_tab("/")
+  draw_ring(tab, 1000, tight)
+  crossing = places(tab)[0].at
+  tab.click(move_it)
+  pressed = drawn(tab)
+  tab.click("Undo")
+  tab.click("Nudge")
+  stroke(tab, [crossing, short_of_halden])
+  expect drawn(tab) == pressed
+}
+
+test "a press that would cross another pressure says so, moves nothing and adds no step" {
+  tab = open_tab("/")
+  draw_ring(tab, 1000, tight)
+  choose_level(tab, 1004)
+
+  // This passes between the ring and where it should be, and may be left unfinished.
+  fence = each([at(3200, 1200), at(3200, 1800)].list(), [at(3200, 0), at(3200, 2800)].list())
+  stroke(tab, fence)
+  mark(tab, "Low", at(2620, 1420))
+  tab.click("Undo")
+  before = drawn(tab)
+  tab.click(move_it)
+  expect advice(tab) == "A 1000 line can't be pulled across the 1004 line."
+  expect drawn(tab) == before and tip_texts(tab) == [near_varn] and tab.is_enabled("Redo")
+  tab.click("Undo")
+  expect drawn(tab) == before[..1] and tab.count(css(".draft")) == 0
+}
