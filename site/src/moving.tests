@@ -1,9 +1,12 @@
 // The button on a spacing tip, which moves the line.
-import test_tabs { BrowserTab, css, open_tab }
+import test_tabs { BrowserTab, css, open_blank_tab, open_tab }
 import ./rules/geometry { Point }
 import ./rules/samples { at }
-import ./student { advice, choose_level, draw_ring, hand_in_unfinished, mark, stroke, verdicts }
-import ./tips { across_the_wind, drawn, fits, near_varn, places, tight, tip_texts }
+import ./student {
+  advice, choose_level, draw_ring, hand_in_unfinished, hold_and_move, mark, point_to, stroke,
+  verdicts,
+}
+import ./tips { across_the_wind, drawn, fits, marks, near_varn, places, tight, tighter, tip_texts }
 
 with test_tabs
 
@@ -55,9 +58,12 @@ test "a wind tip has no button, and stays when the line is moved elsewhere" {
   near_ulva = "Too near Ulva (1010.4). Move it toward Morva (1002.9)."
   expect tip_texts(tab) == [near_ulva, across_the_wind] and buttons(tab) == 1
   expect tab.texts(css(".tip:has(button) .words")) == [near_ulva]
+  description = tab.attribute(move_it, "aria-describedby") else panic("it has no description")
+  expect tab.texts(css("#{description} .words")) == [near_ulva]
   tab.click(move_it)
   expect passes(drawn(tab)[0], at(1872, 1549))
   expect tip_texts(tab) == [across_the_wind] and buttons(tab) == 0
+  expect tab.is_focused("Label of line 1")
 }
 
 test "an end that's near the move slides along its edge" {
@@ -125,6 +131,7 @@ test "with any tool in hand, a press moves only its own line, and one Undo puts 
     rest = the_rest(tab)
     tab.click(css(".line:last-child .tip button"))
     expect passes(drawn(tab)[0], short_of_halden) and drawn(tab)[1..] == before[1..]
+    expect tab.is_focused("Label of line 1")
     expect the_rest(tab) == rest and tab.count(css(".progress", showing: "Halden")) == 1
     tab.click("Undo")
     expect drawn(tab) == before and the_rest(tab) == rest
@@ -158,6 +165,68 @@ test "a press that would cross another pressure says so, moves nothing and adds 
   tab.click(move_it)
   expect advice(tab) == "A 1000 line can't be pulled across the 1004 line."
   expect drawn(tab) == before and tip_texts(tab) == [near_varn] and tab.is_enabled("Redo")
+  expect tab.is_focused(move_it)
   tab.click("Undo")
   expect drawn(tab) == before[..1] and tab.count(css(".draft")) == 0
+}
+
+test "the keyboard deals with one place at a time, and the focus ends on the line's label" {
+  tab = open_tab("/")
+  draw_ring(tab, 1000, tighter)
+  first = drawn(tab)
+  expect tip_texts(tab) == ["{near_varn} 1 more place like it."] and marks(tab) == 0
+  tab.press_in(css(".tip"), "tab")
+  expect tab.is_focused(move_it) and marks(tab) == 2
+  key = each("enter", "space")
+  tab.press(key)
+  second = drawn(tab)
+  expect passes(second[0], short_of_halden) and not passes(second[0], at(2979, 1081))
+  expect tip_texts(tab) == ["Too near Varn (996.8). Move it toward Bodrin (1001.2)."]
+  expect tab.is_focused(move_it) and marks(tab) == 1
+  expect tab.count(css(".isobar .halo")) == 1
+  tab.press(key)
+  expect passes(drawn(tab)[0], at(2979, 1081)) and tip_texts(tab) == []
+  expect tab.is_focused("Label of line 1") and marks(tab) == 0
+  expect tab.count(css(".isobar .halo")) == 1
+  tab.press("control+z")
+  expect drawn(tab) == second
+  tab.press("control+z")
+  expect drawn(tab) == first and marks(tab) == 0
+}
+
+test "pointing at the button marks the tip's places" {
+  tab = open_tab("/")
+  draw_ring(tab, 1000, tighter)
+  tab.hover(move_it)
+  expect marks(tab) == 2
+  tab.hover("Guide")
+  expect marks(tab) == 0
+}
+
+test "the button can be tapped on a phone" {
+  tab = open_blank_tab()
+  tab.add_touch_screen()
+  tab.visit("/")
+  draw_ring(tab, 1000, tighter)
+  tab.resize(390, 800)
+  expect tab.bounding_box(move_it).height >= 24.0 and not tab.overflows_horizontally(css("html"))
+  tab.tap(move_it)
+  expect passes(drawn(tab)[0], short_of_halden) and tab.is_focused(move_it) and marks(tab) == 1
+  tab.tap(move_it)
+  expect tip_texts(tab) == [] and tab.is_focused("Label of line 1") and marks(tab) == 0
+}
+
+test "a press in the middle of a nudge ends the nudge, and is a step of its own" {
+  tab = open_tab("/")
+  draw_ring(tab, 1000, tight)
+  tab.click("Nudge")
+  hold_and_move(tab, [at(2080, 1500), at(2050, 1500)])
+  nudged = drawn(tab)
+  tab.press_in(move_it, "enter")
+  moved = drawn(tab)
+  point_to(tab, at(2000, 1500))
+  tab.pointer_up()
+  expect passes(moved[0], short_of_halden) and drawn(tab) == moved
+  tab.click("Undo")
+  expect drawn(tab) == nudged
 }

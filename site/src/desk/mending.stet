@@ -33,7 +33,7 @@ pub fn take_hold(at: Point) -> Grip? {
 
 pub fn pull_to(grip: Grip, to: Point) { reshape(grip.index, pull(grip.line, grip.at, to)) }
 
-fn spacing_tip(index: Size) -> Tip? {
+pub fn spacing_tip(index: Size) -> Tip? {
   session.tips[index].first_where(tip => tip.topic == :spacing)
 }
 

@@ -19,7 +19,7 @@ ul:not(:has(li)) { display: none }
 
 .line:hover { background: #ffffff14 }
 .tips { grid-column: 1 / -1; display: grid; gap: 4px; padding-inline-end: 4px }
-.move { grid-column: 2; justify-self: start }
+.move { grid-column: 2; justify-self: start; border: 1px solid color-mix(in srgb, var(--tip-text) 35%, transparent) }
 .faulted { color: var(--bad) }
 p { margin: 0; font-size: 0.8125rem; line-height: 1.25 }
 select { width: 4.6rem; height: 1.9rem; min-height: 0; padding-block: 0; padding-inline-start: 8px; font-size: 0.8125rem; font-weight: 600 }

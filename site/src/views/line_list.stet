@@ -33,6 +33,7 @@ view LineRow(index: Size, line: Isobar, verdict: Verdict, tips: [Tip]) {
     on.focusout={spotlight.turn_off()}
   >
     <select
+      id="label-{index}"
       aria-label="Label of line {index + 1}"
       value={line.level}
       on.change={mending.relabel(index, value)}
@@ -51,12 +52,29 @@ view LineRow(index: Size, line: Isobar, verdict: Verdict, tips: [Tip]) {
       <div class="tips">
         for tip in tips {
           <TipView line={index} tip={tip}>
-            if tip.topic == :spacing {
-              <button class="small move" on.click={mending.respace(index)}>"Move it for me"</button>
-            }
+            if tip.topic == :spacing { <MoveButton index={index}/> }
           </TipView>
         }
       </div>
     }
   </li>
+}
+
+view MoveButton(index: Size) {
+  fn move() {
+    mending.respace(index)
+    spotlight.shine_on(:line(session.lines[index]))
+
+    // The button goes with its tip, and a tap doesn't give it the focus in every browser.
+    Window.focus(if mending.spacing_tip(index) is none { "label-{index}" } else { "move-{index}" })
+  }
+
+  <button
+    id="move-{index}"
+    class="small move"
+    aria-describedby="tip-{index}-spacing"
+    on.click={move()}
+  >
+    "Move it for me"
+  </button>
 }

@@ -12,7 +12,7 @@
   outline-offset: -2px;
 }
 
-.tip:hover, .tip:focus { background: color-mix(in srgb, var(--tip-text) 20%, transparent) }
+.tip:hover, .tip:focus-within { background: color-mix(in srgb, var(--tip-text) 20%, transparent) }
 .tip b { width: 2.3rem }
 
 /* The hidden word has to scroll with the list, or it would stretch the page. */

@@ -19,7 +19,9 @@ pub view TipView(line: Size, tip: Tip, level: Level? = none, children: view()) {
     on.focusout={spotlight.lose_focus()}
   >
     if level is some(hpa) { <b>"{hpa}"</b> } else { <Icon name={icons.lightbulb}/> }
-    <span><span class="sr-only">"Tip: "</span><span class="words">{explain_tip(tip)}</span></span>
+    <span id="tip-{line}-{tip.topic.name}">
+      <span class="sr-only">"Tip: "</span><span class="words">{explain_tip(tip)}</span>
+    </span>
     children()
   </div>
 }
