@@ -48,6 +48,7 @@ test "the guide explains both kinds of tip, and shows their marks" {
   expect tab.texts(css(".sample:has(.tip-mark) b")) == ["Too near.", "Cuts across the wind."]
   expect tab.texts(css(".sample:has(.course) b")) == ["Cuts across the wind."]
   expect tab.has_text(role(:dialog), "Tips are advice, and never count against you.")
+  expect tab.has_text(css(".sample", showing: "Too near."), "press “Move it for me”")
 }
 
 test "nothing that's done at random makes the page panic" {

@@ -58,7 +58,7 @@ pub view Guide(on.close) {
     <TipSample remedy={:move}>
       <b>"Too near."</b>
       " The line doesn't share out the gap between two stations. Even allowing for their winds, it's more than 1 hPa out. "
-      "Nudge it the way that the arrow points."
+      "Nudge it the way that the arrow points, or press “Move it for me” to bring it to where the two readings put it."
     </TipSample>
     <TipSample remedy={:turn(course: 0, degrees: 70)}>
       <b>"Cuts across the wind."</b>
