@@ -126,8 +126,8 @@ Its ticket leaves these open, and they're decided so:
 
 - A line goes all the way or not at all. If it would then meet one of another pressure, finished or
   not, it stays where it is.
-- As with Nudge, the bend may take the line past some other station, or clean over a small ring. The
-  move is still made, and the verdict says what's wrong.
+- As with Nudge, the bend may take the line past a station, or clean over a small ring. The move is
+  still made, and the verdict says what's wrong.
 
 ## Limits
 

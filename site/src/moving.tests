@@ -170,6 +170,18 @@ test "a press that would cross another pressure says so, moves nothing and adds 
   expect drawn(tab) == before[..1] and tab.count(css(".draft")) == 0
 }
 
+test "a bend that takes the line past a station is made, and the verdict says so" {
+  tab = open_tab("/")
+  draw_ring(tab, 1000, tight[..9] + [at(3340, 1730)])
+  expect tip_texts(tab)[0].starts_with("Too near Halden (1001.4). Move it toward Corvik (999.6).")
+  tab.click(move_it)
+  expect advice(tab)
+    == "1000 hPa. Passes on the wrong side of Varn (996.8). Move it, or draw another 1000 line there."
+  expect tip_texts(tab) == [] and tab.is_focused("Label of line 1")
+  tab.click("Undo")
+  expect verdicts(tab) == [fits]
+}
+
 test "the keyboard deals with one place at a time, and the focus ends on the line's label" {
   tab = open_tab("/")
   draw_ring(tab, 1000, tighter)
