@@ -128,6 +128,8 @@ Its ticket leaves these open, and they're decided so:
   not, it stays where it is.
 - As with Nudge, the bend may take the line past a station, or clean over a small ring. The move is
   still made, and the verdict says what's wrong.
+- Where a line doubles back close to the crossing, a press takes the part that crosses, though a drag
+  with Nudge might catch the other.
 
 ## Limits
 
@@ -206,6 +208,14 @@ returns. What the page passes to the rules, and shows of their answers, is only 
 - The remark is made just when its rule says, and names the level that's furthest from the truth.
   Lines that would be right if the faulty station had read truly never get it.
 
+**Move it for me (rules 10 and 11)**
+
+- The moved line keeps its label. A ring stays closed, and each end stays on its own edge of the chart.
+- Putting it in the old line's place changes no other line, nor the unfinished one, the marks or the
+  circled station. That's refused just when it would meet another pressure. Undo is only tested.
+- It's the same line whatever the faulty station reads, and wherever that stands. It's worked out
+  from the old line and its tip alone, with no hidden field. Where it lands is only tested.
+
 **Highs and lows**
 
 - No drawing makes one place right for both an H and an L, if it's over 400 km from every report
@@ -231,6 +241,8 @@ returns. What the page passes to the rules, and shows of their answers, is only 
 - Tips, against a plain model on bent lines from 60 charts, and by hand at each limit. On a sample of
   charts, a tip never moves a line away from its level in the true field, and the way that a line
   was drawn makes no difference.
+- That "Move it for me" brings a line within 5 km of where the readings put it, and rids it of that
+  place, on bent lines from 60 charts. That it bends as Nudge does, rule 10, and where the focus goes.
 - Rule 7, on the page. The checks and the review are worked out first, and aren't given the tips.
 - Rule 9, on all 2,997 charts, both in native code and as JavaScript.
 - Rule 5. Hashes pin the stations, winds, fault, centers and true lines of all 2,997 charts, both in

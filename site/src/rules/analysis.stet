@@ -59,7 +59,7 @@ pub fn Analysis.replace_line(edit self, index: Size, line: Isobar) {
       or any i, other in old @lines.all { i != index and line.clashes_with(other) })
   claim @lines.all
     == if succeeds { (old @lines.all).with_item_at(index, line) } else { old @lines.all }
-  claim @draft == old @draft
+  claim @draft == old @draft and @marks == old @marks and @suspect == old @suspect
 
   if @draft is some(draft) and draft.level != line.level and paths_meet(draft.points, line.points) {
     fail Crossing { level: draft.level }

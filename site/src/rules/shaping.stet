@@ -116,6 +116,7 @@ fn inside(x: F64, y: F64) -> Point {
 // With `held_before`, it's held on the segment before that point, even if another part is nearer.
 pub fn pull(line: Isobar, from: Point, to: Point, held_before: Size? = none) -> Isobar {
   claim result.level == line.level and result.is_ring() == line.is_ring()
+  claim line.is_ring() or end_on_same_edges(line, result)
 
   points = subdivided(line.points)
   (start, end) = if held_before is some(index) {
@@ -152,6 +153,15 @@ pub fn pull(line: Isobar, from: Point, to: Point, held_before: Size? = none) -> 
   // So a pull can't fail.
   prove is_whole(pulled)
   Isobar { level: line.level, points: pulled }
+}
+
+pub spec fn end_on_same_edges(a: Isobar, b: Isobar) -> Bool {
+  share_an_edge(a.points[0], b.points[0])
+    and share_an_edge(a.points[a.points.size - 1], b.points[b.points.size - 1])
+}
+
+spec fn share_an_edge(a: Point, b: Point) -> Bool {
+  (a.x == b.x and (a.x == 0 or a.x == width)) or (a.y == b.y and (a.y == 0 or a.y == height))
 }
 
 // A line's end, moved along its edge until it's abreast of `to`.

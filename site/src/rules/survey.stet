@@ -10,7 +10,7 @@ import ./isobar { Isobar, Level }
 import ./missing { Gap, Missing, Stray, gap_of, has_gap, has_stray_line, is_listed, missing_lines }
 import ./network { Network }
 import ./report { Report, are_decisive }
-import ./tips { Tip, tips_for }
+import ./tips { Tip, respaced, tips_for }
 import ./verdict { Verdict, check_line, is_misplaced, is_stranded, only_a_stranded_line_is_left }
 
 pub data Survey { sound: Network, faulty: Report }
@@ -274,4 +274,25 @@ pub proof fn faulty_report_never_counts(
   }
 
   claim if survey.review(lines, marks) returns review { changed.review(lines, marks) == review }
+}
+
+// Nor does it play any part in where a line is moved to follow its tip.
+pub proof fn faulty_report_moves_no_line(
+  survey: Survey,
+  other: Report,
+  lines: [Isobar],
+  index: Size,
+) {
+  require index < lines.size
+
+  spec changed = Survey { ..survey, faulty: other }
+  claim if survey.check(lines) returns verdicts and survey.tips(lines, verdicts) returns tips {
+    every k, tip in tips[index] {
+      if respaced(lines[index], tip.worst()) returns moved {
+        respaced(lines[index], changed.tips(lines, changed.check(lines))[index][k].worst()) == moved
+      }
+    }
+  }
+
+  faulty_report_never_counts(survey, other, lines, [])
 }

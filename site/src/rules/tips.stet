@@ -5,7 +5,7 @@ import ./missing { Gap, gap_of }
 import ./network { Network }
 import ./passage { Passage, is_judged_at, passages_of }
 import ./report { Report, Wind }
-import ./shaping { pull }
+import ./shaping { end_on_same_edges, pull }
 
 // Misses and angles are in millionths, so that a float's last digit can't decide a limit or a tie.
 const million = 1_000_000
@@ -109,6 +109,7 @@ fn worst_first(places: [Place]) -> List<Place> {
 // The line, pulled from one of its places to where the two readings alone put its level.
 pub fn respaced(line: Isobar, place: Place) -> Isobar {
   claim result.level == line.level and result.is_ring() == line.is_ring()
+  claim line.is_ring() or end_on_same_edges(line, result)
 
   (lower, higher) = if place.first.tenths < place.second.tenths {
     (place.first, place.second)
