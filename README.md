@@ -147,21 +147,26 @@ Its ticket leaves these open, and they're decided so:
 
 ## What's proved
 
-Nearly all of the claims are in site/src/rules and site/src/weather. They hold for every call that
-returns. What the page passes to the rules, and shows of their answers, is only tested.
+Nearly all of the claims are in site/src/rules and site/src/weather. They don't rule out a panic or
+a hang. What the page passes to the rules, and shows of their answers, is only tested. So are rules
+5, 7, 9 and 10.
+
+Two sound stations are *neighbors* if no third is inside the circle that just spans them.
 
 **Crossing (rules 1 and 2)**
 
 - Both rules hold for all work that the page can hold, whether it's drawn, nudged, relabeled or
   loaded. Rule 1 covers drafts too, from their second point on.
 - Two segments are said to meet just when they share a point.
-- Once a draft or a line is made, it's refused only if it meets one of another pressure. Work that
-  keeps the rules is never refused when it's loaded. A nudge always gives a line, which stays closed
-  or open. Its shape, making a line from a stroke, and the JSON that it's saved as are only tested.
+- Once a stroke has made a draft or a line, that's refused only if it meets one of another pressure.
+  Making one from a stroke is only tested.
+- Work that keeps the rules is never refused when it's loaded. Writing and reading its JSON is only
+  tested.
+- A nudged line keeps its label, and stays closed or open. Its new shape is only tested.
 
 **Acceptance (rule 3)**
 
-- The debrief's answer is just the definition of *consistent* above.
+- The debrief accepts a drawing just when it's *consistent*, as that's defined above.
 - A line parts two points just when the straight way between them crosses it an odd number of times.
   That's for any line, wherever it ends or however it crosses itself, and any points off the edge.
   Apart from ends on the edge, a line lies wholly on one side of any other that it doesn't meet.
@@ -173,48 +178,58 @@ returns. What the page passes to the rules, and shows of their answers, is only 
 
 **Findings**
 
-- The debrief lists a faulty or a missing line just when it doesn't accept the drawing. That needs a
-  chart to have sound reports, with none exactly on a level, which is proved of every chart.
-- A line is faulted if it passes between two neighboring stations and its level's lines are wrong
-  for those two, or if it's out of order with all the stations.
+- On every chart, the debrief lists a faulted or a missing line just when it doesn't accept the
+  drawing.
+- A line is faulted if it passes between two neighbors and its level's lines are wrong for those
+  two. It's also faulted if another level's lines are wrong between it and every sound station.
+- **"Fits" promises no more than that.** A line can fit with a station on its wrong side, if all of
+  that station's neighbors are on that side too. The debrief then finds the level missing there.
 - If a level's lines are wrong for any two stations, the level is listed as missing, or one of its
   lines is faulted, or a line is told to take that label.
 - Rule 6, both ways: two neighbors are listed just when they're a gap, and no line of that level is
   said to pass on the wrong side of either.
 - A line is only called missing between a sound station below its level and one above, where no line
   of that level passes but a faulted one.
-- Each verdict is true of the stations that it names. For instance, if a line can't be between two,
-  then it does pass between them, and both are above its level or both below.
+- If a line can't be between two stations, it does pass between them, and both are above its level
+  or both below. If "one is enough" between two, it and another of its level do pass between them.
+- If a line "passes on the wrong side of" a station, it parts that one from another that belongs on
+  the same side. That it blames the right one of the two is only tested.
+- If a line is told to take another label, it passes between two stations that need that level.
+  That the new label mends it is only tested.
 - No line of a consistent drawing is faulted, **once the whole drawing is there.** Until then, one
   can be, as the limits say. Once a line's own level is all drawn and right, it can only be faulted
-  for being out of order with another level.
+  because another level's lines are wrong between it and a station.
 
 **The faulty report (rule 4)**
 
-- On every chart, it's the only wrong one. Each other report reads the true field, and it's off by
-  the amount for its difficulty, to within 0.5 hPa.
-- It's plotted with the sound ones, but isn't among them. Each line's verdict, its tips and the
-  whole review stay the same whatever it reads and wherever it stands.
+- On every chart, it has the only wrong pressure, and is off by the amount for its difficulty, to
+  within 0.5 hPa. The winds are only tested.
+- It's plotted with the sound ones, but isn't among them. Whatever it reads and wherever it stands,
+  a drawing gets the same verdicts, tips, missing lines and acceptance, and its highs and lows are
+  judged the same.
 
-**Tips, and believing the faulty report (rules 7 to 9)**
+**Tips (rule 8), and believing the faulty report**
 
 - A faulted line gets no tip. Any other's tips come from that line and the sound reports alone.
 - A line is judged at just the pairs of stations that the rule gives, and each place of a tip is at
   one of them. A spacing tip needs a miss of over 1 hPa. A wind tip needs an angle of over 35°,
   between winds of 15 knots or more that are at most 60° apart, and names the lower station first.
-  Working out the misses and angles, and that each place that earns a tip gets one, is only tested.
 - A line has at most one tip of each kind, spacing first. It names the worst of its places, and ties
   go by the names.
-- The remark is made just when its rule says, and names the level that's furthest from the truth.
-  Lines that would be right if the faulty station had read truly never get it.
+- The rest is only tested: the misses and angles themselves, which way a tip says to move or turn,
+  and that each place that earns a tip gets one.
+- "Your lines believe it" is said just when its rule says, and names the level that's furthest from
+  the truth. It's never said of lines that would be right if the faulty station had read truly.
 
-**Move it for me (rules 10 and 11)**
+**Move it for me (rule 11)**
 
 - The moved line keeps its label. A ring stays closed, and each end stays on its own edge of the chart.
-- Putting it in the old line's place changes no other line, nor the unfinished one, the marks or the
-  circled station. That's refused just when it would meet another pressure. Undo is only tested.
-- It's the same line whatever the faulty station reads, and wherever that stands. It's worked out
-  from the old line and its tip alone, with no hidden field. Where it lands is only tested.
+- The move changes no other line, nor the unfinished one, the marks or the circled station. It's
+  refused just when the line would meet another pressure.
+- The move depends on the old line and its tip alone. The hidden field and the faulty report play no
+  part in it.
+- Where the line lands is only tested. **It may no longer fit,** and its verdict may not say so. A
+  small ring can be pulled right off its station (see REVIEWS.md).
 
 **Highs and lows**
 
@@ -224,15 +239,14 @@ returns. What the page passes to the rules, and shows of their answers, is only 
 **The page**
 
 - Start over only clears the chart after the student has said yes to a question.
-- Of the places that are tried for a red note, it takes one on a station's words only if they all
-  are, and one on a reading only if they all are. Which places are tried, and how large the words
-  are, is only tested.
+- A red note covers a station's words only if it would at every place that's tried, and the same
+  goes for a reading. Which places are tried, and how large the words are, is only tested.
 
 ## What's only tested
 
 - That the definition of *consistent* is the right one, against a model with no geometry in it, and
   on contours of fields other than the hidden one.
-- Which of several true faults a verdict names, which station of a pair it blames, and the wording.
+- Which of several true faults a verdict names, and the wording.
 - That each mistake is listed just once, which holds for most drawings and not for all. A line that
   strays can get the next line faulted too, or be called missing as well.
 - That a level has one "Missing" finding at most.
