@@ -79,3 +79,75 @@ These follow README.md or the ticket, but could hurt a student.
 - A full disk, which the page reports. Back while Start over is asking. Two tabs on different charts.
   A double click on Erase. Letting go of the pencil off the chart.
 - A refused move on a phone, and C214, which offers the most levels, at three widths.
+
+## 2027-01-09, a second look, at dab1b83
+
+This looks where the review above didn't. The code is the same, so that review's bugs stand, and
+these are numbered on from them. Points are as above. Each case starts on a clean chart, and was
+seen in Chromium.
+
+### Bugs, worst first
+
+**5. "Passes on the wrong side" can blame stations that are right, and name none that's wrong.**
+
+- Input: on B114, draw a 1004 ring through (3300, 2250), (3700, 2200), (3920, 2400), (3900, 2680),
+  (3400, 2680) and (3230, 2480). It's too far east for its low, so it holds Inver (1002.8) and
+  Zell (1009.4), and leaves out Garvo (1000.5).
+- Right: it names Zell and Garvo. A ring round Inver and Garvo, with Zell and Eskin outside, fits.
+- Seen: "Passes on the wrong side of Inver (1002.8) and Eskin (1005.0).", under the chart and again in
+  the debrief. Both are on their right sides, so a student who follows that makes the line worse.
+- How often: on charts 1 to 200 of each kind, I slid each true ring 200 km east or west, north or
+  south, or both. Of the 15,972 that got this verdict, 201 named a station that was still on its true
+  side, on 149 charts. All but four of those rings had slid off all of their own stations. One such
+  is a 1000 ring round Lanark (1003.2) alone on A45, which blames Porvik and Carnet.
+
+**6. Three charts show a "true center" where the true field has none.**
+
+- Input: on C226, trace the true lines, circle Elvik, put an H at (843, 629) and at (3478, 2158), and
+  an L at (1573, 2064). Those are the field's only centers away from the edge. Hand in.
+- Right: a + on those three alone, since the page says that "a + is a true center".
+- Seen: a fourth + at (2332, 1458), on the floor of a trough. The pressure falls all along it to the
+  real low, which is 970 km away and 6.8 hPa deeper. The debrief says "You found 3 of the 4
+  centers." and "The low near Askel (996.7) isn't marked.", and withholds "A sound analysis". Asking
+  for that mark follows README.md's rule of 800 km, but the + then tells the student that it's real.
+- How often: I went uphill or downhill from every + on all 2,997 charts. The others are on ridges, at
+  (1190, 1193) on C66 and (2088, 740) on C128. C66 marks the student down in the same way. Every
+  other + is within 45 km of a real center.
+
+**7. On a few charts, one reading is printed over another.**
+
+- Input: open B925 on a phone, 390 pixels wide, and look at Elvik (211, 1073) and Harra (596, 1117).
+- Right: both readings can be read, since they're what the student draws from.
+- Seen: Harra's 1025.1 covers the ".2" of Elvik's 1023.2. At 1400 pixels wide it still runs into the
+  2. Readings also overlap on C639 (Dunmar and Eskin), C740 (Skarn and Amrock) and B821 (Selby and
+  Wick), by a quarter of their width or more on the phone. I found none worse on the 2,997.
+
+### For the owner to decide
+
+- **Should a double click at the end of a line jam the next one?** On A1, click a 1008 line through
+  (650, 0), (1900, 400), (1750, 1300), (1480, 2300) and (2000, 2480), and double-click at (4000, 2300).
+  That leaves an unfinished line of one point on its end, which rule 1 allows. Choose 1004, and each
+  click, even at (3500, 1900), is told "A 1004 line can't cross the 1008 line", until the point is
+  dropped.
+- **Should choosing a pressure relabel an unfinished line without a word?** It's also how one tints
+  the readings. Begin a 1012 line, choose 1000, and draw elsewhere. The page says "The unfinished 1000
+  line was dropped", and one Undo brings it back as 1000. Neither README.md nor the guide says so.
+- **Should a second touch throw away a long stroke?** Draw most of a ring with a finger, and brush the
+  chart with another. The stroke goes, with no message, and Undo is disabled. A pen draws nothing
+  while a touch rests on the chart. The touches and the pen were emulated.
+- **May a code's chart change to mend bug 6?** Rule 5 says that it never does, and its hashes take in
+  the true centers.
+
+### Tried, with nothing found
+
+- On all 2,997 charts, the pencil's smoothing gives no true line a tip, and the faulty reading is
+  always across a level from the truth.
+- On 600 charts, each true line that fits was mislabeled by 4 and by 8 hPa in the whole drawing, and
+  was always told its true label. Pressing "Move it for me" over and over always came to an end, on
+  2,867 lines that were 1.5 hPa out.
+- Shortcuts after the focused button has gone, and while a dialog is open. Escape in each dialog.
+  Back while Hand in is asking. A relabel that's refused.
+- Clicks while zoomed, after panning by keyboard and after a resize, at three window shapes. A phone
+  on its side. Nudging among all of C832's lines, which have the most points, at 18 ms a move.
+- Odd codes in the address. A reload straight after a stroke. Back to a cached page after another tab
+  has changed the work. Blocked storage, which the page reports.
