@@ -1,12 +1,15 @@
 // The button on a spacing tip, which moves the line.
 import test_tabs { BrowserTab, css, open_blank_tab, open_tab }
 import ./rules/geometry { Point }
+import ./rules/isobar { Isobar, Level }
 import ./rules/samples { at }
 import ./student {
   advice, choose_level, draw_ring, hand_in_unfinished, hold_and_move, mark, point_to, stroke,
   verdicts,
 }
 import ./tips { across_the_wind, drawn, fits, marks, near_varn, places, tight, tighter, tip_texts }
+import ./weather/chart { Chart }
+import ./weather/code { Code }
 
 with test_tabs
 
@@ -170,16 +173,59 @@ test "a press that would cross another pressure says so, moves nothing and adds 
   expect drawn(tab) == before[..1] and tab.count(css(".draft")) == 0
 }
 
-test "a bend that takes the line past a station is made, and the verdict says so" {
+fn refusal(past: Str) -> Text {
+  "Moving it there would take it past {past}. Use Nudge, or draw it again."
+}
+
+const close_round_kaldo = [
+  at(2670, 1450), at(2640, 1520), at(2580, 1540), at(2510, 1520), at(2490, 1450), at(2510, 1390),
+  at(2580, 1360), at(2640, 1390),
+].list()
+
+test "a press that would take the line past a station says so, moves nothing and adds no step" {
   tab = open_tab("/")
-  draw_ring(tab, 1000, tight[..9] + [at(3340, 1730)])
-  expect tip_texts(tab)[0].starts_with("Too near Halden (1001.4). Move it toward Corvik (999.6).")
+  (level, ring, station) = each(
+    (Level(996), close_round_kaldo, "Kaldo (994.3)"),
+    (Level(1000), tight[..9] + [at(3340, 1730)], "Varn (996.8)"),
+  )
+
+  draw_ring(tab, level, ring)
+  (before, tips) = (drawn(tab), tip_texts(tab))
   tab.click(move_it)
-  expect advice(tab)
-    == "1000 hPa. Passes on the wrong side of Varn (996.8). Move it, or draw another 1000 line there."
-  expect tip_texts(tab) == [] and tab.is_focused("Label of line 1")
+  expect advice(tab) == refusal(station)
+  expect drawn(tab) == before and verdicts(tab) == [fits] and tip_texts(tab) == tips
+  expect tab.is_focused(move_it)
   tab.click("Undo")
-  expect verdicts(tab) == [fits]
+  expect drawn(tab) == [] and tab.is_disabled("Undo")
+}
+
+test "a press may take the line past the faulty station" {
+  tab = open_tab("/?chart=B520")
+  draw_ring(tab, 996, [
+    at(1480, 360), at(1780, 350), at(2040, 420), at(2380, 510), at(2580, 670), at(2240, 820),
+    at(1830, 890), at(1560, 810), at(1430, 640), at(1430, 400),
+  ])
+
+  expect tip_texts(tab)[0].starts_with("Too near Merrow (1002.1)")
+  before = Isobar { level: 996, points: drawn(tab)[0] }
+  tab.click(move_it)
+  after = Isobar { level: 996, points: drawn(tab)[0] }
+  torsk = Chart(Code { difficulty: :changeable, number: 520 }).survey.faulty
+  expect torsk.name == "Torsk" and after.cuts_off(torsk.at) != before.cuts_off(torsk.at)
+  expect advice(tab) == "996 hPa. {fits}" and tip_texts(tab) == []
+}
+
+test "a press that would take the line clean over one of another pressure is refused too" {
+  tab = open_tab("/")
+  draw_ring(tab, 1000, tight)
+  choose_level(tab, 1004)
+
+  // This lies between the ring and where it should be, and may be left unfinished.
+  small = [at(3125, 1430), at(3195, 1450), at(3210, 1560), at(3160, 1625), at(3115, 1600)].list()
+  stroke(tab, each(small + [small[0]], small[..3].list()))
+  before = drawn(tab)
+  tab.click(move_it)
+  expect advice(tab) == refusal("the 1004 line") and drawn(tab) == before
 }
 
 test "the keyboard deals with one place at a time, and the focus ends on the line's label" {
