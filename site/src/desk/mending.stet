@@ -1,8 +1,9 @@
 // Changes to lines that are already drawn.
 import ../rules/geometry { Point }
 import ../rules/isobar { Isobar, Level }
+import ../rules/lines { Crossing }
 import ../rules/shaping { pull, subdivided }
-import ../rules/tips { Tip, respaced }
+import ../rules/tips { Tip }
 import ./session
 
 // How near to a line a press has to be, in kilometers.
@@ -31,7 +32,19 @@ pub fn take_hold(at: Point) -> Grip? {
   Grip { index, line: session.lines[index], at }
 }
 
-pub fn pull_to(grip: Grip, to: Point) { reshape(grip.index, pull(grip.line, grip.at, to)) }
+// If the line would cross another, it stays where it last was.
+pub fn pull_to(grip: Grip, to: Point) {
+  pulled = pull(grip.line, grip.at, to)
+  session.revise(work => work.replace_line(grip.index, pulled)) catch crossing {
+    return tell_crossing(pulled.level, crossing)
+  }
+
+  session.tell_verdict(grip.index)
+}
+
+fn tell_crossing(level: Level, crossing: Crossing) {
+  session.tell("A {level} line can't be pulled across the {crossing.level} line.", :bad)
+}
 
 pub fn spacing_tip(index: Size) -> Tip? {
   session.tips[index].first_where(tip => tip.topic == :spacing)
@@ -40,17 +53,10 @@ pub fn spacing_tip(index: Size) -> Tip? {
 // Moves a line at the place that its spacing tip names, as a step of its own.
 pub fn respace(index: Size) {
   tip = spacing_tip(index) else return
-  pulled = respaced(session.lines[index], tip.worst())
-  session.begin_step()
-  reshape(index, pulled)
-  session.end_step()
-}
-
-// If the line would cross another, it stays where it last was.
-fn reshape(index: Size, pulled: Isobar) {
-  session.revise(work => work.replace_line(index, pulled)) catch crossing {
-    session.tell("A {pulled.level} line can't be pulled across the {crossing.level} line.", :bad)
-    return
+  session.step(
+    work => work = session.chart.survey.respace(work, index, tip.worst())
+  ) catch crossing {
+    return tell_crossing(session.lines[index].level, crossing)
   }
 
   session.tell_verdict(index)

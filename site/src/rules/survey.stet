@@ -1,5 +1,6 @@
 // All the reports on a chart, and the review of a drawing against them. This is where the faulty
 // report is set aside, so that no other rule ever sees it.
+import ./analysis { Analysis }
 import ./centers { Center, Mark, centers_of }
 import ./consistency {
   accepts, consistent_lines_suit_stations, is_consistent, lines_between, stations_agree,
@@ -8,9 +9,10 @@ import ./consistency {
 import ./geometry { Point }
 import ./isobar { Isobar, Level }
 import ./missing { Gap, Missing, Stray, gap_of, has_gap, has_stray_line, is_listed, missing_lines }
+import ./moving { with_line_moved }
 import ./network { Network }
 import ./report { Report, are_decisive }
-import ./tips { Tip, respaced, tips_for }
+import ./tips { Place, Tip, respaced, tips_for }
 import ./verdict { Verdict, check_line, is_misplaced, is_stranded, only_a_stranded_line_is_left }
 
 pub data Survey { sound: Network, faulty: Report }
@@ -63,6 +65,16 @@ pub fn Survey.tips(self, lines: [Isobar], verdicts: [Verdict]) -> List<List<Tip>
   } else {
     tips_for(@sound, lines[i])
   })
+}
+
+// The work after a press of "Move it for me", for this place of one of its lines.
+pub fn Survey.respace(self, work: Analysis, index: Size, place: Place) -> Analysis {
+  require index < work.lines.all.size
+  claim if succeeds and is_consistent(@sound.reports, work.lines.all) {
+    is_consistent(@sound.reports, result.lines.all)
+  }
+
+  with_line_moved(work, index, respaced(work.lines.all[index], place), @sound.reports)
 }
 
 pub data Review {
