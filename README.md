@@ -47,7 +47,9 @@ server.
 8. The hidden field and the faulty report play no part in any tip.
 9. On every chart, the true lines get no tip and no remark.
 10. One Undo puts back exactly what a press of "Move it for me" changed.
-11. The hidden field and the faulty report play no part in where that press takes the line.
+11. The hidden field and the faulty report play no part in where that press takes the line, or in
+    whether it's refused.
+12. That press never makes an accepted drawing refused.
 
 The brief leaves these open, and they're decided so:
 
@@ -118,16 +120,19 @@ Each spacing tip in the list of lines has this button. Wind tips have none, and 
 - A press deals with the one place that the tip names. It takes the line where it crosses the
   straight way between the two stations, and brings it to where the two readings alone put its level.
   The line bends as it would for that drag with Nudge, and nothing else changes.
+- It has to leave every sound station, and every line of another pressure, on the side that it was
+  on. Otherwise nothing moves, and the page names the first such station alphabetically, or failing
+  that a line. The refusal for meeting a line comes first. Nudge may pass anything that it doesn't meet.
 - The move is saved, and is one step for Undo and Redo. The line's verdict is then shown under the
   chart. A press that moves nothing says why, and adds no step.
 - The button keeps the focus if the line still has a spacing tip. Otherwise the line's label gets it.
 
-Its ticket leaves these open, and they're decided so:
+Its tickets leave these open, and they're decided so:
 
 - A line goes all the way or not at all. If it would then meet one of another pressure, finished or
   not, it stays where it is.
-- As with Nudge, the bend may take the line past a station, or clean over a small ring. The move is
-  still made, and the verdict says what's wrong.
+- An unfinished line of another pressure has to stay on its side too, from its second point on. Of
+  several lines that would be passed, the one that was drawn first is named.
 - Where a line doubles back close to the crossing, a press takes the part that crosses, though a drag
   with Nudge might catch the other.
 
@@ -221,15 +226,16 @@ Two sound stations are *neighbors* if no third is inside the circle that just sp
 - "Your lines believe it" is said just when its rule says, and names the level that's furthest from
   the truth. It's never said of lines that would be right if the faulty station had read truly.
 
-**Move it for me (rule 11)**
+**Move it for me (rules 11 and 12)**
 
 - The moved line keeps its label. A ring stays closed, and each end stays on its own edge of the chart.
-- The move changes no other line, nor the unfinished one, the marks or the circled station. It's
-  refused just when the line would meet another pressure.
-- The move depends on the old line and its tip alone. The hidden field and the faulty report play no
-  part in it.
-- Where the line lands is only tested. **It may no longer fit,** and its verdict may not say so. A
-  small ring can be pulled right off its station (see REVIEWS.md).
+- The move changes no other line, nor the unfinished one, the marks or the circled station.
+- It never makes an accepted drawing refused.
+- It's refused just when the line would meet another pressure, or would change sides with a sound
+  station or a line of another pressure. A meeting is named first, then the first such station
+  alphabetically, and then a line. Which line is named is only tested.
+- The hidden field and the faulty report play no part in where the line goes, or in a refusal.
+- Where the line lands is only tested.
 
 **Highs and lows**
 

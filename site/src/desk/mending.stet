@@ -1,10 +1,10 @@
 // Changes to lines that are already drawn.
 import ../rules/geometry { Point }
 import ../rules/isobar { Isobar, Level }
-import ../rules/lines { Crossing }
 import ../rules/shaping { pull, subdivided }
 import ../rules/tips { Tip }
 import ./session
+import ./wording { explain_obstacle }
 
 // How near to a line a press has to be, in kilometers.
 const reach = 110
@@ -36,14 +36,10 @@ pub fn take_hold(at: Point) -> Grip? {
 pub fn pull_to(grip: Grip, to: Point) {
   pulled = pull(grip.line, grip.at, to)
   session.revise(work => work.replace_line(grip.index, pulled)) catch crossing {
-    return tell_crossing(pulled.level, crossing)
+    return session.tell(explain_obstacle(:meets_line(crossing.level), pulled.level), :bad)
   }
 
   session.tell_verdict(grip.index)
-}
-
-fn tell_crossing(level: Level, crossing: Crossing) {
-  session.tell("A {level} line can't be pulled across the {crossing.level} line.", :bad)
 }
 
 pub fn spacing_tip(index: Size) -> Tip? {
@@ -55,8 +51,8 @@ pub fn respace(index: Size) {
   tip = spacing_tip(index) else return
   session.step(
     work => work = session.chart.survey.respace(work, index, tip.worst())
-  ) catch crossing {
-    return tell_crossing(session.lines[index].level, crossing)
+  ) catch obstacle {
+    return session.tell(explain_obstacle(obstacle, session.lines[index].level), :bad)
   }
 
   session.tell_verdict(index)

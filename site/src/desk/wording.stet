@@ -1,6 +1,7 @@
 // Puts the rules' findings into sentences.
 import ../rules/isobar { Level }
 import ../rules/missing { Missing }
+import ../rules/moving { Obstacle }
 import ../rules/report { Report, hectopascals }
 import ../rules/tips { Tip }
 import ../rules/verdict { Verdict }
@@ -61,6 +62,16 @@ pub fn explain_tip(tip: Tip) -> Text {
 
   if tip.places.size == 1 { return advice }
   "{advice} {(tip.places.size - 1).with_noun("more place", "more places")} like it."
+}
+
+pub fn explain_obstacle(obstacle: Obstacle, level: Level) -> Text {
+  passed = match obstacle {
+    :meets_line(other) => return "A {level} line can't be pulled across the {other} line."
+    :past_station(report) => cite(report)
+    :past_line(other) => "the {other} line"
+  }
+
+  "Moving it there would take it past {passed}. Use Nudge, or draw it again."
 }
 
 pub fn explain_fault(faulty: Report, true_tenths: Int) -> Text {

@@ -174,18 +174,18 @@ pub proof fn a_ruler_finds_the_line(
 }
 
 // A line can be swapped for any other of its level that has the same things on each side.
-pub proof fn only_sides_matter(reports: [Report], lines: [Isobar], model: Isobar, line: Isobar) {
-  require lines.size < 1 << 48  // A list has room for one more.
-  require line.level == model.level, every other in lines { line.lies_like(model, other) }
-  require every report in reports { line.cuts_off(report.at) == model.cuts_off(report.at) }
-  claim if is_consistent(reports, lines + [model]) { is_consistent(reports, lines + [line]) }
+pub proof fn only_sides_matter(reports: [Report], lines: [Isobar], index: Size, line: Isobar) {
+  require index < lines.size, line.level == lines[index].level
+  require every other in lines { line.lies_like(lines[index], other) }
+  require every report in reports { line.cuts_off(report.at) == lines[index].cuts_off(report.at) }
+  claim if is_consistent(reports, lines) { is_consistent(reports, lines.with_item_at(index, line)) }
 
-  (was, now) = (lines + [model], lines + [line])
-  (known, knows) = (witnesses(reports, was), witnesses(reports, now))
-  votes_decide(was)
+  (model, now) = (lines[index], lines.with_item_at(index, line))
+  (known, knows) = (witnesses(reports, lines), witnesses(reports, now))
+  votes_decide(lines)
   votes_decide(now)
   prove every level: Level {
-    Witness.on_line(line).vote(now, level) == Witness.on_line(model).vote(was, level)
+    Witness.on_line(line).vote(now, level) == Witness.on_line(model).vote(lines, level)
   } by {
     if level != line.level {
       count_same(
@@ -197,6 +197,6 @@ pub proof fn only_sides_matter(reports: [Report], lines: [Isobar], model: Isobar
   }
 
   prove every level: Level {
-    every i, witness in knows { witness.vote(now, level) == known[i].vote(was, level) }
+    every i, witness in knows { witness.vote(now, level) == known[i].vote(lines, level) }
   }
 }

@@ -39,8 +39,8 @@ pub proof fn tidying_changes_no_answer(
 
   // Each line can be swapped for the other.
   if tidy(line, stations, lines) returns smooth {
-    only_sides_matter(reports, lines.all, line, smooth)
-    only_sides_matter(reports, lines.all, smooth, line)
+    only_sides_matter(reports, lines.all + [line], lines.all.size, smooth)
+    only_sides_matter(reports, lines.all + [smooth], lines.all.size, line)
   }
 }
 

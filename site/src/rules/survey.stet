@@ -74,6 +74,10 @@ pub fn Survey.respace(self, work: Analysis, index: Size, place: Place) -> Analys
     is_consistent(@sound.reports, result.lines.all)
   }
 
+  claim if succeeds {
+    result.lines.all[index] == respaced(work.lines.all[index], place)
+  }
+
   with_line_moved(work, index, respaced(work.lines.all[index], place), @sound.reports)
 }
 
@@ -288,21 +292,26 @@ pub proof fn faulty_report_never_counts(
   claim if survey.review(lines, marks) returns review { changed.review(lines, marks) == review }
 }
 
-// Nor does it play any part in where a line is moved to follow its tip.
+// Nor does it play any part in where a line is moved to follow its tip, or in whether it's moved.
 pub proof fn faulty_report_moves_no_line(
   survey: Survey,
   other: Report,
-  lines: [Isobar],
+  work: Analysis,
   index: Size,
 ) {
-  require index < lines.size
+  require index < work.lines.all.size
 
   spec changed = Survey { ..survey, faulty: other }
+  spec lines = work.lines.all
   claim if survey.check(lines) returns verdicts and survey.tips(lines, verdicts) returns tips {
     every k, tip in tips[index] {
-      if respaced(lines[index], tip.worst()) returns moved {
-        respaced(lines[index], changed.tips(lines, changed.check(lines))[index][k].worst()) == moved
-      }
+      place = changed.tips(lines, changed.check(lines))[index][k].worst()
+      (if survey.respace(work, index, tip.worst()) returns moved {
+        changed.respace(work, index, place) returns also and also == moved
+      })
+        and (if survey.respace(work, index, tip.worst()) fails obstacle {
+          changed.respace(work, index, place) fails also and also == obstacle
+        })
     }
   }
 
