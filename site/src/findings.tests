@@ -42,6 +42,36 @@ test "a ring that only leaves out Wyre isn't called missing too" {
   expect dotted_gaps(tab, 1012) == 0
 }
 
+fn parts(pair: Str, side: Str, level: Level) -> Text {
+  "Passes between {pair}, which are both {side} {level}. Move it, or draw another {level} line there."
+}
+
+test "no station is blamed if one way has fewer stations wrong, and the other fewer hPa" {
+  tab = open_tab("/?chart=B114")
+  draw_ring(tab, 1004, [
+    at(3300, 2250), at(3700, 2200), at(3920, 2400), at(3900, 2680), at(3400, 2680), at(3230, 2480),
+  ])
+
+  [told] = verdicts(tab) else panic("not one line")
+  expect told == parts("Garvo (1000.5) and Inver (1002.8)", "below", 1004)
+    or told == parts("Eskin (1005.0) and Zell (1009.4)", "above", 1004)
+  expect advice(tab) == "1004 hPa. {told}" and tab.count(css(".isobar.faulted")) == 1
+  hand_in_unfinished(tab)
+  expect findings(tab, 1004)[0] == told
+}
+
+test "no station is blamed if either way leaves as many wrong" {
+  tab = open_tab("/?chart=A45")
+  draw_ring(tab, 1000, [
+    at(1230, 200), at(1190, 300), at(1080, 350), at(980, 300), at(930, 200), at(980, 100),
+    at(1080, 80), at(1190, 100),
+  ])
+
+  [told] = verdicts(tab) else panic("not one line")
+  expect told.starts_with("Passes between ") and told.contains("Lanark (1003.2)")
+  expect told.contains("Porvik") != told.contains("Carnet")
+}
+
 const fits = "Fits the reports on either side."
 
 const round_ulva = [
