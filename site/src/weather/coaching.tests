@@ -147,7 +147,7 @@ fn bent_lines(chart: Chart) -> List<Isobar> {
   lines + lines.map(wavy)
 }
 
-fn first_charts() -> List<Chart> {
+pub fn first_charts() -> List<Chart> {
   Difficulty.all.flat_map(difficulty => List.filled_by(20, i => Chart(Code {
     difficulty,
     number: i + 1,
