@@ -78,6 +78,16 @@ The brief leaves these open, and they're decided so:
 - A true center's + is drawn over everything else. During the debrief, a station's words and the red
   notes keep off it where there's room.
 
+### The wrong side
+
+- **Which stations are blamed.** Take the neighbors that the line passes between, counting each
+  station once, and try the higher pressure on one side of the line and then on the other. If one way
+  leaves fewer of them on the wrong side, and also fewer hPa in all between those readings and the
+  level, it goes by that way. Of each two neighbors that it wrongly parts, it then "passes on the
+  wrong side of" one.
+- Otherwise it "passes between" two neighbors that it wrongly parts, the lower first. That's a fault
+  too, and hides no gap in the debrief.
+
 ### Tips
 
 Tips are advice, and never faults. Only a finished line that isn't faulted gets any. It's judged at
@@ -143,6 +153,10 @@ Its tickets leave these open, and they're decided so:
   and fits once a second ring goes round Korsk. So that verdict offers both, as does "Can't be here
   without…". They still count as faults, and are shown at once. More rarely, such a line is told to
   take another label, with no such offer.
+- The reports can't always settle which of two stations a line has on the wrong side, and "Passes
+  between…" leaves that to the student. Even where one way is better on both counts, it may not be
+  the true field's. So a ring that has slid right off its own stations can still blame one that's
+  right. On 600 charts, with each true ring slid 200 km in eight ways, 30 of some 18,000 blames did.
 - A ring round the faulty station is judged as if no station were there. So it may be told that no
   report calls for it, which is a hint.
 - The feathers round a wind to 5 knots, and tips go by its exact speed. So winds of 13 or 14 knots
@@ -195,10 +209,10 @@ Two sound stations are *neighbors* if no third is inside the circle that just sp
   said to pass on the wrong side of either.
 - A line is only called missing between a sound station below its level and one above, where no line
   of that level passes but a faulted one.
-- If a line can't be between two stations, it does pass between them, and both are above its level
-  or both below. If "one is enough" between two, it and another of its level do pass between them.
+- If a line can't be between two stations, or is faulted because it "passes between" them, it does
+  pass between them, and both are above its level or both below. If "one is enough" between two, it and another of its level do pass between them.
 - If a line "passes on the wrong side of" a station, it parts that one from another that belongs on
-  the same side. That it blames the right one of the two is only tested.
+  the same side. Which of the two it blames, if either, is only tested.
 - If a line is told to take another label, it passes between two stations that need that level.
   That the new label mends it is only tested.
 - No line of a consistent drawing is faulted, **once the whole drawing is there.** Until then, one
@@ -253,6 +267,7 @@ Two sound stations are *neighbors* if no third is inside the circle that just sp
 - That the definition of *consistent* is the right one, against a model with no geometry in it, and
   on contours of fields other than the hidden one.
 - Which of several true faults a verdict names, and the wording.
+- Which stations are blamed, against a plain model on misplaced rings from 60 charts.
 - That each mistake is listed just once, which holds for most drawings and not for all. A line that
   strays can get the next line faulted too, or be called missing as well.
 - That a level has one "Missing" finding at most.

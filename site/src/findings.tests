@@ -58,6 +58,13 @@ test "no station is blamed if one way has fewer stations wrong, and the other fe
   expect advice(tab) == "1004 hPa. {told}" and tab.count(css(".isobar.faulted")) == 1
   hand_in_unfinished(tab)
   expect findings(tab, 1004)[0] == told
+
+  // The verdict hides no gap, not even at the stations that it names.
+  survey = Chart(Code { difficulty: :changeable, number: 114 }).survey
+  [blank] = survey.review([], []).missing.filter(it => it.level == 1004) else panic("not just one")
+  inside: List<Text> = ["Inver", "Zell"]
+  unparted = blank.gaps.count(gap => inside.has(gap.lower.name) == inside.has(gap.higher.name))
+  expect dotted_gaps(tab, 1004) == unparted
 }
 
 test "no station is blamed if either way leaves as many wrong" {

@@ -29,6 +29,7 @@ pub fn explain(verdict: Verdict, level: Level) -> Text {
     :mislabeled(other) => "The reports on either side make this a {other} line."
     :wrong_side(strays) =>
       "Passes on the wrong side of {cite_all(strays)}. Move it, or draw another {level} line there."
+    :parts_wrongly(a, b) => "Passes between {cite(a)} and {cite(b)}, which are both {side_of(a, level)} {level}. Move it, or draw another {level} line there."
     :doubled(a, b) =>
       "Another {level} line also runs between {cite(a)} and {cite(b)}, and one is enough."
     :uncalled_for(a, b) =>
@@ -89,7 +90,7 @@ pub fn cited_in(verdict: Verdict) -> List<Report> {
   match verdict {
     :fits | :unconfirmed | :mislabeled(_) => []
     :wrong_side(strays) => strays
-    :doubled(a, b) | :uncalled_for(a, b) => [a, b]
+    :parts_wrongly(a, b) | :doubled(a, b) | :uncalled_for(a, b) => [a, b]
     :out_of_order(report, _) => [report]
   }
 }

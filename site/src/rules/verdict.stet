@@ -17,6 +17,8 @@ pub type Verdict =
   | mislabeled(Level)
   // It passes these stations on the wrong side.
   | wrong_side(List<Report>)
+  // It passes one of these two on the wrong side, and the reports don't settle which.
+  | parts_wrongly(Report, Report)
   // Another line of the same level passes between these two as well.
   | doubled(Report, Report)
   // Its level isn't between the readings anywhere along it. These two are an example.
@@ -44,6 +46,8 @@ pub spec fn Verdict.is_true_of(self, reports: [Report], lines: [Isobar], line: I
     :wrong_side(strays) => not strays.is_empty() and every a in strays {
       reports.has(a) and any b in reports { is_parted_wrongly(line, a, b) }
     }
+    :parts_wrongly(a, b) =>
+      reports.has(a) and reports.has(b) and is_parted_wrongly(line, a, b) and a.tenths <= b.tenths
     :doubled(a, b) => reports.has(a)
       and reports.has(b)
       and line.separates(a.at, b.at)
@@ -105,7 +109,7 @@ pub fn check_line(network: Network, lines: [Isobar], line: Isobar) -> Verdict {
   proof votes_are_unanimous(network.reports, lines)
   flanks = flanks_of(network, line)
   objections = flanks.filter(flank => flank.objects(lines, line.level))
-  if not objections.is_empty() { return diagnose(lines, line.level, flanks, objections) }
+  if not objections.is_empty() { return diagnose(lines, line, flanks, objections) }
 
   var beside = flanks.map(flank => flank.inner) + flanks.map(flank => flank.outer)
   if beside.is_empty() and network.nearest(line.inner_point()) is some(report) { beside = [report] }
@@ -168,24 +172,31 @@ fn Flank.straddles(self, level: Level) -> Bool {
 }
 
 // Picks the most useful thing to say about a line that some of its flanks object to.
-fn diagnose(lines: [Isobar], level: Level, flanks: [Flank], objections: [Flank]) -> Verdict {
+fn diagnose(lines: [Isobar], line: Isobar, flanks: [Flank], objections: [Flank]) -> Verdict {
   require not objections.is_empty()
-  proved require every flank in objections { flanks.has(flank) and flank.objects(lines, level) }
+  proved require every flank in objections {
+    flanks.has(flank) and flank.objects(lines, line.level)
+  }
+
   claim result.is_fault()
   claim match result {
-    :mislabeled(other) => other != level
+    :mislabeled(other) => other != line.level
       and every flank in flanks { flank.straddles(other) and flank.objects(lines, other) }
     :uncalled_for(a, b) =>
-      (a, b) == objections[0].by_pressure() and not objections[0].straddles(level)
-    :doubled(a, b) => (a, b) == objections[0].by_pressure() and objections[0].straddles(level)
+      (a, b) == objections[0].by_pressure() and not objections[0].straddles(line.level)
+    :doubled(a, b) => (a, b) == objections[0].by_pressure() and objections[0].straddles(line.level)
     :wrong_side(named) => not named.is_empty() and every report in named {
       any flank in flanks {
-        not flank.straddles(level) and (report == flank.inner or report == flank.outer)
+        not flank.straddles(line.level) and (report == flank.inner or report == flank.outer)
       }
+    }
+    :parts_wrongly(a, b) => any flank in flanks {
+      not flank.straddles(line.level) and (a, b) == flank.by_pressure()
     }
     else => false
   }
 
+  level = line.level
   for other in levels_nearest(level) {
     if flanks.all(flank => flank.straddles(other) and flank.objects(lines, other)) {
       return :mislabeled(other)
@@ -197,17 +208,47 @@ fn diagnose(lines: [Isobar], level: Level, flanks: [Flank], objections: [Flank])
 
   misplaced = objections.filter(flank => not flank.straddles(level))
   if misplaced.is_empty() { return :doubled(lower, higher) }
-  :wrong_side(strays(level, flanks, misplaced))
+
+  is_corner_high = settled_vote(stations_of(flanks), [line], level) else {
+    (first, second) = misplaced[0].by_pressure()
+    return :parts_wrongly(first, second)
+  }
+
+  :wrong_side(strays(level, misplaced, not is_corner_high))
+}
+
+fn stations_of(flanks: [Flank]) -> List<Report> {
+  var stations = List<Report>()
+  for flank in flanks {
+    stations.push_unique(flank.inner)
+    stations.push_unique(flank.outer)
+  }
+
+  stations
+}
+
+// Whether the chart's north-west corner is above the level, and so which side of the lines is the
+// higher. That's only settled if one answer wrongs fewer of the stations, and by fewer hPa in all.
+fn settled_vote(stations: [Report], lines: [Isobar], level: Level) -> Bool? {
+  var lead = 0, tenths_lead = 0
+  for report in stations {
+    is_above = Witness.at_station(report).vote(lines, level) else continue
+    sign = if is_above { 1 } else { -1 }
+    lead += sign
+    tenths_lead += sign * (report.tenths - level * 10).abs()
+  }
+
+  if lead > 0 and tenths_lead > 0 { return true }
+  if lead < 0 and tenths_lead < 0 { false } else { none }
 }
 
 // Of each pair that's on one side of the level, this is the station on the line's other side.
-fn strays(level: Level, flanks: [Flank], misplaced: [Flank]) -> List<Report> {
+fn strays(level: Level, misplaced: [Flank], is_inner_high: Bool) -> List<Report> {
   claim result.is_empty() == misplaced.is_empty()
   claim every report in result {
     any flank in misplaced { report == flank.inner or report == flank.outer }
   }
 
-  is_inner_high = flanks.sum(flank => flank.inner.tenths - flank.outer.tenths) > 0
   var found = List<Report>()
   for flank in misplaced {
     are_both_high = flank.inner.tenths > level * 10

@@ -42,3 +42,24 @@ test "a ring round a lone low fits, and with no reports at all it's unconfirmed"
   expect check_line(lone_low, [line], line) == :fits
   expect check_line(Network([]), [line], line) == :unconfirmed
 }
+
+// A 1004 ring round Middle alone, though its neighbor East is below 1004 too.
+fn verdict_among(north: Int, south: Int, west: Int) -> (Verdict, List<Report>) {
+  reports = [
+    station("Middle", 2000, 1400, 10030),
+    station("East", 2500, 1400, 10010),
+    station("North", 2000, 900, north),
+    station("South", 2000, 1900, south),
+    station("West", 1500, 1400, west),
+  ].list()
+
+  line = ring(1004, 2000, 1400, 100)
+  (check_line(Network(reports), [line], line), reports)
+}
+
+test "a station is only blamed if the other way is worse in both stations and hPa" {
+  // A low inside leaves East wrong by 3 hPa. A high leaves the four others wrong by 3.1, or by 3.
+  (settled, reports) = verdict_among(10047, 10047, 10047)
+  expect settled == :wrong_side([reports[1]])
+  expect verdict_among(10047, 10047, 10046).0 == :parts_wrongly(reports[1], reports[0])
+}
