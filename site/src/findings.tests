@@ -2,7 +2,9 @@
 import test_tabs { BrowserTab, css, open_tab }
 import ./rules/isobar { Isobar, Level }
 import ./rules/samples { at }
-import ./student { advice, circle, draw_ring, hand_in_unfinished, short_of_wyre, verdicts }
+import ./student {
+  advice, choose_level, circle, draw_ring, hand_in_unfinished, short_of_wyre, stroke, verdicts,
+}
 import ./weather/chart { Chart }
 import ./weather/code { Code }
 
@@ -80,6 +82,29 @@ test "no station is blamed if either way leaves as many wrong" {
 }
 
 const fits = "Fits the reports on either side."
+
+// On A3, this runs down the east side of the high, and out at the west edge.
+const down_and_west =
+  [at(1250, 650), at(1350, 1200), at(1220, 1700), at(1000, 2050), at(550, 2330), at(0, 2250)].list()
+
+test "a line doesn't fit with a station close by on its wrong side, until another line mends that" {
+  tab = open_tab("/?chart=A3")
+  choose_level(tab, 1012)
+  stroke(tab, [at(0, 300), at(200, 110), at(500, 100), at(1000, 250)] + down_and_west)
+  told = "Passes on the wrong side of Ystra (1011.5). Move it, or draw another 1012 line there."
+  expect advice(tab) == "1012 hPa. {told}" and verdicts(tab) == [told]
+  stroke(tab, [at(0, 450), at(400, 330), at(600, 0)])
+  expect verdicts(tab) == [fits, fits]
+}
+
+test "a station that's far from the line is left to the debrief" {
+  tab = open_tab("/?chart=A3")
+  choose_level(tab, 1012)
+  stroke(tab, [at(1100, 0)] + down_and_west)
+  expect verdicts(tab) == [fits]
+  hand_in_unfinished(tab)
+  expect findings(tab, 1012)[0].starts_with("Missing between Ystra (1011.5) and ")
+}
 
 const round_ulva = [
   at(720, 1480), at(800, 1320), at(1050, 1260), at(1300, 1350), at(1390, 1550), at(1250, 1680),
