@@ -57,6 +57,24 @@ pub fn turn(from: Point, to: Point, point: Point) -> Int {
   (to.x - from.x) * (point.y - from.y) - (to.y - from.y) * (point.x - from.x)
 }
 
+// Whether any part of the path is at most `reach` from the point.
+pub fn Point.is_within_path(self, reach: Int, path: [Point]) -> Bool {
+  for i in 1..path.size {
+    if @is_within_segment(reach, path[i - 1], path[i]) { return true }
+  }
+
+  false
+}
+
+fn Point.is_within_segment(self, reach: Int, a: Point, b: Point) -> Bool {
+  // These two are the distances along the segment and away from it, each times its length.
+  along = (@x - a.x) * (b.x - a.x) + (@y - a.y) * (b.y - a.y)
+  away = turn(a, b, self)
+  if along <= 0 { return @is_within(reach, a) }
+  if along >= a.squared_distance(b) { return @is_within(reach, b) }
+  away * away <= reach * reach * a.squared_distance(b)
+}
+
 fn have_same_sign(a: Int, b: Int) -> Bool { (a > 0 and b > 0) or (a < 0 and b < 0) }
 
 fn spans_overlap(a: Int, b: Int, c: Int, d: Int) -> Bool {

@@ -14,6 +14,13 @@ test "segments that only come close don't meet" {
   expect not segments_meet(at(0, 0), at(10, 10), at(6, 5), at(6, 5))
 }
 
+test "a path is within reach of a point by its nearest part, which may be between its points" {
+  // The first stretch is 1000 long, and the first point is 200 from the middle of it.
+  path = [at(1000, 1000), at(1600, 1800), at(1600, 1800), at(3000, 1800)]
+  point = each(at(1460, 1280), at(880, 840), at(2500, 2000), at(3120, 1960))
+  expect point.is_within_path(200, path) and not point.is_within_path(199, path)
+}
+
 type Small = Int where 0 <= it <= 3
 
 // On a grid this small, segments can only first meet at an end, or at a fraction of their length

@@ -74,6 +74,26 @@ pub spec fn is_misplaced(network: Network, lines: [Isobar], line: Isobar) -> Boo
   }
 }
 
+// The station is at most 200 km from the line, which parts it from one that belongs on the same
+// side. Even with the level's other lines, it's at odds with all that the line passes between.
+pub spec fn strays_past(network: Network, lines: [Isobar], line: Isobar, report: Report) -> Bool {
+  report.at.is_within_path(200, line.points)
+    and (any other in network.reports {
+      is_beside(network, line, other) and is_parted_wrongly(line, report, other)
+    })
+    and (every other in network.reports {
+      if is_beside(network, line, other) { not stations_agree(lines, line.level, report, other) }
+    })
+}
+
+// The line passes between the station and one of its neighbors.
+spec fn is_beside(network: Network, line: Isobar, report: Report) -> Bool {
+  any link in network.links {
+    (a, b) = network.ends(link)
+    line.separates(a.at, b.at) and (report == a or report == b)
+  }
+}
+
 // At some level, it disagrees with all the stations.
 pub spec fn is_stranded(network: Network, lines: [Isobar], line: Isobar) -> Bool {
   not network.reports.is_empty()
@@ -101,6 +121,9 @@ pub fn check_line(network: Network, lines: [Isobar], line: Isobar) -> Verdict {
   // A wrong line is always faulted.
   claim if is_misplaced(network, lines, line) { result.is_fault() }
   claim if is_stranded(network, lines, line) { result.is_fault() }
+  claim every report in network.reports {
+    if strays_past(network, lines, line, report) { result.is_fault() }
+  }
 
   // And what's said of it is true.
   claim if lines.has(line) { result.is_true_of(network.reports, lines, line) }

@@ -5,6 +5,7 @@ import ../rules/geometry { Point, height, width }
 import ../rules/isobar { Isobar, Level }
 import ../rules/report { Report }
 import ../rules/samples { ring }
+import ../rules/shaping { pull }
 import ./chart { Chart }
 import ./coaching { first_charts }
 
@@ -109,4 +110,40 @@ test "on sixty charts, stations are blamed just when one way is better, and then
   }
 
   expect settled > 1000 and unsettled > 100
+}
+
+// The line, pulled to 100 km beyond a station that's within 500 km of it.
+fn pulled_over(line: Isobar, station: Point) -> Isobar? {
+  from = try line.points.min_by(point => point.squared_distance(station))
+  if not from.is_within(500, station) { return none }
+  pull(line, from, from.toward(station, 1.0 + 100.0 / from.distance(station)))
+}
+
+test "on sixty charts, a true line that's pulled just over one station no longer fits" {
+  set_time_limit(2m)
+  var beyond_neighbors = 0
+  for chart in first_charts() {
+    reports = chart.survey.sound.reports
+    pairs = neighbors(reports)
+    for line in chart.true_lines {
+      if chart.survey.check([line]) != [:fits] { continue }
+      others = chart.true_lines.filter(other => other != line and other.level == line.level)
+      for report in reports {
+        pulled = pulled_over(line, report.at) else continue
+        passed = reports.filter(other => pulled.cuts_off(other.at) != line.cuts_off(other.at))
+        is_close = pulled.points.any(point => point.is_within(200, report.at))
+        if passed != [report] or not is_close { continue }
+
+        verdict = chart.survey.check([pulled] + others)[0]
+        expect verdict != :fits
+        is_beside = pairs.any(((a, b)) => a == report and pulled.separates(a.at, b.at))
+        if not is_beside and verdict is :wrong_side(named) {
+          expect named == [report]
+          beyond_neighbors += 1
+        }
+      }
+    }
+  }
+
+  expect beyond_neighbors > 20
 }
