@@ -68,7 +68,8 @@ The brief leaves these open, and they're decided so:
   line of that level parts. A level's gaps make one finding, and each is dotted on the chart.
 - A high or a low is right within 400 km of a report that's the highest or lowest for 800 km around,
   or in an innermost ring of your own that makes a center of that kind. A ring makes none if it's
-  faulted, or if a reading in it calls for another ring. A center that's within 450 km of the edge
+  faulted, or if a reading in it calls for another ring. It still makes one if it's only faulted by
+  the check of stations within 200 km, below. A center that's within 450 km of the edge
   needn't be marked, and doesn't count for a mark that's within 400 km of a center further in.
 - Where one innermost ring holds two centers, as on B30, one mark finds both.
 - The debrief's red words and letters keep off the stations' words, and the faulty note names its
@@ -87,6 +88,17 @@ The brief leaves these open, and they're decided so:
   wrong side of" one.
 - Otherwise it "passes between" two neighbors that it wrongly parts, the lower first. That's a fault
   too, and hides no gap in the debrief.
+- **Stations close by.** A line that would fit is also checked against each sound station at most
+  200 km from it, taking its level's other lines into account. Stations further off are left to the
+  debrief.
+
+The ticket for these leaves the following open, and they're decided so:
+
+- A station close by only counts against a line that parts it from one that belongs on the same
+  side. So a right line isn't blamed for a station that another line of its level has wrong.
+- A line that runs straight through a col has the higher readings first on one side and then on the
+  other. Its stations are weighed as above, with its level's other lines counted. If neither way is
+  better, it "passes between" a station close by and another, which needn't be neighbors.
 
 ### Tips
 
@@ -157,6 +169,9 @@ Its tickets leave these open, and they're decided so:
   between…" leaves that to the student. Even where one way is better on both counts, it may not be
   the true field's. So a ring that has slid right off its own stations can still blame one that's
   right. On 600 charts, with each true ring slid 200 km in eight ways, 30 of some 18,000 blames did.
+- A line can fit with a station on its wrong side, if that's over 200 km from it and the line parts
+  it from none of its neighbors. On A3, a 1012 line from (1100, 0) down to (0, 2250) can fit with
+  Ystra among the higher readings. The debrief then finds the level missing there.
 - A ring round the faulty station is judged as if no station were there. So it may be told that no
   report calls for it, which is a hint.
 - The feathers round a wind to 5 knots, and tips go by its exact speed. So winds of 13 or 14 knots
@@ -201,8 +216,11 @@ Two sound stations are *neighbors* if no third is inside the circle that just sp
   drawing.
 - A line is faulted if it passes between two neighbors and its level's lines are wrong for those
   two. It's also faulted if another level's lines are wrong between it and every sound station.
-- **"Fits" promises no more than that.** A line can fit with a station on its wrong side, if all of
-  that station's neighbors are on that side too. The debrief then finds the level missing there.
+- And it's faulted over a station within 200 km, if it parts that from one of those neighbors that
+  belongs on the same side, and its level's lines are wrong between that station and all of them.
+  This check blames no station that's further off. Measuring the 200 km is only tested, and so is a
+  line whose neighbors disagree with each other, as at a col.
+- **"Fits" promises no more than that,** as the limits say.
 - If a level's lines are wrong for any two stations, the level is listed as missing, or one of its
   lines is faulted, or a line is told to take that label.
 - Rule 6, both ways: two neighbors are listed just when they're a gap, and no line of that level is

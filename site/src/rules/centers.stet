@@ -5,7 +5,7 @@ import ./geometry { Point }
 import ./isobar { Isobar, interval }
 import ./network { Network }
 import ./report { Report }
-import ./verdict { check_line }
+import ./verdict { check_by_neighbors }
 
 pub table Kind | letter: Str | sign: Int {
   high         | "H"         | 1
@@ -66,10 +66,11 @@ pub fn Mark.is_supported(self, network: Network, lines: [Isobar]) -> Bool {
 // A ring, and the one kind of center that it makes.
 data Core { ring: Isobar, kind: Kind }
 
-// A ring that's faulted makes no center, and nor does one that lacks a line inside it.
+// A ring makes no center if the neighbors that it passes between fault it, or if it lacks a line
+// inside it.
 fn core_at(point: Point, network: Network, lines: [Isobar]) -> Core? {
   ring = try innermost_rings(lines, point).first()
-  if check_line(network, lines, ring).is_fault() { return none }
+  if check_by_neighbors(network, lines, ring).is_fault() { return none }
 
   nearest = Witness.at_station(try network.nearest(point))
   just_above = Witness { at: point, tenths: ring.level * 10 + 1 }

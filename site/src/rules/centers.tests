@@ -1,4 +1,5 @@
 import ./samples { at, ring, station }
+import ./verdict { check_line }
 
 // A low of 1001 hPa in the middle, with the highest readings close to the edges.
 const basin = Network([
@@ -51,4 +52,11 @@ test "a center of the student's own is sound if its ring is of that kind" {
 
 test "a ring with the wrong label doesn't turn a low into a high" {
   expect not is_sound(:high, at(2000, 1400), [ring(1000, 2000, 1400, 300)])
+}
+
+test "a ring that's only faulted over a station close by still makes its center" {
+  dip = station("Dip", 2750, 1900, 10030)
+  (network, outer) = (Network(basin.reports + [dip]), ring(1004, 2000, 1400, 600))
+  expect check_line(network, [outer], outer) == :wrong_side([dip])
+  expect Mark { kind: :low, at: at(1500, 900) }.is_supported(network, [outer])
 }

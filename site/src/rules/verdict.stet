@@ -9,6 +9,9 @@ import ./isobar { Isobar, Level, highest_level, levels_between, lowest_level }
 import ./network { Network, some_link_is_split }
 import ./report { Report, are_decisive }
 
+// A line that would fit is held to every station this close to it, in kilometers.
+const close_reach = 200
+
 pub type Verdict =
   | fits
   // It passes between no two stations, but none rules it out.
@@ -61,7 +64,7 @@ pub spec fn Verdict.is_true_of(self, reports: [Report], lines: [Isobar], line: I
 }
 
 // The line passes between the two, yet both are above its level or both are below.
-spec fn is_parted_wrongly(line: Isobar, a: Report, b: Report) -> Bool {
+fn is_parted_wrongly(line: Isobar, a: Report, b: Report) -> Bool {
   line.separates(a.at, b.at)
     and (max(a.tenths, b.tenths) < line.level * 10 or min(a.tenths, b.tenths) > line.level * 10)
 }
@@ -128,6 +131,23 @@ pub fn check_line(network: Network, lines: [Isobar], line: Isobar) -> Verdict {
   // And what's said of it is true.
   claim if lines.has(line) { result.is_true_of(network.reports, lines, line) }
 
+  verdict = check_by_neighbors(network, lines, line)
+  if verdict is :fits { check_close_by(network, lines, line) } else { verdict }
+}
+
+// The first part of the check, which goes by the neighbors that the line passes between.
+pub fn check_by_neighbors(network: Network, lines: [Isobar], line: Isobar) -> Verdict {
+  claim if lines.has(line) and is_consistent(network.reports, lines) { not result.is_fault() }
+  claim if suits_stations(network.reports, lines, line.level) {
+    result is :fits | :unconfirmed | :out_of_order(_, _)
+  }
+
+  claim if is_misplaced(network, lines, line) { result.is_fault() }
+  claim if is_stranded(network, lines, line) { result.is_fault() }
+  claim if lines.has(line) or not result.is_fault() {
+    result.is_true_of(network.reports, lines, line)
+  }
+
   proof votes_decide(lines)
   proof votes_are_unanimous(network.reports, lines)
   flanks = flanks_of(network, line)
@@ -153,12 +173,81 @@ pub fn check_line(network: Network, lines: [Isobar], line: Isobar) -> Verdict {
   if flanks.is_empty() { :unconfirmed } else { :fits }
 }
 
+// A station can be on the wrong side though the line parts it from none of its neighbors, since
+// they may all be on that side too. This looks for such a station close to a line that would fit.
+fn check_close_by(network: Network, lines: [Isobar], line: Isobar) -> Verdict {
+  claim result is :fits | :wrong_side(_) | :parts_wrongly(_, _)
+  claim result is :fits or result.is_true_of(network.reports, lines, line)
+  claim if suits_stations(network.reports, lines, line.level) { result is :fits }
+  claim every report in network.reports {
+    if strays_past(network, lines, line, report) { result.is_fault() }
+  }
+
+  // Stations further off are left to the debrief.
+  claim if result is :wrong_side(named) {
+    every report in named { report.at.is_within_path(200, line.points) }
+  }
+
+  proof votes_decide(lines)
+  beside = stations_of(flanks_of(network, line))
+  prove every report in beside {
+    network.reports.has(report) and is_beside(network, line, report)
+  }
+
+  prove every report in network.reports {
+    if is_beside(network, line, report) { beside.has(report) }
+  }
+
+  settled = settled_vote(beside, lines, line.level)
+
+  // A station that this line doesn't part wrongly from any of those is another line's concern.
+  found = network.reports.filter(report => {
+    Witness.at_station(report).vote(lines, line.level) != settled
+      and report.at.is_within_path(close_reach, line.points)
+      and cut_from(report, beside, lines, line) is not none
+  })
+
+  first = found.first() else return :fits
+  if settled is none and cut_from(first, beside, lines, line) is some(other) {
+    return parting(first, other)
+  }
+
+  :wrong_side(found)
+}
+
+// The nearest of `others` that the line wrongly parts the station from, with no line to mend that.
+fn cut_from(report: Report, others: [Report], lines: [Isobar], line: Isobar) -> Report? {
+  claim if result is some(other) {
+    others.has(other)
+      and is_parted_wrongly(line, report, other)
+      and not stations_agree(lines, line.level, report, other)
+  } else {
+    every other in others {
+      not is_parted_wrongly(line, report, other) or stations_agree(lines, line.level, report, other)
+    }
+  }
+
+  proof votes_decide(lines)
+  others
+    .filter(other => is_parted_wrongly(line, report, other))
+    .filter(other => are_at_odds(report, other, lines, line.level))
+    .min_by(other => other.at.squared_distance(report.at))
+}
+
+fn parting(a: Report, b: Report) -> Verdict {
+  if a.tenths <= b.tenths { :parts_wrongly(a, b) } else { :parts_wrongly(b, a) }
+}
+
 fn flanks_of(network: Network, line: Isobar) -> List<Flank> {
   claim every flank in result {
     network.reports.has(flank.inner) and network.reports.has(flank.outer)
   }
 
   claim every flank in result { line.separates(flank.inner.at, flank.outer.at) }
+  claim every flank in result {
+    is_beside(network, line, flank.inner) and is_beside(network, line, flank.outer)
+  }
+
   claim every link in network.links {
     (a, b) = network.ends(link)
     if line.separates(a.at, b.at) {
@@ -179,11 +268,13 @@ fn flanks_of(network: Network, line: Isobar) -> List<Flank> {
   flanks
 }
 
+// The level's lines are wrong for these two.
+fn are_at_odds(a: Report, b: Report, lines: [Isobar], level: Level) -> Bool {
+  votes_differ(Witness.at_station(a).vote(lines, level), Witness.at_station(b).vote(lines, level))
+}
+
 fn Flank.objects(self, lines: [Isobar], level: Level) -> Bool {
-  votes_differ(
-    Witness.at_station(@inner).vote(lines, level),
-    Witness.at_station(@outer).vote(lines, level),
-  )
+  are_at_odds(@inner, @outer, lines, level)
 }
 
 fn Flank.by_pressure(self) -> (Report, Report) {
@@ -231,16 +322,16 @@ fn diagnose(lines: [Isobar], line: Isobar, flanks: [Flank], objections: [Flank])
 
   misplaced = objections.filter(flank => not flank.straddles(level))
   if misplaced.is_empty() { return :doubled(lower, higher) }
-
-  is_corner_high = settled_vote(stations_of(flanks), [line], level) else {
-    (first, second) = misplaced[0].by_pressure()
-    return :parts_wrongly(first, second)
-  }
-
+  is_corner_high = settled_vote(stations_of(flanks), [line], level)
+    else return parting(misplaced[0].inner, misplaced[0].outer)
   :wrong_side(strays(level, misplaced, not is_corner_high))
 }
 
 fn stations_of(flanks: [Flank]) -> List<Report> {
+  claim every report: Report {
+    result.has(report) == any flank in flanks { report == flank.inner or report == flank.outer }
+  }
+
   var stations = List<Report>()
   for flank in flanks {
     stations.push_unique(flank.inner)
@@ -253,6 +344,9 @@ fn stations_of(flanks: [Flank]) -> List<Report> {
 // Whether the chart's north-west corner is above the level, and so which side of the lines is the
 // higher. That's only settled if one answer wrongs fewer of the stations, and by fewer hPa in all.
 fn settled_vote(stations: [Report], lines: [Isobar], level: Level) -> Bool? {
+  claim result is none
+    or any report in stations { Witness.at_station(report).vote(lines, level) == result }
+
   var lead = 0, tenths_lead = 0
   for report in stations {
     is_above = Witness.at_station(report).vote(lines, level) else continue

@@ -1,4 +1,4 @@
-import ./samples { north_south, ring, slope_reports, station, swerve }
+import ./samples { north_south, ring, slope_reports, station, swerve, west_east }
 
 const slope = Network(slope_reports())
 
@@ -62,4 +62,42 @@ test "a station is only blamed if the other way is worse in both stations and hP
   (settled, reports) = verdict_among(10047, 10047, 10047)
   expect settled == :wrong_side([reports[1]])
   expect verdict_among(10047, 10047, 10046).0 == :parts_wrongly(reports[1], reports[0])
+}
+
+const middle = north_south(1008, 2000)
+
+// The last station is east of the middle, and so is its only neighbor.
+fn with_outlier(outlier: Report) -> Network {
+  Network([
+    station("West", 1500, 500, 10060),
+    station("East", 2500, 500, 10100),
+    station("Between", 2500, 1500, 10100),
+    outlier,
+  ])
+}
+
+test "a line that would fit is held to a station that's at most 200 km from it" {
+  (close, far) = (station("Close", 2200, 2500, 10070), station("Far", 2201, 2500, 10070))
+  expect check_line(with_outlier(close), [middle], middle) == :wrong_side([close])
+  expect check_line(with_outlier(far), [middle], middle) == :fits
+  expect check_line(with_outlier(close), [middle, ring(1008, 2200, 2500, 50)], middle) == :fits
+}
+
+test "a right line isn't blamed for a station close by that another line has wrong" {
+  (network, wrong) = (with_outlier(station("Close", 2200, 2500, 10090)), ring(1008, 2200, 2500, 50))
+  expect check_line(network, [middle, wrong], middle) == :fits
+  expect check_line(network, [middle, wrong], wrong) is :uncalled_for(_, _)
+}
+
+test "a line straight through a col doesn't fit until another crosses it there" {
+  reports = [
+    station("North-west", 1900, 500, 10060),
+    station("North-east", 2100, 500, 10100),
+    station("South-west", 1800, 2300, 10100),
+    station("South-east", 2200, 2300, 10060),
+  ].list()
+
+  col = Network(reports)
+  expect check_line(col, [middle], middle) == :parts_wrongly(reports[0], reports[3])
+  expect check_line(col, [middle, west_east(1008, 1400)], middle) == :fits
 }
