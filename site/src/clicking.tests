@@ -1,9 +1,12 @@
 // A double click at the end of a line.
-import test_tabs { BrowserTab, css, open_tab }
+import test_tabs { BrowserTab, becomes_true, css, open_tab }
 import ./rules/geometry { Point }
 import ./rules/samples { at }
-import ./student { advice, choose_level, click_at, labels }
-import ./tips { fits }
+import ./student {
+  advice, choose_level, click_at, hand_in_unfinished, hold_and_move, labels, mark, start_over,
+  stroke,
+}
+import ./tips { drawn, fits }
 
 with test_tabs
 
@@ -40,4 +43,108 @@ test "after a double click has closed a ring, one Undo takes back what it would 
   expect labels(tab) == ["1000"] and unfinished(tab) is none
   tab.click("Undo")
   expect labels(tab) == [] and (unfinished(tab) else "").ends_with("L3080 1300L3340 1730")
+}
+
+// All that the student can see of their work.
+fn seen(tab: BrowserTab) -> (List<List<Point>>, Text?, Text) {
+  (drawn(tab), unfinished(tab), advice(tab))
+}
+
+test "however a click finishes a line, more clicks within 25 km of it change nothing" {
+  set_time_limit(3m)
+  tab = open_tab("/")
+
+  // The last two are only near the edge, or near the ring's beginning.
+  path = each(
+    [at(1000, 0), at(1200, 1400), at(1000, 2800)].list(),
+    [at(1000, 0), at(1200, 1400), at(1000, 2750)].list(),
+    [at(500, 500), at(1500, 500), at(1000, 1500), at(560, 560)].list(),
+  )
+
+  last = path[path.size - 1]
+  click_out(tab, path[..path.size - 1])
+  earlier = unfinished(tab)
+  click_at(tab, last)
+  finished = seen(tab)
+  expect labels(tab) == ["1008"] and advice(tab).starts_with("1008 hPa. ")
+  for (east, north) in [(0, 0), (25, 0), (-15, 20), (0, 25)] {
+    again = at(last.x + east, last.y - north)
+    hold_and_move(tab, [again])
+    expect seen(tab) == finished
+    tab.pointer_up()
+    expect seen(tab) == finished
+
+    // A click may slip, as any other may.
+    stroke(tab, [again, at(again.x + 50, again.y)])
+    expect seen(tab) == finished
+  }
+
+  tab.click("Undo")
+  expect labels(tab) == [] and unfinished(tab) == earlier
+}
+
+const end = at(1000, 2800)
+
+fn finish_by_click(tab: BrowserTab) { click_out(tab, [at(1000, 0), at(1200, 1400), end]) }
+
+test "a click that's further off starts a line, and so does a drag, or a click after a drag" {
+  set_time_limit(2m)
+  tab = open_tab("/")
+  finish_by_click(tab)
+  click_at(tab, at(1026, 2800))
+  expect unfinished(tab) == "M1026 2800"
+
+  start_over(tab)
+  finish_by_click(tab)
+  stroke(tab, [end, at(600, 2400)])
+  expect unfinished(tab) == "M1000 2800L600 2400"
+  tab.click("Undo")
+  expect labels(tab) == ["1008"] and unfinished(tab) is none
+
+  start_over(tab)
+  stroke(tab, [at(1000, 0), at(1200, 1400), end])
+  click_at(tab, end)
+  expect unfinished(tab) == "M1000 2800"
+}
+
+type Interlude = pressure | tool | key | undo_and_redo | erase | guide | zoom | debrief | other_tab
+
+test "after anything else, a click in the same place starts a line" {
+  set_time_limit(3m)
+  tab = open_tab("/")
+  finish_by_click(tab)
+  match each(Interlude.all) {
+    :pressure => choose_level(tab, 1008)
+    :tool => tab.click("Pencil")
+    :key => tab.press("escape")
+    :undo_and_redo => for button in ["Undo", "Redo"] { tab.click(button) }
+    :erase => tab.click("Erase line 1")
+    :guide => for button in ["Guide", "Back to the chart"] { tab.click(button) }
+    :zoom => for button in ["Zoom in", "Zoom out"] { tab.click(button) }
+    :debrief => {
+      hand_in_unfinished(tab)
+      tab.click("Back to the pencil")
+    }
+    :other_tab => {
+      mark(open_tab("/"), "Low", at(2600, 1400))
+      expect becomes_true(2s, () => tab.count(css(".mark.low")) == 1)
+    }
+  }
+
+  click_at(tab, end)
+  expect unfinished(tab) == "M1000 2800"
+}
+
+test "Enter can be pressed twice at the end of a line too" {
+  tab = open_tab("/")
+  tab.focus(css("#chart"))
+  for key in ["up", "down"] {
+    for _ in 0..28 { tab.press(key) }
+
+    tab.press("enter")
+  }
+
+  finished = seen(tab)
+  tab.press("enter")
+  expect labels(tab) == ["1008"] and seen(tab) == finished
 }
