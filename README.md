@@ -19,7 +19,7 @@ server.
   the two colors, or click from point to point. You can lift the pencil and carry on from a loose
   end. Each line is checked as soon as it closes or runs from edge to edge. A stroke that begins
   elsewhere, or the example, drops an unfinished line. The page says so, unless that was a single
-  point, and Undo brings it back.
+  point, and Undo brings it back. A double click finishes a line just as one click does.
 - **Mend.** Nudge bends a line, and the list beside the chart relabels or erases one. Start over
   asks first, since Undo doesn't outlast a reload or a change of chart.
 - **Polish.** A line that fits may have tips under its verdict, on its spacing or on the wind. Point
@@ -78,6 +78,16 @@ The brief leaves these open, and they're decided so:
 - You can go back to the pencil after the debrief, though you'll have seen the answers.
 - A true center's + is drawn over everything else. During the debrief, a station's words and the red
   notes keep off it where there's room.
+
+### Double clicks
+
+Straight after a click has finished a line, another within 25 km of that click does nothing, and
+leaves the verdict showing. After anything else, a click there starts a line as usual. The ticket
+leaves these open, and they're decided so:
+
+- Time plays no part, and a third click does nothing either. Enter counts as a click.
+- The second click may slip by 60 km, as any may. A longer drag from there starts a line.
+- "Anything else" takes in zooming, the focus leaving the chart, and a change from another tab.
 
 ### The wrong side
 

@@ -148,3 +148,15 @@ test "Enter can be pressed twice at the end of a line too" {
   tab.press("enter")
   expect labels(tab) == ["1008"] and seen(tab) == finished
 }
+
+test "the chart stays under the pointer between the two clicks, whatever the verdict's length" {
+  set_time_limit(2m)
+  tab = open_tab("/")
+  (wide, tall) = each((1400, 900), (1000, 600), (390, 800))
+  tab.resize(wide, tall)
+  finish_by_click(tab)
+  finished = seen(tab)
+  tab.pointer_down()
+  tab.pointer_up()
+  expect advice(tab).contains("Can't be here") and seen(tab) == finished
+}

@@ -23,6 +23,8 @@ type Gesture =
   | idle
   // The pointer is down, and this may yet be a click or a drag.
   | pressed(Point)
+  // It's down again where a click has just finished a line. No step begins unless it's dragged.
+  | pressed_again(Point)
   | drawing
   | pulling(Grip)
   | panning
@@ -31,6 +33,13 @@ pub var tool = Tool.pencil
 
 var pointers = Pointers()
 var gesture = Gesture.idle
+
+// A click that comes after a zoom or a pan isn't part of a double click.
+task forget_click_with_view {
+  restart on viewport.view_box
+
+  session.forget_click()
+}
 
 pub fn put_down() {
   let_go()
@@ -57,22 +66,31 @@ pub fn press(event: PointerEvent) {
     return
   }
 
+  at = viewport.point_under(event)
+  if pencil.is_double_click(at, at) { @gesture = :pressed_again(at) } else { begin_press(at) }
+}
+
+fn begin_press(at: Point) {
   session.begin_step()
-  @gesture = :pressed(viewport.point_under(event))
+  @gesture = :pressed(at)
 }
 
 pub fn move(event: PointerEvent) {
   motion = @pointers.move(event) else return
   if @gesture is :panning { return viewport.follow(motion, event) }
+  at = viewport.point_under(event)
+  if @gesture is :pressed_again(start) {
+    if pencil.is_double_click(start, at) { return }
+    begin_press(start)
+  }
 
   // Something else, such as Undo, may have ended the step while the pointer was down.
   if not session.is_in_step { return let_go() }
-  at = viewport.point_under(event)
   if @gesture is :pressed(start) { @gesture = begin_drag(start, at) }
   match @gesture {
     :drawing => if not pencil.continue_stroke(at) { let_go() }
     :pulling(grip) => mending.pull_to(grip, at)
-    :idle | :pressed(_) | :panning => {}
+    :idle | :pressed(_) | :pressed_again(_) | :panning => {}
   }
 }
 
@@ -97,7 +115,7 @@ pub fn lift(event: PointerEvent) {
     match @gesture {
       :pressed(at) => click(at)
       :drawing => pencil.end_stroke(viewport.point_under(event))
-      :idle | :pulling(_) | :panning => {}
+      :idle | :pressed_again(_) | :pulling(_) | :panning => {}
     }
   }
 
@@ -107,6 +125,7 @@ pub fn lift(event: PointerEvent) {
 // A click that's made with the keyboard.
 pub fn tap(at: Point) {
   let_go()
+  if pencil.is_double_click(at, at) { return }
   session.begin_step()
   click(at)
   let_go()

@@ -8,6 +8,7 @@ import ./session
 // These are in kilometers. A pencil that's moving has to come closer than one that has stopped.
 const shortest_move = 24
 const longest_slip = 60
+const double_click_reach = 25
 const edge_reach = 60
 const passing_reach = 45
 const closing_reach = 110
@@ -44,6 +45,13 @@ pub fn is_slip(from: Point, to: Point) -> Bool {
   not is_carrying_on and to.is_within(longest_slip, from)
 }
 
+// Whether a press is only the second half of a double click that has finished a line. Like any
+// click, it may have slipped a little since.
+pub fn is_double_click(from: Point, to: Point) -> Bool {
+  first = session.finishing_click else return false
+  from.is_within(double_click_reach, first) and to.is_within(longest_slip, from)
+}
+
 // A stroke carries on from a loose end if it begins near one, and otherwise starts a new line.
 pub fn begin_stroke(at: Point) {
   if session.work.draft?.taken_up_at(at, resuming_reach) is some(resumed) { return sketch(resumed) }
@@ -64,7 +72,9 @@ pub fn end_stroke(at: Point) {
 }
 
 pub fn click(at: Point) {
-  if session.work.draft is none { sketch(Draft(@level, at, edge_reach)) } else { end_stroke(at) }
+  if session.work.draft is none { return sketch(Draft(@level, at, edge_reach)) }
+  end_stroke(at)
+  if session.work.draft is none { session.remember_click(at) }
 }
 
 // A new chart may not have the level that was last in use.

@@ -3,6 +3,7 @@ import storage
 import extra/undo { History }
 import ../rules/analysis { Analysis }
 import ../rules/draft { Draft }
+import ../rules/geometry { Point }
 import ../rules/isobar { Level }
 import ../weather/chart { Chart }
 import ../weather/code { Code }
@@ -21,6 +22,9 @@ pub var notice: Notice? = none
 // The level of an unfinished line that the latest step dropped, while one Undo brings it back. It's
 // kept apart from the notice, so that nothing else that the step says can take its place.
 pub var dropped: Level? = none
+
+// Where the click was that finished a line, until anything else is done.
+pub var finishing_click: Point? = none
 
 var history = History<Analysis>.new(200)
 
@@ -61,6 +65,7 @@ fn load() {
   @work = saved
   @before = none
   @dropped = none
+  forget_click()
   @history.clear()
 }
 
@@ -81,10 +86,17 @@ pub fn tell_dropped(draft: Draft?) {
   if draft is some(line) and line.points.size > 1 { @dropped = line.level }
 }
 
-pub fn hush() { @notice = none }
+pub fn remember_click(at: Point) { @finishing_click = at }
+
+pub fn forget_click() { @finishing_click = none }
+
+pub fn hush() {
+  @notice = none
+  forget_click()
+}
 
 fn clear_news() {
-  @notice = none
+  hush()
   @dropped = none
 }
 

@@ -43,7 +43,10 @@ pub view ChartView() {
       aria-label="Weather chart"
       tabindex="0"
       on.keydown={keys.press_on_chart(event)}
-      on.blur={keys.hide_cursor()}
+      on.blur={
+        keys.hide_cursor()
+        session.forget_click()
+      }
       on.pointerdown={
         keys.hide_cursor()
         hand.press(event)
