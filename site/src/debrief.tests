@@ -5,6 +5,8 @@ import ./student {
   choose_level, first_chart, hand_in_unfinished, labels, mark, stroke, trace_line, true_line,
   verdicts,
 }
+import ./weather/chart { Chart }
+import ./weather/code { Code }
 
 with test_tabs
 
@@ -110,6 +112,24 @@ test "a wrong mark and a wrong suspect are each explained" {
   ]
 
   expect tab.texts(css(".unmarked, .faulty text")) == ["H?", "Faulty: Grisby is really 1006.6"]
+}
+
+test "a mark that misses its center is told so, and not that there's none" {
+  tab = open_tab("/?chart=A35")
+  mark(tab, "Low", at(1784, 1136))
+  mark(tab, "Low", at(3100, 600))
+  selby = Chart(Code { difficulty: :settled, number: 35 }).survey.sound.reports
+      .first_where(it => it.name == "Selby")
+    else panic("no Selby")
+  mark(tab, "High", selby.at)
+  hand_in_unfinished(tab)
+  found = tab.texts(css("#centers .finding span"))
+  expect found.has("The low near Selby (1000.8) isn't marked.")
+  expect found[2..] == [
+    "This L is too far from the low near Selby (1000.8).",
+    "The reports show no low near Denholm (1014.6).",
+    "The reports show no high near Selby (1000.8).",
+  ]
 }
 
 test "a stray mark spoils the highs and lows, even when every center is found" {
