@@ -1,7 +1,9 @@
 // Puts the rules' findings into sentences.
+import ../rules/centers { Center, Mark }
 import ../rules/isobar { Level }
 import ../rules/missing { Missing }
 import ../rules/moving { Obstacle }
+import ../rules/network { Network }
 import ../rules/report { Report, hectopascals }
 import ../rules/tips { Tip }
 import ../rules/verdict { Verdict }
@@ -51,6 +53,11 @@ pub fn explain_missing(missing: Missing) -> Text {
   between = "Missing between {cite(gap.lower)} and {cite(gap.higher)}"
   if missing.gaps.size == 1 { return "{between}." }
   "{between}, and in {(missing.gaps.size - 1).with_noun("other gap", "other gaps")}."
+}
+
+pub fn explain_stray_mark(mark: Mark, _centers: [Center], network: Network) -> Text {
+  nearest = network.nearest(mark.at) else panic("a chart has no stations")
+  "The reports show no {mark.kind.name} near {cite(nearest)}."
 }
 
 pub fn explain_tip(tip: Tip) -> Text {

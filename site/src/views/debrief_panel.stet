@@ -3,9 +3,10 @@ import icons { Icon }
 import ../desk/marking
 import ../desk/session
 import ../desk/spotlight { Subject }
-import ../desk/wording { cite, explain, explain_belief, explain_fault, explain_missing }
+import ../desk/wording {
+  cite, explain, explain_belief, explain_fault, explain_missing, explain_stray_mark,
+}
 import ../rules/belief { believed_level }
-import ../rules/centers { Mark }
 import ../rules/survey { Review }
 import ./tip_view { TipView }
 
@@ -86,10 +87,6 @@ view ToPolish() {
   </ul>
 }
 
-fn whereabouts(mark: Mark) -> Text {
-  cite(session.chart.survey.sound.nearest(mark.at) else panic("a chart has no stations"))
-}
-
 view CenterFindings(review: Review) {
   <p>
     "You found {review.centers.size - review.unmarked.size} of the {review.centers.size} centers."
@@ -102,7 +99,7 @@ view CenterFindings(review: Review) {
     }
     for i, mark in review.stray_marks key i {
       <Finding subject={:place(mark.at)} tag={mark.kind.letter}>
-        "The reports show no {mark.kind.name} near {whereabouts(mark)}."
+        {explain_stray_mark(mark, review.centers, session.chart.survey.sound)}
       </Finding>
     }
   </ul>
