@@ -71,6 +71,9 @@ The brief leaves these open, and they're decided so:
   faulted, or if a reading in it calls for another ring. It still makes one if it's only faulted by
   the check of stations within 200 km, below. A center that's within 450 km of the edge
   needn't be marked, and doesn't count for a mark that's within 400 km of a center further in.
+- A wrong mark that's at most 800 km from the report of a center of its kind that has to be marked is
+  told that it's too far from the nearest such center, even if another mark has found that one. Any
+  other is told that the reports show none near its nearest station.
 - Where one innermost ring holds two centers, as on B30, one mark finds both.
 - The debrief's red words and letters keep off the stations' words, and the faulty note names its
   station. A station's words make way for an H or an L, which stays where it was put. Where there's
@@ -300,7 +303,8 @@ Two sound stations are *neighbors* if no third is inside the circle that just sp
   strays can get the next line faulted too, or be called missing as well.
 - That a level has one "Missing" finding at most.
 - The rest of judging the highs and lows. On all 2,997 charts, with the true lines drawn, the true
-  centers are right and the other letter on a center is wrong.
+  centers are right and the other letter on a center is wrong. What a wrong mark is told, all over
+  60 charts.
 - Tips, against a plain model on bent lines from 60 charts, and by hand at each limit. On a sample of
   charts, a tip never moves a line away from its level in the true field, and the way that a line
   was drawn makes no difference.

@@ -55,7 +55,11 @@ pub fn explain_missing(missing: Missing) -> Text {
   "{between}, and in {(missing.gaps.size - 1).with_noun("other gap", "other gaps")}."
 }
 
-pub fn explain_stray_mark(mark: Mark, _centers: [Center], network: Network) -> Text {
+pub fn explain_stray_mark(mark: Mark, centers: [Center], network: Network) -> Text {
+  if mark.meant_for(centers) is some(center) {
+    return "This {mark.kind.letter} is too far from the {mark.kind.name} near {cite(center.report)}."
+  }
+
   nearest = network.nearest(mark.at) else panic("a chart has no stations")
   "The reports show no {mark.kind.name} near {cite(nearest)}."
 }

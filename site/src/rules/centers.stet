@@ -19,6 +19,7 @@ pub data Center { kind: Kind, report: Report }
 
 const neighborhood = 800
 const mark_reach = 400
+const near_miss_reach = 800
 
 // Nearer the edge than this, the real center may well be off the chart, so a mark isn't required.
 const edge_margin = 450
@@ -61,6 +62,13 @@ pub fn Mark.is_supported(self, network: Network, lines: [Isobar]) -> Bool {
   further_in = nearby.filter(center => center.is_clear_of_edge())
   deciding = if further_in.is_empty() { nearby } else { further_in }
   deciding.any(center => center.kind == @kind) or core_at(@at, network, lines)?.kind == @kind
+}
+
+// The center that a wrong mark has only just missed, if there is one.
+pub fn Mark.meant_for(self, centers: [Center]) -> Center? {
+  centers
+    .filter(center => center.kind == @kind and @at.is_within(near_miss_reach, center.report.at))
+    .min_by(center => center.report.at.squared_distance(@at))
 }
 
 // A ring, and the one kind of center that it makes.

@@ -28,6 +28,15 @@ test "a mark has to be of the right kind, and near" {
   expect not is_sound(:high, at(2000, 1400), [])
 }
 
+test "a wrong mark is meant for the nearest center of its kind that's at most 800 km away" {
+  west = Center { kind: :low, report: station("West", 1000, 1400, 10010) }
+  east = Center { kind: :low, report: station("East", 2200, 1400, 10010) }
+  expect Mark { kind: :low, at: at(1601, 1400) }.meant_for([west, east]) == east
+  expect Mark { kind: :low, at: at(3000, 1400) }.meant_for([west, east]) == east
+  expect Mark { kind: :low, at: at(3001, 1400) }.meant_for([west, east]) is none
+  expect Mark { kind: :high, at: at(1601, 1400) }.meant_for([west, east]) is none
+}
+
 test "anywhere in the innermost ring will do" {
   outer = ring(1004, 2000, 1400, 600)
   far_corner = Mark { kind: :low, at: at(1500, 900) }
