@@ -124,3 +124,18 @@ test "the longest advice fits below the chart, on a screen of any width" {
     expect tab.bounding_box(css(".advice p")).height <= tab.bounding_box(css(".advice")).height
   }
 }
+
+test "a “Passes between” verdict fits there too, after a dropped line" {
+  set_time_limit(2m)
+  tab = open_tab("/?chart=B114")
+  tab.resize(each(360, 861, 1151, 1271), 800)
+  choose_level(tab, 1004)
+  stroke(tab, unfinished)
+  stroke(tab, [
+    at(3300, 2250), at(3700, 2200), at(3920, 2400), at(3900, 2680), at(3400, 2680), at(3230, 2480),
+    at(3300, 2250),
+  ])
+
+  expect advice(tab).contains("was dropped") and advice(tab).contains("Passes between")
+  expect tab.bounding_box(css(".advice p")).height <= tab.bounding_box(css(".advice")).height
+}
