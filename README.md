@@ -189,6 +189,14 @@ Its tickets leave these open, and they're decided so:
   report calls for it, which is a hint.
 - The feathers round a wind to 5 knots, and tips go by its exact speed. So winds of 13 or 14 knots
   look like 15, and give no wind tip.
+- A ring only closes if it holds at least 9,000 km², which is a circle about 107 km across. A smaller
+  one is taken for a slip of the hand, and stays unfinished.
+- C66, C128 and C226 each show a + on a ridge or a trough, where the true field has no center. On C66
+  and C226, a student who marks just the real centers is told that one isn't marked.
+- On a few charts, such as B821, B925, C639 and C740, one reading is printed partly over another.
+  It's worst on a phone.
+- After another tab changes the work, the words under the chart stay as they were. So they may give
+  the verdict on a line that's gone, or promise an Undo that's no longer there.
 - Saved work that can't be read, as when it's been edited by hand, opens as a blank chart, and the
   next change replaces it.
 
@@ -320,7 +328,7 @@ Two sound stations are *neighbors* if no third is inside the circle that just sp
 - That there's room for every red note, and that words make way for a mark or a +, on a sample of
   charts. Some are measured in Chromium, wide and at a phone's width. The room for words is fixed,
   so in a much wider font they could touch.
-- The page itself: gestures, Undo, saving, two tabs at once, and what it draws and says.
+- The page itself: gestures, double clicks, Undo, saving, two tabs at once, and what it draws and says.
 
 One more thing is checked whenever a chart is made: its true field passes the debrief, and none of
 its true lines is faulted when it's drawn alone.

@@ -1,5 +1,8 @@
 # Reviews
 
+Bugs 1, 2, 3 and 5 have since been dealt with, and so has the question about a double click.
+README.md's limits say what's left of 2 and 5, and list bugs 4, 6 and 7.
+
 ## 2027-01-09, at c7cb00e
 
 Points are in km east and south of the chart's top left corner. Each case starts on a clean chart,
