@@ -13,7 +13,7 @@ import ./moving { with_line_moved }
 import ./network { Network }
 import ./report { Report, are_decisive }
 import ./tips { Place, Tip, respaced, tips_for }
-import ./verdict { Verdict, check_line, is_misplaced, is_stranded, only_a_stranded_line_is_left }
+import ./verdict { Verdict, check_line, is_misplaced, is_stranded, only_a_stranded_line_is_left, strays_past }
 
 pub data Survey { sound: Network, faulty: Report }
 
@@ -44,6 +44,12 @@ pub fn Survey.check(self, lines: [Isobar]) -> List<Verdict> {
   claim every i, line in lines {
     if is_misplaced(@sound, lines, line) or is_stranded(@sound, lines, line) {
       result[i].is_fault()
+    }
+  }
+
+  claim every i, line in lines {
+    every report in @sound.reports {
+      if strays_past(@sound, lines, line, report) { result[i].is_fault() }
     }
   }
 

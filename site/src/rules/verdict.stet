@@ -64,7 +64,7 @@ pub spec fn Verdict.is_true_of(self, reports: [Report], lines: [Isobar], line: I
 }
 
 // The line passes between the two, yet both are above its level or both are below.
-fn is_parted_wrongly(line: Isobar, a: Report, b: Report) -> Bool {
+spec fn is_parted_wrongly(line: Isobar, a: Report, b: Report) -> Bool {
   line.separates(a.at, b.at)
     and (max(a.tenths, b.tenths) < line.level * 10 or min(a.tenths, b.tenths) > line.level * 10)
 }
@@ -229,7 +229,8 @@ fn cut_from(report: Report, others: [Report], lines: [Isobar], line: Isobar) -> 
 
   proof votes_decide(lines)
   others
-    .filter(other => is_parted_wrongly(line, report, other))
+    .filter(other => (other.tenths > line.level * 10) == (report.tenths > line.level * 10))
+    .filter(other => line.separates(report.at, other.at))
     .filter(other => are_at_odds(report, other, lines, line.level))
     .min_by(other => other.at.squared_distance(report.at))
 }
