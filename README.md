@@ -108,7 +108,8 @@ leaves these open, and they're decided so:
 The ticket for these leaves the following open, and they're decided so:
 
 - A station close by only counts against a line that parts it from one that belongs on the same
-  side. So a right line isn't blamed for a station that another line of its level has wrong.
+  side, among the neighbors that the line passes between. That keeps a right line from being blamed
+  for a station that another line of its level has wrong.
 - A line that runs straight through a col has the higher readings first on one side and then on the
   other. Its stations are weighed as above, with its level's other lines counted. If neither way is
   better, it "passes between" a station close by and another, which needn't be neighbors.
@@ -157,7 +158,7 @@ Each spacing tip in the list of lines has this button. Wind tips have none, and 
   The line bends as it would for that drag with Nudge, and nothing else changes.
 - It has to leave every sound station, and every line of another pressure, on the side that it was
   on. Otherwise nothing moves, and the page names the first such station alphabetically, or failing
-  that a line. The refusal for meeting a line comes first. Nudge may pass anything that it doesn't meet.
+  that a line. The refusal for meeting a line comes first. Nudge has no such rule.
 - The move is saved, and is one step for Undo and Redo. The line's verdict is then shown under the
   chart. A press that moves nothing says why, and adds no step.
 - The button keeps the focus if the line still has a spacing tip. Otherwise the line's label gets it.

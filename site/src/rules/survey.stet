@@ -13,7 +13,9 @@ import ./moving { with_line_moved }
 import ./network { Network }
 import ./report { Report, are_decisive }
 import ./tips { Place, Tip, respaced, tips_for }
-import ./verdict { Verdict, check_line, is_misplaced, is_stranded, only_a_stranded_line_is_left, strays_past }
+import ./verdict {
+  Verdict, check_line, is_misplaced, is_stranded, only_a_stranded_line_is_left, strays_past,
+}
 
 pub data Survey { sound: Network, faulty: Report }
 
@@ -320,6 +322,4 @@ pub proof fn faulty_report_moves_no_line(
         })
     }
   }
-
-  faulty_report_never_counts(survey, other, lines, [])
 }

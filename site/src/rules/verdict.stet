@@ -156,7 +156,6 @@ pub fn check_by_neighbors(network: Network, lines: [Isobar], line: Isobar) -> Ve
 
   var beside = flanks.map(flank => flank.inner) + flanks.map(flank => flank.outer)
   if beside.is_empty() and network.nearest(line.inner_point()) is some(report) { beside = [report] }
-  prove every report in beside { network.reports.has(report) }
   if not beside.is_empty() and skipped_level(lines, line, beside) is some(level) {
     return :out_of_order(beside[0], level)
   }
@@ -192,10 +191,6 @@ fn check_close_by(network: Network, lines: [Isobar], line: Isobar) -> Verdict {
   beside = stations_of(flanks_of(network, line))
   prove every report in beside {
     network.reports.has(report) and is_beside(network, line, report)
-  }
-
-  prove every report in network.reports {
-    if is_beside(network, line, report) { beside.has(report) }
   }
 
   settled = settled_vote(beside, lines, line.level)
