@@ -3,8 +3,8 @@ import test_tabs { BrowserTab, becomes_true, css, open_tab }
 import ./rules/geometry { Point }
 import ./rules/samples { at }
 import ./student {
-  advice, choose_level, click_at, hand_in_unfinished, hold_and_move, labels, mark, start_over,
-  stroke,
+  advice, choose_level, click_at, draw_ring, hand_in_unfinished, hold_and_move, labels, mark,
+  start_over, stroke,
 }
 import ./tips { drawn, fits }
 
@@ -159,4 +159,66 @@ test "the chart stays under the pointer between the two clicks, whatever the ver
   tab.pointer_down()
   tab.pointer_up()
   expect advice(tab).contains("Can't be here") and seen(tab) == finished
+}
+
+const half_line = edge_to_edge[2..].list()
+const half_drawn = "M4000 2300L2000 2480L1480 2300L1750 1300"
+const carry_on = "Carry on from the loose end until you reach the edge again."
+
+fn loose_ends(tab: BrowserTab) -> List<Text> {
+  List.filled_by(tab.count(css(".loose-end")), i => {
+    tab.attribute(css(":nth-child({i + 1} of .loose-end)"), "transform") else panic("no place")
+  })
+}
+
+test "a double click that brings one end to the edge leaves the line waiting at its other end" {
+  tab = open_tab("/")
+  click_out(tab, half_line + [at(4000, 2300)])
+  expect seen(tab) == ([], half_drawn, carry_on) and loose_ends(tab) == ["translate(1750 1300)"]
+  click_out(tab, [at(1900, 400), at(650, 0), at(650, 0)])
+  expect labels(tab) == ["1008"] and unfinished(tab) is none and advice(tab) == "1008 hPa. {fits}"
+}
+
+test "one Undo takes back a double click that brought one end to the edge" {
+  tab = open_tab("/")
+  click_out(tab, half_line + [at(4000, 2300)])
+  tab.click("Undo")
+  expect unfinished(tab) == "M1750 1300L1480 2300L2000 2480" and loose_ends(tab).size == 2
+}
+
+test "a double click at the edge isn't told that it crosses a ring that it went nowhere near" {
+  tab = open_tab("/")
+  draw_ring(tab, 1000, round_the_low[..round_the_low.size - 1])
+  choose_level(tab, 1008)
+  click_out(tab, half_line + [at(4000, 2300)])
+  expect labels(tab) == ["1000"] and unfinished(tab) == half_drawn and advice(tab) == carry_on
+}
+
+test "the 25 km are measured from the click, and not from where it took the line to the edge" {
+  tab = open_tab("/")
+  click_out(tab, [at(1200, 1400), at(1000, 2750), at(1025, 2750)])
+  expect seen(tab) == ([], "M1000 2800L1200 1400", carry_on)
+  stroke(tab, [at(1025, 2750), at(1075, 2750)])
+  expect seen(tab) == ([], "M1000 2800L1200 1400", carry_on)
+  click_at(tab, at(1026, 2750))
+  expect labels(tab) == ["1008"] and unfinished(tab) is none
+}
+
+test "after a pressure is chosen, a click where one end reached the edge finishes the line" {
+  tab = open_tab("/")
+  click_out(tab, half_line)
+  choose_level(tab, 1008)
+  click_at(tab, at(4000, 2300))
+  expect labels(tab) == ["1008"] and unfinished(tab) is none
+  expect advice(tab).starts_with(
+    "1008 hPa. Passes between Kaldo (994.3) and Garvo (998.6), which are both below 1008."
+  )
+}
+
+test "Enter can be pressed twice where one end reaches the edge" {
+  tab = open_tab("/")
+  tab.focus(css("#chart"))
+  for key in ["up", "enter"] + List.filled(13, "up") + ["enter", "enter"] { tab.press(key) }
+
+  expect seen(tab) == ([], "M2000 0L2000 1300", carry_on)
 }
