@@ -22,7 +22,7 @@ fn click_out(tab: BrowserTab, points: [Point]) {
   for point in points { click_at(tab, point) }
 }
 
-fn unfinished(tab: BrowserTab) -> Text? {
+pub fn unfinished(tab: BrowserTab) -> Text? {
   if tab.count(css(".draft")) == 0 { none } else { tab.attribute(css(".draft .stroke"), "d") }
 }
 
@@ -46,9 +46,9 @@ test "after a double click has closed a ring, one Undo takes back what it would 
 }
 
 // All that the student can see of their work.
-fn seen(tab: BrowserTab) -> (List<List<Point>>, Text?, Text) {
-  (drawn(tab), unfinished(tab), advice(tab))
-}
+pub type Sight = (List<List<Point>>, Text?, Text)
+
+pub fn seen(tab: BrowserTab) -> Sight { (drawn(tab), unfinished(tab), advice(tab)) }
 
 test "however a click finishes a line, more clicks within 25 km of it change nothing" {
   set_time_limit(3m)
@@ -109,11 +109,8 @@ test "a click that's further off starts a line, and so does a drag, or a click a
 
 type Interlude = pressure | tool | key | undo_and_redo | erase | guide | zoom | debrief | other_tab
 
-test "after anything else, a click in the same place starts a line" {
-  set_time_limit(3m)
-  tab = open_tab("/")
-  finish_by_click(tab)
-  match each(Interlude.all) {
+fn go_through(tab: BrowserTab, interlude: Interlude) {
+  match interlude {
     :pressure => choose_level(tab, 1008)
     :tool => tab.click("Pencil")
     :key => tab.press("escape")
@@ -130,7 +127,13 @@ test "after anything else, a click in the same place starts a line" {
       expect becomes_true(2s, () => tab.count(css(".mark.low")) == 1)
     }
   }
+}
 
+test "after anything else, a click in the same place starts a line" {
+  set_time_limit(3m)
+  tab = open_tab("/")
+  finish_by_click(tab)
+  go_through(tab, each(Interlude.all))
   click_at(tab, end)
   expect unfinished(tab) == "M1000 2800"
 }
@@ -163,7 +166,7 @@ test "the chart stays under the pointer between the two clicks, whatever the ver
 
 const half_line = edge_to_edge[2..].list()
 const half_drawn = "M4000 2300L2000 2480L1480 2300L1750 1300"
-const carry_on = "Carry on from the loose end until you reach the edge again."
+pub const carry_on = "Carry on from the loose end until you reach the edge again."
 
 fn loose_ends(tab: BrowserTab) -> List<Text> {
   List.filled_by(tab.count(css(".loose-end")), i => {
@@ -221,4 +224,57 @@ test "Enter can be pressed twice where one end reaches the edge" {
   for key in ["up", "enter"] + List.filled(13, "up") + ["enter", "enter"] { tab.press(key) }
 
   expect seen(tab) == ([], "M2000 0L2000 1300", carry_on)
+}
+
+test "after anything else, a click where one end reached the edge carries the line on" {
+  set_time_limit(3m)
+  tab = open_tab("/")
+
+  // This line is there to be erased. Escape is left out, since it drops the unfinished one.
+  stroke(tab, [at(3800, 0), at(4000, 300)])
+  click_out(tab, [at(1200, 1400), end])
+  go_through(tab, each(Interlude.all.filter(interlude => interlude != :key)))
+  lines = labels(tab).size
+  click_at(tab, end)
+  expect labels(tab).size == lines + 1 and unfinished(tab) is none
+}
+
+test "a double click that begins a line on the edge is one click too" {
+  tab = open_tab("/")
+  click_out(tab, [at(1000, 50), at(1020, 50), at(1000, 70)])
+  expect seen(tab) == ([], "M1000 0", carry_on)
+  tab.click("Undo")
+  expect unfinished(tab) is none and tab.is_disabled("Undo")
+}
+
+test "a double click is still one if its first click slips, close to the loose end" {
+  tab = open_tab("/")
+  click_out(tab, [at(1200, 1400), at(1000, 2680)])
+  stroke(tab, [at(1000, 2780), at(1004, 2780)])
+  once = seen(tab)
+  click_at(tab, at(1004, 2780))
+  expect advice(tab) == carry_on and seen(tab) == once
+
+  click_at(tab, at(1000, 120))
+  stroke(tab, [at(1000, 0), at(1004, 0)])
+  click_at(tab, at(1004, 0))
+  expect labels(tab) == ["1008"] and unfinished(tab) is none
+}
+
+test "a drag from where a line was begun on the edge follows the pointer all the way" {
+  tab = open_tab("/")
+  click_at(tab, at(1000, 0))
+  stroke(tab, [at(1000, 0), at(1000, 30), at(1030, 40), at(1300, 400)])
+  expect unfinished(tab) == "M1000 0L1000 30L1030 40L1300 400"
+}
+
+test "a click at the edge that another line stops can be tried again straight away" {
+  tab = open_tab("/")
+  choose_level(tab, 1000)
+  stroke(tab, [at(1050, 0), at(0, 1500)])
+  choose_level(tab, 1008)
+  click_out(tab, [at(1500, 2000), at(1040, 0)])
+  expect advice(tab).contains("can't cross") and unfinished(tab) == "M1500 2000"
+  click_at(tab, at(1064, 0))
+  expect unfinished(tab) == "M1064 0L1500 2000"
 }
