@@ -19,7 +19,8 @@ server.
   the two colors, or click from point to point. You can lift the pencil and carry on from a loose
   end. Each line is checked as soon as it closes or runs from edge to edge. A stroke that begins
   elsewhere, or the example, drops an unfinished line. The page says so, unless that was a single
-  point, and Undo brings it back. A double click finishes a line just as one click does.
+  point, and Undo brings it back. A double click at either end of a line does just what one click
+  does.
 - **Mend.** Nudge bends a line, and the list beside the chart relabels or erases one. Start over
   asks first, since Undo doesn't outlast a reload or a change of chart.
 - **Polish.** A line that fits may have tips under its verdict, on its spacing or on the wind. Point
@@ -84,12 +85,17 @@ The brief leaves these open, and they're decided so:
 
 ### Double clicks
 
-Straight after a click has finished a line, another within 25 km of that click does nothing, and
-leaves the verdict showing. After anything else, a click there starts a line as usual. The ticket
-leaves these open, and they're decided so:
+Straight after a click has finished a line, or brought one end of an unfinished line to the edge,
+another within 25 km of that click does nothing. The chart, the words under it and Undo stay as the
+first click left them. After anything else, a click there starts a line or carries one on as usual.
+The tickets leave these open, and they're decided so:
 
 - Time plays no part, and a third click does nothing either. Enter counts as a click.
-- The second click may slip by 60 km, as any may. A longer drag from there starts a line.
+- The second click may slip by 60 km, as any may. A longer drag from there draws as usual.
+- The first may slip as far, even where that draws a short stroke, as it does close to a loose end.
+  The 25 km are measured from where it was pressed.
+- A click that begins a line on the edge has put one end there, so it counts. One that's stopped by
+  a line of another pressure doesn't, and nor does one that leaves a loose end inside the chart.
 - "Anything else" takes in zooming, the focus leaving the chart, and a change from another tab.
 
 ### The wrong side
@@ -329,6 +335,8 @@ Two sound stations are *neighbors* if no third is inside the circle that just sp
 - That there's room for every red note, and that words make way for a mark or a +, on a sample of
   charts. Some are measured in Chromium, wide and at a phone's width. The room for words is fixed,
   so in a much wider font they could touch.
+- That a double click at either end of a line leaves what one click would, and that no other press is
+  lost, on random clicks, slips and drags.
 - The page itself: gestures, double clicks, Undo, saving, two tabs at once, and what it draws and says.
 
 One more thing is checked whenever a chart is made: its true field passes the debrief, and none of

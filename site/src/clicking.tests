@@ -278,3 +278,15 @@ test "a click at the edge that another line stops can be tried again straight aw
   click_at(tab, at(1064, 0))
   expect unfinished(tab) == "M1064 0L1500 2000"
 }
+
+test "the chart stays under the pointer when a click at the edge leaves the line unfinished" {
+  set_time_limit(2m)
+  tab = open_tab("/")
+  (wide, tall) = each((1400, 900), (1000, 600), (390, 800))
+  tab.resize(wide, tall)
+  click_out(tab, each([end].list(), half_line))
+  once = seen(tab)
+  tab.pointer_down()
+  tab.pointer_up()
+  expect advice(tab) == carry_on and seen(tab) == once
+}

@@ -23,8 +23,8 @@ type Gesture =
   | idle
   // The pointer is down, and this may yet be a click or a drag.
   | pressed(Point)
-  // It's down again where a click has just finished a line. No step begins unless it's dragged.
-  | pressed_again(Point)
+  // It's down again after a click at an end of a line. No step begins unless it's dragged.
+  | pressed_again(start: Point, slips: List<Point>)
   | drawing
   | pulling(Grip)
   | panning
@@ -67,11 +67,12 @@ pub fn press(event: PointerEvent) {
   }
 
   at = viewport.point_under(event)
-  if pencil.is_double_click(at, at) { @gesture = :pressed_again(at) } else { begin_press(at) }
+  if pencil.is_double_click(at, at) { @gesture = :pressed_again(at, []) } else { begin_press(at) }
 }
 
 fn begin_press(at: Point) {
   session.begin_step()
+  pencil.press(at)
   @gesture = :pressed(at)
 }
 
@@ -79,10 +80,24 @@ pub fn move(event: PointerEvent) {
   motion = @pointers.move(event) else return
   if @gesture is :panning { return viewport.follow(motion, event) }
   at = viewport.point_under(event)
-  if @gesture is :pressed_again(start) {
-    if pencil.is_double_click(start, at) { return }
+  if @gesture is :pressed_again(start, slips) {
+    if pencil.is_double_click(start, at) {
+      @gesture = :pressed_again(start, slips + [at])
+      return
+    }
+
+    // It's a drag after all, so an unfinished line catches up with where the pointer has been.
     begin_press(start)
+    if session.work.draft is not none {
+      for slip in slips { drag_to(slip) }
+    }
   }
+
+  drag_to(at)
+}
+
+fn drag_to(at: Point) {
+  pencil.move(at)
 
   // Something else, such as Undo, may have ended the step while the pointer was down.
   if not session.is_in_step { return let_go() }
@@ -90,7 +105,7 @@ pub fn move(event: PointerEvent) {
   match @gesture {
     :drawing => if not pencil.continue_stroke(at) { let_go() }
     :pulling(grip) => mending.pull_to(grip, at)
-    :idle | :pressed(_) | :pressed_again(_) | :panning => {}
+    :idle | :pressed(_) | :pressed_again(_, _) | :panning => {}
   }
 }
 
@@ -115,7 +130,7 @@ pub fn lift(event: PointerEvent) {
     match @gesture {
       :pressed(at) => click(at)
       :drawing => pencil.end_stroke(viewport.point_under(event))
-      :idle | :pressed_again(_) | :pulling(_) | :panning => {}
+      :idle | :pressed_again(_, _) | :pulling(_) | :panning => {}
     }
   }
 
@@ -126,7 +141,7 @@ pub fn lift(event: PointerEvent) {
 pub fn tap(at: Point) {
   let_go()
   if pencil.is_double_click(at, at) { return }
-  session.begin_step()
+  begin_press(at)
   click(at)
   let_go()
 }

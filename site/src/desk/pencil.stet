@@ -16,6 +16,10 @@ const resuming_reach = 160
 
 var chosen_level: Level = 1008
 
+// Where the latest press began, unless it has gone further than a click may slip. A click that
+// slips may be drawn as a short stroke, but it can still be the first half of a double click.
+var clicked_at: Point? = none
+
 // Where the pencil would be, if a line of another pressure weren't in its way.
 pub var blocked_at: Point? = none
 
@@ -45,11 +49,20 @@ pub fn is_slip(from: Point, to: Point) -> Bool {
   not is_carrying_on and to.is_within(longest_slip, from)
 }
 
-// Whether a press is only the second half of a double click that has finished a line. Like any
-// click, it may have slipped a little since.
+// Whether a press is only the second half of a double click at an end of a line. Like any click, it
+// may have slipped a little since.
 pub fn is_double_click(from: Point, to: Point) -> Bool {
-  first = session.finishing_click else return false
+  first = session.end_click else return false
   from.is_within(double_click_reach, first) and to.is_within(longest_slip, from)
+}
+
+pub fn press(at: Point) { @clicked_at = at }
+
+pub fn move(to: Point) {
+  if @clicked_at is some(from) and not to.is_within(longest_slip, from) {
+    @clicked_at = none
+    session.forget_click()
+  }
 }
 
 // A stroke carries on from a loose end if it begins near one, and otherwise starts a new line.
@@ -72,9 +85,8 @@ pub fn end_stroke(at: Point) {
 }
 
 pub fn click(at: Point) {
-  if session.work.draft is none { return sketch(Draft(@level, at, edge_reach)) }
+  if session.work.draft is none { sketch(Draft(@level, at, edge_reach)) }
   end_stroke(at)
-  if session.work.draft is none { session.remember_click(at) }
 }
 
 // A new chart may not have the level that was last in use.
@@ -112,6 +124,7 @@ fn advance(draft: Draft, to: Point, ring_reach: Int, reach: Int) -> Bool {
   }
 
   if @blocked_at.take() is not none and progress is not :whole(_) { session.hush() }
+  session.remember_click(if progress.is_at_an_end() { @clicked_at } else { none })
   progress is :growing(_)
 }
 

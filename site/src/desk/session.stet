@@ -23,8 +23,8 @@ pub var notice: Notice? = none
 // kept apart from the notice, so that nothing else that the step says can take its place.
 pub var dropped: Level? = none
 
-// Where the click was that finished a line, until anything else is done.
-pub var finishing_click: Point? = none
+// Where a click closed a line or put an end of it on the edge, until anything else is done.
+pub var end_click: Point? = none
 
 var history = History<Analysis>.new(200)
 
@@ -86,9 +86,9 @@ pub fn tell_dropped(draft: Draft?) {
   if draft is some(line) and line.points.size > 1 { @dropped = line.level }
 }
 
-pub fn remember_click(at: Point) { @finishing_click = at }
+pub fn remember_click(at: Point?) { @end_click = at }
 
-pub fn forget_click() { @finishing_click = none }
+pub fn forget_click() { @end_click = none }
 
 pub fn hush() {
   @notice = none

@@ -12,6 +12,11 @@ pub type Progress =
   | anchored(Draft)
   | whole(Isobar)
 
+// Whether the line has just closed, or an end of it has just been put on the edge.
+pub fn Progress.is_at_an_end(self) -> Bool {
+  if self is :growing(draft) { draft.tip().is_on_edge() } else { true }
+}
+
 // Anything shorter or smaller than these is a slip of the hand.
 const shortest_line = 150.0
 const smallest_ring_area = 9000
