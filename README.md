@@ -91,7 +91,8 @@ first click left them. After anything else, a click there starts a line or carri
 The tickets leave these open, and they're decided so:
 
 - Time plays no part, and a third click does nothing either. Enter counts as a click.
-- The second click may slip by 60 km, as any may. A longer drag from there draws as usual.
+- The second click may slip by 60 km, as any may. A longer drag from there draws. It goes straight
+  for its first 60 km if the click finished a line, and otherwise follows the pointer all the way.
 - The first may slip as far, even where that draws a short stroke, as it does close to a loose end.
   The 25 km are measured from where it was pressed.
 - A click that begins a line on the edge has put one end there, so it counts. One that's stopped by
@@ -202,6 +203,10 @@ Its tickets leave these open, and they're decided so:
   and C226, a student who marks just the real centers is told that one isn't marked.
 - On a few charts, such as B821, B925, C639 and C740, one reading is printed partly over another.
   It's worst on a phone.
+- Choosing a pressure relabels an unfinished line without a word, even if that was only meant to
+  tint the readings. One Undo puts the label back.
+- A second finger on the chart throws away the stroke in progress without a word, and Undo can't
+  bring it back.
 - After another tab changes the work, the words under the chart stay as they were. So they may give
   the verdict on a line that's gone, or promise an Undo that's no longer there.
 - Saved work that can't be read, as when it's been edited by hand, opens as a blank chart, and the
