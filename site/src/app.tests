@@ -1,5 +1,5 @@
 import test_tabs { css, open_tab, role }
-import ./student { advice, first_chart, labels, verdicts }
+import ./testing/student { advice, first_chart, labels, verdicts }
 
 with test_tabs
 

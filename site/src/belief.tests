@@ -1,6 +1,6 @@
 import test_tabs { BrowserTab, css, open_tab }
-import ./rules/samples { at }
-import ./student { circle, draw_ring, first_chart, hand_in_unfinished, labels, trace_line }
+import ./testing/samples { at }
+import ./testing/student { circle, draw_ring, first_chart, hand_in_unfinished, labels, trace_line }
 import ./weather/chart { Chart }
 import ./weather/code { Code }
 

@@ -1,6 +1,6 @@
 import test_tabs { BrowserTab, becomes_true, css, open_tab, wait }
-import ./rules/samples { at }
-import ./student { advice, hand_in_unfinished, labels, mark, start_over, stroke, verdicts }
+import ./testing/samples { at }
+import ./testing/student { advice, hand_in_unfinished, labels, mark, start_over, stroke, verdicts }
 import ./weather/chart { Chart }
 import ./weather/code { Code }
 

@@ -1,8 +1,8 @@
 // A double click at the end of a line.
 import test_tabs { BrowserTab, becomes_true, css, open_tab }
 import ./rules/geometry { Point }
-import ./rules/samples { at }
-import ./student {
+import ./testing/samples { at }
+import ./testing/student {
   advice, choose_level, click_at, draw_ring, hand_in_unfinished, hold_and_move, labels, mark,
   start_over, stroke,
 }

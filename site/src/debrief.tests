@@ -1,7 +1,7 @@
 import test_tabs { BrowserTab, css, open_tab, wait }
 import ./rules/isobar { Level }
-import ./rules/samples { at }
-import ./student {
+import ./testing/samples { at }
+import ./testing/student {
   choose_level, first_chart, hand_in_unfinished, labels, mark, stroke, trace_line, true_line,
   verdicts,
 }

@@ -3,8 +3,8 @@ import random
 import test_tabs { BrowserTab, css, open_tab }
 import ./clicking { Sight, carry_on, seen, unfinished }
 import ./rules/geometry { Point }
-import ./rules/samples { at }
-import ./student { advice, choose_level, circle, draw_ring, stroke }
+import ./testing/samples { at }
+import ./testing/student { advice, choose_level, circle, draw_ring, stroke }
 
 with test_tabs
 

@@ -1,7 +1,7 @@
 import test_tabs { css, open_tab }
 import ./rules/geometry { Point }
-import ./rules/samples { at }
-import ./student { click_at, first_chart, mark, stroke }
+import ./testing/samples { at }
+import ./testing/student { click_at, first_chart, mark, stroke }
 
 with test_tabs
 

@@ -1,8 +1,8 @@
 // What the page says of a line that strays, and of the lines that are missing beside it.
 import test_tabs { BrowserTab, css, open_tab }
 import ./rules/isobar { Isobar, Level }
-import ./rules/samples { at }
-import ./student {
+import ./testing/samples { at }
+import ./testing/student {
   advice, choose_level, circle, draw_ring, hand_in_unfinished, short_of_wyre, stroke, verdicts,
 }
 import ./weather/chart { Chart }

@@ -1,6 +1,6 @@
 import test_tabs { BrowserTab, css, open_tab }
-import ./rules/samples { at }
-import ./student { advice, hand_in_unfinished, hold_and_move, labels, point_to, stroke }
+import ./testing/samples { at }
+import ./testing/student { advice, hand_in_unfinished, hold_and_move, labels, point_to, stroke }
 
 with test_tabs
 

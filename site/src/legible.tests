@@ -1,7 +1,7 @@
 // Words on the chart keep off each other, as the browser measures them.
 import test_tabs { BrowserTab, css, open_tab }
-import ./rules/samples { at }
-import ./student { first_chart, hand_in_unfinished, mark }
+import ./testing/samples { at }
+import ./testing/student { first_chart, hand_in_unfinished, mark }
 import ./views/lettering { usual_offset }
 import ./weather/chart { Chart }
 import ./weather/code { Code, Difficulty }

@@ -1,8 +1,8 @@
 // Work is never lost without a word.
 import test_tabs { BrowserTab, becomes_true, css, open_tab }
 import ./rules/geometry { Point }
-import ./rules/samples { at }
-import ./student {
+import ./testing/samples { at }
+import ./testing/student {
   advice, choose_level, click_at, draw_ring, labels, mark, short_of_wyre, start_over, stroke,
 }
 

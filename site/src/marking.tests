@@ -1,6 +1,6 @@
 import test_tabs { css, open_tab }
-import ./rules/samples { at }
-import ./student { advice, click_at, first_chart, mark, stroke }
+import ./testing/samples { at }
+import ./testing/student { advice, click_at, first_chart, mark, stroke }
 
 with test_tabs
 

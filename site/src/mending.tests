@@ -1,6 +1,8 @@
 import test_tabs { css, open_tab }
-import ./rules/samples { at }
-import ./student { advice, choose_level, click_at, labels, stroke, trace_line, true_line, verdicts }
+import ./testing/samples { at }
+import ./testing/student {
+  advice, choose_level, click_at, labels, stroke, trace_line, true_line, verdicts,
+}
 
 with test_tabs
 

@@ -2,8 +2,8 @@
 import test_tabs { BrowserTab, css, open_blank_tab, open_tab }
 import ./rules/geometry { Point }
 import ./rules/isobar { Isobar, Level }
-import ./rules/samples { at }
-import ./student {
+import ./testing/samples { at }
+import ./testing/student {
   advice, choose_level, draw_ring, hand_in_unfinished, hold_and_move, mark, point_to, stroke,
   verdicts,
 }

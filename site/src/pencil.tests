@@ -1,6 +1,6 @@
 import test_tabs { css, open_tab }
-import ./rules/samples { at }
-import ./student {
+import ./testing/samples { at }
+import ./testing/student {
   advice, choose_level, click_at, first_chart, hold_and_move, labels, point_to, start_over, stroke,
   trace_line, true_line, verdicts,
 }

@@ -1,9 +1,9 @@
 import test_tabs { BrowserTab, css, open_tab }
 import ./rules/geometry { Point }
 import ./rules/isobar { Isobar }
-import ./rules/samples { at }
 import ./rules/tips { Place, tips_for }
-import ./student {
+import ./testing/samples { at }
+import ./testing/student {
   choose_level, draw_ring, first_chart, hand_in_unfinished, hold_and_move, mark, stroke, trace_line,
   verdicts,
 }

@@ -1,6 +1,6 @@
 import test_tabs { css, open_tab }
-import ./rules/samples { at }
-import ./student { hand_in_unfinished, labels, mark, stroke }
+import ./testing/samples { at }
+import ./testing/student { hand_in_unfinished, labels, mark, stroke }
 
 with test_tabs
 

@@ -1,6 +1,6 @@
 import ../rules/missing { Gap }
-import ../rules/samples { station }
 import ../rules/tips { Place }
+import ../testing/samples { station }
 
 const wick = station("Wick", 500, 500, 10135)
 const unst = station("Unst", 900, 500, 10148)

@@ -1,4 +1,4 @@
-import ./samples { at, north_south, west_east }
+import ../testing/samples { at, north_south, west_east }
 
 test "a draft and a line of another pressure keep out of each other's way" {
   var analysis = Analysis()

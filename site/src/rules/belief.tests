@@ -1,4 +1,4 @@
-import ./samples { north_south, ring, slope_reports, swerve }
+import ../testing/samples { north_south, ring, slope_reports, swerve }
 
 const right_lines =
   [north_south(1004, 1000), north_south(1008, 2000), north_south(1012, 3000)].list()

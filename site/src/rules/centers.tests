@@ -1,4 +1,4 @@
-import ./samples { at, ring, station }
+import ../testing/samples { at, ring, station }
 import ./verdict { check_line }
 
 // A low of 1001 hPa in the middle, with the highest readings close to the edges.

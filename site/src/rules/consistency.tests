@@ -1,4 +1,4 @@
-import ./samples { north_south, ring, station, west_east }
+import ../testing/samples { north_south, ring, station, west_east }
 
 const pair = [station("West", 1000, 1400, 10020), station("East", 3000, 1400, 10060)]
 

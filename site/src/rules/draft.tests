@@ -1,5 +1,5 @@
+import ../testing/samples { at }
 import ./geometry { turn }
-import ./samples { at }
 
 fn draw(points: [Point]) -> Progress {
   var progress = Progress.growing(Draft(1000, points[0], 50))

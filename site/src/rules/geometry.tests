@@ -1,4 +1,4 @@
-import ./samples { at }
+import ../testing/samples { at }
 
 test "segments meet where they cross, touch or overlap" {
   expect segments_meet(at(0, 0), at(10, 10), at(0, 10), at(10, 0))

@@ -1,5 +1,5 @@
+import ../testing/samples { at, north_south, ring, west_east }
 import ./geometry { height, width }
-import ./samples { at, north_south, ring, west_east }
 
 test "a line has to close, or reach the edge at both ends" {
   expect is_whole([at(0, 50), at(60, 60), at(50, 0)])

@@ -1,4 +1,4 @@
-import ./samples { north_south, ring, west_east }
+import ../testing/samples { north_south, ring, west_east }
 
 test "a line that would cross one of another pressure is refused" {
   var lines = Lines.of([north_south(1000, 500)])

@@ -1,4 +1,4 @@
-import ./samples { at, north_south, ring, slope_reports, station, swerve }
+import ../testing/samples { at, north_south, ring, slope_reports, station, swerve }
 
 const slope = Network(slope_reports())
 

@@ -1,5 +1,5 @@
+import ../testing/samples { at, north_south, ring, station }
 import ./draft { Draft }
-import ./samples { at, north_south, ring, station }
 
 fn work_with(lines: [Isobar]) -> Analysis {
   var work = Analysis()

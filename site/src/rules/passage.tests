@@ -1,6 +1,6 @@
+import ../testing/samples { at, north_south, station }
 import ./geometry { X, height }
 import ./report { Report }
-import ./samples { at, north_south, station }
 
 const west = station("West", 1000, 1000, 10020)
 const east = station("East", 1400, 1000, 10060)

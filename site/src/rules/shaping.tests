@@ -1,5 +1,5 @@
+import ../testing/samples { at, north_south, ring, station, west_east }
 import ./consistency { accepts }
-import ./samples { at, north_south, ring, station, west_east }
 
 fn zigzag() -> Isobar {
   points = List.filled_by(101, i => at(i * 40, 1000 + 20 * (i % 2)))

@@ -1,5 +1,5 @@
+import ../testing/samples { north_south, ring, slope_reports, swerve, west_east }
 import ./isobar { Level }
-import ./samples { north_south, ring, slope_reports, swerve, west_east }
 import ./lines { Lines }
 
 // B2 should read 1006 hPa, and reads 1015.

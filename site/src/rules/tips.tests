@@ -1,5 +1,5 @@
+import ../testing/samples { at, north_south, west_east }
 import ./geometry { X, Y }
-import ./samples { at, north_south, west_east }
 
 // Pressure that rises by 2 hPa in 100 km toward the east.
 const steady = Wind { toward: 345, knots: 26 }

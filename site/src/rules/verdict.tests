@@ -1,4 +1,4 @@
-import ./samples { north_south, ring, slope_reports, station, swerve, west_east }
+import ../testing/samples { north_south, ring, slope_reports, station, swerve, west_east }
 
 const slope = Network(slope_reports())
 

@@ -1,5 +1,5 @@
 import ../rules/geometry { X }
-import ../rules/samples { at }
+import ../testing/samples { at }
 import ../weather/chart { Chart }
 import ../weather/code { Code }
 

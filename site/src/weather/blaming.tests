@@ -4,8 +4,8 @@ import ../desk/wording { cite, explain }
 import ../rules/geometry { Point, height, width }
 import ../rules/isobar { Isobar, Level }
 import ../rules/report { Report }
-import ../rules/samples { ring }
 import ../rules/shaping { pull }
+import ../testing/samples { ring }
 import ./chart { Chart }
 import ./coaching { first_charts }
 

@@ -6,8 +6,8 @@ import ../rules/centers { Center, centers_of }
 import ../rules/geometry { Point, height, width }
 import ../rules/isobar { highest_level, lowest_level }
 import ../rules/lines { Lines }
-import ../rules/samples { at, ring }
 import ../rules/shaping { pull }
+import ../testing/samples { at, ring }
 import ./code { Difficulty, chart_count }
 
 test "a code always gives the same chart, and another code gives another" {

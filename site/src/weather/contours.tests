@@ -1,5 +1,5 @@
 import ../rules/isobar { is_whole }
-import ../rules/samples { at }
+import ../testing/samples { at }
 
 test "a hill's contour is one ring, at the right distance from its top" {
   top = at(2000, 1400)

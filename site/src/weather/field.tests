@@ -1,4 +1,4 @@
-import ../rules/samples { at, west_east }
+import ../testing/samples { at, west_east }
 
 fn round_system(strength: F64) -> System {
   System { at: at(2000, 1400), strength, length: 600.0, breadth: 600.0 }

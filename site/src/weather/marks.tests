@@ -1,7 +1,7 @@
 // What the debrief says of a wrong H or L, on real charts.
 import ../desk/wording { cite, explain_stray_mark }
 import ../rules/centers { Kind, Mark }
-import ../rules/samples { at }
+import ../testing/samples { at }
 import ./coaching { first_charts }
 
 fn marks_everywhere() -> List<Mark> {

@@ -1,10 +1,10 @@
 // What a student does to the page, for the page tests to share.
 import test_tabs { BrowserTab, css }
-import ./rules/geometry { Point }
-import ./rules/isobar { Isobar, Level }
-import ./rules/samples { at }
-import ./weather/chart { Chart }
-import ./weather/code { Code }
+import ../rules/geometry { Point }
+import ../rules/isobar { Isobar, Level }
+import ../weather/chart { Chart }
+import ../weather/code { Code }
+import ./samples { at }
 
 // The chart that a first visit opens.
 pub const first_chart = Chart(Code { difficulty: :settled, number: 1 })

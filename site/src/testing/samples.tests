@@ -1,7 +1,7 @@
 // Short ways for tests to write points, reports and lines.
-import ./geometry { Point, X, Y, height, width }
-import ./isobar { Isobar, Level }
-import ./report { Report }
+import ../rules/geometry { Point, X, Y, height, width }
+import ../rules/isobar { Isobar, Level }
+import ../rules/report { Report }
 
 pub fn at(x: X, y: Y) -> Point { Point { x, y } }
 
