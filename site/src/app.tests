@@ -1,4 +1,5 @@
 import test_tabs { css, open_tab, role }
+import ./testing/samples { named }
 import ./testing/student { advice, first_chart, labels, verdicts }
 
 with test_tabs
@@ -18,8 +19,7 @@ test "an arrow points the way that its wind blows, and a screen reader hears the
 
   // Garvo is south of the low, so its wind is a westerly.
   garvo = ".station[aria-label^='Garvo, 998.6 hPa, wind from the west at ']"
-  report =
-    first_chart.survey.sound.reports.first_where(it => it.name == "Garvo") else panic("no Garvo")
+  report = named(first_chart.survey.sound.reports, "Garvo")
   expect tab.attribute(css("{garvo} .wind"), "transform") == "rotate({report.wind.toward})"
 }
 

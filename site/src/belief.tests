@@ -1,8 +1,7 @@
 import test_tabs { BrowserTab, css, open_tab }
+import ./testing/charts { chart_called }
 import ./testing/samples { at }
 import ./testing/student { circle, draw_ring, first_chart, hand_in_unfinished, labels, trace_line }
-import ./weather/chart { Chart }
-import ./weather/code { Code }
 
 with test_tabs
 
@@ -36,7 +35,7 @@ test "a bull's-eye round Grisby is remarked on once it's well out, in an accepte
 test "a ring round Solva believes a reading that's too low" {
   set_time_limit(2m)
   tab = open_tab("/?chart=A575")
-  for line in Chart(Code { difficulty: :settled, number: 575 }).true_lines { trace_line(tab, line) }
+  for line in chart_called("A575").true_lines { trace_line(tab, line) }
 
   draw_ring(tab, 1012, circle(at(2657, 1753), 100.0))
   hand_in_unfinished(tab)

@@ -1,8 +1,7 @@
 import test_tabs { BrowserTab, becomes_true, css, open_tab, wait }
+import ./testing/charts { chart_called }
 import ./testing/samples { at }
 import ./testing/student { advice, hand_in_unfinished, labels, mark, start_over, stroke, verdicts }
-import ./weather/chart { Chart }
-import ./weather/code { Code }
 
 with test_tabs
 
@@ -30,7 +29,7 @@ fn open_by_code(tab: BrowserTab, name: Str) {
 
 test "a link opens its chart, and a later visit opens the same one" {
   tab = open_tab("/?chart=C417")
-  reports = Chart(Code { difficulty: :stormy, number: 417 }).survey.plotted()
+  reports = chart_called("C417").survey.plotted()
   expect chart_name(tab) == "Chart C417 · Stormy"
   expect tab.texts(css(".reading")) == reports.map(report => report.reading())
   tab.visit("/")

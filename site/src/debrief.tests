@@ -1,12 +1,11 @@
 import test_tabs { BrowserTab, css, open_tab, wait }
 import ./rules/isobar { Level }
-import ./testing/samples { at }
+import ./testing/charts { chart_called }
+import ./testing/samples { at, named }
 import ./testing/student {
   choose_level, first_chart, hand_in_unfinished, labels, mark, stroke, trace_line, true_line,
   verdicts,
 }
-import ./weather/chart { Chart }
-import ./weather/code { Code }
 
 with test_tabs
 
@@ -118,9 +117,7 @@ test "a mark that misses its center is told so, and not that there's none" {
   tab = open_tab("/?chart=A35")
   mark(tab, "Low", at(1784, 1136))
   mark(tab, "Low", at(3100, 600))
-  selby = Chart(Code { difficulty: :settled, number: 35 }).survey.sound.reports
-      .first_where(it => it.name == "Selby")
-    else panic("no Selby")
+  selby = named(chart_called("A35").survey.sound.reports, "Selby")
   mark(tab, "High", selby.at)
   hand_in_unfinished(tab)
   found = tab.texts(css("#centers .finding span"))
@@ -232,11 +229,8 @@ test "a missing line is dotted in where the readings put it, and the faulty stat
   hand_in_unfinished(tab)
 
   // 996 is 17/25 of the way from Kaldo's 994.3 to Varn's 996.8.
-  [kaldo, varn] = ["Kaldo", "Varn"].map(name => {
-    first_chart.survey.plotted().first_where(report => report.name == name)
-      else panic("no such station")
-  }) else panic("not two stations")
-
+  reports = first_chart.survey.plotted()
+  (kaldo, varn) = (named(reports, "Kaldo"), named(reports, "Varn"))
   place = kaldo.at.toward(varn.at, 0.68)
   expect tab.count(css(".missing[data-level='996'] g[transform^='translate({place.x} {place.y})']"))
     == 1

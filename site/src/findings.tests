@@ -1,12 +1,11 @@
 // What the page says of a line that strays, and of the lines that are missing beside it.
 import test_tabs { BrowserTab, css, open_tab }
 import ./rules/isobar { Isobar, Level }
+import ./testing/charts { chart_called }
 import ./testing/samples { at }
 import ./testing/student {
   advice, choose_level, circle, draw_ring, hand_in_unfinished, short_of_wyre, stroke, verdicts,
 }
-import ./weather/chart { Chart }
-import ./weather/code { Code }
 
 with test_tabs
 
@@ -62,7 +61,7 @@ test "no station is blamed if one way has fewer stations wrong, and the other fe
   expect findings(tab, 1004)[0] == told
 
   // The verdict hides no gap, not even at the stations that it names.
-  survey = Chart(Code { difficulty: :changeable, number: 114 }).survey
+  survey = chart_called("B114").survey
   [blank] = survey.review([], []).missing.filter(it => it.level == 1004) else panic("not just one")
   inside: List<Text> = ["Inver", "Zell"]
   unparted = blank.gaps.count(gap => inside.has(gap.lower.name) == inside.has(gap.higher.name))
@@ -132,7 +131,7 @@ test "a ring that only lacks its partner is offered one, wherever its verdict sh
 }
 
 test "that ring's partner is missing in every gap but Korsk's" {
-  survey = Chart(Code { difficulty: :stormy, number: 781 }).survey
+  survey = chart_called("C781").survey
   review = survey.review([Isobar { level: 1024, points: round_ulva + [round_ulva[0]] }], [])
   [missing] = review.missing.filter(it => it.level == 1024) else panic("not just one")
   expect missing.gaps.map(gap => "{gap.higher.name} {gap.lower.name}").sorted() == [

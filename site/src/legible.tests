@@ -1,6 +1,6 @@
 // Words on the chart keep off each other, as the browser measures them.
 import test_tabs { BrowserTab, css, open_tab }
-import ./testing/samples { at }
+import ./testing/samples { at, named }
 import ./testing/student { first_chart, hand_in_unfinished, mark }
 import ./views/lettering { usual_offset }
 import ./weather/chart { Chart }
@@ -87,7 +87,7 @@ test "words only make way for a + during the debrief, so they give no center awa
   tab = open_tab("/")
 
   // Kirna's words are where the high's + will be.
-  kirna = first_chart.survey.plotted().first_where(it => it.name == "Kirna") else panic("no Kirna")
+  kirna = named(first_chart.survey.plotted(), "Kirna")
   usual = usual_offset(kirna.wind)
   in_place = css("[aria-label^='Kirna,'] .reading[x='{usual.x}'][y='{usual.y}']")
   expect tab.count(in_place) == 1

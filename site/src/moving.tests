@@ -2,14 +2,13 @@
 import test_tabs { BrowserTab, css, open_blank_tab, open_tab }
 import ./rules/geometry { Point }
 import ./rules/isobar { Isobar, Level }
+import ./testing/charts { chart_called }
 import ./testing/samples { at }
 import ./testing/student {
   advice, choose_level, draw_ring, hand_in_unfinished, hold_and_move, mark, point_to, stroke,
   verdicts,
 }
 import ./tips { across_the_wind, drawn, fits, marks, near_varn, places, tight, tighter, tip_texts }
-import ./weather/chart { Chart }
-import ./weather/code { Code }
 
 with test_tabs
 
@@ -210,7 +209,7 @@ test "a press may take the line past the faulty station" {
   before = Isobar { level: 996, points: drawn(tab)[0] }
   tab.click(move_it)
   after = Isobar { level: 996, points: drawn(tab)[0] }
-  torsk = Chart(Code { difficulty: :changeable, number: 520 }).survey.faulty
+  torsk = chart_called("B520").survey.faulty
   expect torsk.name == "Torsk" and after.cuts_off(torsk.at) != before.cuts_off(torsk.at)
   expect advice(tab) == "996 hPa. {fits}" and tip_texts(tab) == []
 }

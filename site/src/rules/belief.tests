@@ -1,7 +1,4 @@
-import ../testing/samples { north_south, ring, slope_reports, swerve }
-
-const right_lines =
-  [north_south(1004, 1000), north_south(1008, 2000), north_south(1012, 3000)].list()
+import ../testing/samples { right_lines, ring, slope_reports, swerve }
 
 // B2 is between the 1004 and 1008 lines. It reads this much, where it should read about 1006 hPa.
 fn reading(tenths: Int) -> Survey { Survey(slope_reports(), 4, tenths - 10060) }

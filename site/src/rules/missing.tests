@@ -1,6 +1,4 @@
-import ../testing/samples { at, north_south, ring, slope_reports, station, swerve }
-
-const slope = Network(slope_reports())
+import ../testing/samples { at, named, north_south, ring, slope, station, swerve }
 
 fn levels_missing(network: Network, lines: [Isobar]) -> List<Level> {
   missing_lines(network, lines, []).map(missing => missing.level)
@@ -19,7 +17,7 @@ test "a missing line is placed between the stations that call for it" {
 }
 
 test "a line that strays isn't also called missing" {
-  c2 = Stray { level: 1008, report: slope.reports[7] }
+  c2 = Stray { level: 1008, report: named(slope.reports, "C2") }
   expect missing_lines(slope, [swerve(1008, 2000, 2700)], [c2])
       .map(missing => (missing.level, missing.gaps.size))
     == [(1004, 7), (1012, 7)]

@@ -1,5 +1,5 @@
 import ../testing/samples { at, north_south, station }
-import ./geometry { X, height }
+import ./geometry { height }
 import ./report { Report }
 
 const west = station("West", 1000, 1000, 10020)

@@ -1,10 +1,9 @@
-import ../testing/samples { north_south, ring, slope_reports, swerve, west_east }
+import ../testing/samples { north_south, right_lines, ring, slope_reports, swerve, west_east }
 import ./isobar { Level }
 import ./lines { Lines }
 
 // B2 should read 1006 hPa, and reads 1015.
 const spoiled = Survey(slope_reports(), 4, 90)
-const right_lines = [north_south(1004, 1000), north_south(1008, 2000), north_south(1012, 3000)]
 
 test "the faulty report is plotted among the others" {
   expect spoiled.plotted().map(report => report.reading())[4..8]

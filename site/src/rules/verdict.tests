@@ -1,12 +1,6 @@
-import ../testing/samples { north_south, ring, slope_reports, station, swerve, west_east }
-
-const slope = Network(slope_reports())
+import ../testing/samples { named, north_south, ring, slope, station, swerve, west_east }
 
 fn verdicts(lines: [Isobar]) -> List<Verdict> { lines.map(line => check_line(slope, lines, line)) }
-
-fn named(name: Str) -> Report {
-  slope.reports.first_where(report => report.name == name) else panic("no such station")
-}
 
 test "a right line fits, before the others are drawn" {
   expect verdicts([north_south(1012, 3000)]) == [:fits]
@@ -16,22 +10,22 @@ test "a right line fits, before the others are drawn" {
 test "a line in the place of another level's is mislabeled, unless that's there already" {
   expect verdicts([north_south(1004, 2000)]) == [:mislabeled(1008)]
   expect verdicts([north_south(1008, 2100), north_south(1004, 2000)])
-    == [:fits, :uncalled_for(named("B1"), named("C1"))]
+    == [:fits, :uncalled_for(named(slope.reports, "B1"), named(slope.reports, "C1"))]
 }
 
 test "a line that swerves round a station names it" {
-  expect verdicts([swerve(1008, 2000, 2700)]) == [:wrong_side([named("C2")])]
-  expect verdicts([swerve(1008, 2000, 1300)]) == [:wrong_side([named("B2")])]
+  expect verdicts([swerve(1008, 2000, 2700)]) == [:wrong_side([named(slope.reports, "C2")])]
+  expect verdicts([swerve(1008, 2000, 1300)]) == [:wrong_side([named(slope.reports, "B2")])]
 }
 
 test "two lines where one is needed are doubled" {
-  doubled = Verdict.doubled(named("B1"), named("C1"))
+  doubled = Verdict.doubled(named(slope.reports, "B1"), named(slope.reports, "C1"))
   expect verdicts([north_south(1008, 1900), north_south(1008, 2100)]) == [doubled, doubled]
 }
 
 test "a ring with no station in it is unconfirmed, or out of order if it skips a level" {
   expect verdicts([ring(each(1012, 1016), 3600, 600, 50)]) == [:unconfirmed]
-  expect verdicts([ring(1020, 3600, 600, 50)]) == [:out_of_order(named("D1"), 1016)]
+  expect verdicts([ring(1020, 3600, 600, 50)]) == [:out_of_order(named(slope.reports, "D1"), 1016)]
   expect verdicts([ring(1020, 3600, 600, 50), ring(1016, 3600, 600, 60)])
     == [:unconfirmed, :unconfirmed]
 }

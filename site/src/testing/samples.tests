@@ -1,12 +1,17 @@
 // Short ways for tests to write points, reports and lines.
 import ../rules/geometry { Point, X, Y, height, width }
 import ../rules/isobar { Isobar, Level }
+import ../rules/network { Network }
 import ../rules/report { Report }
 
 pub fn at(x: X, y: Y) -> Point { Point { x, y } }
 
 pub fn station(name: Str, x: X, y: Y, tenths: Int) -> Report {
   Report { name, at: at(x, y), tenths }
+}
+
+pub fn named(reports: [Report], name: Str) -> Report {
+  reports.first_where(report => report.name == name) else panic("no such station")
 }
 
 pub fn north_south(level: Level, x: X) -> Isobar {
@@ -45,3 +50,9 @@ pub fn slope_reports() -> List<Report> {
 
   reports
 }
+
+pub const slope = Network(slope_reports())
+
+// The three lines that those reports call for.
+pub const right_lines =
+  [north_south(1004, 1000), north_south(1008, 2000), north_south(1012, 3000)].list()

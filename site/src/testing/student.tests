@@ -2,12 +2,11 @@
 import test_tabs { BrowserTab, css }
 import ../rules/geometry { Point }
 import ../rules/isobar { Isobar, Level }
-import ../weather/chart { Chart }
-import ../weather/code { Code }
+import ./charts { chart_called }
 import ./samples { at }
 
 // The chart that a first visit opens.
-pub const first_chart = Chart(Code { difficulty: :settled, number: 1 })
+pub const first_chart = chart_called("A1")
 
 pub fn true_line(level: Level) -> Isobar {
   first_chart.true_lines.first_where(line => line.level == level) else panic("no such line")

@@ -5,9 +5,9 @@ import ../rules/geometry { Point, height, width }
 import ../rules/isobar { Isobar, Level }
 import ../rules/report { Report }
 import ../rules/shaping { pull }
+import ../testing/charts { sixty_charts }
 import ../testing/samples { ring }
 import ./chart { Chart }
-import ./coaching { first_charts }
 
 fn is_below(report: Report, level: Level) -> Bool { report.tenths < level * 10 }
 
@@ -81,7 +81,7 @@ fn passes_between(lower: Report, higher: Report, level: Level) -> Text {
 test "on sixty charts, stations are blamed just when one way is better, and then by that way" {
   set_time_limit(2m)
   var settled = 0, unsettled = 0
-  for chart in first_charts() {
+  for chart in sixty_charts() {
     reports = chart.survey.sound.reports
     pairs = neighbors(reports)
     for line in misplaced_rings(chart) {
@@ -122,7 +122,7 @@ fn pulled_over(line: Isobar, station: Point) -> Isobar? {
 test "on sixty charts, a true line that's pulled just over one station no longer fits" {
   set_time_limit(2m)
   var beyond_neighbors = 0
-  for chart in first_charts() {
+  for chart in sixty_charts() {
     reports = chart.survey.sound.reports
     pairs = neighbors(reports)
     for line in chart.true_lines {

@@ -2,11 +2,12 @@ import fnv
 import math
 import ../desk/wording { explain }
 import ../rules/belief { believed_level }
-import ../rules/centers { Center, centers_of }
+import ../rules/centers { centers_of }
 import ../rules/geometry { Point, height, width }
 import ../rules/isobar { highest_level, lowest_level }
 import ../rules/lines { Lines }
 import ../rules/shaping { pull }
+import ../testing/charts { chart_called, sample_chart, wrong_letter }
 import ../testing/samples { at, ring }
 import ./code { Difficulty, chart_count }
 
@@ -16,20 +17,13 @@ test "a code always gives the same chart, and another code gives another" {
   expect Chart(code).survey != Chart(Code { ..code, number: 8 }).survey
 }
 
-fn sample_chart() -> Chart {
-  Chart(Code {
-    difficulty: each(Difficulty.settled, :changeable, :stormy),
-    number: each(1, 2, 500, 999),
-  })
-}
-
 test "a typical chart has at least forty sound reports" {
   expect sample_chart().survey.sound.reports.size >= 40
 }
 
 test "two highs that have merged don't count as two centers" {
   // One of the proposals for this chart has a single ridge, with two stations tied on top of it.
-  centers = Chart(Code { difficulty: :stormy, number: 1 }).survey.review([], []).centers
+  centers = chart_called("C1").survey.review([], []).centers
   for center in centers {
     expect centers.count(other => other.report.at.is_within(500, center.report.at)) == 1
   }
@@ -59,7 +53,7 @@ test "leaving out a line that passes between stations is found" {
 }
 
 test "a line of a consistent drawing can be faulted until the rest of its level is drawn" {
-  chart = Chart(Code { difficulty: :stormy, number: 781 })
+  chart = chart_called("C781")
 
   // The true field has one 1024 ring, round Ulva and its neighbor Korsk and three more.
   round_ulva = ring(1024, 1064, 1372, 80)
@@ -79,7 +73,7 @@ test "a line of a consistent drawing can be faulted until the rest of its level 
 }
 
 test "a line that nothing calls for has no say in what's missing" {
-  survey = Chart(Code { difficulty: :settled, number: 1 }).survey
+  survey = chart_called("A1").survey
   (stray, needless) = (ring(1008, 2200, 1500, 600), ring(1008, 3000, 2400, 300))
   review = survey.review([stray, needless], [])
   expect review.verdicts[1] is :uncalled_for(_, _)
@@ -88,20 +82,16 @@ test "a line that nothing calls for has no say in what's missing" {
 
 test "a low that's marked on the high is stray, though its ring has the lowest reading nearby" {
   // The true 1016 ring goes round Denholm, at 1019.3, and Oban, which is by the edge at 1016.8.
-  chart = Chart(Code { difficulty: :settled, number: 575 })
+  chart = chart_called("A575")
   on_denholm = Mark { kind: :low, at: at(3134, 805) }
   expect chart.survey.review(chart.true_lines, [on_denholm]).stray_marks == [on_denholm]
 }
 
 test "a low that's marked on the high is stray, though the lowest reading by the edge is near" {
   // Torsk reads 1030.4, and is 398 km from Harra, which is by the edge at 1026.4.
-  survey = Chart(Code { difficulty: :stormy, number: 175 }).survey
+  survey = chart_called("C175").survey
   on_torsk = Mark { kind: :low, at: at(721, 1995) }
   expect survey.review([], [on_torsk]).stray_marks == [on_torsk]
-}
-
-fn wrong_letter(center: Center) -> Mark {
-  Mark { kind: if center.kind == :high { :low } else { :high }, at: center.report.at }
 }
 
 type Radius = Int where 50 <= it <= 4000

@@ -6,8 +6,9 @@ import ../rules/isobar { Isobar }
 import ../rules/report { Report }
 import ../rules/shaping { pull }
 import ../rules/tips { Place, respaced, tips_for }
+import ../testing/charts { sixty_charts }
 import ./chart { Chart }
-import ./code { Code, Difficulty }
+import ./code { Code }
 
 // East and north, in kilometers.
 data Vector { x: F64, y: F64 }
@@ -147,17 +148,10 @@ fn bent_lines(chart: Chart) -> List<Isobar> {
   lines + lines.map(wavy)
 }
 
-pub fn first_charts() -> List<Chart> {
-  Difficulty.all.flat_map(difficulty => List.filled_by(20, i => Chart(Code {
-    difficulty,
-    number: i + 1,
-  })))
-}
-
 test "on sixty charts, bent lines get just the places that the model finds, in its order" {
   set_time_limit(2m)
   var seen = List<Flaw>()
-  for chart in first_charts() {
+  for chart in sixty_charts() {
     for line in bent_lines(chart) {
       places = tips_for(chart.survey.sound, line).flat_map(tip => tip.places)
       flaws = model_flaws(chart.survey.sound.reports, line)
@@ -218,7 +212,7 @@ fn balance_point(place: Place, level: Int) -> Vector {
 test "on sixty charts, a line that's respaced passes where the readings put it, and loses that place" {
   set_time_limit(2m)
   var moves = 0
-  for chart in first_charts() {
+  for chart in sixty_charts() {
     for line in bent_lines(chart) {
       places = tips_for(chart.survey.sound, line).flat_map(tip => tip.places)
       for place in places.filter(it => it.remedy is :move) {

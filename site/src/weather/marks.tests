@@ -1,8 +1,8 @@
 // What the debrief says of a wrong H or L, on real charts.
 import ../desk/wording { cite, explain_stray_mark }
 import ../rules/centers { Kind, Mark }
+import ../testing/charts { sixty_charts }
 import ../testing/samples { at }
-import ./coaching { first_charts }
 
 fn marks_everywhere() -> List<Mark> {
   var marks = List<Mark>()
@@ -18,7 +18,7 @@ fn marks_everywhere() -> List<Mark> {
 test "on sixty charts, a wrong mark is told of a center within 800 km, and none is ever denied" {
   set_time_limit(2m)
   var near_misses = 0
-  for chart in first_charts() {
+  for chart in sixty_charts() {
     review = chart.survey.review([], marks_everywhere())
     for mark in review.stray_marks {
       told = explain_stray_mark(mark, review.centers, chart.survey.sound)
