@@ -1,6 +1,7 @@
 import test_tabs { css, open_tab, role }
+import ./testing/a1 { first_chart }
 import ./testing/samples { named }
-import ./testing/student { advice, first_chart, labels, verdicts }
+import ./testing/screen { advice, fits, labels, verdicts }
 
 with test_tabs
 
@@ -26,7 +27,7 @@ test "an arrow points the way that its wind blows, and a screen reader hears the
 test "the example is a line that fits, and is offered only on a chart with no lines" {
   tab = open_tab("/")
   tab.click("Draw the first one for me")
-  expect labels(tab) == ["1008"] and verdicts(tab) == ["Fits the reports on either side."]
+  expect labels(tab) == ["1008"] and verdicts(tab) == [fits]
   expect advice(tab).starts_with("All along this 1008 line")
   expect not tab.is_visible("Draw the first one for me")
   tab.click("Undo")

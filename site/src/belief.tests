@@ -1,7 +1,9 @@
 import test_tabs { BrowserTab, css, open_tab }
+import ./testing/a1 { first_chart }
 import ./testing/charts { chart_called }
 import ./testing/samples { at }
-import ./testing/student { circle, draw_ring, first_chart, hand_in_unfinished, labels, trace_line }
+import ./testing/screen { labels }
+import ./testing/student { circle, draw_ring, hand_in_unfinished, trace_line }
 
 with test_tabs
 

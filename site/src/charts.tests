@@ -1,11 +1,11 @@
 import test_tabs { BrowserTab, becomes_true, css, open_tab, wait }
+import ./testing/a1 { down_the_chart }
 import ./testing/charts { chart_called }
 import ./testing/samples { at }
-import ./testing/student { advice, hand_in_unfinished, labels, mark, start_over, stroke, verdicts }
+import ./testing/screen { advice, fits, labels, verdicts }
+import ./testing/student { hand_in_unfinished, mark, start_over, stroke }
 
 with test_tabs
-
-const down_the_chart = [at(1000, 0), at(1000, 2800)]
 
 const b417_readings = """
   1016.4 1018.3 1006.2 1010.6 1012.7 1022.3 998.3 1015.6 1023.5 1011.2 1026.5 1005.1 994.6 1002.6
@@ -52,7 +52,7 @@ test "work that an earlier version saved still fits its chart" {
   tab.store_file("work/B417", b417_work.bytes)
   tab.reload()
   expect becomes_true(2s, () => labels(tab) == ["996"])
-  expect verdicts(tab) == ["Fits the reports on either side."]
+  expect verdicts(tab) == [fits]
   expect tab.texts(css(".progress"))
     == ["You've marked 0 highs and 1 low.", "You suspect Arvik (1020.8)."]
 }

@@ -1,30 +1,17 @@
 // A double click at the end of a line.
 import test_tabs { BrowserTab, becomes_true, css, open_tab }
-import ./rules/geometry { Point }
+import ./testing/a1 { lopsided }
 import ./testing/samples { at }
+import ./testing/screen { advice, carry_on, chosen_level, fits, labels, seen, unfinished }
 import ./testing/student {
-  advice, choose_level, click_at, draw_ring, hand_in_unfinished, hold_and_move, labels, mark,
-  start_over, stroke,
+  choose_level, click_at, click_out, draw_ring, hand_in_unfinished, hold_and_move, mark, start_over,
+  stroke,
 }
-import ./tips { drawn, fits }
 
 with test_tabs
 
 const edge_to_edge =
   [at(650, 0), at(1900, 400), at(1750, 1300), at(1480, 2300), at(2000, 2480), at(4000, 2300)].list()
-
-const round_the_low = [
-  at(3000, 1790), at(2600, 1860), at(2200, 1790), at(2080, 1500), at(2170, 1230), at(2400, 1020),
-  at(2650, 970), at(3000, 1080), at(3080, 1300), at(3340, 1730), at(3000, 1790),
-].list()
-
-fn click_out(tab: BrowserTab, points: [Point]) {
-  for point in points { click_at(tab, point) }
-}
-
-pub fn unfinished(tab: BrowserTab) -> Text? {
-  if tab.count(css(".draft")) == 0 { none } else { tab.attribute(css(".draft .stroke"), "d") }
-}
 
 test "a double click at the end of a line leaves its verdict, and doesn't jam the next line" {
   tab = open_tab("/")
@@ -33,22 +20,17 @@ test "a double click at the end of a line leaves its verdict, and doesn't jam th
   choose_level(tab, 1004)
   click_out(tab, [at(3500, 1900), at(3400, 2000)])
   expect unfinished(tab) == "M3500 1900L3400 2000"
-  expect tab.texts(css(".levels [aria-pressed=true]")) == ["1004"]
+  expect chosen_level(tab) == "1004"
 }
 
 test "after a double click has closed a ring, one Undo takes back what it would after one click" {
   tab = open_tab("/")
   choose_level(tab, 1000)
-  click_out(tab, round_the_low + [at(3000, 1790)])
+  click_out(tab, lopsided + [lopsided[0], lopsided[0]])
   expect labels(tab) == ["1000"] and unfinished(tab) is none
   tab.click("Undo")
   expect labels(tab) == [] and (unfinished(tab) else "").ends_with("L3080 1300L3340 1730")
 }
-
-// All that the student can see of their work.
-pub type Sight = (List<List<Point>>, Text?, Text)
-
-pub fn seen(tab: BrowserTab) -> Sight { (drawn(tab), unfinished(tab), advice(tab)) }
 
 test "however a click finishes a line, more clicks within 25 km of it change nothing" {
   set_time_limit(3m)
@@ -166,7 +148,6 @@ test "the chart stays under the pointer between the two clicks, whatever the ver
 
 const half_line = edge_to_edge[2..].list()
 const half_drawn = "M4000 2300L2000 2480L1480 2300L1750 1300"
-pub const carry_on = "Carry on from the loose end until you reach the edge again."
 
 fn loose_ends(tab: BrowserTab) -> List<Text> {
   List.filled_by(tab.count(css(".loose-end")), i => {
@@ -191,7 +172,7 @@ test "one Undo takes back a double click that brought one end to the edge" {
 
 test "a double click at the edge isn't told that it crosses a ring that it went nowhere near" {
   tab = open_tab("/")
-  draw_ring(tab, 1000, round_the_low[..round_the_low.size - 1])
+  draw_ring(tab, 1000, lopsided)
   choose_level(tab, 1008)
   click_out(tab, half_line + [at(4000, 2300)])
   expect labels(tab) == ["1000"] and unfinished(tab) == half_drawn and advice(tab) == carry_on

@@ -1,11 +1,10 @@
 import test_tabs { BrowserTab, css, open_tab, wait }
 import ./rules/isobar { Level }
+import ./testing/a1 { down_the_chart, first_chart, true_line }
 import ./testing/charts { chart_called }
 import ./testing/samples { at, named }
-import ./testing/student {
-  choose_level, first_chart, hand_in_unfinished, labels, mark, stroke, trace_line, true_line,
-  verdicts,
-}
+import ./testing/screen { fits, labels, verdicts }
+import ./testing/student { choose_level, hand_in_unfinished, mark, stroke, trace_line }
 
 with test_tabs
 
@@ -54,7 +53,7 @@ test "a line on the wrong side of the faulty station fits, and the drawing is ac
   tab = open_tab("/")
   choose_level(tab, 1004)
   stroke(tab, round_grisby_too)
-  expect verdicts(tab) == ["Fits the reports on either side."]
+  expect verdicts(tab) == [fits]
   for line in first_chart.true_lines.filter(other => other.level != 1004) { trace_line(tab, line) }
 
   hand_in_unfinished(tab)
@@ -164,10 +163,10 @@ test "it asks before giving the answers away, and says what's left to do" {
 test "nothing can be drawn during the debrief" {
   tab = open_tab("/")
   hand_in_unfinished(tab)
-  stroke(tab, [at(1000, 0), at(1000, 2800)])
+  stroke(tab, down_the_chart)
   tab.click("Back to the pencil")
   expect labels(tab).is_empty() and tab.count(css(".faulty, .missing")) == 0
-  stroke(tab, [at(1000, 0), at(1000, 2800)])
+  stroke(tab, down_the_chart)
   expect labels(tab) == ["1008"]
 }
 

@@ -1,10 +1,10 @@
 // Double clicks all over the chart, against a student who never makes one.
 import random
 import test_tabs { BrowserTab, css, open_tab }
-import ./clicking { Sight, carry_on, seen, unfinished }
 import ./rules/geometry { Point }
 import ./testing/samples { at }
-import ./testing/student { advice, choose_level, circle, draw_ring, stroke }
+import ./testing/screen { Sight, advice, carry_on, seen, unfinished }
+import ./testing/student { choose_level, circle, draw_ring, stroke }
 
 with test_tabs
 

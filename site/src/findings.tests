@@ -1,11 +1,11 @@
 // What the page says of a line that strays, and of the lines that are missing beside it.
 import test_tabs { BrowserTab, css, open_tab }
 import ./rules/isobar { Isobar, Level }
-import ./testing/charts { chart_called }
+import ./testing/a1 { short_of_wyre }
+import ./testing/charts { chart_called, east_of_garvo }
 import ./testing/samples { at }
-import ./testing/student {
-  advice, choose_level, circle, draw_ring, hand_in_unfinished, short_of_wyre, stroke, verdicts,
-}
+import ./testing/screen { advice, fits, verdicts }
+import ./testing/student { choose_level, circle, draw_ring, hand_in_unfinished, stroke }
 
 with test_tabs
 
@@ -49,10 +49,7 @@ fn parts(pair: Str, side: Str, level: Level) -> Text {
 
 test "no station is blamed if one way has fewer stations wrong, and the other fewer hPa" {
   tab = open_tab("/?chart=B114")
-  draw_ring(tab, 1004, [
-    at(3300, 2250), at(3700, 2200), at(3920, 2400), at(3900, 2680), at(3400, 2680), at(3230, 2480),
-  ])
-
+  draw_ring(tab, 1004, east_of_garvo)
   [told] = verdicts(tab) else panic("not one line")
   expect told == parts("Garvo (1000.5) and Inver (1002.8)", "below", 1004)
     or told == parts("Eskin (1005.0) and Zell (1009.4)", "above", 1004)
@@ -79,8 +76,6 @@ test "no station is blamed if either way leaves as many wrong" {
   expect told.starts_with("Passes between ") and told.contains("Lanark (1003.2)")
   expect told.contains("Porvik") != told.contains("Carnet")
 }
-
-const fits = "Fits the reports on either side."
 
 // On A3, this runs down the east side of the high, and out at the west edge.
 const down_and_west =

@@ -1,6 +1,8 @@
 import test_tabs { BrowserTab, css, open_tab }
+import ./testing/a1 { down_the_chart }
 import ./testing/samples { at }
-import ./testing/student { advice, hand_in_unfinished, hold_and_move, labels, point_to, stroke }
+import ./testing/screen { advice, chosen_level, fits, labels }
+import ./testing/student { hand_in_unfinished, hold_and_move, point_to, stroke }
 
 with test_tabs
 
@@ -17,7 +19,7 @@ test "a ring can be drawn and marked with the keys alone" {
     tab.press("enter")
   }
 
-  expect advice(tab) == "996 hPa. Fits the reports on either side."
+  expect advice(tab) == "996 hPa. {fits}"
   for key in ["l", "right", "shift+down", "space"] { tab.press(key) }
 
   expect tab.attribute(css(".mark.low"), "transform") == "translate(2500 1320)"
@@ -26,9 +28,9 @@ test "a ring can be drawn and marked with the keys alone" {
 test "the pressure keys stop at the ends of the scale" {
   tab = open_tab("/")
   press_times(tab, "]", 9)
-  expect tab.texts(css(".levels [aria-pressed=true]")) == ["1020"]
+  expect chosen_level(tab) == "1020"
   press_times(tab, "[", 9)
-  expect tab.texts(css(".levels [aria-pressed=true]")) == ["992"]
+  expect chosen_level(tab) == "992"
 }
 
 test "a key that's pressed in the middle of a stroke ends the stroke" {
@@ -43,7 +45,7 @@ test "a key that's pressed in the middle of a stroke ends the stroke" {
 
 test "Undo's key does nothing during the debrief" {
   tab = open_tab("/")
-  stroke(tab, [at(1000, 0), at(1000, 2800)])
+  stroke(tab, down_the_chart)
   hand_in_unfinished(tab)
   tab.press("ctrl+z")
   expect labels(tab) == ["1008"]

@@ -1,7 +1,8 @@
 // Words on the chart keep off each other, as the browser measures them.
 import test_tabs { BrowserTab, css, open_tab }
+import ./testing/a1 { first_chart }
 import ./testing/samples { at, named }
-import ./testing/student { first_chart, hand_in_unfinished, mark }
+import ./testing/student { hand_in_unfinished, mark }
 import ./views/lettering { usual_offset }
 import ./weather/chart { Chart }
 import ./weather/code { Code, Difficulty }

@@ -1,6 +1,8 @@
 import test_tabs { css, open_tab }
+import ./testing/a1 { first_chart }
 import ./testing/samples { at }
-import ./testing/student { advice, click_at, first_chart, mark, stroke }
+import ./testing/screen { advice }
+import ./testing/student { click_at, mark, stroke }
 
 with test_tabs
 

@@ -1,12 +1,10 @@
 import test_tabs { css, open_tab }
+import ./testing/a1 { down_the_chart, true_line }
 import ./testing/samples { at }
-import ./testing/student {
-  advice, choose_level, click_at, labels, stroke, trace_line, true_line, verdicts,
-}
+import ./testing/screen { advice, fits, labels, verdicts }
+import ./testing/student { choose_level, click_at, stroke, trace_line }
 
 with test_tabs
-
-const fits = "Fits the reports on either side."
 
 test "a mislabeled line is told its value, and can be relabeled" {
   tab = open_tab("/")
@@ -21,7 +19,7 @@ test "a mislabeled line is told its value, and can be relabeled" {
 
 test "a line that crosses another of its level keeps its label" {
   tab = open_tab("/")
-  stroke(tab, [at(1000, 0), at(1000, 2800)])
+  stroke(tab, down_the_chart)
   stroke(tab, [at(0, 1000), at(4000, 1000)])
   tab.type("Label of line 2", "1012")
   expect advice(tab) == "That line crosses a 1008 line, so it can't become 1012."
@@ -43,7 +41,7 @@ test "nudging a line over a station rings that station, and Undo takes back the 
 
 test "a line can't be nudged across another" {
   tab = open_tab("/")
-  stroke(tab, [at(1000, 0), at(1000, 2800)])
+  stroke(tab, down_the_chart)
   choose_level(tab, 1004)
   stroke(tab, [at(1400, 0), at(1400, 2800)])
   tab.click("Nudge")
@@ -78,7 +76,7 @@ test "the eraser takes the line that's clicked, and the list's button takes its 
 
 test "the eraser takes an unfinished line, and not the finished one beside it" {
   tab = open_tab("/")
-  stroke(tab, [at(1000, 0), at(1000, 2800)])
+  stroke(tab, down_the_chart)
   stroke(tab, [at(1100, 0), at(1100, 1000)])
   tab.click("Eraser")
   click_at(tab, at(1100, 500))

@@ -2,13 +2,13 @@
 import test_tabs { BrowserTab, css, open_blank_tab, open_tab }
 import ./rules/geometry { Point }
 import ./rules/isobar { Isobar, Level }
+import ./testing/a1 { across_the_wind, bulging, lopsided, near_varn, tight, tighter, tip_places }
 import ./testing/charts { chart_called }
 import ./testing/samples { at }
+import ./testing/screen { advice, drawn, fits, tip_marks, tip_texts, unfinished, verdicts }
 import ./testing/student {
-  advice, choose_level, draw_ring, hand_in_unfinished, hold_and_move, mark, point_to, stroke,
-  verdicts,
+  choose_level, draw_ring, hand_in_unfinished, hold_and_move, mark, point_to, stroke,
 }
-import ./tips { across_the_wind, drawn, fits, marks, near_varn, places, tight, tighter, tip_texts }
 
 with test_tabs
 
@@ -16,13 +16,6 @@ const move_it = "Move it for me"
 
 // Where the two readings put 1000, between Varn and Halden.
 const short_of_halden = at(3250, 1551)
-
-// On the first chart, this 1004 ring is too near Ulva, and cuts across the wind elsewhere.
-const bulging = [
-  at(2400, 770), at(2880, 760), at(3320, 1020), at(3600, 1440), at(3520, 1820), at(3150, 1950),
-  at(3000, 1900), at(3000, 2130), at(2750, 2110), at(2320, 2080), at(1950, 1960), at(1720, 1600),
-  at(2070, 1040),
-].list()
 
 fn passes(line: [Point], spot: Point) -> Bool {
   for i in 1..line.size {
@@ -87,7 +80,7 @@ test "an end that's near the move slides along its edge" {
 // What a press must leave alone.
 fn the_rest(tab: BrowserTab) -> List<Text?> {
   [
-    tab.attribute(css(".draft .stroke"), "d"),
+    unfinished(tab),
     tab.attribute(css(".mark.low"), "transform"),
     tab.texts(css("main [aria-pressed=true]")).join(" "),
   ]
@@ -144,7 +137,7 @@ test "with any tool in hand, a press moves only its own line, and one Undo puts 
 test "the line bends just as it does for the same drag with Nudge" {
   tab = open_tab("/")
   draw_ring(tab, 1000, tight)
-  crossing = places(tab)[0].at
+  crossing = tip_places(tab)[0].at
   tab.click(move_it)
   pressed = drawn(tab)
   tab.click("Undo")
@@ -183,10 +176,8 @@ const close_round_kaldo = [
 
 test "a press that would take the line past a station says so, moves nothing and adds no step" {
   tab = open_tab("/")
-  (level, ring, station) = each(
-    (Level(996), close_round_kaldo, "Kaldo (994.3)"),
-    (Level(1000), tight[..9] + [at(3340, 1730)], "Varn (996.8)"),
-  )
+  (level, ring, station) =
+    each((Level(996), close_round_kaldo, "Kaldo (994.3)"), (Level(1000), lopsided, "Varn (996.8)"))
 
   draw_ring(tab, level, ring)
   (before, tips) = (drawn(tab), tip_texts(tab))
@@ -231,33 +222,33 @@ test "the keyboard deals with one place at a time, and the focus ends on the lin
   tab = open_tab("/")
   draw_ring(tab, 1000, tighter)
   first = drawn(tab)
-  expect tip_texts(tab) == ["{near_varn} 1 more place like it."] and marks(tab) == 0
+  expect tip_texts(tab) == ["{near_varn} 1 more place like it."] and tip_marks(tab) == 0
   tab.press_in(css(".tip"), "tab")
-  expect tab.is_focused(move_it) and marks(tab) == 2
+  expect tab.is_focused(move_it) and tip_marks(tab) == 2
   key = each("enter", "space")
   tab.press(key)
   second = drawn(tab)
   expect passes(second[0], short_of_halden) and not passes(second[0], at(2979, 1081))
   expect tip_texts(tab) == ["Too near Varn (996.8). Move it toward Bodrin (1001.2)."]
-  expect tab.is_focused(move_it) and marks(tab) == 1
+  expect tab.is_focused(move_it) and tip_marks(tab) == 1
   expect tab.count(css(".isobar .halo")) == 1
   tab.press(key)
   expect passes(drawn(tab)[0], at(2979, 1081)) and tip_texts(tab) == []
-  expect tab.is_focused("Label of line 1") and marks(tab) == 0
+  expect tab.is_focused("Label of line 1") and tip_marks(tab) == 0
   expect tab.count(css(".isobar .halo")) == 1
   tab.press("control+z")
   expect drawn(tab) == second
   tab.press("control+z")
-  expect drawn(tab) == first and marks(tab) == 0
+  expect drawn(tab) == first and tip_marks(tab) == 0
 }
 
 test "pointing at the button marks the tip's places" {
   tab = open_tab("/")
   draw_ring(tab, 1000, tighter)
   tab.hover(move_it)
-  expect marks(tab) == 2
+  expect tip_marks(tab) == 2
   tab.hover("Guide")
-  expect marks(tab) == 0
+  expect tip_marks(tab) == 0
 }
 
 test "the button can be tapped on a phone" {
@@ -268,9 +259,9 @@ test "the button can be tapped on a phone" {
   tab.resize(390, 800)
   expect tab.bounding_box(move_it).height >= 24.0 and not tab.overflows_horizontally(css("html"))
   tab.tap(move_it)
-  expect passes(drawn(tab)[0], short_of_halden) and tab.is_focused(move_it) and marks(tab) == 1
+  expect passes(drawn(tab)[0], short_of_halden) and tab.is_focused(move_it) and tip_marks(tab) == 1
   tab.tap(move_it)
-  expect tip_texts(tab) == [] and tab.is_focused("Label of line 1") and marks(tab) == 0
+  expect tip_texts(tab) == [] and tab.is_focused("Label of line 1") and tip_marks(tab) == 0
 }
 
 test "a press in the middle of a nudge ends the nudge, and is a step of its own" {

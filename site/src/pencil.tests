@@ -1,23 +1,22 @@
 import test_tabs { css, open_tab }
+import ./testing/a1 { down_the_chart, first_chart, true_line }
 import ./testing/samples { at }
+import ./testing/screen { advice, carry_on, chosen_level, fits, labels, unfinished, verdicts }
 import ./testing/student {
-  advice, choose_level, click_at, first_chart, hold_and_move, labels, point_to, start_over, stroke,
-  trace_line, true_line, verdicts,
+  choose_level, click_at, click_out, hold_and_move, point_to, start_over, stroke, trace_line,
 }
 
 with test_tabs
 
 // On the first chart, these go round Kaldo, which is the only reading below 996.
-const round_the_low = [
-  at(2400, 1300), at(2750, 1300), at(2750, 1600), at(2400, 1600), at(2400, 1300),
-]
+const round_kaldo = [at(2400, 1300), at(2750, 1300), at(2750, 1600), at(2400, 1600), at(2400, 1300)]
 
 test "a line is labeled and checked as soon as it closes" {
   tab = open_tab("/")
   choose_level(tab, 996)
-  stroke(tab, round_the_low)
+  stroke(tab, round_kaldo)
   expect labels(tab) == ["996"] and tab.count(css(".faulted, .draft")) == 0
-  expect advice(tab) == "996 hPa. Fits the reports on either side."
+  expect advice(tab) == "996 hPa. {fits}"
 }
 
 test "a line round the wrong stations names the one on the wrong side" {
@@ -32,11 +31,11 @@ test "a line round the wrong stations names the one on the wrong side" {
 test "each line is checked along with the others, and its verdict changes when they do" {
   tab = open_tab("/")
   choose_level(tab, 996)
-  stroke(tab, round_the_low)
+  stroke(tab, round_kaldo)
   stroke(tab, [at(2500, 1400), at(2650, 1400), at(2650, 1520), at(2500, 1520), at(2500, 1400)])
   expect verdicts(tab).map(verdict => verdict.starts_with("Another 996 line also")) == [true, true]
   tab.click("Erase line 1")
-  expect verdicts(tab) == ["Fits the reports on either side."]
+  expect verdicts(tab) == [fits]
 }
 
 test "a ring isn't rounded out past a station" {
@@ -45,7 +44,7 @@ test "a ring isn't rounded out past a station" {
 
   // Varn reads 996.8, and is 39 km beyond the east side.
   stroke(tab, [at(2400, 1150), at(2960, 1150), at(2960, 1600), at(2400, 1600), at(2400, 1150)])
-  expect verdicts(tab) == ["Fits the reports on either side."]
+  expect verdicts(tab) == [fits]
 }
 
 test "a ring isn't rounded out onto another line, and so refused" {
@@ -53,7 +52,7 @@ test "a ring isn't rounded out onto another line, and so refused" {
   choose_level(tab, 1000)
   stroke(tab, [at(2770, 0), at(2770, 2800)])
   choose_level(tab, 996)
-  stroke(tab, round_the_low)
+  stroke(tab, round_kaldo)
   expect labels(tab) == ["1000", "996"]
 }
 
@@ -68,7 +67,7 @@ test "a line is drawn where the pencil went, and ends on the edge" {
 test "a ring that's overshot closes once, and its corners are rounded" {
   tab = open_tab("/")
   choose_level(tab, 996)
-  stroke(tab, round_the_low + [at(2600, 1280), at(2800, 1300)])
+  stroke(tab, round_kaldo + [at(2600, 1280), at(2800, 1300)])
   expect labels(tab) == ["996"] and tab.count(css(".draft")) == 0
   expect (tab.attribute(css(".isobar .stroke"), "d") else "").split('L').list().size > 30
 }
@@ -111,7 +110,7 @@ test "a line that stops short waits to be carried on, from either end" {
   expect labels(tab).is_empty() and tab.count(css(".loose-end")) == 2
   stroke(tab, [at(1010, 990), at(1000, 500), at(1000, 0)])
   expect labels(tab).is_empty() and tab.count(css(".loose-end")) == 1
-  expect advice(tab) == "Carry on from the loose end until you reach the edge again."
+  expect advice(tab) == carry_on
   stroke(tab, [at(1000, 1520), at(1000, 2000), at(1000, 2800)])
   expect labels(tab) == ["1008"] and tab.count(css(".draft")) == 0
 }
@@ -119,12 +118,11 @@ test "a line that stops short waits to be carried on, from either end" {
 test "a ring can be clicked out, and Undo takes back one click at a time" {
   tab = open_tab("/")
   choose_level(tab, 996)
-  for point in round_the_low { click_at(tab, point) }
-
+  click_out(tab, round_kaldo)
   expect labels(tab) == ["996"]
   tab.click("Undo")
   tab.click("Undo")
-  expect tab.attribute(css(".draft .stroke"), "d") == "M2400 1300L2750 1300L2750 1600"
+  expect unfinished(tab) == "M2400 1300L2750 1300L2750 1600"
   tab.click("Redo")
   tab.click("Redo")
   expect labels(tab) == ["996"] and tab.is_disabled("Redo")
@@ -132,19 +130,17 @@ test "a ring can be clicked out, and Undo takes back one click at a time" {
 
 test "a click that slips doesn't throw away the line that's being clicked out" {
   tab = open_tab("/")
-  for point in [at(1000, 0), at(1000, 600), at(1100, 1200)] { click_at(tab, point) }
-
+  click_out(tab, [at(1000, 0), at(1000, 600), at(1100, 1200)])
   stroke(tab, [at(1100, 1800), at(1120, 1800)])
-  expect tab.attribute(css(".draft .stroke"), "d") == "M1000 0L1000 600L1100 1200L1100 1800"
+  expect unfinished(tab) == "M1000 0L1000 600L1100 1200L1100 1800"
 }
 
 test "a line is clicked out the same, whichever way every click after the first slips" {
   set_time_limit(2m)
   tab = open_tab("/")
   to_the_edge = [at(1000, 0), at(1200, 900), at(1000, 1800), at(1000, 2770)].list()
-  path = each(round_the_low.list(), to_the_edge)
-  for point in path { click_at(tab, point) }
-
+  path = each(round_kaldo.list(), to_the_edge)
+  click_out(tab, path)
   steady = tab.attribute(css(".isobar .stroke"), "d") else panic("no line")
   for (east, south) in [(50, 0), (-35, 30), (0, -50)] {
     start_over(tab)
@@ -160,9 +156,9 @@ test "a short stroke still carries a line on, and a long one elsewhere starts ov
   stroke(tab, [at(80, 1000), at(1000, 1000)])
   stroke(tab, [at(1000, 1000), at(1040, 1000)])
   stroke(tab, [at(45, 1000), at(0, 1000)])
-  expect tab.attribute(css(".draft .stroke"), "d") == "M0 1000L80 1000L1000 1000L1040 1000"
+  expect unfinished(tab) == "M0 1000L80 1000L1000 1000L1040 1000"
   stroke(tab, [at(2000, 2000), at(2030, 2000), at(2100, 2000)])
-  expect tab.attribute(css(".draft .stroke"), "d") == "M2000 2000L2100 2000"
+  expect unfinished(tab) == "M2000 2000L2100 2000"
 }
 
 test "the pencil stops at a line of another pressure, and can go round it" {
@@ -171,7 +167,7 @@ test "the pencil stops at a line of another pressure, and can go round it" {
   choose_level(tab, 1000)
   hold_and_move(tab, [at(2650, 0), at(2650, 900), at(2650, 2000)])
   expect advice(tab) == "A 1000 line can't cross the 996 line. One place can't have two pressures."
-  expect tab.attribute(css(".draft .stroke"), "d") == "M2650 0L2650 900"
+  expect unfinished(tab) == "M2650 0L2650 900"
   point_to(tab, at(1500, 1000))
   expect tab.count(css(".stop")) == 0 and advice(tab).starts_with("Carry on")
   point_to(tab, at(1500, 2800))
@@ -181,11 +177,11 @@ test "the pencil stops at a line of another pressure, and can go round it" {
 
 test "an unfinished line that crosses its own level can't change to another" {
   tab = open_tab("/")
-  stroke(tab, [at(1000, 0), at(1000, 2800)])
+  stroke(tab, down_the_chart)
   stroke(tab, [at(500, 1000), at(1500, 1000)])
   choose_level(tab, 1012)
   expect advice(tab) == "The unfinished line crosses a 1008 line, so it can't become 1012."
-  expect tab.texts(css(".levels [aria-pressed=true]")) == ["1008"]
+  expect chosen_level(tab) == "1008"
   tab.click("Drop this line")
   expect tab.count(css(".draft")) == 0
 }

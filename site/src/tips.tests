@@ -1,38 +1,15 @@
-import test_tabs { BrowserTab, css, open_tab }
-import ./rules/geometry { Point }
-import ./rules/isobar { Isobar }
-import ./rules/tips { Place, tips_for }
+import test_tabs { css, open_tab }
+import ./rules/tips { Place }
+import ./testing/a1 {
+  across_the_wind, first_chart, kinked, near_varn, tight, tighter, tip_places, well_spaced,
+}
 import ./testing/samples { at }
+import ./testing/screen { fits, tip_marks, tip_texts, verdicts }
 import ./testing/student {
-  choose_level, draw_ring, first_chart, hand_in_unfinished, hold_and_move, mark, stroke, trace_line,
-  verdicts,
+  choose_level, draw_ring, hand_in_unfinished, hold_and_move, mark, stroke, trace_line,
 }
 
 with test_tabs
-
-pub const fits = "Fits the reports on either side."
-pub const near_varn = "Too near Varn (996.8). Move it toward Halden (1001.4)."
-
-pub const across_the_wind =
-  "Cuts across the wind between Corvik and Ranna. Turn it to follow their arrows."
-
-// The first three are 1000 rings on the first chart, and the last is a 1004 ring.
-const west_arc = [
-  at(3000, 1790), at(2600, 1860), at(2200, 1790), at(2080, 1500), at(2170, 1230), at(2400, 1020),
-  at(2650, 970),
-].list()
-
-const well_spaced = west_arc + [at(3000, 1080), at(3230, 1330), at(3260, 1560)]
-pub const tight = west_arc + [at(3000, 1080), at(3080, 1300), at(3100, 1520)]
-pub const tighter = west_arc + [at(2930, 1170), at(3050, 1300), at(3060, 1520)]
-
-const kinked = [
-  at(2400, 770), at(2880, 760), at(3320, 1020), at(3600, 1440), at(3520, 1820), at(3150, 1950),
-  at(3000, 1900), at(3000, 2130), at(2750, 2110), at(2320, 2080), at(1950, 1960), at(1870, 1560),
-  at(2070, 1040),
-].list()
-
-pub fn tip_texts(tab: BrowserTab) -> List<Text> { tab.texts(css(".line .tip .words")) }
 
 test "a line that shares out its gaps has no tip" {
   tab = open_tab("/")
@@ -97,24 +74,6 @@ test "each tip is under its own line, and an unfinished line has none" {
   expect tab.texts(css(".line p, .line .words")) == [fits, near_varn, fits, across_the_wind]
 }
 
-pub fn marks(tab: BrowserTab) -> Int { tab.count(css(".tip-mark")) }
-
-// The points of each line on the chart, oldest first.
-pub fn drawn(tab: BrowserTab) -> List<List<Point>> {
-  List.filled_by(tab.count(css(".isobar")), i => {
-    path = tab.attribute(css(":nth-child({i + 1} of .isobar) > .stroke"), "d") else panic("no line")
-    path[1..].split('L').list().map(pair => {
-      [x, y] = pair.words().list().filter_map(word => word.to_float()) else panic("not a point")
-      Point.nearest(x, y)
-    })
-  })
-}
-
-// The places of the tip on the page's one line, which is a 1000 ring, as it has been smoothed.
-pub fn places(tab: BrowserTab) -> List<Place> {
-  tips_for(first_chart.survey.sound, Isobar { level: 1000, points: drawn(tab)[0] })[0].places
-}
-
 fn miss_at(place: Place) -> Text {
   "{place.first.name} {place.second.name} {(F64(place.badness) / 1.0e6).to_fixed(1)}"
 }
@@ -122,35 +81,35 @@ fn miss_at(place: Place) -> Text {
 test "the tight ring misses by about 2 hPa, and the tighter one by about 2.4 and 1.7" {
   tab = open_tab("/")
   draw_ring(tab, 1000, tight)
-  expect places(tab).map(miss_at) == ["Varn Halden 1.9"]
+  expect tip_places(tab).map(miss_at) == ["Varn Halden 1.9"]
   tab.click("Undo")
   draw_ring(tab, 1000, tighter)
-  expect places(tab).map(miss_at) == ["Varn Halden 2.4", "Varn Bodrin 1.7"]
+  expect tip_places(tab).map(miss_at) == ["Varn Halden 2.4", "Varn Bodrin 1.7"]
 }
 
 test "pointing at a tip marks each of its places, with an arrow toward the other station" {
   tab = open_tab("/")
   draw_ring(tab, 1000, tighter)
-  expect marks(tab) == 0
+  expect tip_marks(tab) == 0
   tab.hover(css(".tip"))
-  expect marks(tab) == 2 and tab.count(css(".tip-mark .course")) == 0
+  expect tip_marks(tab) == 2 and tab.count(css(".tip-mark .course")) == 0
 
   // Halden is southeast of Varn, and Bodrin is just west of north.
   for i, bearing in [129, -4] {
-    spot = places(tab)[i].at
+    spot = tip_places(tab)[i].at
     expect tab.count(css(".tip-mark[transform='translate({spot.x} {spot.y}) rotate({bearing})']"))
       == 1
   }
 
   tab.hover(css(".line p"))
-  expect marks(tab) == 0 and tab.count(css(".isobar .halo")) == 1
+  expect tip_marks(tab) == 0 and tab.count(css(".isobar .halo")) == 1
 }
 
 test "the wind's tip shows a clockwise turn onto the winds' course, however the line was drawn" {
   tab = open_tab("/")
   draw_ring(tab, 1004, each(kinked, kinked.reversed()))
   tab.focus(css(".tip"))
-  expect marks(tab) == 1 and tab.count(css(".tip-mark .arrow[d*='A120 120 0 0 1 ']")) == 2
+  expect tip_marks(tab) == 1 and tab.count(css(".tip-mark .arrow[d*='A120 120 0 0 1 ']")) == 2
 
   // The line runs north and south there, and the winds call for a little north of east.
   course = tab.bounding_box(css(".tip-mark .course"))
@@ -164,15 +123,15 @@ test "a tip that has the focus keeps its marks, which keep up with Undo and Redo
   stroke(tab, [at(2990, 1230), at(2990, 1130)])
   tab.click(css(".tip"))
   tab.hover("Hand in for the debrief")
-  expect marks(tab) == 1
+  expect tip_marks(tab) == 1
   tab.press("control+z")
-  expect marks(tab) == 2
+  expect tip_marks(tab) == 2
   tab.press("control+z")
-  expect marks(tab) == 0 and tip_texts(tab) == []
+  expect tip_marks(tab) == 0 and tip_texts(tab) == []
 
   // It's back, but the focus isn't.
   tab.press("control+shift+z")
-  expect marks(tab) == 0 and tip_texts(tab).size == 1
+  expect tip_marks(tab) == 0 and tip_texts(tab).size == 1
 }
 
 test "a tip that goes from under the pointer doesn't come back marked" {
@@ -180,17 +139,17 @@ test "a tip that goes from under the pointer doesn't come back marked" {
   draw_ring(tab, 1000, tighter)
   tab.hover(css(".tip"))
   tab.press("control+z")
-  expect marks(tab) == 0
+  expect tip_marks(tab) == 0
   tab.hover("Guide")
   tab.press("control+shift+z")
-  expect marks(tab) == 0 and tip_texts(tab).size == 1
+  expect tip_marks(tab) == 0 and tip_texts(tab).size == 1
 
   // The debrief has the same tip, in another place.
   tab.hover(css(".tip"))
   tab.press_in("Hand in for the debrief", "enter")
   tab.press_in("Hand it in", "enter")
   tab.hover("Guide")
-  expect marks(tab) == 0 and tab.is_visible("To polish")
+  expect tip_marks(tab) == 0 and tab.is_visible("To polish")
 }
 
 test "the marks are those of the tip that was last pointed at or given the focus" {
@@ -200,14 +159,14 @@ test "the marks are those of the tip that was last pointed at or given the focus
   (spacing, wind) = (css(".tip", showing: "Too near"), css(".tip", showing: "Cuts across"))
   tab.hover(spacing)
   tab.focus(wind)
-  expect marks(tab) == 1
+  expect tip_marks(tab) == 1
   tab.hover("Hand in for the debrief")
   tab.hover(spacing)
-  expect marks(tab) == 2
+  expect tip_marks(tab) == 2
   tab.hover("Hand in for the debrief")
-  expect marks(tab) == 1
+  expect tip_marks(tab) == 1
   tab.focus("Guide")
-  expect marks(tab) == 0
+  expect tip_marks(tab) == 0
 }
 
 test "a sound analysis is still sound with something to polish" {
@@ -226,7 +185,7 @@ test "a sound analysis is still sound with something to polish" {
   expect tab.texts(css(".polish b, .polish .words")) == ["1000", near_varn]
   expect tab.count(css(".mark ~ .station ~ .true-centers .true-center")) == 2
   tab.hover(css(".tip"))
-  expect marks(tab) == 1
+  expect tip_marks(tab) == 1
 }
 
 test "the debrief lists the tips after the findings, with each line's spacing first" {
@@ -242,7 +201,7 @@ test "the debrief lists the tips after the findings, with each line's spacing fi
   expect first == "{near_varn} 1 more place like it." and third == across_the_wind
   expect second.starts_with("Too near Oban (1002.1).")
   tab.focus(css(".tip", showing: "Too near Varn"))
-  expect marks(tab) == 2
+  expect tip_marks(tab) == 2
   tab.click("Back to the pencil")
-  expect marks(tab) == 0
+  expect tip_marks(tab) == 0
 }

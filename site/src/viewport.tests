@@ -1,6 +1,8 @@
 import test_tabs { css, open_tab }
+import ./testing/a1 { down_the_chart }
 import ./testing/samples { at }
-import ./testing/student { hand_in_unfinished, labels, mark, stroke }
+import ./testing/screen { labels }
+import ./testing/student { hand_in_unfinished, mark, stroke }
 
 with test_tabs
 
@@ -33,7 +35,7 @@ test "two fingers zoom without drawing, and one draws again afterward" {
 test "the page fits a phone, and can be drawn on there" {
   tab = open_tab("/?chart=C1")
   tab.resize(390, 800)
-  stroke(tab, [at(1000, 0), at(1000, 2800)])
+  stroke(tab, down_the_chart)
   expect labels(tab).size == 1 and not tab.overflows_horizontally(css("html"))
   hand_in_unfinished(tab)
   expect not tab.overflows_horizontally(css("html"))

@@ -2,6 +2,7 @@
 import ../rules/centers { Center, Mark }
 import ../weather/chart { Chart }
 import ../weather/code { Code, Difficulty }
+import ./samples { at }
 
 pub fn chart_called(name: Str) -> Chart { Chart(Code.parse(name) else panic("no such chart")) }
 
@@ -20,6 +21,11 @@ pub fn sixty_charts() -> List<Chart> {
     number: i + 1,
   })))
 }
+
+// On B114, this 1004 ring is too far east for its low, and the reports can't say whom to blame.
+pub const east_of_garvo = [
+  at(3300, 2250), at(3700, 2200), at(3920, 2400), at(3900, 2680), at(3400, 2680), at(3230, 2480),
+]
 
 pub fn wrong_letter(center: Center) -> Mark {
   Mark { kind: if center.kind == :high { :low } else { :high }, at: center.report.at }

@@ -1,22 +1,7 @@
-// What a student does to the page, for the page tests to share.
+// What a student does to the page.
 import test_tabs { BrowserTab, css }
 import ../rules/geometry { Point }
 import ../rules/isobar { Isobar, Level }
-import ./charts { chart_called }
-import ./samples { at }
-
-// The chart that a first visit opens.
-pub const first_chart = chart_called("A1")
-
-pub fn true_line(level: Level) -> Isobar {
-  first_chart.true_lines.first_where(line => line.level == level) else panic("no such line")
-}
-
-// On the first chart, these go round every reading above 1012 but Wyre's.
-pub const short_of_wyre = [
-  at(1450, 900), at(1100, 620), at(600, 540), at(200, 640), at(70, 900), at(200, 1650),
-  at(600, 1750), at(1000, 1520), at(1400, 1400),
-]
 
 pub fn point_to(tab: BrowserTab, point: Point) {
   tab.point_at(css("#chart"), F64(point.x), F64(point.y))
@@ -35,6 +20,10 @@ pub fn stroke(tab: BrowserTab, points: [Point]) {
 }
 
 pub fn click_at(tab: BrowserTab, point: Point) { stroke(tab, [point]) }
+
+pub fn click_out(tab: BrowserTab, points: [Point]) {
+  for point in points { click_at(tab, point) }
+}
 
 pub fn choose_level(tab: BrowserTab, level: Level) {
   tab.click(css(".levels button", text: "{level}"))
@@ -72,10 +61,3 @@ pub fn hand_in_unfinished(tab: BrowserTab) {
   tab.click("Hand in for the debrief")
   tab.click("Hand it in")
 }
-
-pub fn labels(tab: BrowserTab) -> List<Text> { tab.texts(css(".isobar .label")) }
-
-pub fn advice(tab: BrowserTab) -> Text { tab.texts(css(".advice p")).join("") }
-
-// The verdicts in the list of lines, which has the newest first.
-pub fn verdicts(tab: BrowserTab) -> List<Text> { tab.texts(css(".line p")) }
