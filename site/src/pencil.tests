@@ -2,9 +2,7 @@ import test_tabs { css, open_tab }
 import ./testing/a1 { down_the_chart, first_chart, true_line }
 import ./testing/samples { at }
 import ./testing/screen { advice, carry_on, chosen_level, fits, labels, unfinished, verdicts }
-import ./testing/student {
-  choose_level, click_at, click_out, hold_and_move, point_to, start_over, stroke, trace_line,
-}
+import ./testing/student { choose_level, click_at, click_out, hold_and_move, point_to, start_over, stroke, trace_line }
 
 with test_tabs
 

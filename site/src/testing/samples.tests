@@ -31,6 +31,18 @@ pub fn ring(level: Level, x: X, y: Y, radius: Int) -> Isobar {
   }
 }
 
+pub type Radius = Int where 50 <= it <= 4000
+
+// A square ring that stops short of the chart's edge.
+pub fn ring_round(middle: Point, level: Level, radius: Radius) -> Isobar {
+  (west, east) = (max(middle.x - radius, 1), min(middle.x + radius, width - 1))
+  (north, south) = (max(middle.y - radius, 1), min(middle.y + radius, height - 1))
+  Isobar {
+    level,
+    points: [at(west, north), at(east, north), at(east, south), at(west, south), at(west, north)],
+  }
+}
+
 // A line from north to south that bulges out to another x at the middle row of `slope_reports`.
 pub fn swerve(level: Level, x: X, to: X) -> Isobar {
   Isobar { level, points: [at(x, 0), at(x, 900), at(to, 1400), at(x, 1900), at(x, height)] }

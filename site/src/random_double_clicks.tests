@@ -1,4 +1,4 @@
-// Double clicks all over the chart, against a student who never makes one.
+// Random double clicks all over the chart, against a student who never makes one.
 import random
 import test_tabs { BrowserTab, css, open_tab }
 import ./rules/geometry { Point }

@@ -1,12 +1,9 @@
-// A double click at the end of a line.
+// A double click at either end of a line, case by case.
 import test_tabs { BrowserTab, becomes_true, css, open_tab }
 import ./testing/a1 { lopsided }
 import ./testing/samples { at }
 import ./testing/screen { advice, carry_on, chosen_level, fits, labels, seen, unfinished }
-import ./testing/student {
-  choose_level, click_at, click_out, draw_ring, hand_in_unfinished, hold_and_move, mark, start_over,
-  stroke,
-}
+import ./testing/student { choose_level, click_at, click_out, draw_ring, hand_in_unfinished, hold_and_move, mark, start_over, stroke }
 
 with test_tabs
 
