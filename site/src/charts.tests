@@ -2,8 +2,8 @@ import test_tabs { BrowserTab, becomes_true, css, open_tab, wait }
 import ./testing/a1 { down_the_chart }
 import ./testing/charts { chart_called }
 import ./testing/samples { at }
-import ./testing/screen { advice, fits, labels, verdicts }
-import ./testing/student { hand_in_unfinished, mark, start_over, stroke }
+import ./testing/screen { advice, chosen_level, fits, labels, verdicts }
+import ./testing/student { choose_level, hand_in_unfinished, mark, start_over, stroke }
 
 with test_tabs
 
@@ -74,6 +74,15 @@ test "the next chart starts with the answers hidden" {
   tab.click("New changeable chart")
   wait(5s)
   expect chart_name(tab).ends_with("Changeable") and tab.count(css(".truth, .faulty")) == 0
+}
+
+test "another chart offers its own pressures, with the middle one chosen" {
+  tab = open_tab("/")
+  choose_level(tab, 992)
+  open_by_code(tab, "C781")
+  expect tab.texts(css(".levels button")).join(" ")
+    == "988 992 996 1000 1004 1008 1012 1016 1020 1024 1028 1032"
+  expect chosen_level(tab) == "1012"
 }
 
 test "each chart keeps its own work, through a reload and Back" {

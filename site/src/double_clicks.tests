@@ -3,7 +3,10 @@ import test_tabs { BrowserTab, becomes_true, css, open_tab }
 import ./testing/a1 { lopsided }
 import ./testing/samples { at }
 import ./testing/screen { advice, carry_on, chosen_level, fits, labels, seen, unfinished }
-import ./testing/student { choose_level, click_at, click_out, draw_ring, hand_in_unfinished, hold_and_move, mark, start_over, stroke }
+import ./testing/student {
+  choose_level, click_at, click_out, draw_ring, hand_in_unfinished, hold_and_move, mark, start_over,
+  stroke,
+}
 
 with test_tabs
 
@@ -167,6 +170,17 @@ test "one Undo takes back a double click that brought one end to the edge" {
   expect unfinished(tab) == "M1750 1300L1480 2300L2000 2480" and loose_ends(tab).size == 2
 }
 
+test "a double click is one click after Undo too, and is forgotten when its line is dropped" {
+  tab = open_tab("/")
+  click_out(tab, half_line)
+  tab.click("Undo")
+  click_out(tab, [at(4000, 2300), at(4000, 2300)])
+  expect unfinished(tab) == half_drawn
+  tab.click("Drop this line")
+  click_at(tab, at(4000, 2300))
+  expect unfinished(tab) == "M4000 2300"
+}
+
 test "a double click at the edge isn't told that it crosses a ring that it went nowhere near" {
   tab = open_tab("/")
   draw_ring(tab, 1000, lopsided)
@@ -244,6 +258,13 @@ test "a drag from where a line was begun on the edge follows the pointer all the
   click_at(tab, at(1000, 0))
   stroke(tab, [at(1000, 0), at(1000, 30), at(1030, 40), at(1300, 400)])
   expect unfinished(tab) == "M1000 0L1000 30L1030 40L1300 400"
+}
+
+test "a drag from where a click has just finished a line goes straight for its first 60 km" {
+  tab = open_tab("/")
+  finish_by_click(tab)
+  stroke(tab, [end, at(1000, 2770), at(970, 2760), at(700, 2400)])
+  expect unfinished(tab) == "M1000 2800L700 2400"
 }
 
 test "a click at the edge that another line stops can be tried again straight away" {

@@ -1,9 +1,10 @@
 // What the page says of a line that strays, and of the lines that are missing beside it.
 import test_tabs { BrowserTab, css, open_tab }
+import ./rules/geometry { Point }
 import ./rules/isobar { Isobar, Level }
 import ./testing/a1 { short_of_wyre }
 import ./testing/charts { chart_called, east_of_garvo }
-import ./testing/samples { at }
+import ./testing/samples { at, ring }
 import ./testing/screen { advice, fits, verdicts }
 import ./testing/student { choose_level, circle, draw_ring, hand_in_unfinished, stroke }
 
@@ -75,6 +76,26 @@ test "no station is blamed if either way leaves as many wrong" {
   [told] = verdicts(tab) else panic("not one line")
   expect told.starts_with("Passes between ") and told.contains("Lanark (1003.2)")
   expect told.contains("Porvik") != told.contains("Carnet")
+}
+
+fn draw_square(tab: BrowserTab, level: Level, middle: Point) {
+  choose_level(tab, level)
+  stroke(tab, ring(level, middle.x, middle.y, 80).points)
+}
+
+test "of two stations that read the same, “Can't be here” names the one inside the ring first" {
+  tab = open_tab("/?chart=A7")
+  draw_square(tab, 1012, at(1591, 2429))
+  expect verdicts(tab) == ["Can't be here: Isby (1010.4) and Falkor (1010.4) are both below 1012."]
+  tab.click("Undo")
+  draw_square(tab, 1012, at(1190, 2435))
+  expect verdicts(tab) == ["Can't be here: Falkor (1010.4) and Isby (1010.4) are both below 1012."]
+}
+
+test "of two stations that read the same, “Passes between” names the one inside the ring first" {
+  tab = open_tab("/?chart=A12")
+  draw_square(tab, 1008, at(1552, 226))
+  expect verdicts(tab) == [parts("Balmor (1009.2) and Solva (1009.2)", "above", 1008)]
 }
 
 // On A3, this runs down the east side of the high, and out at the west edge.

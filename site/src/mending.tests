@@ -1,7 +1,7 @@
 import test_tabs { css, open_tab }
 import ./testing/a1 { down_the_chart, true_line }
 import ./testing/samples { at }
-import ./testing/screen { advice, fits, labels, verdicts }
+import ./testing/screen { advice, drawn, fits, labels, unfinished, verdicts }
 import ./testing/student { choose_level, click_at, stroke, trace_line }
 
 with test_tabs
@@ -51,6 +51,18 @@ test "a line can't be nudged across another" {
   expect drawn.contains("L1200 ") and not drawn.contains("L900 ")
 }
 
+test "a line can't be nudged across an unfinished one, and neither changes" {
+  tab = open_tab("/")
+  stroke(tab, down_the_chart)
+  choose_level(tab, 1004)
+  stroke(tab, [at(1300, 1000), at(1300, 1800)])
+  before = drawn(tab)
+  tab.click("Nudge")
+  stroke(tab, [at(1000, 1400), at(1500, 1400)])
+  expect advice(tab) == "A 1008 line can't be pulled across the 1004 line."
+  expect drawn(tab) == before and unfinished(tab) == "M1300 1000L1300 1800"
+}
+
 test "a line can still be nudged after its end has been flattened against the edge" {
   tab = open_tab("/")
   stroke(tab, [at(2000, 0), at(2000, 1400), at(2000, 2800)])
@@ -81,6 +93,23 @@ test "the eraser takes an unfinished line, and not the finished one beside it" {
   tab.click("Eraser")
   click_at(tab, at(1100, 500))
   expect labels(tab) == ["1008"] and tab.count(css(".draft")) == 0
+}
+
+test "Nudge and the eraser each reach a line from 110 km, and no further" {
+  tab = open_tab("/")
+  stroke(tab, down_the_chart)
+  tab.click("Nudge")
+  click_at(tab, at(1111, 0))
+  expect advice(tab) == "There's no line here. Press on one, and drag it."
+  click_at(tab, at(1110, 0))
+  expect advice(tab)
+    == "1008 hPa. Can't be here: Selby (1009.1) and Aldby (1011.0) are both above 1008."
+
+  tab.click("Eraser")
+  click_at(tab, at(1111, 0))
+  expect advice(tab) == "There's nothing here to erase." and labels(tab) == ["1008"]
+  click_at(tab, at(1110, 0))
+  expect advice(tab) == "Erased a 1008 line." and labels(tab) == []
 }
 
 test "pointing at a row lights up its line" {

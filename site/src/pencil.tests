@@ -2,7 +2,9 @@ import test_tabs { css, open_tab }
 import ./testing/a1 { down_the_chart, first_chart, true_line }
 import ./testing/samples { at }
 import ./testing/screen { advice, carry_on, chosen_level, fits, labels, unfinished, verdicts }
-import ./testing/student { choose_level, click_at, click_out, hold_and_move, point_to, start_over, stroke, trace_line }
+import ./testing/student {
+  choose_level, click_at, click_out, hold_and_move, point_to, start_over, stroke, trace_line,
+}
 
 with test_tabs
 
@@ -126,6 +128,18 @@ test "a ring can be clicked out, and Undo takes back one click at a time" {
   expect labels(tab) == ["996"] and tab.is_disabled("Redo")
 }
 
+test "a ring closes if it holds 9,000 km², and stays unfinished if it holds less" {
+  tab = open_tab("/")
+  choose_level(tab, 996)
+  south = each(1500, 1499)
+  click_out(tab, [at(2530, 1410), at(2630, 1410), at(2630, south), at(2530, south), at(2530, 1410)])
+  if south == 1500 {
+    expect advice(tab) == "996 hPa. {fits}" and unfinished(tab) is none
+  } else {
+    expect labels(tab) == [] and unfinished(tab) is not none
+  }
+}
+
 test "a click that slips doesn't throw away the line that's being clicked out" {
   tab = open_tab("/")
   click_out(tab, [at(1000, 0), at(1000, 600), at(1100, 1200)])
@@ -171,6 +185,16 @@ test "the pencil stops at a line of another pressure, and can go round it" {
   point_to(tab, at(1500, 2800))
   tab.pointer_up()
   expect labels(tab) == ["996", "1000"]
+}
+
+test "choosing a pressure relabels an unfinished line, and one Undo puts its label back" {
+  tab = open_tab("/")
+  choose_level(tab, 1012)
+  stroke(tab, [at(1400, 1000), at(1400, 1300)])
+  choose_level(tab, 1000)
+  expect unfinished(tab) == "M1400 1000L1400 1300" and chosen_level(tab) == "1000"
+  tab.click("Undo")
+  expect unfinished(tab) == "M1400 1000L1400 1300" and chosen_level(tab) == "1012"
 }
 
 test "an unfinished line that crosses its own level can't change to another" {
