@@ -6,7 +6,9 @@ import ./testing/a1 { across_the_wind, bulging, lopsided, near_varn, tight, tigh
 import ./testing/charts { chart_called }
 import ./testing/samples { at }
 import ./testing/screen { advice, drawn, fits, tip_marks, tip_texts, unfinished, verdicts }
-import ./testing/student { choose_level, draw_ring, hand_in_unfinished, hold_and_move, mark, point_to, stroke }
+import ./testing/student {
+  choose_level, draw_ring, hand_in_unfinished, hold_and_move, mark, point_to, stroke,
+}
 
 with test_tabs
 

@@ -1,9 +1,13 @@
 import test_tabs { css, open_tab }
 import ./rules/tips { Place }
-import ./testing/a1 { across_the_wind, first_chart, kinked, near_varn, tight, tighter, tip_places, well_spaced }
+import ./testing/a1 {
+  across_the_wind, first_chart, kinked, near_varn, tight, tighter, tip_places, well_spaced,
+}
 import ./testing/samples { at }
 import ./testing/screen { fits, tip_marks, tip_texts, verdicts }
-import ./testing/student { choose_level, draw_ring, hand_in_unfinished, hold_and_move, mark, stroke, trace_line }
+import ./testing/student {
+  choose_level, draw_ring, hand_in_unfinished, hold_and_move, mark, stroke, trace_line,
+}
 
 with test_tabs
 

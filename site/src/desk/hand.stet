@@ -1,8 +1,10 @@
 // Turns presses and drags on the chart into uses of the tool that's in hand.
 import extra/gestures { Pointers }
+import ../rules/draft { Progress }
 import ../rules/geometry { Point }
 import ../rules/isobar { Level }
 import ./debrief
+import ./double_click { SecondClick }
 import ./eraser
 import ./marking
 import ./mending { Grip }
@@ -23,8 +25,8 @@ type Gesture =
   | idle
   // The pointer is down, and this may yet be a click or a drag.
   | pressed(Point)
-  // It's down again after a click at an end of a line. No step begins unless it's dragged.
-  | pressed_again(start: Point, slips: List<Point>)
+  // No step begins unless it's dragged.
+  | held_back(SecondClick)
   | drawing
   | pulling(Grip)
   | panning
@@ -34,16 +36,10 @@ pub var tool = Tool.pencil
 var pointers = Pointers()
 var gesture = Gesture.idle
 
-// A click that comes after a zoom or a pan isn't part of a double click.
-task forget_click_with_view {
-  restart on viewport.view_box
-
-  session.forget_click()
-}
-
 pub fn put_down() {
   let_go()
   session.hush()
+  double_click.forget()
 }
 
 pub fn pick_up(next: Tool) {
@@ -67,12 +63,16 @@ pub fn press(event: PointerEvent) {
   }
 
   at = viewport.point_under(event)
-  if pencil.is_double_click(at, at) { @gesture = :pressed_again(at, []) } else { begin_press(at) }
+  if double_click.is_second_click(at) {
+    @gesture = :held_back(SecondClick(at))
+  } else {
+    begin_press(at)
+  }
 }
 
 fn begin_press(at: Point) {
   session.begin_step()
-  pencil.press(at)
+  double_click.note_press(at)
   @gesture = :pressed(at)
 }
 
@@ -80,33 +80,38 @@ pub fn move(event: PointerEvent) {
   motion = @pointers.move(event) else return
   if @gesture is :panning { return viewport.follow(motion, event) }
   at = viewport.point_under(event)
-  if @gesture is :pressed_again(start, slips) {
-    if pencil.is_double_click(start, at) {
-      @gesture = :pressed_again(start, slips + [at])
+  if @gesture is :held_back(second) {
+    if second.slipped_to(at) is some(slipped) {
+      @gesture = :held_back(slipped)
       return
     }
 
-    // It's a drag after all, so an unfinished line catches up with where the pointer has been.
-    begin_press(start)
-    if session.work.draft is not none {
-      for slip in slips { drag_to(slip) }
-    }
+    // It's a drag after all.
+    begin_press(second.at)
+    for point in second.points_to_catch_up() { drag_to(point) }
   }
 
   drag_to(at)
 }
 
 fn drag_to(at: Point) {
-  pencil.move(at)
+  double_click.note_move(at)
 
   // Something else, such as Undo, may have ended the step while the pointer was down.
   if not session.is_in_step { return let_go() }
   if @gesture is :pressed(start) { @gesture = begin_drag(start, at) }
   match @gesture {
-    :drawing => if not pencil.continue_stroke(at) { let_go() }
+    :drawing => follow_pencil(pencil.continue_stroke(at))
     :pulling(grip) => mending.pull_to(grip, at)
-    :idle | :pressed(_) | :pressed_again(_, _) | :panning => {}
+    :idle | :pressed(_) | :held_back(_) | :panning => {}
   }
+}
+
+// A stroke is over once it has come to the edge or closed its ring, even with the pointer down.
+fn follow_pencil(drawn: Progress?) {
+  progress = drawn else return
+  double_click.note_drawn(progress)
+  if progress is not :growing(_) { let_go() }
 }
 
 // With a tool that only clicks, a press that slips is still a click.
@@ -129,8 +134,8 @@ pub fn lift(event: PointerEvent) {
   if session.is_in_step {
     match @gesture {
       :pressed(at) => click(at)
-      :drawing => pencil.end_stroke(viewport.point_under(event))
-      :idle | :pressed_again(_, _) | :pulling(_) | :panning => {}
+      :drawing => follow_pencil(pencil.end_stroke(viewport.point_under(event)))
+      :idle | :held_back(_) | :pulling(_) | :panning => {}
     }
   }
 
@@ -140,7 +145,7 @@ pub fn lift(event: PointerEvent) {
 // A click that's made with the keyboard.
 pub fn tap(at: Point) {
   let_go()
-  if pencil.is_double_click(at, at) { return }
+  if double_click.is_second_click(at) { return }
   begin_press(at)
   click(at)
   let_go()
@@ -148,7 +153,7 @@ pub fn tap(at: Point) {
 
 fn click(at: Point) {
   match @tool {
-    :pencil => pencil.click(at)
+    :pencil => follow_pencil(pencil.click(at))
     :nudge => if mending.take_hold(at) is some(grip) { session.tell_verdict(grip.index) }
     :high => marking.toggle_mark(:high, at)
     :low => marking.toggle_mark(:low, at)

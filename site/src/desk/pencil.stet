@@ -7,18 +7,13 @@ import ./session
 
 // These are in kilometers. A pencil that's moving has to come closer than one that has stopped.
 const shortest_move = 24
-const longest_slip = 60
-const double_click_reach = 25
+pub const longest_slip = 60
 const edge_reach = 60
 const passing_reach = 45
 const closing_reach = 110
 const resuming_reach = 160
 
 var chosen_level: Level = 1008
-
-// Where the latest press began, unless it has gone further than a click may slip. A click that
-// slips may be drawn as a short stroke, but it can still be the first half of a double click.
-var clicked_at: Point? = none
 
 // Where the pencil would be, if a line of another pressure weren't in its way.
 pub var blocked_at: Point? = none
@@ -49,22 +44,6 @@ pub fn is_slip(from: Point, to: Point) -> Bool {
   not is_carrying_on and to.is_within(longest_slip, from)
 }
 
-// Whether a press is only the second half of a double click at an end of a line. Like any click, it
-// may have slipped a little since.
-pub fn is_double_click(from: Point, to: Point) -> Bool {
-  first = session.end_click else return false
-  from.is_within(double_click_reach, first) and to.is_within(longest_slip, from)
-}
-
-pub fn press(at: Point) { @clicked_at = at }
-
-pub fn move(to: Point) {
-  if @clicked_at is some(from) and not to.is_within(longest_slip, from) {
-    @clicked_at = none
-    session.forget_click()
-  }
-}
-
 // A stroke carries on from a loose end if it begins near one, and otherwise starts a new line.
 pub fn begin_stroke(at: Point) {
   if session.work.draft?.taken_up_at(at, resuming_reach) is some(resumed) { return sketch(resumed) }
@@ -72,19 +51,18 @@ pub fn begin_stroke(at: Point) {
   sketch(Draft(@level, at, edge_reach))
 }
 
-// Returns false once the stroke has come to the edge or closed its ring.
-pub fn continue_stroke(to: Point) -> Bool {
-  draft = session.work.draft else return false
-  if to.is_within(shortest_move, draft.tip()) and not to.is_on_edge() { return true }
+// These three return what the line has become, or none if nothing was drawn.
+pub fn continue_stroke(to: Point) -> Progress? {
+  draft = try session.work.draft
+  if to.is_within(shortest_move, draft.tip()) and not to.is_on_edge() { return none }
   advance(draft, to, passing_reach, 0)
 }
 
-pub fn end_stroke(at: Point) {
-  if session.work.draft is some(draft) { _ = advance(draft, at, closing_reach, edge_reach) }
-  @blocked_at = none
+pub fn end_stroke(at: Point) -> Progress? {
+  advance(try session.work.draft, at, closing_reach, edge_reach)
 }
 
-pub fn click(at: Point) {
+pub fn click(at: Point) -> Progress? {
   if session.work.draft is none { sketch(Draft(@level, at, edge_reach)) }
   end_stroke(at)
 }
@@ -112,7 +90,7 @@ pub fn lift_off() { @blocked_at = none }
 
 pub fn drop_draft() { session.step(work => work.drop_draft()) }
 
-fn advance(draft: Draft, to: Point, ring_reach: Int, reach: Int) -> Bool {
+fn advance(draft: Draft, to: Point, ring_reach: Int, reach: Int) -> Progress? {
   progress = draft.drawn_to(to, ring_reach, reach)
   apply(progress) catch crossing {
     @blocked_at = to
@@ -120,12 +98,11 @@ fn advance(draft: Draft, to: Point, ring_reach: Int, reach: Int) -> Bool {
       "A {draft.level} line can't cross the {crossing.level} line. One place can't have two pressures.",
       :bad,
     )
-    return true
+    return none
   }
 
   if @blocked_at.take() is not none and progress is not :whole(_) { session.hush() }
-  session.remember_click(if progress.is_at_an_end() { @clicked_at } else { none })
-  progress is :growing(_)
+  progress
 }
 
 fn apply(progress: Progress) {

@@ -3,7 +3,6 @@ import storage
 import extra/undo { History }
 import ../rules/analysis { Analysis }
 import ../rules/draft { Draft }
-import ../rules/geometry { Point }
 import ../rules/isobar { Level }
 import ../weather/chart { Chart }
 import ../weather/code { Code }
@@ -23,8 +22,8 @@ pub var notice: Notice? = none
 // kept apart from the notice, so that nothing else that the step says can take its place.
 pub var dropped: Level? = none
 
-// Where a click closed a line or put an end of it on the edge, until anything else is done.
-pub var end_click: Point? = none
+// It goes up with each step that's begun or abandoned, each Undo or Redo, and work that's loaded.
+pub var change_count = 0
 
 var history = History<Analysis>.new(200)
 
@@ -54,7 +53,7 @@ pub fn open(code: Code) {
   @chart = Chart(code)
   @work = Analysis()
   @history.clear()
-  clear_news()
+  note_change()
   load()
 }
 
@@ -65,7 +64,7 @@ fn load() {
   @work = saved
   @before = none
   @dropped = none
-  forget_click()
+  @change_count += 1
   @history.clear()
 }
 
@@ -86,23 +85,18 @@ pub fn tell_dropped(draft: Draft?) {
   if draft is some(line) and line.points.size > 1 { @dropped = line.level }
 }
 
-pub fn remember_click(at: Point?) { @end_click = at }
+pub fn hush() { @notice = none }
 
-pub fn forget_click() { @end_click = none }
-
-pub fn hush() {
+// What was said of the last change doesn't apply to this one.
+fn note_change() {
+  @change_count += 1
   @notice = none
-  forget_click()
-}
-
-fn clear_news() {
-  hush()
   @dropped = none
 }
 
 pub fn begin_step() {
   end_step()
-  clear_news()
+  note_change()
   @before = @work
 }
 
@@ -121,7 +115,7 @@ pub fn end_step() {
 
 pub fn abandon_step() {
   @work = @before.take() else return
-  clear_news()
+  note_change()
 }
 
 // Makes a change as a step of its own.
@@ -143,11 +137,11 @@ pub fn start_over() {
 pub fn take_back() {
   end_step()
   if @history.undo(edit @work) { save() }
-  clear_news()
+  note_change()
 }
 
 pub fn put_back() {
   end_step()
   if @history.redo(edit @work) { save() }
-  clear_news()
+  note_change()
 }

@@ -1,6 +1,7 @@
 // The chart, in its layers from the paper up.
 import extra/zoomable/buttons { Buttons }
 import ../desk/debrief
+import ../desk/double_click
 import ../desk/hand
 import ../desk/keys
 import ../desk/marking
@@ -45,7 +46,7 @@ pub view ChartView() {
       on.keydown={keys.press_on_chart(event)}
       on.blur={
         keys.hide_cursor()
-        session.forget_click()
+        double_click.forget()
       }
       on.pointerdown={
         keys.hide_cursor()
