@@ -24,7 +24,7 @@ task follow_address {
   if session.chart.code != address.code { session.open(address.code) }
   debrief.close()
   hand.pick_up(:pencil)
-  pencil.sharpen()
+  pencil.choose_middle_level()
   viewport.show_all()
   if address.unknown_name is some(name) {
     session.tell("There's no chart called {name}, so here is {address.code.name()}.", :bad)

@@ -23,7 +23,7 @@ pub live review: Review? = if @is_open {
 pub action hand_in() {
   skip if running
 
-  hand.put_down()
+  hand.prepare_for_command()
   undone = jobs_undone()
   if not undone.is_empty() {
     detail = "{undone.join(" ")} The debrief shows the answers."

@@ -36,14 +36,15 @@ pub var tool = Tool.pencil
 var pointers = Pointers()
 var gesture = Gesture.idle
 
-pub fn put_down() {
-  let_go()
-  session.hush()
+// A command is a shortcut, a change of tool, or handing in. It ends whatever was going on.
+pub fn prepare_for_command() {
+  end_gesture()
+  session.clear_notice()
   double_click.forget()
 }
 
 pub fn pick_up(next: Tool) {
-  put_down()
+  prepare_for_command()
   @tool = next
 }
 
@@ -57,7 +58,7 @@ pub fn press(event: PointerEvent) {
   if event.button != 0 { return }
   @pointers.press(event)
   if @pointers.count() > 1 or debrief.is_open {
-    interrupt()
+    abandon_gesture()
     @gesture = :panning
     return
   }
@@ -98,7 +99,7 @@ fn drag_to(at: Point) {
   double_click.note_move(at)
 
   // Something else, such as Undo, may have ended the step while the pointer was down.
-  if not session.is_in_step { return let_go() }
+  if not session.is_in_step { return end_gesture() }
   if @gesture is :pressed(start) { @gesture = begin_drag(start, at) }
   match @gesture {
     :drawing => follow_pencil(pencil.continue_stroke(at))
@@ -111,7 +112,7 @@ fn drag_to(at: Point) {
 fn follow_pencil(drawn: Progress?) {
   progress = drawn else return
   double_click.note_drawn(progress)
-  if progress is not :growing(_) { let_go() }
+  if progress is not :growing(_) { end_gesture() }
 }
 
 // With a tool that only clicks, a press that slips is still a click.
@@ -139,16 +140,16 @@ pub fn lift(event: PointerEvent) {
     }
   }
 
-  let_go()
+  end_gesture()
 }
 
 // A click that's made with the keyboard.
 pub fn tap(at: Point) {
-  let_go()
+  end_gesture()
   if double_click.is_second_click(at) { return }
   begin_press(at)
   click(at)
-  let_go()
+  end_gesture()
 }
 
 fn click(at: Point) {
@@ -164,17 +165,18 @@ fn click(at: Point) {
 
 pub fn cancel(event: PointerEvent) {
   @pointers.cancel(event)
-  interrupt()
+  abandon_gesture()
 }
 
-// A gesture that's interrupted leaves no trace.
-fn interrupt() {
+// Ends the gesture, and takes back what it did.
+fn abandon_gesture() {
   session.abandon_step()
-  let_go()
+  end_gesture()
 }
 
-fn let_go() {
+// Ends the gesture, and keeps what it did as one step.
+fn end_gesture() {
   session.end_step()
-  pencil.lift_off()
+  pencil.clear_block()
   @gesture = :idle
 }

@@ -35,7 +35,7 @@ var listener = Listener()
 pub fn press(event: KeyEvent) {
   if debrief.is_open { return }
   order = @listener.press(event, commands) else return
-  hand.put_down()
+  hand.prepare_for_command()
   match order {
     :pick_up(tool) => hand.pick_up(tool)
     :lower => step_level(-1)

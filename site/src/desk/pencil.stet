@@ -67,8 +67,10 @@ pub fn click(at: Point) -> Progress? {
   end_stroke(at)
 }
 
+pub fn clear_block() { @blocked_at = none }
+
 // A new chart may not have the level that was last in use.
-pub fn sharpen() { @chosen_level = @levels[@levels.size / 2] }
+pub fn choose_middle_level() { @chosen_level = @levels[@levels.size / 2] }
 
 // Draws the longest true isobar that the reports call for, to show how it's done.
 pub fn show_example() {
@@ -86,8 +88,6 @@ pub fn show_example() {
   )
 }
 
-pub fn lift_off() { @blocked_at = none }
-
 pub fn drop_draft() { session.step(work => work.drop_draft()) }
 
 fn advance(draft: Draft, to: Point, ring_reach: Int, reach: Int) -> Progress? {
@@ -101,7 +101,7 @@ fn advance(draft: Draft, to: Point, ring_reach: Int, reach: Int) -> Progress? {
     return none
   }
 
-  if @blocked_at.take() is not none and progress is not :whole(_) { session.hush() }
+  if @blocked_at.take() is not none and progress is not :whole(_) { session.clear_notice() }
   progress
 }
 

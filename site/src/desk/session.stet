@@ -85,12 +85,12 @@ pub fn tell_dropped(draft: Draft?) {
   if draft is some(line) and line.points.size > 1 { @dropped = line.level }
 }
 
-pub fn hush() { @notice = none }
+pub fn clear_notice() { @notice = none }
 
 // What was said of the last change doesn't apply to this one.
 fn note_change() {
   @change_count += 1
-  @notice = none
+  clear_notice()
   @dropped = none
 }
 
