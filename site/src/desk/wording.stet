@@ -4,6 +4,7 @@ import ../rules/isobar { Level }
 import ../rules/missing { Missing }
 import ../rules/moving { Obstacle }
 import ../rules/network { Network }
+import ../rules/pair { Pair }
 import ../rules/report { Report, hectopascals }
 import ../rules/tips { Tip }
 import ../rules/verdict { Verdict }
@@ -19,6 +20,8 @@ fn cite_all(reports: [Report]) -> Text {
   }
 }
 
+fn cite_both(pair: Pair) -> Text { "{cite(pair.lower)} and {cite(pair.higher)}" }
+
 fn side_of(report: Report, level: Level) -> Str {
   if report.tenths > level * 10 { "above" } else { "below" }
 }
@@ -31,11 +34,10 @@ pub fn explain(verdict: Verdict, level: Level) -> Text {
     :mislabeled(other) => "The reports on either side make this a {other} line."
     :wrong_side(strays) =>
       "Passes on the wrong side of {cite_all(strays)}. Move it, or draw another {level} line there."
-    :parts_wrongly(a, b) => "Passes between {cite(a)} and {cite(b)}, which are both {side_of(a, level)} {level}. Move it, or draw another {level} line there."
-    :doubled(a, b) =>
-      "Another {level} line also runs between {cite(a)} and {cite(b)}, and one is enough."
-    :uncalled_for(a, b) =>
-      "Can't be here: {cite(a)} and {cite(b)} are both {side_of(a, level)} {level}."
+    :parts_wrongly(pair) => "Passes between {cite_both(pair)}, which are both {side_of(pair.lower, level)} {level}. Move it, or draw another {level} line there."
+    :doubled(pair) => "Another {level} line also runs between {cite_both(pair)}, and one is enough."
+    :uncalled_for(pair) =>
+      "Can't be here: {cite_both(pair)} are both {side_of(pair.lower, level)} {level}."
     :out_of_order(report, other) => explain_order(report, level, other)
   }
 }
@@ -49,8 +51,7 @@ fn explain_order(report: Report, level: Level, other: Level) -> Text {
 }
 
 pub fn explain_missing(missing: Missing) -> Text {
-  gap = missing.clearest_gap()
-  between = "Missing between {cite(gap.lower)} and {cite(gap.higher)}"
+  between = "Missing between {cite_both(missing.clearest_gap())}"
   if missing.gaps.size == 1 { return "{between}." }
   "{between}, and in {(missing.gaps.size - 1).with_noun("other gap", "other gaps")}."
 }
@@ -101,7 +102,7 @@ pub fn cited_in(verdict: Verdict) -> List<Report> {
   match verdict {
     :fits | :unconfirmed | :mislabeled(_) => []
     :wrong_side(strays) => strays
-    :parts_wrongly(a, b) | :doubled(a, b) | :uncalled_for(a, b) => [a, b]
+    :parts_wrongly(pair) | :doubled(pair) | :uncalled_for(pair) => [pair.lower, pair.higher]
     :out_of_order(report, _) => [report]
   }
 }

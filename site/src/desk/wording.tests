@@ -1,4 +1,3 @@
-import ../rules/missing { Gap }
 import ../rules/tips { Place }
 import ../testing/samples { station }
 
@@ -10,7 +9,7 @@ expect explain(:wrong_side([wick, unst]), 1012)
 
 expect cite_all([wick, unst, wick, unst, wick]) == "Wick (1013.5), Unst (1014.8) and 3 more"
 
-expect explain(:uncalled_for(wick, unst), 1016)
+expect explain(:uncalled_for(Pair { lower: wick, higher: unst }), 1016)
   == "Can't be here: Wick (1013.5) and Unst (1014.8) are both below 1016."
 
 expect explain(:out_of_order(wick, 1008), 1004)
@@ -23,7 +22,7 @@ expect explain_fault(wick, 10201)
   == "Wick (1013.5) read 6.6 hPa too low. It wasn't counted against any line."
 
 test "a missing line names one gap, and counts the rest" {
-  gap = Gap { lower: station("Holt", 100, 500, 10110), higher: wick }
+  gap = Pair { lower: station("Holt", 100, 500, 10110), higher: wick }
   expect explain_missing(Missing { level: 1012, gaps: [gap] })
     == "Missing between Holt (1011.0) and Wick (1013.5)."
   expect explain_missing(Missing { level: 1012, gaps: [gap, gap, gap] })

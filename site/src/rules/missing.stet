@@ -3,24 +3,15 @@ import ./consistency { Witness, lines_between, stations_agree, suits_stations, v
 import ./geometry { Point }
 import ./isobar { Isobar, Level, highest_level, levels_between, lowest_level }
 import ./network { Link, Network, some_link_is_split }
+import ./pair { Pair }
 import ./report { Report, are_decisive }
 
-// Two neighboring stations that a line has to pass between.
-pub data Gap { lower: Report, higher: Report }
-
-// The reports seldom settle how many separate lines a level lacks, so its gaps are kept together.
-pub data Missing { level: Level, gaps: List<Gap> }
-
-// Where the level falls, if the pressure changes steadily from one station to the other.
-pub fn Gap.place_of(self, level: Level) -> Point {
-  @lower.at.toward(
-    @higher.at,
-    F64(level * 10 - @lower.tenths) / F64(@higher.tenths - @lower.tenths),
-  )
-}
+// A gap is two neighbors that a line of the level has to pass between, and that none does. The
+// reports seldom settle how many separate lines a level lacks, so its gaps are kept together.
+pub data Missing { level: Level, gaps: List<Pair> }
 
 // The gap in which the line would be furthest from both stations, and so easiest to point out.
-pub fn Missing.clearest_gap(self) -> Gap {
+pub fn Missing.clearest_gap(self) -> Pair {
   @gaps.max_by(gap => {
     place = gap.place_of(@level)
     min(place.squared_distance(gap.lower.at), place.squared_distance(gap.higher.at))
@@ -28,15 +19,15 @@ pub fn Missing.clearest_gap(self) -> Gap {
 }
 
 // One of the stations is below the level and the other above, and none of its lines parts them.
-spec fn Gap.is_open(self, reports: [Report], lines: [Isobar], level: Level) -> Bool {
-  reports.has(@lower)
-    and reports.has(@higher)
-    and @lower.tenths < level * 10 < @higher.tenths
-    and lines_between(lines, level, @lower.at, @higher.at) == 0
+spec fn is_open(gap: Pair, reports: [Report], lines: [Isobar], level: Level) -> Bool {
+  reports.has(gap.lower)
+    and reports.has(gap.higher)
+    and gap.lower.tenths < level * 10 < gap.higher.tenths
+    and lines_between(lines, level, gap.lower.at, gap.higher.at) == 0
 }
 
 pub spec fn Missing.is_true_of(self, reports: [Report], lines: [Isobar]) -> Bool {
-  not @gaps.is_empty() and every gap in @gaps { gap.is_open(reports, lines, @level) }
+  not @gaps.is_empty() and every gap in @gaps { is_open(gap, reports, lines, @level) }
 }
 
 spec fn is_disputed(network: Network, lines: [Isobar], level: Level, link: Link) -> Bool {
@@ -61,7 +52,7 @@ pub spec fn is_listed(all: [Missing], level: Level) -> Bool {
   any missing in all { missing.level == level }
 }
 
-pub spec fn has_gap(all: [Missing], level: Level, gap: Gap) -> Bool {
+pub spec fn has_gap(all: [Missing], level: Level, gap: Pair) -> Bool {
   any missing in all { missing.level == level and missing.gaps.has(gap) }
 }
 
@@ -69,19 +60,19 @@ pub spec fn has_gap(all: [Missing], level: Level, gap: Gap) -> Bool {
 pub data Stray { level: Level, report: Report }
 
 // No line of the level parts the two, though one has to, and neither is already named for that.
-fn Gap.is_due(self, lines: [Isobar], strays: [Stray], level: Level) -> Bool {
-  @lower.tenths < level * 10 < @higher.tenths
-    and not @has_line(lines, level)
-    and not strays.has(Stray { level, report: @lower })
-    and not strays.has(Stray { level, report: @higher })
+fn is_due(gap: Pair, lines: [Isobar], strays: [Stray], level: Level) -> Bool {
+  gap.lower.tenths < level * 10 < gap.higher.tenths
+    and not lines.any(line => line.level == level and line.separates(gap.lower.at, gap.higher.at))
+    and not strays.has(Stray { level, report: gap.lower })
+    and not strays.has(Stray { level, report: gap.higher })
 }
 
 pub fn missing_lines(network: Network, lines: [Isobar], strays: [Stray]) -> List<Missing> {
   claim every missing in result { missing.is_true_of(network.reports, lines) }
   claim every level: Level {
     every link in network.links {
-      gap = gap_of(network, link)
-      has_gap(result, level, gap) == gap.is_due(lines, strays, level)
+      gap = network.pair(link)
+      has_gap(result, level, gap) == is_due(gap, lines, strays, level)
     }
   }
 
@@ -108,22 +99,13 @@ fn missing_at(network: Network, lines: [Isobar], strays: [Stray], level: Level) 
   }
 
   claim every link in network.links {
-    gap = gap_of(network, link)
-    (result is some(missing) and missing.gaps.has(gap)) == gap.is_due(lines, strays, level)
+    gap = network.pair(link)
+    (result is some(missing) and missing.gaps.has(gap)) == is_due(gap, lines, strays, level)
   }
 
   gaps =
-    network.links.map(link => gap_of(network, link)).filter(gap => gap.is_due(lines, strays, level))
+    network.links.map(link => network.pair(link)).filter(gap => is_due(gap, lines, strays, level))
   if gaps.is_empty() { none } else { Missing { level, gaps } }
-}
-
-pub fn gap_of(network: Network, link: Link) -> Gap {
-  (a, b) = network.ends(link)
-  if a.tenths < b.tenths { Gap { lower: a, higher: b } } else { Gap { lower: b, higher: a } }
-}
-
-fn Gap.has_line(self, lines: [Isobar], level: Level) -> Bool {
-  lines.any(line => line.level == level and line.separates(@lower.at, @higher.at))
 }
 
 // If a level's lines are wrong for any two stations, they're wrong for some two neighbors.

@@ -12,7 +12,7 @@ test "each level that falls between the readings is missing until it's drawn" {
 test "a missing line is placed between the stations that call for it" {
   gaps = missing_lines(slope, [], [])[1].gaps
   expect gaps.all(gap => gap.lower.name.starts_with("B") and gap.higher.name.starts_with("C"))
-  gap = Gap { lower: station("", 1000, 500, 10070), higher: station("", 2000, 500, 10110) }
+  gap = Pair { lower: station("", 1000, 500, 10070), higher: station("", 2000, 500, 10110) }
   expect gap.place_of(1008) == at(1250, 500)
 }
 

@@ -1,5 +1,6 @@
 // The stations that a drawing is checked against, and which of them are neighbors.
 import ./geometry { Point }
+import ./pair { Pair }
 import ./report { Report }
 
 // Two neighboring stations, by their places in the list of reports.
@@ -48,6 +49,8 @@ fn is_between(point: Point, a: Point, b: Point) -> Bool {
 }
 
 pub fn Network.ends(self, link: Link) -> (Report, Report) { (@reports[link.a], @reports[link.b]) }
+
+pub fn Network.pair(self, link: Link) -> Pair { Pair.of(@reports[link.a], @reports[link.b]) }
 
 pub fn Network.nearest(self, point: Point) -> Report? {
   claim if result is some(report) { @reports.has(report) } else { @reports.is_empty() }

@@ -1,35 +1,35 @@
 // The places where a line is judged for tips, and the course that it takes through each.
 import ./geometry { Point, length_of, turn }
 import ./isobar { Isobar, crossings }
-import ./missing { Gap, gap_of }
 import ./network { Network }
+import ./pair { Pair }
 
 // These are in kilometers.
 const widest_gap = 600
 const course_reach = 100.0
 
-// A line crosses the straight way through a gap, just before its point that has this index.
-pub data Passage { gap: Gap, index: Size }
+// A line crosses the straight way between two stations, just before its point that has this index.
+pub data Passage { pair: Pair, index: Size }
 
-pub spec fn is_judged_at(line: Isobar, gap: Gap) -> Bool {
-  gap.lower.at.squared_distance(gap.higher.at) <= 600 * 600
-    and gap.lower.tenths < line.level * 10 < gap.higher.tenths
-    and crossings(line.points, gap.lower.at, gap.higher.at) == 1
+pub spec fn is_judged_at(line: Isobar, pair: Pair) -> Bool {
+  pair.lower.at.squared_distance(pair.higher.at) <= 600 * 600
+    and pair.lower.tenths < line.level * 10 < pair.higher.tenths
+    and crossings(line.points, pair.lower.at, pair.higher.at) == 1
 }
 
 pub fn passages_of(network: Network, line: Isobar) -> List<Passage> {
-  claim every gap: Gap {
-    result.any(passage => passage.gap == gap)
-      == (is_judged_at(line, gap) and network.links.any(link => gap_of(network, link) == gap))
+  claim every pair: Pair {
+    result.any(passage => passage.pair == pair)
+      == (is_judged_at(line, pair) and network.links.any(link => network.pair(link) == pair))
   }
 
-  network.links.filter_map(link => passage_through(gap_of(network, link), line))
+  network.links.filter_map(link => passage_through(network.pair(link), line))
 }
 
-fn passage_through(gap: Gap, line: Isobar) -> Passage? {
-  if not gap.lower.tenths < line.level * 10 < gap.higher.tenths { return none }
-  if not gap.lower.at.is_within(widest_gap, gap.higher.at) { return none }
-  Passage { gap, index: try line.only_crossing(gap.lower.at, gap.higher.at) }
+fn passage_through(pair: Pair, line: Isobar) -> Passage? {
+  if not pair.lower.tenths < line.level * 10 < pair.higher.tenths { return none }
+  if not pair.lower.at.is_within(widest_gap, pair.higher.at) { return none }
+  Passage { pair, index: try line.only_crossing(pair.lower.at, pair.higher.at) }
 }
 
 // How far along the way from p to q it meets the line through a and b, from 0 to 1.
@@ -39,18 +39,18 @@ fn share_to_meeting(p: Point, q: Point, a: Point, b: Point) -> F64 {
 
 // How far across the gap the line is, from 0 at the lower station to 1 at the higher.
 pub fn Passage.share(self, line: Isobar) -> F64 {
-  share_to_meeting(@gap.lower.at, @gap.higher.at, line.points[@index - 1], line.points[@index])
+  share_to_meeting(@pair.lower.at, @pair.higher.at, line.points[@index - 1], line.points[@index])
 }
 
 pub fn Passage.place(self, line: Isobar) -> Point {
-  @gap.lower.at.toward(@gap.higher.at, @share(line))
+  @pair.lower.at.toward(@pair.higher.at, @share(line))
 }
 
 // The bearing from 100 km before the crossing to 100 km after it, unless those are one spot.
 pub fn Passage.course(self, line: Isobar) -> F64? {
   (a, b) = (line.points[@index - 1], line.points[@index])
   along = length_of(line.points[..@index])
-    + a.distance(b) * share_to_meeting(a, b, @gap.lower.at, @gap.higher.at)
+    + a.distance(b) * share_to_meeting(a, b, @pair.lower.at, @pair.higher.at)
   (from, to) = (spot_at(line, along - course_reach), spot_at(line, along + course_reach))
   (east, north) = (to.x - from.x, from.y - to.y)
   if east.hypot(north) < 1.0e-6 { none } else { east.atan2(north).to_degrees() }

@@ -8,7 +8,7 @@ import ./consistency {
 }
 import ./geometry { Point }
 import ./isobar { Isobar, Level }
-import ./missing { Gap, Missing, Stray, gap_of, has_gap, has_stray_line, is_listed, missing_lines }
+import ./missing { Missing, Stray, has_gap, has_stray_line, is_listed, missing_lines }
 import ./moving { with_line_moved }
 import ./network { Network }
 import ./report { Report, are_decisive }
@@ -120,7 +120,7 @@ pub fn Survey.review(self, lines: [Isobar], marks: [Mark]) -> Review {
   // Every gap is listed, except at a station that its level is said to pass on the wrong side of.
   claim every level: Level {
     every link in @sound.links {
-      gap = gap_of(@sound, link)
+      gap = @sound.pair(link)
       has_gap(result.missing, level, gap)
         == (gap.lower.tenths < level * 10 < gap.higher.tenths
           and not is_parted(lines, result.verdicts, level, gap.lower.at, gap.higher.at)
@@ -210,7 +210,7 @@ spec fn is_parted(lines: [Isobar], verdicts: [Verdict], level: Level, a: Point, 
   any i, line in lines {
     i < verdicts.size and line.separates(a, b) and match verdicts[i] {
       :mislabeled(other) => other == level
-      :uncalled_for(_, _) => false
+      :uncalled_for(_) => false
       else => line.level == level
     }
   }
@@ -259,7 +259,7 @@ fn as_meant(lines: [Isobar], verdicts: [Verdict]) -> List<Isobar> {
   for i, line in lines {
     match verdicts[i] {
       :mislabeled(level) => meant.push(Isobar { ..line, level })
-      :uncalled_for(_, _) => {}
+      :uncalled_for(_) => {}
       else => meant.push(line)
     }
   }

@@ -1,8 +1,8 @@
 // Advice on a line that fits. It goes by the sound reports' readings and winds alone.
 import ./geometry { Point, length_of }
 import ./isobar { Isobar, Level }
-import ./missing { Gap, gap_of }
 import ./network { Network }
+import ./pair { Pair }
 import ./passage { Passage, is_judged_at, passages_of }
 import ./report { Report, Wind }
 import ./shaping { end_on_same_edges, pull }
@@ -46,13 +46,14 @@ spec fn Tip.is_true_of(self, network: Network, line: Isobar) -> Bool {
 // The place is in one of the gaps between neighbors where the line is judged.
 spec fn Place.is_judged(self, network: Network, line: Isobar) -> Bool {
   any link in network.links {
-    gap = gap_of(network, link)
-    is_judged_at(line, gap) and @is_in(gap)
+    pair = network.pair(link)
+    is_judged_at(line, pair) and @is_in(pair)
   }
 }
 
-spec fn Place.is_in(self, gap: Gap) -> Bool {
-  (@first == gap.lower and @second == gap.higher) or (@first == gap.higher and @second == gap.lower)
+spec fn Place.is_in(self, pair: Pair) -> Bool {
+  (@first == pair.lower and @second == pair.higher)
+    or (@first == pair.higher and @second == pair.lower)
 }
 
 // What has to be so of a place before it's worth a tip on this topic.
@@ -111,14 +112,10 @@ pub fn respaced(line: Isobar, place: Place) -> Isobar {
   claim result.level == line.level and result.is_ring() == line.is_ring()
   claim line.is_ring() or end_on_same_edges(line, result)
 
-  (lower, higher) = if place.first.tenths < place.second.tenths {
-    (place.first, place.second)
-  } else {
-    (place.second, place.first)
-  }
-
-  crossing = line.only_crossing(lower.at, higher.at) else panic("the place is another line's")
-  pull(line, place.at, Gap { lower, higher }.place_of(line.level), held_before: crossing)
+  pair = Pair.of(place.first, place.second)
+  crossing =
+    line.only_crossing(pair.lower.at, pair.higher.at) else panic("the place is another line's")
+  pull(line, place.at, pair.place_of(line.level), held_before: crossing)
 }
 
 fn rounded(amount: F64) -> Int {
@@ -128,15 +125,15 @@ fn rounded(amount: F64) -> Int {
 fn millionths(amount: F64) -> Int { rounded(amount * F64(million)) }
 
 fn judge_spacing(passage: Passage, line: Isobar) -> Place? {
-  claim if result is some(place) { place.is_in(passage.gap) and place.is_worth(:spacing) }
+  claim if result is some(place) { place.is_in(passage.pair) and place.is_worth(:spacing) }
 
-  (gap, share) = (passage.gap, passage.share(line))
-  straight = millionths(straight_estimate(gap, share) - F64(line.level))
-  cubic = millionths(cubic_estimate(gap, share) - F64(line.level))
+  (pair, share) = (passage.pair, passage.share(line))
+  straight = millionths(straight_estimate(pair, share) - F64(line.level))
+  cubic = millionths(cubic_estimate(pair, share) - F64(line.level))
   (first, second) = if max(straight, cubic) < -allowed_miss {
-    (gap.lower, gap.higher)
+    (pair.lower, pair.higher)
   } else if min(straight, cubic) > allowed_miss {
-    (gap.higher, gap.lower)
+    (pair.higher, pair.lower)
   } else {
     return none
   }
@@ -146,30 +143,31 @@ fn judge_spacing(passage: Passage, line: Isobar) -> Place? {
 }
 
 // The estimates are of the pressure in hPa, at this share of the way from the lower station.
-fn straight_estimate(gap: Gap, share: F64) -> F64 {
-  (F64(gap.lower.tenths) + F64(gap.higher.tenths - gap.lower.tenths) * share) / 10.0
+fn straight_estimate(pair: Pair, share: F64) -> F64 {
+  (F64(pair.lower.tenths) + F64(pair.higher.tenths - pair.lower.tenths) * share) / 10.0
 }
 
 // The cubic bows away from the straight estimate by as much as each wind's slope differs from it.
-fn cubic_estimate(gap: Gap, share: F64) -> F64 {
-  rise = F64(gap.higher.tenths - gap.lower.tenths) / 10.0
-  (at_lower, at_higher) = (implied_rise(gap.lower.wind, gap), implied_rise(gap.higher.wind, gap))
+fn cubic_estimate(pair: Pair, share: F64) -> F64 {
+  rise = F64(pair.higher.tenths - pair.lower.tenths) / 10.0
+  (at_lower, at_higher) =
+    (implied_rise(pair.lower.wind, pair), implied_rise(pair.higher.wind, pair))
   bow = (at_lower - rise) * (1.0 - share) - (at_higher - rise) * share
-  straight_estimate(gap, share) + bow * share * (1.0 - share)
+  straight_estimate(pair, share) + bow * share * (1.0 - share)
 }
 
 // How many hPa the pressure would rise across the gap, if this wind blew all the way.
-fn implied_rise(wind: Wind, gap: Gap) -> F64 {
+fn implied_rise(wind: Wind, pair: Pair) -> F64 {
   uphill = F64(wind.toward + isobar_turn + 90).to_radians()
-  (east, north) = (gap.higher.at.x - gap.lower.at.x, gap.lower.at.y - gap.higher.at.y)
+  (east, north) = (pair.higher.at.x - pair.lower.at.x, pair.lower.at.y - pair.higher.at.y)
   (F64(east) * uphill.sin() + F64(north) * uphill.cos()) * F64(wind.knots) / knots_per_hpa_per_km
 }
 
 fn judge_wind(passage: Passage, line: Isobar) -> Place? {
-  require passage.gap.lower.tenths < passage.gap.higher.tenths
-  claim if result is some(place) { place.is_in(passage.gap) and place.is_worth(:wind) }
+  require passage.pair.lower.tenths < passage.pair.higher.tenths
+  claim if result is some(place) { place.is_in(passage.pair) and place.is_worth(:wind) }
 
-  (first, second) = (passage.gap.lower, passage.gap.higher)
+  (first, second) = (passage.pair.lower, passage.pair.higher)
   apart = (second.wind.toward - first.wind.toward + 180).floor_mod(360) - 180
   if min(first.wind.knots, second.wind.knots) < least_knots { return none }
   if apart.abs() > most_degrees_apart or length_of(line.points) < shortest_line { return none }

@@ -7,6 +7,7 @@ import ./consistency {
 }
 import ./isobar { Isobar, Level, highest_level, levels_between, lowest_level }
 import ./network { Network, some_link_is_split }
+import ./pair { Pair }
 import ./report { Report, are_decisive }
 
 // A line that would fit is held to every station this close to it, in kilometers.
@@ -21,11 +22,11 @@ pub type Verdict =
   // It passes these stations on the wrong side.
   | wrong_side(List<Report>)
   // It passes one of these two on the wrong side, and the reports don't settle which.
-  | parts_wrongly(Report, Report)
+  | parts_wrongly(Pair)
   // Another line of the same level passes between these two as well.
-  | doubled(Report, Report)
+  | doubled(Pair)
   // Its level isn't between the readings anywhere along it. These two are an example.
-  | uncalled_for(Report, Report)
+  | uncalled_for(Pair)
   // Between it and this station, the lines of this other level don't add up.
   | out_of_order(Report, Level)
 
@@ -49,14 +50,15 @@ pub spec fn Verdict.is_true_of(self, reports: [Report], lines: [Isobar], line: I
     :wrong_side(strays) => not strays.is_empty() and every a in strays {
       reports.has(a) and any b in reports { is_parted_wrongly(line, a, b) }
     }
-    :parts_wrongly(a, b) =>
-      reports.has(a) and reports.has(b) and is_parted_wrongly(line, a, b) and a.tenths <= b.tenths
-    :doubled(a, b) => reports.has(a)
-      and reports.has(b)
-      and line.separates(a.at, b.at)
-      and a.tenths < level * 10 < b.tenths
-      and lines_between(lines, level, a.at, b.at) >= 2
-    :uncalled_for(a, b) => reports.has(a) and reports.has(b) and is_parted_wrongly(line, a, b)
+    :parts_wrongly(pair) | :uncalled_for(pair) => reports.has(pair.lower)
+      and reports.has(pair.higher)
+      and is_parted_wrongly(line, pair.lower, pair.higher)
+      and pair.lower.tenths <= pair.higher.tenths
+    :doubled(pair) => reports.has(pair.lower)
+      and reports.has(pair.higher)
+      and line.separates(pair.lower.at, pair.higher.at)
+      and pair.lower.tenths < level * 10 < pair.higher.tenths
+      and lines_between(lines, level, pair.lower.at, pair.higher.at) >= 2
     :out_of_order(report, other) => reports.has(report)
       and other != level
       and not agree(lines, other, Witness.on_line(line), Witness.at_station(report))
@@ -175,7 +177,7 @@ pub fn check_by_neighbors(network: Network, lines: [Isobar], line: Isobar) -> Ve
 // A station can be on the wrong side though the line parts it from none of its neighbors, since
 // they may all be on that side too. This looks for such a station close to a line that would fit.
 fn check_close_by(network: Network, lines: [Isobar], line: Isobar) -> Verdict {
-  claim result is :fits | :wrong_side(_) | :parts_wrongly(_, _)
+  claim result is :fits | :wrong_side(_) | :parts_wrongly(_)
   claim result is :fits or result.is_true_of(network.reports, lines, line)
   claim if suits_stations(network.reports, lines, line.level) { result is :fits }
   claim every report in network.reports {
@@ -204,7 +206,7 @@ fn check_close_by(network: Network, lines: [Isobar], line: Isobar) -> Verdict {
 
   first = found.first() else return :fits
   if settled is none and cut_from(first, beside, lines, line) is some(other) {
-    return parting(first, other)
+    return :parts_wrongly(Pair.of(first, other))
   }
 
   :wrong_side(found)
@@ -228,10 +230,6 @@ fn cut_from(report: Report, others: [Report], lines: [Isobar], line: Isobar) -> 
     .filter(other => line.separates(report.at, other.at))
     .filter(other => are_at_odds(report, other, lines, line.level))
     .min_by(other => other.at.squared_distance(report.at))
-}
-
-fn parting(a: Report, b: Report) -> Verdict {
-  if a.tenths <= b.tenths { :parts_wrongly(a, b) } else { :parts_wrongly(b, a) }
 }
 
 fn flanks_of(network: Network, line: Isobar) -> List<Flank> {
@@ -273,9 +271,8 @@ fn Flank.objects(self, lines: [Isobar], level: Level) -> Bool {
   are_at_odds(@inner, @outer, lines, level)
 }
 
-fn Flank.by_pressure(self) -> (Report, Report) {
-  if @inner.tenths <= @outer.tenths { (@inner, @outer) } else { (@outer, @inner) }
-}
+// If both read the same, the inner one comes first.
+fn Flank.pair(self) -> Pair { Pair.of(@inner, @outer) }
 
 fn Flank.straddles(self, level: Level) -> Bool {
   min(@inner.tenths, @outer.tenths) <= level * 10 <= max(@inner.tenths, @outer.tenths)
@@ -292,16 +289,15 @@ fn diagnose(lines: [Isobar], line: Isobar, flanks: [Flank], objections: [Flank])
   claim match result {
     :mislabeled(other) => other != line.level
       and every flank in flanks { flank.straddles(other) and flank.objects(lines, other) }
-    :uncalled_for(a, b) =>
-      (a, b) == objections[0].by_pressure() and not objections[0].straddles(line.level)
-    :doubled(a, b) => (a, b) == objections[0].by_pressure() and objections[0].straddles(line.level)
+    :uncalled_for(pair) => pair == objections[0].pair() and not objections[0].straddles(line.level)
+    :doubled(pair) => pair == objections[0].pair() and objections[0].straddles(line.level)
     :wrong_side(named) => not named.is_empty() and every report in named {
       any flank in flanks {
         not flank.straddles(line.level) and (report == flank.inner or report == flank.outer)
       }
     }
-    :parts_wrongly(a, b) => any flank in flanks {
-      not flank.straddles(line.level) and (a, b) == flank.by_pressure()
+    :parts_wrongly(pair) => any flank in flanks {
+      not flank.straddles(line.level) and pair == flank.pair()
     }
     else => false
   }
@@ -313,13 +309,13 @@ fn diagnose(lines: [Isobar], line: Isobar, flanks: [Flank], objections: [Flank])
     }
   }
 
-  (lower, higher) = objections[0].by_pressure()
-  if not flanks.any(flank => flank.straddles(level)) { return :uncalled_for(lower, higher) }
+  example = objections[0].pair()
+  if not flanks.any(flank => flank.straddles(level)) { return :uncalled_for(example) }
 
   misplaced = objections.filter(flank => not flank.straddles(level))
-  if misplaced.is_empty() { return :doubled(lower, higher) }
-  is_corner_high = settled_vote(stations_of(flanks), [line], level)
-    else return parting(misplaced[0].inner, misplaced[0].outer)
+  if misplaced.is_empty() { return :doubled(example) }
+  is_corner_high =
+    settled_vote(stations_of(flanks), [line], level) else return :parts_wrongly(misplaced[0].pair())
   :wrong_side(strays(level, misplaced, not is_corner_high))
 }
 

@@ -1,5 +1,7 @@
 import ../testing/samples { named, north_south, ring, slope, station, swerve, west_east }
 
+const b1_and_c1 = Pair { lower: named(slope.reports, "B1"), higher: named(slope.reports, "C1") }
+
 fn verdicts(lines: [Isobar]) -> List<Verdict> { lines.map(line => check_line(slope, lines, line)) }
 
 test "a right line fits, before the others are drawn" {
@@ -10,7 +12,7 @@ test "a right line fits, before the others are drawn" {
 test "a line in the place of another level's is mislabeled, unless that's there already" {
   expect verdicts([north_south(1004, 2000)]) == [:mislabeled(1008)]
   expect verdicts([north_south(1008, 2100), north_south(1004, 2000)])
-    == [:fits, :uncalled_for(named(slope.reports, "B1"), named(slope.reports, "C1"))]
+    == [:fits, :uncalled_for(b1_and_c1)]
 }
 
 test "a line that swerves round a station names it" {
@@ -19,7 +21,7 @@ test "a line that swerves round a station names it" {
 }
 
 test "two lines where one is needed are doubled" {
-  doubled = Verdict.doubled(named(slope.reports, "B1"), named(slope.reports, "C1"))
+  doubled = Verdict.doubled(b1_and_c1)
   expect verdicts([north_south(1008, 1900), north_south(1008, 2100)]) == [doubled, doubled]
 }
 
@@ -55,7 +57,8 @@ test "a station is only blamed if the other way is worse in both stations and hP
   // A low inside leaves East wrong by 3 hPa. A high leaves the four others wrong by 3.1, or by 3.
   (settled, reports) = verdict_among(10047, 10047, 10047)
   expect settled == :wrong_side([reports[1]])
-  expect verdict_among(10047, 10047, 10046).0 == :parts_wrongly(reports[1], reports[0])
+  expect verdict_among(10047, 10047, 10046).0
+    == :parts_wrongly(Pair { lower: reports[1], higher: reports[0] })
 }
 
 const middle = north_south(1008, 2000)
@@ -80,7 +83,7 @@ test "a line that would fit is held to a station that's at most 200 km from it" 
 test "a right line isn't blamed for a station close by that another line has wrong" {
   (network, wrong) = (with_outlier(station("Close", 2200, 2500, 10090)), ring(1008, 2200, 2500, 50))
   expect check_line(network, [middle, wrong], middle) == :fits
-  expect check_line(network, [middle, wrong], wrong) is :uncalled_for(_, _)
+  expect check_line(network, [middle, wrong], wrong) is :uncalled_for(_)
 }
 
 test "a line straight through a col doesn't fit until another crosses it there" {
@@ -92,6 +95,7 @@ test "a line straight through a col doesn't fit until another crosses it there" 
   ].list()
 
   col = Network(reports)
-  expect check_line(col, [middle], middle) == :parts_wrongly(reports[0], reports[3])
+  expect check_line(col, [middle], middle)
+    == :parts_wrongly(Pair { lower: reports[0], higher: reports[3] })
   expect check_line(col, [middle, west_east(1008, 1400)], middle) == :fits
 }

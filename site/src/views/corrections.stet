@@ -3,7 +3,8 @@ import ../desk/debrief
 import ../desk/session
 import ../desk/spotlight
 import ../rules/isobar { Level }
-import ../rules/missing { Gap, Missing }
+import ../rules/missing { Missing }
+import ../rules/pair { Pair }
 import ../rules/report { Report, hectopascals }
 import ../rules/survey { Review }
 import ./notes { place_notes }
@@ -48,7 +49,7 @@ view FaultyNote(faulty: Report, note: Rect) {
 }
 
 // A dash lies across each gap, in the direction that the line would take through it.
-fn dash_place(gap: Gap, level: Level) -> Text {
+fn dash_place(gap: Pair, level: Level) -> Text {
   (from, to) = (gap.lower.at, gap.higher.at)
   bearing = F64(to.y - from.y).atan2(F64(to.x - from.x)).to_degrees()
   "{move_to(gap.place_of(level))} rotate({bearing.round()})"

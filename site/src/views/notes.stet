@@ -1,7 +1,8 @@
 // Decides where the debrief's red words and letters go.
 import ../rules/geometry { Point }
 import ../rules/isobar { Level }
-import ../rules/missing { Gap, Missing }
+import ../rules/missing { Missing }
+import ../rules/pair { Pair }
 import ../rules/report { Report }
 import ../rules/survey { Review }
 import ./lettering { offset_toward }
@@ -62,7 +63,7 @@ fn orbits(note: Rect, degrees: Int, spares: [Int]) -> List<Rect> {
 }
 
 // Places along the way that the line would take through the gap, from its middle outward.
-fn through(gap: Gap, level: Level) -> List<Rect> {
+fn through(gap: Pair, level: Level) -> List<Rect> {
   (from, to) = (gap.lower.at, gap.higher.at)
   length = from.distance(to).round().to_int_clamped()
   [0, 40, -40, 80, -80, 120, -120].map(along => {

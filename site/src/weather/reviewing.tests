@@ -59,7 +59,7 @@ test "a line that nothing calls for has no say in what's missing" {
   survey = chart_called("A1").survey
   (stray, needless) = (ring(1008, 2200, 1500, 600), ring(1008, 3000, 2400, 300))
   review = survey.review([stray, needless], [])
-  expect review.verdicts[1] is :uncalled_for(_, _)
+  expect review.verdicts[1] is :uncalled_for(_)
   expect review.missing == survey.review([stray], []).missing
 }
 
@@ -76,7 +76,7 @@ test "a ring of any level only takes away the gaps that it fills, or that its ve
     review = survey.review([line], [])
     unparted = blank.gaps.filter(gap => not line.separates(gap.lower.at, gap.higher.at))
     left = match review.verdicts[0] {
-      :mislabeled(_) | :uncalled_for(_, _) => blank.gaps
+      :mislabeled(_) | :uncalled_for(_) => blank.gaps
       :wrong_side(named) =>
         unparted.filter(gap => not named.has(gap.lower) and not named.has(gap.higher))
       else => unparted
