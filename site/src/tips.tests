@@ -75,7 +75,7 @@ test "each tip is under its own line, and an unfinished line has none" {
 }
 
 fn miss_at(place: Place) -> Text {
-  "{place.first.name} {place.second.name} {(F64(place.badness) / 1.0e6).to_fixed(1)}"
+  "{place.first().name} {place.second().name} {(F64(place.badness) / 1.0e6).to_fixed(1)}"
 }
 
 test "the tight ring misses by about 2 hPa, and the tighter one by about 2.4 and 1.7" {

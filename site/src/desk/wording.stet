@@ -66,7 +66,7 @@ pub fn explain_stray_mark(mark: Mark, centers: [Center], network: Network) -> Te
 }
 
 pub fn explain_tip(tip: Tip) -> Text {
-  (first, second) = (tip.worst().first, tip.worst().second)
+  (first, second) = (tip.worst().first(), tip.worst().second())
   advice = match tip.topic {
     :spacing => "Too near {cite(first)}. Move it toward {cite(second)}."
     :wind =>

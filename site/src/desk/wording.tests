@@ -1,3 +1,4 @@
+import ../rules/passage { Passage }
 import ../rules/tips { Place }
 import ../testing/samples { station }
 
@@ -30,8 +31,9 @@ test "a missing line names one gap, and counts the rest" {
 }
 
 test "a tip names its worst place, and counts the rest" {
-  worst = Place { at: wick.at, first: unst, second: wick, remedy: :move, badness: 3 }
-  other = Place { ..worst, first: wick, second: unst, badness: 2 }
+  passage = Passage { pair: Pair { lower: wick, higher: unst }, index: 1 }
+  worst = Place { passage, at: wick.at, remedy: :move(:lower), badness: 3 }
+  other = Place { ..worst, remedy: :move(:higher), badness: 2 }
   expect explain_tip(Tip { topic: :spacing, places: [worst, other, other] })
     == "Too near Unst (1014.8). Move it toward Wick (1013.5). 2 more places like it."
   expect explain_tip(Tip { topic: :wind, places: [other, worst] })

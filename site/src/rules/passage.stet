@@ -11,6 +11,11 @@ const course_reach = 100.0
 // A line crosses the straight way between two stations, just before its point that has this index.
 pub data Passage { pair: Pair, index: Size }
 
+pub spec fn Passage.is_crossing_of(self, line: Isobar) -> Bool {
+  1 <= @index < line.points.size
+    and crossings(line.points[@index - 1..@index + 1], @pair.lower.at, @pair.higher.at) == 1
+}
+
 pub spec fn is_judged_at(line: Isobar, pair: Pair) -> Bool {
   pair.lower.at.squared_distance(pair.higher.at) <= 600 * 600
     and pair.lower.tenths < line.level * 10 < pair.higher.tenths
@@ -22,6 +27,8 @@ pub fn passages_of(network: Network, line: Isobar) -> List<Passage> {
     result.any(passage => passage.pair == pair)
       == (is_judged_at(line, pair) and network.links.any(link => network.pair(link) == pair))
   }
+
+  claim every passage in result { passage.is_crossing_of(line) }
 
   network.links.filter_map(link => passage_through(network.pair(link), line))
 }

@@ -113,20 +113,38 @@ fn inside(x: F64, y: F64) -> Point {
 
 // The line with the part that's nearest to `from` dragged along to `to`, like a length of string.
 // The further it's pulled, the more of it follows. An end slides along its edge.
-// With `held_before`, it's held on the segment before that point, even if another part is nearer.
-pub fn pull(line: Isobar, from: Point, to: Point, held_before: Size? = none) -> Isobar {
+pub fn pull(line: Isobar, from: Point, to: Point) -> Isobar {
   claim result.level == line.level and result.is_ring() == line.is_ring()
   claim line.is_ring() or end_on_same_edges(line, result)
 
   points = subdivided(line.points)
-  (start, end) = if held_before is some(index) {
-    (subdivided(line.points[..index]).size - 1, subdivided(line.points[..index + 1]).size)
-  } else {
-    (0, points.size)
-  }
+  bend(line, points, nearest_between(points, 0, points.size, from), from, to)
+}
 
-  places = List.filled_by(end - start, i => start + i)
-  held = places.min_by(i => points[i].squared_distance(from)) else panic("an empty line")
+// The same, but it's held on the segment before its point `index`, even if another part is nearer.
+pub fn pull_segment(line: Isobar, index: Size, from: Point, to: Point) -> Isobar {
+  require 1 <= index < line.points.size
+  claim result.level == line.level and result.is_ring() == line.is_ring()
+  claim line.is_ring() or end_on_same_edges(line, result)
+
+  points = subdivided(line.points)
+  (start, end) =
+    (subdivided(line.points[..index]).size - 1, subdivided(line.points[..index + 1]).size)
+  bend(line, points, nearest_between(points, start, end, from), from, to)
+}
+
+// The index of the point that's nearest to `target`, from `start` up to `end`.
+fn nearest_between(points: [Point], start: Int, end: Int, target: Point) -> Int {
+  indexes = List.filled_by(end - start, i => start + i)
+  indexes.min_by(i => points[i].squared_distance(target)) else panic("an empty line")
+}
+
+// `points` are the line's own, subdivided, and it's held by the one at `held`.
+fn bend(line: Isobar, points: [Point], held: Int, from: Point, to: Point) -> Isobar {
+  require points.size >= line.points.size
+  claim result.level == line.level and result.is_ring() == line.is_ring()
+  claim line.is_ring() or end_on_same_edges(line, result)
+
   (total, held_at) = (length_of(points), length_of(points[..held + 1]))
   spread = 200.0 + 0.6 * from.distance(to)
 

@@ -5,7 +5,7 @@ import ./network { Network }
 import ./pair { Pair }
 import ./passage { Passage, is_judged_at, passages_of }
 import ./report { Report, Wind }
-import ./shaping { end_on_same_edges, pull }
+import ./shaping { end_on_same_edges, pull_segment }
 
 // Misses and angles are in millionths, so that a float's last digit can't decide a limit or a tie.
 const million = 1_000_000
@@ -21,14 +21,25 @@ const shortest_line = 400.0
 const isobar_turn = 15
 const knots_per_hpa_per_km = 1300.0
 
+pub type Toward = lower | higher
+
 pub type Remedy =
-  // The line should move from the place's first station toward its second.
-  | move
+  // The line should move toward this one of the two stations.
+  | move(Toward)
   // It has this bearing, and should turn clockwise by this many degrees, which may be negative.
   | turn(course: Int, degrees: Int)
 
-// Where a line could be better. The stations are in the order that the tip names them.
-pub data Place { at: Point, first: Report, second: Report, remedy: Remedy, badness: Int }
+// A passage where a line could be better. `at` is the point where the line crosses.
+pub data Place { passage: Passage, at: Point, remedy: Remedy, badness: Int }
+
+// A tip names the lower station first, unless it says to move toward that one.
+pub fn Place.first(self) -> read Report {
+  if @remedy is :move(:lower) { @passage.pair.higher } else { @passage.pair.lower }
+}
+
+pub fn Place.second(self) -> read Report {
+  if @remedy is :move(:lower) { @passage.pair.lower } else { @passage.pair.higher }
+}
 
 pub type Topic = spacing | wind
 
@@ -43,36 +54,36 @@ spec fn Tip.is_true_of(self, network: Network, line: Isobar) -> Bool {
   }
 }
 
-// The place is in one of the gaps between neighbors where the line is judged.
+// The place is between two neighbors where the line is judged, and has the segment that crosses.
 spec fn Place.is_judged(self, network: Network, line: Isobar) -> Bool {
-  any link in network.links {
-    pair = network.pair(link)
-    is_judged_at(line, pair) and @is_in(pair)
-  }
+  is_judged_at(line, @passage.pair)
+    and @passage.is_crossing_of(line)
+    and @names(@passage.pair)
+    and any link in network.links { network.pair(link) == @passage.pair }
 }
 
-spec fn Place.is_in(self, pair: Pair) -> Bool {
-  (@first == pair.lower and @second == pair.higher)
-    or (@first == pair.higher and @second == pair.lower)
+spec fn Place.names(self, pair: Pair) -> Bool {
+  (@first() == pair.lower and @second() == pair.higher)
+    or (@first() == pair.higher and @second() == pair.lower)
 }
 
 // What has to be so of a place before it's worth a tip on this topic.
 spec fn Place.is_worth(self, topic: Topic) -> Bool {
-  apart = (@first.wind.toward - @second.wind.toward).floor_mod(360)
+  apart = (@first().wind.toward - @second().wind.toward).floor_mod(360)
   match topic {
-    :spacing => @remedy is :move and @badness > 1_000_000
+    :spacing => @remedy is :move(_) and @badness > 1_000_000
     :wind => @remedy is :turn(_, _)
       and @badness > 35_000_000
-      and @first.tenths < @second.tenths
-      and min(@first.wind.knots, @second.wind.knots) >= 15
+      and @first().tenths < @second().tenths
+      and min(@first().wind.knots, @second().wind.knots) >= 15
       and min(apart, 360 - apart) <= 60
   }
 }
 
 spec fn Place.ranks_before(self, other: Place) -> Bool {
   if @badness != other.badness { return @badness > other.badness }
-  if @first.name != other.first.name { return @first.name < other.first.name }
-  @second.name <= other.second.name
+  if @first().name != other.first().name { return @first().name < other.first().name }
+  @second().name <= other.second().name
 }
 
 pub fn tips_for(network: Network, line: Isobar) -> List<Tip> {
@@ -104,7 +115,7 @@ fn worst_first(places: [Place]) -> List<Place> {
   claim is_permutation(result, places)
   claim every place in result { result[0].ranks_before(place) }
 
-  places.sorted_by(place => (-place.badness, place.first.name[..], place.second.name[..]))
+  places.sorted_by(place => (-place.badness, place.first().name[..], place.second().name[..]))
 }
 
 // The line, pulled from one of its places to where the two readings alone put its level.
@@ -112,10 +123,7 @@ pub fn respaced(line: Isobar, place: Place) -> Isobar {
   claim result.level == line.level and result.is_ring() == line.is_ring()
   claim line.is_ring() or end_on_same_edges(line, result)
 
-  pair = Pair.of(place.first, place.second)
-  crossing =
-    line.only_crossing(pair.lower.at, pair.higher.at) else panic("the place is another line's")
-  pull(line, place.at, pair.place_of(line.level), held_before: crossing)
+  pull_segment(line, place.passage.index, place.at, place.passage.pair.place_of(line.level))
 }
 
 fn rounded(amount: F64) -> Int {
@@ -125,21 +133,21 @@ fn rounded(amount: F64) -> Int {
 fn millionths(amount: F64) -> Int { rounded(amount * F64(million)) }
 
 fn judge_spacing(passage: Passage, line: Isobar) -> Place? {
-  claim if result is some(place) { place.is_in(passage.pair) and place.is_worth(:spacing) }
+  claim if result is some(place) { place.passage == passage and place.is_worth(:spacing) }
 
   (pair, share) = (passage.pair, passage.share(line))
   straight = millionths(straight_estimate(pair, share) - F64(line.level))
   cubic = millionths(cubic_estimate(pair, share) - F64(line.level))
-  (first, second) = if max(straight, cubic) < -allowed_miss {
-    (pair.lower, pair.higher)
+  toward: Toward = if max(straight, cubic) < -allowed_miss {
+    :higher
   } else if min(straight, cubic) > allowed_miss {
-    (pair.higher, pair.lower)
+    :lower
   } else {
     return none
   }
 
   badness = min(straight.abs(), cubic.abs())
-  Place { at: passage.place(line), first, second, remedy: :move, badness }
+  Place { passage, at: passage.place(line), remedy: :move(toward), badness }
 }
 
 // The estimates are of the pressure in hPa, at this share of the way from the lower station.
@@ -165,7 +173,7 @@ fn implied_rise(wind: Wind, pair: Pair) -> F64 {
 
 fn judge_wind(passage: Passage, line: Isobar) -> Place? {
   require passage.pair.lower.tenths < passage.pair.higher.tenths
-  claim if result is some(place) { place.is_in(passage.pair) and place.is_worth(:wind) }
+  claim if result is some(place) { place.passage == passage and place.is_worth(:wind) }
 
   (first, second) = (passage.pair.lower, passage.pair.higher)
   apart = (second.wind.toward - first.wind.toward + 180).floor_mod(360) - 180
@@ -180,7 +188,7 @@ fn judge_wind(passage: Passage, line: Isobar) -> Place? {
   // It should run midway between the two implied isobars.
   degrees = turn_onto(course - F64(apart) / 2.0, first.wind)
   remedy = Remedy.turn(rounded(course), rounded(degrees))
-  Place { at: passage.place(line), first, second, remedy, badness }
+  Place { passage, at: passage.place(line), remedy, badness }
 }
 
 // The least turn that lays a course along the wind's isobar, in either direction.

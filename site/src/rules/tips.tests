@@ -1,5 +1,6 @@
 import ../testing/samples { at, north_south, west_east }
 import ./geometry { X, Y }
+import ./shaping { pull }
 
 // Pressure that rises by 2 hPa in 100 km toward the east.
 const steady = Wind { toward: 345, knots: 26 }
@@ -19,7 +20,7 @@ fn pair(west_wind: Wind, east_wind: Wind) -> Network {
 // For each tip, the stations and the badness of each place.
 fn summary(network: Network, line: Isobar) -> List<Text> {
   tips_for(network, line).map(tip => {
-    tip.places.map(place => "{place.first.name} {place.second.name} {place.badness}").join(", ")
+    tip.places.map(place => "{place.first().name} {place.second().name} {place.badness}").join(", ")
   })
 }
 

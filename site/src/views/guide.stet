@@ -3,6 +3,8 @@ import widgets/dialog { Dialog }
 import widgets/shortcuts
 import ../desk/keys
 import ../rules/geometry { Point }
+import ../rules/pair { Pair }
+import ../rules/passage { Passage }
 import ../rules/report { Report, Wind }
 import ../rules/tips { Place, Remedy }
 import ./lettering { usual_offset }
@@ -14,6 +16,11 @@ const sample = Report {
   at: Point { x: 300, y: 90 },
   tenths: 10094,
   wind: Wind { toward: 80, knots: 25 },
+}
+
+const sample_passage = Passage {
+  pair: Pair { lower: sample, higher: Report { ..sample, at: Point { x: 700, y: 90 } } },
+  index: 1,
 }
 
 pub view Guide(on.close) {
@@ -55,7 +62,7 @@ pub view Guide(on.close) {
       "They go by the sound reports on either side of the line, and not by the hidden field. "
       "Point at one, or give it the focus, to see its places on the chart."
     </p>
-    <TipSample remedy={:move}>
+    <TipSample remedy={:move(:higher)}>
       <b>"Too near."</b>
       " The line doesn't share out the gap between two stations. Even allowing for their winds, it's more than 1 hPa out. "
       "Nudge it the way that the arrow points, or press “Move it for me” to bring it to where the two readings put it."
@@ -80,13 +87,7 @@ pub view Guide(on.close) {
 
 // A tip's mark, on a line that runs north and south with a station to its east.
 view TipSample(remedy: Remedy, children: view()) {
-  live place = Place {
-    at: sample.at,
-    first: sample,
-    second: Report { ..sample, at: Point { x: 700, y: 90 } },
-    remedy,
-    badness: 0,
-  }
+  live place = Place { passage: sample_passage, at: sample.at, remedy, badness: 0 }
 
   <div class="sample">
     <svg viewBox="70 -70 460 320" aria-hidden="true">

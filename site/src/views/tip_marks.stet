@@ -19,9 +19,9 @@ fn curved_arrow(degrees: Int) -> Text {
 
 // The bearing that's drawn as up.
 fn bearing_of(place: Place) -> F64 {
-  (from, to) = (place.first.at, place.second.at)
+  (from, to) = (place.first().at, place.second().at)
   match place.remedy {
-    :move => F64(to.x - from.x).atan2(F64(from.y - to.y)).to_degrees()
+    :move(_) => F64(to.x - from.x).atan2(F64(from.y - to.y)).to_degrees()
     :turn(course, degrees) => F64(course + degrees)
   }
 }
@@ -30,7 +30,7 @@ pub view TipMark(place: Place) {
   <g class="tip-mark" transform="{move_to(place.at)} rotate({bearing_of(place).round()})">
     <circle class="glow" r="85"/>
     match place.remedy {
-      :move => <Arrow drawing={arrow}/>
+      :move(_) => <Arrow drawing={arrow}/>
       :turn(_, degrees) => {
         <path class="course" d={wanted_course}/>
         <Arrow drawing={curved_arrow(degrees)}/>

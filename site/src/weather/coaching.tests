@@ -119,7 +119,7 @@ fn model_flaws(reports: [Report], line: Isobar) -> List<Flaw> {
 }
 
 fn words_of(place: Place) -> Text {
-  "{if place.remedy is :move { "move" } else { "turn" }} {place.first.name} {place.second.name}"
+  "{if place.remedy is :move(_) { "move" } else { "turn" }} {place.first().name} {place.second().name}"
 }
 
 // Sharp waves are what cut across the wind, and they can cross a gap several times too.
@@ -174,7 +174,8 @@ test "a tip never moves a line away from where its level really is" (code: Code)
   for line in bent_lines(chart) {
     for place in tips_for(chart.survey.sound, line).flat_map(tip => tip.places) {
       is_too_low = chart.field.pressure(place.at) < F64(line.level)
-      expect place.remedy is not :move or is_too_low == (place.first.tenths < place.second.tenths)
+      expect place.remedy is not :move(_)
+        or is_too_low == (place.first().tenths < place.second().tenths)
     }
   }
 }
@@ -204,8 +205,9 @@ fn distance_to_path(spot: Vector, path: [Vector]) -> F64 {
 
 // Each station weighs as much as the other's reading is off the level.
 fn balance_point(place: Place, level: Int) -> Vector {
-  (a, b) = (vector(place.first.at), vector(place.second.at))
-  (p, q) = (F64(place.second.tenths - level * 10).abs(), F64(place.first.tenths - level * 10).abs())
+  (a, b) = (vector(place.first().at), vector(place.second().at))
+  (p, q) =
+    (F64(place.second().tenths - level * 10).abs(), F64(place.first().tenths - level * 10).abs())
   Vector { x: (a.x * p + b.x * q) / (p + q), y: (a.y * p + b.y * q) / (p + q) }
 }
 
@@ -215,7 +217,7 @@ test "on sixty charts, a line that's respaced passes where the readings put it, 
   for chart in sixty_charts() {
     for line in bent_lines(chart) {
       places = tips_for(chart.survey.sound, line).flat_map(tip => tip.places)
-      for place in places.filter(it => it.remedy is :move) {
+      for place in places.filter(it => it.remedy is :move(_)) {
         moved = respaced(line, place)
         expect distance_to_path(balance_point(place, line.level), moved.points.map(vector)) < 5.0
         left = tips_for(chart.survey.sound, moved).flat_map(tip => tip.places)
