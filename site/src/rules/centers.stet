@@ -1,11 +1,11 @@
 // Highs and lows. Like the lines, the marks for them are judged by the reports and the student's
 // own drawing, and not by the hidden field.
+import ./checks { check_by_neighbors }
 import ./consistency { Witness, votes_differ }
 import ./geometry { Point }
 import ./isobar { Isobar, interval }
 import ./network { Network }
 import ./report { Report }
-import ./verdict { check_by_neighbors }
 
 pub table Kind | letter: Str | sign: Int {
   high         | "H"         | 1

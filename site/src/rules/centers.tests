@@ -1,5 +1,5 @@
 import ../testing/samples { at, ring, station }
-import ./verdict { check_line }
+import ./checks { check_line }
 
 // A low of 1001 hPa in the middle, with the highest readings close to the edges.
 const basin = Network([

@@ -69,6 +69,11 @@ pub fn Witness.vote(self, lines: [Isobar], level: Level) -> Bool? {
 
 pub fn votes_differ(a: Bool?, b: Bool?) -> Bool { a is not none and b is not none and a != b }
 
+// The level's lines are wrong for these two.
+pub fn are_at_odds(a: Report, b: Report, lines: [Isobar], level: Level) -> Bool {
+  votes_differ(Witness.at_station(a).vote(lines, level), Witness.at_station(b).vote(lines, level))
+}
+
 fn accepts_level(known: [Witness], lines: [Isobar], level: Level) -> Bool {
   claim result == is_consistent_at(known, lines, level)
 

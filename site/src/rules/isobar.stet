@@ -23,6 +23,15 @@ pub fn levels_between(low: Int, high: Int) -> List<Level> {
   levels
 }
 
+// All the other levels, starting with the closest.
+pub fn levels_nearest(level: Level) -> List<Level> {
+  claim every other: Level { result.has(other) == (other != level) }
+
+  levels_between(lowest_level, highest_level)
+    .filter(other => other != level)
+    .sorted_by(other => (other - level).abs())
+}
+
 pub data Isobar { level: Level, points: List<Point> } where is_whole(points)
 
 // Whether a path closes on itself, or has both of its ends on the chart's edge. No other point of

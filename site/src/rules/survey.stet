@@ -2,10 +2,12 @@
 // report is set aside, so that no other rule ever sees it.
 import ./analysis { Analysis }
 import ./centers { Center, Mark, centers_of }
+import ./checks { check_line }
 import ./consistency {
   accepts, consistent_lines_suit_stations, is_consistent, lines_between, stations_agree,
   suits_stations,
 }
+import ./faults { is_misplaced, is_stranded, only_a_stranded_line_is_left, strays_past }
 import ./geometry { Point }
 import ./isobar { Isobar, Level }
 import ./missing { Missing, Stray, has_gap, has_stray_line, is_listed, missing_lines }
@@ -13,9 +15,7 @@ import ./moving { with_line_moved }
 import ./network { Network }
 import ./report { Report, are_decisive }
 import ./tips { Place, Tip, respaced, tips_for }
-import ./verdict {
-  Verdict, check_line, is_misplaced, is_stranded, only_a_stranded_line_is_left, strays_past,
-}
+import ./verdict { Verdict }
 
 pub data Survey { sound: Network, faulty: Report }
 
