@@ -34,6 +34,9 @@ pub fn passages_of(network: Network, line: Isobar) -> List<Passage> {
 }
 
 fn passage_through(pair: Pair, line: Isobar) -> Passage? {
+  claim (result is not none) == is_judged_at(line, pair)
+  claim if result is some(passage) { passage.pair == pair and passage.is_crossing_of(line) }
+
   if not pair.lower.tenths < line.level * 10 < pair.higher.tenths { return none }
   if not pair.lower.at.is_within(widest_gap, pair.higher.at) { return none }
   Passage { pair, index: try line.only_crossing(pair.lower.at, pair.higher.at) }
