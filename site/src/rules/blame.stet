@@ -2,6 +2,7 @@
 import ./consistency { Witness }
 import ./flank { Flank, stations_of }
 import ./isobar { Isobar, Level, levels_nearest }
+import ./pair { Pair }
 import ./report { Report }
 import ./verdict { Verdict }
 
@@ -39,11 +40,43 @@ pub fn diagnose(lines: [Isobar], line: Isobar, flanks: [Flank], objections: [Fla
   example = objections[0].pair()
   if not flanks.any(flank => flank.straddles(level)) { return :uncalled_for(example) }
 
-  misplaced = objections.filter(flank => not flank.straddles(level))
-  if misplaced.is_empty() { return :doubled(example) }
+  one_sided = objections.filter(flank => not flank.straddles(level))
+  if one_sided.is_empty() { return :doubled(example) }
   is_corner_high =
-    settled_vote(stations_of(flanks), [line], level) else return :parts_wrongly(misplaced[0].pair())
-  :wrong_side(strays(level, misplaced, not is_corner_high))
+    settled_vote(stations_of(flanks), [line], level) else return :parts_wrongly(one_sided[0].pair())
+  :wrong_side(on_wrong_side(one_sided, level, is_corner_high))
+}
+
+// Each of these flanks is wholly above the level or wholly below, so one of its two is to blame.
+fn on_wrong_side(one_sided: [Flank], level: Level, is_corner_high: Bool) -> List<Report> {
+  claim result.is_empty() == one_sided.is_empty()
+  claim every report in result {
+    any flank in one_sided { report == flank.inner or report == flank.outer }
+  }
+
+  var found = List<Report>()
+  for flank in one_sided {
+    // The outer station shares the corner's side of the line, so it should share its side of the
+    // level.
+    is_outer_right = (flank.outer.tenths > level * 10) == is_corner_high
+    found.push_unique(if is_outer_right { flank.inner } else { flank.outer })
+  }
+
+  found
+}
+
+// A station close to a line, and another on its side of the level that the line parts it from.
+pub data Parting { station: Report, other: Report }
+
+// A line that runs straight through a col has the higher readings first on one side and then on the
+// other. Its higher side may not be settled, and then no one station can be blamed.
+pub fn blame_close_by(partings: [Parting], is_corner_high: Bool?) -> Verdict {
+  require not partings.is_empty()
+
+  match is_corner_high {
+    some(_) => :wrong_side(partings.map(parting => parting.station))
+    none => :parts_wrongly(Pair.of(partings[0].station, partings[0].other))
+  }
 }
 
 // Whether the chart's north-west corner is above the level, and so which side of the lines is the
@@ -62,21 +95,4 @@ pub fn settled_vote(stations: [Report], lines: [Isobar], level: Level) -> Bool? 
 
   if lead > 0 and tenths_lead > 0 { return true }
   if lead < 0 and tenths_lead < 0 { false } else { none }
-}
-
-// Of each pair that's on one side of the level, this is the station on the line's other side.
-fn strays(level: Level, misplaced: [Flank], is_inner_high: Bool) -> List<Report> {
-  claim result.is_empty() == misplaced.is_empty()
-  claim every report in result {
-    any flank in misplaced { report == flank.inner or report == flank.outer }
-  }
-
-  var found = List<Report>()
-  for flank in misplaced {
-    are_both_high = flank.inner.tenths > level * 10
-    stray = if are_both_high == is_inner_high { flank.outer } else { flank.inner }
-    if not found.has(stray) { found.push(stray) }
-  }
-
-  found
 }

@@ -1,7 +1,7 @@
 // Checks one line against the stations on either side of it. It judges the drawing as it stands,
 // and only looks near the line, so most lines can be drawn in any order. But a line is faulted for
 // now if it needs another beside it that's still to come.
-import ./blame { diagnose, settled_vote }
+import ./blame { Parting, blame_close_by, diagnose, settled_vote }
 import ./consistency {
   Witness, are_at_odds, is_consistent, stations_agree, suits_stations, votes_are_unanimous,
   votes_decide, votes_differ,
@@ -10,7 +10,6 @@ import ./faults { disagrees_with_all, is_beside, is_misplaced, is_stranded, stra
 import ./flank { flanks_of, stations_of }
 import ./isobar { Isobar, Level, levels_nearest }
 import ./network { Network, some_link_is_split }
-import ./pair { Pair }
 import ./report { Report }
 import ./verdict { Verdict, is_parted_wrongly }
 
@@ -121,29 +120,26 @@ fn check_close_by(network: Network, lines: [Isobar], line: Isobar) -> Verdict {
     network.reports.has(report) and is_beside(network, line, report)
   }
 
-  settled = settled_vote(beside, lines, line.level)
+  is_corner_high = settled_vote(beside, lines, line.level)
 
-  // A station that this line doesn't part wrongly from any of those is another line's concern.
-  found = network.reports.filter(report => {
-    Witness.at_station(report).vote(lines, line.level) != settled
+  // Where those don't settle which side is the higher, any station close by may be the wrong one.
+  doubted = network.reports.filter(report => {
+    Witness.at_station(report).vote(lines, line.level) != is_corner_high
       and report.at.is_within_path(close_reach, line.points)
-      and cut_from(report, beside, lines, line) is not none
   })
 
-  first = found.first() else return :fits
-  if settled is none and cut_from(first, beside, lines, line) is some(other) {
-    return :parts_wrongly(Pair.of(first, other))
-  }
-
-  :wrong_side(found)
+  // A station that this line doesn't part wrongly from any of those is another line's concern.
+  partings = doubted.filter_map(report => wrong_parting(report, beside, lines, line))
+  if partings.is_empty() { :fits } else { blame_close_by(partings, is_corner_high) }
 }
 
 // The nearest of `others` that the line wrongly parts the station from, with no line to mend that.
-fn cut_from(report: Report, others: [Report], lines: [Isobar], line: Isobar) -> Report? {
-  claim if result is some(other) {
-    others.has(other)
-      and is_parted_wrongly(line, report, other)
-      and not stations_agree(lines, line.level, report, other)
+fn wrong_parting(report: Report, others: [Report], lines: [Isobar], line: Isobar) -> Parting? {
+  claim if result is some(parting) {
+    parting.station == report
+      and others.has(parting.other)
+      and is_parted_wrongly(line, report, parting.other)
+      and not stations_agree(lines, line.level, report, parting.other)
   } else {
     every other in others {
       not is_parted_wrongly(line, report, other) or stations_agree(lines, line.level, report, other)
@@ -151,9 +147,10 @@ fn cut_from(report: Report, others: [Report], lines: [Isobar], line: Isobar) -> 
   }
 
   proof votes_decide(lines)
-  others
+  nearest = try others
     .filter(other => (other.tenths > line.level * 10) == (report.tenths > line.level * 10))
     .filter(other => line.separates(report.at, other.at))
     .filter(other => are_at_odds(report, other, lines, line.level))
     .min_by(other => other.at.squared_distance(report.at))
+  Parting { station: report, other: nearest }
 }

@@ -1,4 +1,5 @@
 import ../testing/samples { named, north_south, ring, slope, station, swerve, west_east }
+import ./pair { Pair }
 
 const b1_and_c1 = Pair { lower: named(slope.reports, "B1"), higher: named(slope.reports, "C1") }
 

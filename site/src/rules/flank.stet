@@ -6,7 +6,8 @@ import ./network { Network }
 import ./pair { Pair }
 import ./report { Report }
 
-// Two neighboring stations with the line between them. `inner` is the one that it cuts off.
+// Two neighboring stations with the line between them. `inner` is the one that it cuts off from the
+// chart's north-west corner.
 pub data Flank { inner: Report, outer: Report }
 
 pub fn flanks_of(network: Network, line: Isobar) -> List<Flank> {
