@@ -128,7 +128,7 @@ test "a mark that misses its center is told so, and not that there's none" {
   ]
 }
 
-test "a stray mark spoils the highs and lows, even when every center is found" {
+test "a wrong mark spoils the highs and lows, even when every center is found" {
   tab = open_tab("/")
   mark(tab, "Low", low)
   mark(tab, "High", high)

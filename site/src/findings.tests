@@ -1,4 +1,4 @@
-// What the page says of a line that strays, and of the lines that are missing beside it.
+// What the page says of a misplaced line, and of the lines that are missing beside it.
 import test_tabs { BrowserTab, css, open_tab }
 import ./rules/geometry { Point }
 import ./rules/isobar { Isobar, Level }
@@ -24,13 +24,13 @@ fn dotted_gaps(tab: BrowserTab, level: Level) -> Int {
   tab.count(css(".missing[data-level='{level}'] .dash"))
 }
 
-test "a stray ring round Lanark doesn't hide the line that the high lacks" {
+test "a misplaced ring round Lanark doesn't hide the line that the high lacks" {
   tab = open_tab("/")
   draw_ring(tab, 1012, circle(at(1608, 925), 120.0))
   hand_in_unfinished(tab)
   expect dotted_gaps(tab, 1012) == 13
-  [stray, missing] = findings(tab, 1012) else panic("not two findings")
-  expect stray
+  [told, missing] = findings(tab, 1012) else panic("not two findings")
+  expect told
     == "Passes on the wrong side of Lanark (1011.5). Move it, or draw another 1012 line there."
   expect missing.starts_with("Missing between ") and missing.ends_with(", and in 12 other gaps.")
 }

@@ -42,7 +42,7 @@ test "on a wide screen or a phone, no note, mark or + covers a station's words" 
   tab = open_tab("/?chart={code.name()}")
   tab.resize(each(1400, 390), 900)
 
-  // One center is marked, and one mark is stray and right on a station.
+  // One center is marked, and one mark is wrong and right on a station.
   chart = Chart(code)
   mark(tab, "Low", chart.true_centers[0].at)
   mark(tab, "High", chart.survey.faulty.at)

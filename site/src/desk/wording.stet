@@ -32,8 +32,8 @@ pub fn explain(verdict: Verdict, level: Level) -> Text {
     :fits => "Fits the reports on either side."
     :unconfirmed => "No report rules it out, though none calls for it."
     :mislabeled(other) => "The reports on either side make this a {other} line."
-    :wrong_side(strays) =>
-      "Passes on the wrong side of {cite_all(strays)}. Move it, or draw another {level} line there."
+    :wrong_side(blamed) =>
+      "Passes on the wrong side of {cite_all(blamed)}. Move it, or draw another {level} line there."
     :parts_wrongly(pair) => "Passes between {cite_both(pair)}, which are both {side_of(pair.lower, level)} {level}. Move it, or draw another {level} line there."
     :doubled(pair) => "Another {level} line also runs between {cite_both(pair)}, and one is enough."
     :uncalled_for(pair) =>
@@ -56,7 +56,7 @@ pub fn explain_missing(missing: Missing) -> Text {
   "{between}, and in {(missing.gaps.size - 1).with_noun("other gap", "other gaps")}."
 }
 
-pub fn explain_stray_mark(mark: Mark, centers: [Center], network: Network) -> Text {
+pub fn explain_wrong_mark(mark: Mark, centers: [Center], network: Network) -> Text {
   if mark.meant_for(centers) is some(center) {
     return "This {mark.kind.letter} is too far from the {mark.kind.name} near {cite(center.report)}."
   }
@@ -101,7 +101,7 @@ pub fn explain_belief(faulty: Report, level: Level) -> Text {
 pub fn cited_in(verdict: Verdict) -> List<Report> {
   match verdict {
     :fits | :unconfirmed | :mislabeled(_) => []
-    :wrong_side(strays) => strays
+    :wrong_side(blamed) => blamed
     :parts_wrongly(pair) | :doubled(pair) | :uncalled_for(pair) => [pair.lower, pair.higher]
     :out_of_order(report, _) => [report]
   }

@@ -6,7 +6,9 @@ import ./consistency {
   Witness, are_at_odds, is_consistent, stations_agree, suits_stations, votes_are_unanimous,
   votes_decide, votes_differ,
 }
-import ./faults { disagrees_with_all, is_beside, is_misplaced, is_stranded, strays_past }
+import ./faults {
+  disagrees_with_all, is_beside, is_misplaced, is_stranded, passes_close_on_wrong_side,
+}
 import ./flank { flanks_of, stations_of }
 import ./isobar { Isobar, Level, levels_nearest }
 import ./network { Network, some_link_is_split }
@@ -31,7 +33,7 @@ pub fn check_line(network: Network, lines: [Isobar], line: Isobar) -> Verdict {
   claim if is_misplaced(network, lines, line) { result.is_fault() }
   claim if is_stranded(network, lines, line) { result.is_fault() }
   claim every report in network.reports {
-    if strays_past(network, lines, line, report) { result.is_fault() }
+    if passes_close_on_wrong_side(network, lines, line, report) { result.is_fault() }
   }
 
   // And what's said of it is true.
@@ -106,7 +108,7 @@ fn check_close_by(network: Network, lines: [Isobar], line: Isobar) -> Verdict {
   claim result is :fits or result.is_true_of(network.reports, lines, line)
   claim if suits_stations(network.reports, lines, line.level) { result is :fits }
   claim every report in network.reports {
-    if strays_past(network, lines, line, report) { result.is_fault() }
+    if passes_close_on_wrong_side(network, lines, line, report) { result.is_fault() }
   }
 
   // Stations further off are left to the debrief.

@@ -19,7 +19,12 @@ pub spec fn is_misplaced(network: Network, lines: [Isobar], line: Isobar) -> Boo
 
 // The station is at most 200 km from the line, which parts it from one that belongs on the same
 // side. Even with the level's other lines, it's at odds with all that the line passes between.
-pub spec fn strays_past(network: Network, lines: [Isobar], line: Isobar, report: Report) -> Bool {
+pub spec fn passes_close_on_wrong_side(
+  network: Network,
+  lines: [Isobar],
+  line: Isobar,
+  report: Report,
+) -> Bool {
   report.at.is_within_path(200, line.points)
     and (any other in network.reports {
       is_beside(network, line, other) and is_parted_wrongly(line, report, other)

@@ -41,7 +41,7 @@ spec fn has_dispute(network: Network, lines: [Isobar], level: Level) -> Bool {
 }
 
 // One of the level's lines passes between such a pair.
-pub spec fn has_stray_line(network: Network, lines: [Isobar], level: Level) -> Bool {
+pub spec fn has_misplaced_line(network: Network, lines: [Isobar], level: Level) -> Bool {
   any link in network.links {
     (a, b) = network.ends(link)
     is_disputed(network, lines, level, link) and lines_between(lines, level, a.at, b.at) > 0
@@ -57,54 +57,54 @@ pub spec fn has_gap(all: [Missing], level: Level, gap: Pair) -> Bool {
 }
 
 // A station that a line of this level is said to pass on the wrong side of.
-pub data Stray { level: Level, report: Report }
+pub data Blamed { level: Level, report: Report }
 
 // No line of the level parts the two, though one has to, and neither is already named for that.
-fn is_due(gap: Pair, lines: [Isobar], strays: [Stray], level: Level) -> Bool {
+fn is_due(gap: Pair, lines: [Isobar], blamed: [Blamed], level: Level) -> Bool {
   gap.lower.tenths < level * 10 < gap.higher.tenths
     and not lines.any(line => line.level == level and line.separates(gap.lower.at, gap.higher.at))
-    and not strays.has(Stray { level, report: gap.lower })
-    and not strays.has(Stray { level, report: gap.higher })
+    and not blamed.has(Blamed { level, report: gap.lower })
+    and not blamed.has(Blamed { level, report: gap.higher })
 }
 
-pub fn missing_lines(network: Network, lines: [Isobar], strays: [Stray]) -> List<Missing> {
+pub fn missing_lines(network: Network, lines: [Isobar], blamed: [Blamed]) -> List<Missing> {
   claim every missing in result { missing.is_true_of(network.reports, lines) }
   claim every level: Level {
     every link in network.links {
       gap = network.pair(link)
-      has_gap(result, level, gap) == is_due(gap, lines, strays, level)
+      has_gap(result, level, gap) == is_due(gap, lines, blamed, level)
     }
   }
 
   claim every level: Level {
     if are_decisive(network.reports) and not suits_stations(network.reports, lines, level) {
       is_listed(result, level)
-        or has_stray_line(network, lines, level)
-        or any stray in strays { stray.level == level }
+        or has_misplaced_line(network, lines, level)
+        or any station in blamed { station.level == level }
     }
   }
 
   proof disputes_reach_neighbors(network, lines)
   levels_between(lowest_level, highest_level)
-    .filter_map(level => missing_at(network, lines, strays, level))
+    .filter_map(level => missing_at(network, lines, blamed, level))
 }
 
-fn missing_at(network: Network, lines: [Isobar], strays: [Stray], level: Level) -> Missing? {
+fn missing_at(network: Network, lines: [Isobar], blamed: [Blamed], level: Level) -> Missing? {
   claim if result is some(missing) {
     missing.level == level and missing.is_true_of(network.reports, lines)
   } else {
     not has_dispute(network, lines, level)
-      or has_stray_line(network, lines, level)
-      or any stray in strays { stray.level == level }
+      or has_misplaced_line(network, lines, level)
+      or any station in blamed { station.level == level }
   }
 
   claim every link in network.links {
     gap = network.pair(link)
-    (result is some(missing) and missing.gaps.has(gap)) == is_due(gap, lines, strays, level)
+    (result is some(missing) and missing.gaps.has(gap)) == is_due(gap, lines, blamed, level)
   }
 
   gaps =
-    network.links.map(link => network.pair(link)).filter(gap => is_due(gap, lines, strays, level))
+    network.links.map(link => network.pair(link)).filter(gap => is_due(gap, lines, blamed, level))
   if gaps.is_empty() { none } else { Missing { level, gaps } }
 }
 

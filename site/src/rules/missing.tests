@@ -16,8 +16,8 @@ test "a missing line is placed between the stations that call for it" {
   expect gap.place_of(1008) == at(1250, 500)
 }
 
-test "a line that strays isn't also called missing" {
-  c2 = Stray { level: 1008, report: named(slope.reports, "C2") }
+test "a misplaced line isn't also called missing" {
+  c2 = Blamed { level: 1008, report: named(slope.reports, "C2") }
   expect missing_lines(slope, [swerve(1008, 2000, 2700)], [c2])
       .map(missing => (missing.level, missing.gaps.size))
     == [(1004, 7), (1012, 7)]
@@ -35,7 +35,7 @@ test "a level that's needed twice is missing until both lines are drawn" {
   expect missing.gaps.map(gap => gap.lower.name) == ["East"]
 }
 
-test "a line that strays doesn't hide one of its level that's missing elsewhere" {
+test "a misplaced line doesn't hide one of its level that's missing elsewhere" {
   two_lows = Network([
     station("West", 500, 1400, 10020),
     station("Beside", 1000, 1400, 10030),
@@ -47,7 +47,7 @@ test "a line that strays doesn't hide one of its level that's missing elsewhere"
   ])
 
   // This ring should have gone round Beside too.
-  beside = Stray { level: 1004, report: two_lows.reports[1] }
+  beside = Blamed { level: 1004, report: two_lows.reports[1] }
   [missing] =
     missing_lines(two_lows, [ring(1004, 500, 1400, 200)], [beside]) else panic("not just one")
   expect missing.gaps.map(gap => (gap.lower.name, gap.higher.name)) == [("East", "Slope")]

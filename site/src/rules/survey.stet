@@ -7,10 +7,12 @@ import ./consistency {
   accepts, consistent_lines_suit_stations, is_consistent, lines_between, stations_agree,
   suits_stations,
 }
-import ./faults { is_misplaced, is_stranded, only_a_stranded_line_is_left, strays_past }
+import ./faults {
+  is_misplaced, is_stranded, only_a_stranded_line_is_left, passes_close_on_wrong_side,
+}
 import ./geometry { Point }
 import ./isobar { Isobar, Level }
-import ./missing { Missing, Stray, has_gap, has_stray_line, is_listed, missing_lines }
+import ./missing { Missing, Blamed, has_gap, has_misplaced_line, is_listed, missing_lines }
 import ./moving { with_line_moved }
 import ./network { Network }
 import ./report { Report, are_decisive }
@@ -51,7 +53,7 @@ pub fn Survey.check(self, lines: [Isobar]) -> List<Verdict> {
 
   claim every i, line in lines {
     every report in @sound.reports {
-      if strays_past(@sound, lines, line, report) { result[i].is_fault() }
+      if passes_close_on_wrong_side(@sound, lines, line, report) { result[i].is_fault() }
     }
   }
 
@@ -95,7 +97,7 @@ pub data Review {
   missing: List<Missing>,
   centers: List<Center>,
   unmarked: List<Center>,
-  stray_marks: List<Mark>,
+  wrong_marks: List<Mark>,
 }
 
 pub spec fn Review.has_findings(self) -> Bool {
@@ -113,7 +115,7 @@ pub fn Survey.review(self, lines: [Isobar], marks: [Mark]) -> Review {
   // Each level that's wrong for any two stations is named, as missing or in a line's verdict.
   claim every level: Level {
     if are_decisive(@sound.reports) and not suits_stations(@sound.reports, lines, level) {
-      is_listed(result.missing, level) or is_blamed(lines, result.verdicts, level)
+      is_listed(result.missing, level) or is_level_named(lines, result.verdicts, level)
     }
   }
 
@@ -124,8 +126,8 @@ pub fn Survey.review(self, lines: [Isobar], marks: [Mark]) -> Review {
       has_gap(result.missing, level, gap)
         == (gap.lower.tenths < level * 10 < gap.higher.tenths
           and not is_parted(lines, result.verdicts, level, gap.lower.at, gap.higher.at)
-          and not is_said_to_stray(lines, result.verdicts, level, gap.lower)
-          and not is_said_to_stray(lines, result.verdicts, level, gap.higher))
+          and not is_station_blamed(lines, result.verdicts, level, gap.lower)
+          and not is_station_blamed(lines, result.verdicts, level, gap.higher))
     }
   }
 
@@ -144,25 +146,25 @@ pub fn Survey.review(self, lines: [Isobar], marks: [Mark]) -> Review {
   centers = centers_of(@sound.reports)
   verdicts = @check(lines)
   meant = as_meant(lines, verdicts)
-  missing = missing_lines(@sound, meant, strays_in(lines, verdicts))
+  missing = missing_lines(@sound, meant, blamed_in(lines, verdicts))
 
-  // A level that no verdict blames has the same lines as it was drawn with, and none has strayed.
+  // A level that no verdict names has the same lines as it was drawn with, and none is misplaced.
   // So if it's wrong, it's listed as missing.
   prove every level: Level {
-    if not is_blamed(lines, verdicts, level) {
+    if not is_level_named(lines, verdicts, level) {
       suits_stations(@sound.reports, lines, level) == suits_stations(@sound.reports, meant, level)
     }
   }
 
   prove every level: Level {
-    if not is_blamed(lines, verdicts, level) { not has_stray_line(@sound, meant, level) }
+    if not is_level_named(lines, verdicts, level) { not has_misplaced_line(@sound, meant, level) }
   } by {
-    prove not has_stray_line(@sound, lines, level)
+    prove not has_misplaced_line(@sound, lines, level)
   }
 
   prove every level: Level {
     if are_decisive(@sound.reports) and not suits_stations(@sound.reports, lines, level) {
-      is_listed(missing, level) or is_blamed(lines, verdicts, level)
+      is_listed(missing, level) or is_level_named(lines, verdicts, level)
     }
   }
 
@@ -170,7 +172,7 @@ pub fn Survey.review(self, lines: [Isobar], marks: [Mark]) -> Review {
   prove if is_consistent(@sound.reports, lines) { missing.is_empty() } by {
     consistent_lines_suit_stations(@sound.reports, lines)
     if missing.first() is some(first) {
-      prove not is_blamed(lines, verdicts, first.level)
+      prove not is_level_named(lines, verdicts, first.level)
       prove not stations_agree(meant, first.level, first.gaps[0].lower, first.gaps[0].higher)
     }
   }
@@ -181,7 +183,7 @@ pub fn Survey.review(self, lines: [Isobar], marks: [Mark]) -> Review {
       and verdicts.all(verdict => not verdict.is_fault()) {
     is_consistent(@sound.reports, lines)
   } by {
-    prove every level: Level { not is_blamed(lines, verdicts, level) }
+    prove every level: Level { not is_level_named(lines, verdicts, level) }
     only_a_stranded_line_is_left(@sound, lines)
   }
 
@@ -193,12 +195,12 @@ pub fn Survey.review(self, lines: [Isobar], marks: [Mark]) -> Review {
     unmarked: centers.filter(
       center => not marks.any(mark => center.is_marked_by(mark, @sound, lines))
     ),
-    stray_marks: marks.filter(mark => not mark.is_supported(@sound, lines)),
+    wrong_marks: marks.filter(mark => not mark.is_supported(@sound, lines)),
   }
 }
 
 // A line of this level is faulted, or some line is said to need this level as its label.
-spec fn is_blamed(lines: [Isobar], verdicts: [Verdict], level: Level) -> Bool {
+spec fn is_level_named(lines: [Isobar], verdicts: [Verdict], level: Level) -> Bool {
   any i, verdict in verdicts {
     i < lines.size
       and ((lines[i].level == level and verdict.is_fault()) or verdict == :mislabeled(level))
@@ -217,7 +219,7 @@ spec fn is_parted(lines: [Isobar], verdicts: [Verdict], level: Level, a: Point, 
 }
 
 // A line of this level is said to pass on the wrong side of the station.
-spec fn is_said_to_stray(
+spec fn is_station_blamed(
   lines: [Isobar],
   verdicts: [Verdict],
   level: Level,
@@ -236,7 +238,7 @@ spec fn is_said_to_stray(
 fn as_meant(lines: [Isobar], verdicts: [Verdict]) -> List<Isobar> {
   require verdicts.size == lines.size
   claim every level: Level {
-    if not is_blamed(lines, verdicts, level) {
+    if not is_level_named(lines, verdicts, level) {
       every a: Point {
         every b: Point {
           lines_between(result, level, a, b) == lines_between(lines, level, a, b)
@@ -267,20 +269,20 @@ fn as_meant(lines: [Isobar], verdicts: [Verdict]) -> List<Isobar> {
   meant
 }
 
-fn strays_in(lines: [Isobar], verdicts: [Verdict]) -> List<Stray> {
+fn blamed_in(lines: [Isobar], verdicts: [Verdict]) -> List<Blamed> {
   require verdicts.size == lines.size
-  claim every stray: Stray {
-    result.has(stray) == is_said_to_stray(lines, verdicts, stray.level, stray.report)
+  claim every station: Blamed {
+    result.has(station) == is_station_blamed(lines, verdicts, station.level, station.report)
   }
 
-  var strays = List<Stray>()
+  var blamed = List<Blamed>()
   for i, line in lines {
     if verdicts[i] is :wrong_side(named) {
-      strays += named.map(report => Stray { level: line.level, report })
+      blamed += named.map(report => Blamed { level: line.level, report })
     }
   }
 
-  strays
+  blamed
 }
 
 // Whatever the faulty station reads, and wherever it stands, the checks, the tips and the review

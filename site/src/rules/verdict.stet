@@ -38,7 +38,7 @@ pub spec fn Verdict.is_true_of(self, reports: [Report], lines: [Isobar], line: I
         line.separates(a.at, b.at) and a.tenths < other * 10 < b.tenths
       }
     }
-    :wrong_side(strays) => not strays.is_empty() and every a in strays {
+    :wrong_side(blamed) => not blamed.is_empty() and every a in blamed {
       reports.has(a) and any b in reports { is_parted_wrongly(line, a, b) }
     }
     :parts_wrongly(pair) | :uncalled_for(pair) => reports.has(pair.lower)

@@ -27,7 +27,7 @@ pub view Corrections(review: Review, inks: [Ink]) {
       "{center.kind.letter}?"
     </text>
   }
-  for i, mark in review.stray_marks key i {
+  for i, mark in review.wrong_marks key i {
     <path class="strike" d="M-85 70L85 -70" transform={move_to(mark.at)}/>
   }
   <FaultyNote faulty={@faulty} note={@notes.faulty}/>

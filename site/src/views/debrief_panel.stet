@@ -4,14 +4,14 @@ import ../desk/marking
 import ../desk/session
 import ../desk/spotlight { Subject }
 import ../desk/wording {
-  cite, explain, explain_belief, explain_fault, explain_missing, explain_stray_mark,
+  cite, explain, explain_belief, explain_fault, explain_missing, explain_wrong_mark,
 }
 import ../rules/belief { believed_level }
 import ../rules/survey { Review }
 import ./tip_view { TipView }
 
 pub view DebriefPanel(review: Review) {
-  live are_centers_right = review.unmarked.is_empty() and review.stray_marks.is_empty()
+  live are_centers_right = review.unmarked.is_empty() and review.wrong_marks.is_empty()
   live is_suspect_right = marking.suspect == session.chart.survey.faulty
 
   <div class="panel-body">
@@ -97,9 +97,9 @@ view CenterFindings(review: Review) {
         "The {center.kind.name} near {cite(center.report)} isn't marked."
       </Finding>
     }
-    for i, mark in review.stray_marks key i {
+    for i, mark in review.wrong_marks key i {
       <Finding subject={:place(mark.at)} tag={mark.kind.letter}>
-        {explain_stray_mark(mark, review.centers, session.chart.survey.sound)}
+        {explain_wrong_mark(mark, review.centers, session.chart.survey.sound)}
       </Finding>
     }
   </ul>

@@ -48,8 +48,8 @@ test "a line of a consistent drawing can be faulted until the rest of its level 
     ],
   }
 
-  :wrong_side([stray]) = chart.survey.check([round_ulva])[0] else panic("not on the wrong side")
-  expect stray.name == "Korsk"
+  :wrong_side([blamed]) = chart.survey.check([round_ulva])[0] else panic("not on the wrong side")
+  expect blamed.name == "Korsk"
   expect chart.survey.check([round_ulva, round_the_rest]) == [:fits, :fits]
   others = chart.true_lines.filter(line => line.level != 1024)
   expect chart.survey.review(Lines.of(others + [round_ulva, round_the_rest]).all, []).is_accepted
@@ -57,10 +57,10 @@ test "a line of a consistent drawing can be faulted until the rest of its level 
 
 test "a line that nothing calls for has no say in what's missing" {
   survey = chart_called("A1").survey
-  (stray, needless) = (ring(1008, 2200, 1500, 600), ring(1008, 3000, 2400, 300))
-  review = survey.review([stray, needless], [])
+  (misplaced, needless) = (ring(1008, 2200, 1500, 600), ring(1008, 3000, 2400, 300))
+  review = survey.review([misplaced, needless], [])
   expect review.verdicts[1] is :uncalled_for(_)
-  expect review.missing == survey.review([stray], []).missing
+  expect review.missing == survey.review([misplaced], []).missing
 }
 
 test "a ring of any level only takes away the gaps that it fills, or that its verdict names" (
