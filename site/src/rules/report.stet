@@ -5,6 +5,12 @@ import ./isobar { interval }
 // The direction that the wind blows toward is in degrees clockwise from north.
 pub data Wind { toward: Int = 0, knots: Int = 0 }
 
+// How the wind goes with the pressure. Friction turns it this many degrees off the isobar, toward
+// low pressure, and it's as strong as the slope is steep. The charts' winds are made by these and
+// the tips read them back, so a change to either would change every chart.
+pub const inflow_degrees = 15
+pub const knots_per_hpa_per_km = 1300.0
+
 pub fn Wind.is_calm(self) -> Bool { @knots < 3 }
 
 // The pressure is in tenths of a hectopascal.

@@ -4,7 +4,7 @@ import ./isobar { Isobar, Level }
 import ./network { Network }
 import ./pair { Pair }
 import ./passage { Passage, is_judged_at, passages_of }
-import ./report { Report, Wind }
+import ./report { Report, Wind, inflow_degrees, knots_per_hpa_per_km }
 import ./shaping { end_on_same_edges, pull_segment }
 
 // Misses and angles are in millionths, so that a float's last digit can't decide a limit or a tie.
@@ -16,10 +16,6 @@ const allowed_angle = 35 * million
 const least_knots = 15
 const most_degrees_apart = 60
 const shortest_line = 400.0
-
-// A wind implies an isobar this many degrees clockwise of its arrow, and a slope across that.
-const isobar_turn = 15
-const knots_per_hpa_per_km = 1300.0
 
 pub type Toward = lower | higher
 
@@ -166,7 +162,7 @@ fn cubic_estimate(pair: Pair, share: F64) -> F64 {
 
 // How many hPa the pressure would rise across the gap, if this wind blew all the way.
 fn implied_rise(wind: Wind, pair: Pair) -> F64 {
-  uphill = F64(wind.toward + isobar_turn + 90).to_radians()
+  uphill = F64(wind.toward + inflow_degrees + 90).to_radians()
   (east, north) = (pair.higher.at.x - pair.lower.at.x, pair.lower.at.y - pair.higher.at.y)
   (F64(east) * uphill.sin() + F64(north) * uphill.cos()) * F64(wind.knots) / knots_per_hpa_per_km
 }
@@ -193,5 +189,5 @@ fn judge_wind(passage: Passage, line: Isobar) -> Place? {
 
 // The least turn that lays a course along the wind's isobar, in either direction.
 fn turn_onto(course: F64, wind: Wind) -> F64 {
-  (F64(wind.toward + isobar_turn) - course + 90.0).floor_mod(180.0) - 90.0
+  (F64(wind.toward + inflow_degrees) - course + 90.0).floor_mod(180.0) - 90.0
 }

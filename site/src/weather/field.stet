@@ -1,7 +1,7 @@
 // The hidden pressure field, and the wind that it drives in the northern hemisphere.
 import ../rules/geometry { Point }
 import ../rules/isobar { Isobar }
-import ../rules/report { Wind }
+import ../rules/report { Wind, inflow_degrees, knots_per_hpa_per_km }
 import ../rules/shaping { subdivided }
 
 // A high or a low, in the shape of an oval bell. A low's `strength`, in hPa, is negative. `bearing`
@@ -18,10 +18,6 @@ pub data System {
 // `base` is the pressure along the northern edge, and it rises by `slope` hPa a kilometer
 // southward.
 pub data Field { base: F64, slope: F64 = 0.0, systems: List<System> }
-
-// Near the ground, friction turns the wind this many degrees toward low pressure.
-const inflow_degrees = 15.0
-const knots_per_hpa_per_km = 1300.0
 
 fn System.pressure(self, x: F64, y: F64) -> F64 {
   (dx, dy) = (x - F64(@at.x), y - F64(@at.y))
@@ -64,7 +60,7 @@ pub fn Field.wind(self, point: Point) -> Wind {
   (east, south) = @gradient(point)
   uphill = east.atan2(-south).to_degrees()
   Wind {
-    toward: (uphill - 90.0 - inflow_degrees).round().to_int_clamped().floor_mod(360),
+    toward: (uphill - 90.0 - F64(inflow_degrees)).round().to_int_clamped().floor_mod(360),
     knots: (east.hypot(south) * knots_per_hpa_per_km).round().to_int_clamped(0, 200),
   }
 }
