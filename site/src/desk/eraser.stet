@@ -4,13 +4,13 @@ import ../rules/draft { Draft }
 import ../rules/geometry { Point }
 import ../rules/report { Report }
 import ../rules/shaping { subdivided }
+import ./aim { nearest_ink }
 import ./marking
 import ./mending
 import ./pencil
 import ./session
 
-// These are in kilometers. The sizes are about those that views/marks.stet draws.
-const reach = 110
+// These are in kilometers, and are about the sizes that views/marks.stet draws.
 const letter_radius = 55.0
 const circle_half_width = 208.0
 const circle_half_height = 160.0
@@ -41,22 +41,20 @@ fn oval(middle: Point, half_width: F64, half_height: F64) -> List<Point> {
   rim + [middle]
 }
 
-fn Drawn.squared_distance(self, point: Point) -> Int {
-  ink = match self {
+fn Drawn.ink(self) -> List<Point> {
+  match self {
     :circle(report) => oval(report.at, circle_half_width, circle_half_height)
     :mark(mark) => oval(mark.at, letter_radius, letter_radius)
     :draft(draft) => subdivided(draft.points)
     :line(index) => subdivided(session.lines[index].points)
   }
-
-  ink.map(dot => dot.squared_distance(point)).min() else panic("something has no ink")
 }
 
 pub fn erase_at(point: Point) {
-  near = all_drawn().filter(drawn => drawn.squared_distance(point) <= reach * reach)
-  nearest = near.min_by(drawn => drawn.squared_distance(point))
+  all = all_drawn()
+  nearest = nearest_ink(all.map(Drawn.ink), point)
     else return session.tell("There's nothing here to erase.")
-  match nearest {
+  match all[nearest] {
     :circle(_) => session.step(work => work.suspect = none)
     :mark(mark) => session.step(work => work.marks.retain(other => other != mark))
     :draft(_) => pencil.drop_draft()

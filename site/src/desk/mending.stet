@@ -3,28 +3,15 @@ import ../rules/geometry { Point }
 import ../rules/isobar { Isobar, Level }
 import ../rules/shaping { pull, subdivided }
 import ../rules/tips { Tip }
+import ./aim { nearest_ink }
 import ./session
 import ./wording { explain_obstacle }
-
-// How near to a line a press has to be, in kilometers.
-const reach = 110
 
 // A line that's being pulled, as it was when it was taken hold of.
 pub data Grip { index: Size, line: Isobar, at: Point }
 
-fn distance_to(line: Isobar, point: Point) -> Int {
-  subdivided(line.points).map(part => part.squared_distance(point)).min()
-    else panic("an empty line")
-}
-
-fn line_near(point: Point) -> Size? {
-  distances = session.lines.map(line => distance_to(line, point))
-  nearest = try distances.min()
-  if nearest <= reach * reach { distances.find(nearest) } else { none }
-}
-
 pub fn take_hold(at: Point) -> Grip? {
-  index = line_near(at) else {
+  index = nearest_ink(session.lines.map(line => subdivided(line.points)), at) else {
     session.tell("There's no line here. Press on one, and drag it.")
     return none
   }
