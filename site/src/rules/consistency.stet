@@ -77,14 +77,7 @@ pub fn are_at_odds(a: Report, b: Report, lines: [Isobar], level: Level) -> Bool 
 fn accepts_level(known: [Witness], lines: [Isobar], level: Level) -> Bool {
   claim result == is_consistent_at(known, lines, level)
 
-  prove every a in known {
-    every b in known {
-      agree(lines, level, a, b) == not votes_differ(a.vote(lines, level), b.vote(lines, level))
-    }
-  } by {
-    parities_add(lines, level, a.at, b.at)
-  }
-
+  proof votes_decide(lines)
   votes = known.map(witness => witness.vote(lines, level))
   not (votes.has(true) and votes.has(false))
 }
