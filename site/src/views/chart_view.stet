@@ -13,7 +13,7 @@ import ../desk/wording { cited_in }
 import ../rules/geometry { Point }
 import ./corrections { Corrections }
 import ./isobar_view { DraftView, IsobarView }
-import ./lettering { inks_of, letter, offset_of }
+import ./lettering { inks_of, letter, offset_of, room_for_mark, room_for_plus }
 import ./marks { MarkView, SuspectCircle }
 import ./paper { Paper }
 import ./paths { move_to }
@@ -32,7 +32,8 @@ pub view ChartView() {
     []
   }
 
-  live offsets = letter(session.reports, @marks, pluses: @pluses)
+  live signs = @marks.map(room_for_mark) + @pluses.map(room_for_plus)
+  live offsets = letter(session.reports, @signs)
   live objectors = session.verdicts.flat_map(verdict => cited_in(verdict))
 
   <div class="frame">
@@ -73,10 +74,7 @@ pub view ChartView() {
       for i, mark in @marks key i { <MarkView mark={mark}/> }
       if marking.suspect is some(report) { <SuspectCircle key={report.name} report={report}/> }
       if debrief.review is some(review) {
-        <Corrections
-          review={review}
-          inks={inks_of(session.reports, @offsets, @marks, pluses: @pluses)}
-        />
+        <Corrections review={review} inks={inks_of(session.reports, @offsets, @signs)}/>
       }
       if spotlight.tip is some(tip) {
         for i, place in tip.places key i { <TipMark place={place}/> }

@@ -1,4 +1,5 @@
-// Decides on which side of each station its reading and its name are written.
+// Decides on which side of each station its reading and its name are written. They keep off the
+// signs, each of which is the room that an H, an L or a true center's + takes up.
 import ../rules/centers { Mark }
 import ../rules/geometry { Point, height, width }
 import ../rules/report { Report, Wind }
@@ -11,7 +12,7 @@ pub data Offset { x: Int, y: Int }
 const words_width = 200
 const words_height = 100
 
-// Words that make way for a mark go at most this far, so that a click on them still finds their
+// Words that make way for a sign go at most this far, so that a click on them still finds their
 // station in desk/marking.stet.
 const furthest = 210
 
@@ -32,9 +33,8 @@ fn words_offset(degrees: Int, spare: Int) -> Offset {
 pub fn usual_offset(wind: Wind) -> Offset { words_offset(wind.toward, 0) }
 
 // Each station's offset, by its name. Words that would run off the chart, or into others, go on the
-// side with the feathers instead. Then any that a mark or a true center's + touches make way for
-// it.
-pub fn letter(reports: [Report], marks: [Mark], pluses: [Point] = []) -> Map<Text, Offset> {
+// side with the feathers instead. Then any that a sign touches make way for it.
+pub fn letter(reports: [Report], signs: [Rect]) -> Map<Text, Offset> {
   var offsets = Map.of(reports, report => (report.name, usual_offset(report.wind)))
   for report in reports {
     usual = usual_offset(report.wind)
@@ -45,11 +45,10 @@ pub fn letter(reports: [Report], marks: [Mark], pluses: [Point] = []) -> Map<Tex
     }
   }
 
-  signs = signs_of(marks, pluses)
   for report in reports {
     offset = offset_of(report, offsets)
     if signs.any(sign => words_of(report, offset).any(ink => ink.rect.overlaps(sign))) {
-      others = inks_of(reports.filter(other => other != report), offsets, marks, pluses: pluses)
+      others = inks_of(reports.filter(other => other != report), offsets, signs)
       offsets[report.name] = make_way(report, offset, reports, others + arrow_of(report))
     }
   }
@@ -102,14 +101,9 @@ fn is_at_home(report: Report, offset: Offset, reports: [Report]) -> Bool {
     and reports.min_by(other => other.at.squared_distance(middle)) == report
 }
 
-// All that the stations, the marks and the true centers put on the chart.
-pub fn inks_of(
-  reports: [Report],
-  offsets: Map<Text, Offset>,
-  marks: [Mark],
-  pluses: [Point] = [],
-) -> List<Ink> {
-  var inks = signs_of(marks, pluses).map(rect => Ink { kind: :letter, rect })
+// All that the stations and the signs put on the chart.
+pub fn inks_of(reports: [Report], offsets: Map<Text, Offset>, signs: [Rect]) -> List<Ink> {
+  var inks = signs.map(rect => Ink { kind: :letter, rect })
   for report in reports {
     inks.push(Ink { kind: :site, rect: Rect.round(report.at, 30, 30) })
     inks += words_of(report, offset_of(report, offsets)) + arrow_of(report)
@@ -135,11 +129,9 @@ fn name_of(report: Report, offset: Offset) -> Rect {
   Rect.round(report.at, 85, 25).moved(offset.x, offset.y + 33)
 }
 
-fn rect_of(mark: Mark) -> Rect { Rect.round(mark.at, 84, 108) }
+pub fn room_for_mark(mark: Mark) -> Rect { Rect.round(mark.at, 84, 108) }
 
-fn signs_of(marks: [Mark], pluses: [Point]) -> List<Rect> {
-  marks.map(rect_of) + pluses.map(plus => Rect.round(plus, 48, 48))
-}
+pub fn room_for_plus(at: Point) -> Rect { Rect.round(at, 48, 48) }
 
 // Squares along the arrow, from its head to its tail.
 fn arrow_of(report: Report) -> List<Ink> {

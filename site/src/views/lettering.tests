@@ -18,17 +18,17 @@ test "words keep off each other, and off the edge" {
 }
 
 fn tangled(reports: [Report], marks: [Mark]) -> List<Ink> {
-  offsets = letter(reports, marks)
+  offsets = letter(reports, marks.map(room_for_mark))
   reports
     .flat_map(report => words_of(report, offset_of(report, offsets)))
-    .filter(ink => marks.any(mark => rect_of(mark).overlaps(ink.rect)))
+    .filter(ink => marks.any(mark => room_for_mark(mark).overlaps(ink.rect)))
 }
 
 test "the words make way for a mark on each true center, and the others stay" (code: Code) {
   chart = Chart(code)
   (reports, marks) = (chart.survey.plotted(), chart.true_centers)
   expect tangled(reports, marks) == []
-  (blank, marked) = (letter(reports, []), letter(reports, marks))
+  (blank, marked) = (letter(reports, []), letter(reports, marks.map(room_for_mark)))
   for report in reports {
     is_near = marks.any(mark => mark.at.is_within(400, report.at))
     expect is_near or offset_of(report, marked) == offset_of(report, blank)
@@ -48,7 +48,7 @@ test "no words are under a true center's +, whether or not that's marked" (code:
   chart = Chart(code)
   (reports, pluses) = (chart.survey.plotted(), chart.true_centers.map(center => center.at))
   for marks in [List<Mark>(), chart.true_centers] {
-    offsets = letter(reports, marks, pluses: pluses)
+    offsets = letter(reports, marks.map(room_for_mark) + pluses.map(room_for_plus))
     words = reports.flat_map(report => words_of(report, offset_of(report, offsets)))
     expect not pluses.any(plus => words.any(ink => Rect.round(plus, 46, 46).overlaps(ink.rect)))
   }
