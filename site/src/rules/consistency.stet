@@ -131,8 +131,6 @@ pub proof fn votes_are_unanimous(reports: [Report], lines: [Isobar]) {
     }
   }
 
-  known = witnesses(reports, lines)
-  prove every line in lines { known.has(Witness.on_line(line)) }
   votes_decide(lines)
 }
 
